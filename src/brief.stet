@@ -1,0 +1,55 @@
+// What a mentor sets: the room, the week's performers, and the limits that every player works to.
+import json { Json }
+import ./geometry { Point }
+
+pub const nights_in_week = 7
+
+pub type Name = Text where is_label(it, 40), "must be 1 to 40 printable characters"
+pub type Title = Text where is_label(it, 120), "must be 1 to 120 printable characters"
+
+fn is_label(text: Str, longest: Int) -> Bool {
+  not text.is_blank()
+    and text.char_count() <= longest
+    and not text.chars.any(char => char.is_unsafe_to_print())
+}
+
+pub type Percent = Int where 0 <= it <= 100
+pub type Money = Int where 0 <= it <= 1_000_000_000
+pub type Decibels = Decimal(1)
+pub type Milliseconds = Decimal(1)
+pub type Level = Decibels where 0 <= it <= 140
+pub type Delay = Milliseconds where 0 <= it <= 1_000
+pub type MoveCount = Int where 1 <= it <= 24
+
+// `reflects_percent` is the share of the sound's energy that comes back off the wall.
+pub data Wall { name: Name, from: Point, to: Point, reflects_percent: Percent = 80 }
+
+pub data Seat { name: Name, at: Point }
+
+// `level_db` is how loud the performer is from one meter away.
+pub data Performer { name: Name, at: Point, level_db: Level = 90 }
+
+pub type Performers = List<Performer> where 1 <= it.size <= 4, "must have 1 to 4 performers"
+pub data Evening { performers: Performers }
+
+// What each started meter of a panel costs.
+pub data Prices { reflector: Money, absorber: Money }
+
+// Early sound under `weak_below_db` is weak. A reflection is an echo if it comes more than
+// `echo_after_ms` after the first sound, and is stronger than `echo_above_db`.
+pub data Limits { weak_below_db: Level, echo_after_ms: Delay, echo_above_db: Level }
+
+pub type Walls = List<Wall> where it.size <= 64, "must have at most 64 walls"
+pub type Seats = List<Seat> where 1 <= it.size <= 300, "must have 1 to 300 seats"
+pub type Program = List<Evening> where it.size == nights_in_week, "must have 7 evenings"
+
+pub data Brief is Json {
+  title: Title,
+  walls: Walls,
+  seats: Seats,
+  program: Program,
+  budget: Money,
+  price_per_meter: Prices,
+  moves_per_day: MoveCount = 3,
+  limits: Limits,
+}

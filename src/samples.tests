@@ -1,0 +1,24 @@
+// A small hall for tests, whose paths can be worked out by hand.
+import ./brief { Brief, Evening, Limits, Performer, Prices, Seat, Wall }
+import ./geometry { Coordinate, Point }
+
+pub fn point(x: Coordinate, y: Coordinate) -> Point { Point { x, y } }
+
+// A violin plays along the line y = 5 m, towards two seats and a back wall. The near seat hears an
+// echo off that wall, and the far seat hears too little.
+pub fn small_brief() -> Brief {
+  violin = Performer { name: "violin", at: point(200, 500) }
+  Brief {
+    title: "The Corridor",
+    walls: [Wall { name: "back wall", from: point(3000, 0), to: point(3000, 1000) }],
+    seats: [
+      Seat { name: "near", at: point(1200, 500) },
+      Seat { name: "far", at: point(2600, 500) },
+    ],
+    program: List.filled(7, Evening { performers: [violin] }),
+    budget: 100,
+    price_per_meter: Prices { reflector: 10, absorber: 5 },
+    moves_per_day: 2,
+    limits: Limits { weak_below_db: 65, echo_after_ms: 50, echo_above_db: 50 },
+  }
+}
