@@ -1,21 +1,82 @@
-// The routes by which a mentor sets a hall.
+// The routes by which a mentor sets a hall and players enter it.
+import codec
+import error
 import json { Json }
 import server/http { Created, Reply, Request, Response, SignedIn }
 import server/verbs { Verbs }
+import ./access { Participant, Role }
 import ./brief { Brief }
-import ./state { Hall, database }
+import ./state { Hall, Player, database }
 
 pub fn add_routes(edit router: http.Router<Text>) {
   router.with(http.Options { max_body: 256 << 10 }, group => group.write("POST /halls", create))
+  router.read("GET /halls", list)
+  router.read("GET /halls/:id", show)
+  router.write("DELETE /halls/:id", delete)
+  router.write("POST /entries", enter)
+}
+
+data HallView is Json { id: Text, role: Role, invitation: Text?, brief: Brief }
+
+fn view_for(who: Participant) -> HallView {
+  HallView { id: who.hall_id, role: who.role, invitation: who.invitation(), brief: who.hall.brief }
 }
 
 data NewHall is Json { brief: Brief }
-data HallView is Json { id: Text, brief: Brief }
 
 fn create(caller: SignedIn<Text>, request: Request, new: NewHall) -> Response {
   database.write(request, caller, (state, tx) => {
     id = tx.new_id()
-    state.halls.insert(id, Hall { mentor: tx.user_id, brief: new.brief })
-    Created(HallView { id, brief: new.brief }).respond()
+    invitation = codec.hex(Random.bytes(16))
+    state.halls.insert(id, Hall { mentor: tx.user_id, invitation, brief: new.brief })
+    tx.mark_response_secret()
+    Created(view_for(access.participant(state, tx.user_id, id))).respond()
+  })
+}
+
+data HallSummary { id: Text, role: Role, title: Text }
+data HallList is Json { halls: List<HallSummary> }
+
+// The quotas in `State.rules` keep this list short enough to send whole.
+fn list(caller: SignedIn<Text>, request: Request) -> HallList {
+  database.read(request, state => {
+    mentored = state.halls.all_with_key(it => it.mentor, caller.id).keys()
+    entered = state.players.all_with_key(it => it.member, caller.id).keys().map(((id, _)) => id)
+    halls = (mentored + entered).sorted().map(id => {
+      who = access.participant(state, caller.id, id)
+      HallSummary { id, role: who.role, title: who.hall.brief.title }
+    })
+
+    HallList { halls }
+  })
+}
+
+fn show(caller: SignedIn<Text>, request: Request, id: Str) -> HallView {
+  database.read(request, state => view_for(access.participant(state, caller.id, id)))
+}
+
+fn delete(caller: SignedIn<Text>, request: Request, id: Str) -> Response {
+  database.write(request, caller, (state, tx) => {
+    access.participant(state, tx.user_id, id).require_role(:mentor)
+    state.remove_hall(id)
+    http.empty(204)
+  })
+}
+
+type Invitation = Text where it.size <= 64
+data NewEntry is Json { invitation: Invitation }
+
+// Entering a hall a second time changes nothing.
+fn enter(caller: SignedIn<Text>, request: Request, new: NewEntry) -> Response {
+  database.write(request, caller, (state, tx) => {
+    id = access.invited_hall(state, tx.user_id, new.invitation)
+    is_new = not state.players.has((id, tx.user_id))
+    if is_new {
+      member = tx.members.get(tx.user_id) else fail error.new(401)
+      state.players.insert((id, tx.user_id), Player { name: member.name })
+    }
+
+    view = view_for(access.participant(state, tx.user_id, id))
+    http.json_of(if is_new { 201 } else { 200 }, view)
   })
 }

@@ -21,15 +21,22 @@ fn set_hall(mentor: TestClient, brief: Brief = small_brief()) -> Reply {
   mentor.post("/halls", json.object().put("brief", brief).finish())
 }
 
+fn enter(player: TestClient, hall: Reply) -> Reply {
+  player.post("/entries", json.object().put("invitation", hall.text_at("invitation")).finish())
+}
+
+fn path_of(hall: Reply) -> Text { "/halls/{hall.text_at("id")}" }
+
 test "a mentor sets a hall, and it outlasts a crash" with scenarios {
   with_server(() => {
     expect set_hall(anonymous()).status() == 401
-    hall = set_hall(sign_up("mia"))
+    mia = sign_up("mia")
+    hall = set_hall(mia)
     expect hall.status() == 201 and hall.int_at("brief.budget") == 100
 
     kill()
     start([])
-    expect scenarios.stored_rows("halls").size == 1
+    expect mia.get(path_of(hall)).json_at("brief") == json.encode(small_brief())
   })
 }
 
@@ -44,6 +51,34 @@ test "a budget is a whole number that isn't negative" with scenarios {
   })
 }
 
+test "a player enters by invitation, and isn't shown it" with scenarios {
+  with_server(() => {
+    (mia, ann) = (sign_up("mia"), sign_up("ann"))
+    hall = set_hall(mia)
+    expect ann.get(path_of(hall)).status() == 404
+    expect ann.post("/entries", `{"invitation":"a guess"}`).status() == 404
+    expect enter(mia, hall).status() == 403
+
+    expect enter(ann, hall).status() == 201
+    expect enter(ann, hall).status() == 200
+    seen = ann.get(path_of(hall))
+    expect seen.text_at("role") == "player" and not seen.contains(hall.text_at("invitation"))
+    expect ann.get("/halls").text_at("halls.0.title") == "The Corridor"
+    expect mia.get("/halls").text_at("halls.0.role") == "mentor"
+  })
+}
+
+test "only its mentor deletes a hall" with scenarios {
+  with_server(() => {
+    (mia, ann) = (sign_up("mia"), sign_up("ann"))
+    hall = set_hall(mia)
+    _ = enter(ann, hall)
+    expect ann.delete(path_of(hall)).status() == 403
+    expect mia.delete(path_of(hall)).status() == 204
+    expect ann.get("/halls").int_at("halls.size") == 0 and enter(ann, hall).status() == 404
+  })
+}
+
 test "an old session needs the password to delete the account" with scenarios {
   with_server(() => {
     ann = sign_up("ann")
@@ -53,16 +88,20 @@ test "an old session needs the password to delete the account" with scenarios {
   })
 }
 
-// A customer is a mentor with a hall.
+// A customer is a mentor with a hall and its player.
 fn set_up_customer(name: Str) -> Customer {
-  (mentor, spare) = (sign_up(name), log_in(name))
-  expect set_hall(mentor, Brief { ..small_brief(), title: "{name} hall" }).status() == 201
-  Customer { people: [mentor], leavers: [(spare, spare.new_request("POST", "/logout", ""))] }
+  (mentor, spare, player) = (sign_up(name), log_in(name), sign_up("{name}player"))
+  hall = set_hall(mentor, Brief { ..small_brief(), title: "{name} hall" })
+  expect enter(player, hall).status() == 201
+  Customer {
+    people: [mentor, player],
+    leavers: [(spare, spare.new_request("POST", "/logout", ""))],
+  }
 }
 
 test "each route keeps halls apart" with scenarios {
   set_time_limit(5m)
-  access_test.run(with_server, set_up_customer)
+  access_test.run(with_server, set_up_customer, [:shared_input("POST /entries", "invitation")])
 }
 
 test "no sequence of requests breaks a rule" (seed: request_search.Seed) with scenarios {

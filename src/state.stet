@@ -3,43 +3,93 @@ import server/saved_state { Tx }
 import server/store
 import ./brief { Brief }
 
-pub data Hall { mentor: Text, brief: Brief }
+pub data Hall { mentor: Text, invitation: Text, brief: Brief }
 
-pub data HallIndexes { mentor: store.Index<Text> }
+pub data HallIndexes { mentor: store.Index<Text>, invitation: store.Index<Text> }
 
 pub HallIndexes is store.Indexes<Text, Hall> {
-  fn add_keys(edit self, _id: Text, hall: Hall) { @mentor.add(hall.mentor) }
+  fn add_keys(edit self, _id: Text, hall: Hall) {
+    @mentor.add(hall.mentor)
+    @invitation.add_unique(hall.invitation)
+  }
 }
 
-pub type State { pub halls: store.Table<Text, Hall, store.InMemory, HallIndexes> = store.Table() }
+pub data Player { name: Text }
+
+// A hall's id and a member's.
+pub type PlayerKey = (Text, Text)
+
+pub data PlayerIndexes { member: store.Index<Text> }
+
+pub PlayerIndexes is store.Indexes<PlayerKey, Player> {
+  fn add_keys(edit self, key: PlayerKey, _player: Player) { @member.add(key.1) }
+}
+
+pub type State {
+  pub halls: store.Table<Text, Hall, store.InMemory, HallIndexes> = store.Table(),
+  pub players: store.Table<PlayerKey, Player, store.InMemory, PlayerIndexes> = store.Table(),
+}
+
 pub State is store.Tables
 
 pub const database = saved_state.Database<State>.new()
 
+pub fn State.remove_hall(edit self, id: Str) {
+  State { halls: _, players: _ } = self  // A new table won't compile until it's listed here.
+  for key in @players.all().under(id).keys() { @remove_player(key) }
+  @halls.remove(id)
+}
+
+fn State.remove_player(edit self, key: PlayerKey) { @players.remove(key) }
+
 // Deletes what a removed member leaves behind. The library calls it as that member.
 pub fn State.remove_member(edit self, edit tx: Tx, _member_id: Str) {
-  State { halls: _ } = self  // A new table won't compile until it's listed here.
-  for id in @halls.all_with_key(it => it.mentor, tx.user_id).keys() { @halls.remove(id) }
+  for id in @halls.all_with_key(it => it.mentor, tx.user_id).keys() { @remove_hall(id) }
+  for key in @players.all_with_key(it => it.member, tx.user_id).keys() { @remove_player(key) }
 }
 
 pub State is saved_state.Stored {
   keeps_members = true
 
   fn rules(before: State, after: State, edit tx: Tx) {
-    State { halls } = after  // A new table won't compile until it's listed here.
-
-    halls_are_fixed = halls.all_changes(before.halls, (_, was, now) => match (was, now) {
-      (some(old_hall), some(new_hall)) => new_hall == old_hall
-      (some(hall), none) | (none, some(hall)) => hall.mentor == tx.user_id
-      (none, none) => true
-    })
-
-    tx.guard_rule("only its mentor sets or removes a hall, and nobody edits it", halls_are_fixed)
-
-    tx.guard_rule(
-      "a mentor has at most 100 halls",
-      halls.count_by(it => it.mentor, tx.user_id) <= 100,
-      message: "You have 100 halls. Delete one first.",
-    )
+    State { halls: _, players: _ } = after  // A new table won't compile until it's listed here.
+    guard_halls(before, after, edit tx)
+    guard_players(before, after, edit tx)
   }
+}
+
+fn guard_halls(before: State, after: State, edit tx: Tx) {
+  halls_are_fixed = after.halls.all_changes(before.halls, (_, was, now) => match (was, now) {
+    (some(old_hall), some(new_hall)) => new_hall == old_hall
+    (some(hall), none) | (none, some(hall)) => hall.mentor == tx.user_id
+    (none, none) => true
+  })
+
+  tx.guard_rule("only its mentor sets or removes a hall, and nobody edits it", halls_are_fixed)
+
+  tx.guard_rule(
+    "a mentor has at most 100 halls",
+    after.halls.count_by(it => it.mentor, tx.user_id) <= 100,
+    message: "You have 100 halls. Delete one first.",
+  )
+}
+
+fn guard_players(before: State, after: State, edit tx: Tx) {
+  own_choice = after.players.all_changes(before.players, ((hall_id, member), _, now) => {
+    if after.halls.has(hall_id) { member == tx.user_id } else { now is none }
+  })
+
+  tx.guard_rule("players come and go by themselves, or go with their hall", own_choice)
+
+  has_room = after.players.all_changes(before.players, ((hall_id, _), _, _) => {
+    after.players.count_under(hall_id) <= 50
+  })
+
+  tx.guard_rule("a hall has at most 50 players", has_room, message: "This hall has 50 players.")
+
+  tx.guard_rule(
+    "a member plays in at most 1,000 halls",
+    after.players.count_by(it => it.member, tx.user_id) <= 1_000,
+    message: "You have entered 1,000 halls.",
+  )
 }

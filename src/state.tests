@@ -2,17 +2,28 @@
 // would notice if a rule were weakened or removed.
 import ./samples { small_brief }
 
-fn mias_hall() -> Hall { Hall { mentor: "mia", brief: small_brief() } }
+fn mias_hall() -> Hall {
+  Hall { mentor: "mia", invitation: "come", brief: small_brief() }
+}
 
+// Ann plays in Mia's hall.
 fn sample_state() -> State {
   var state = State {}
   state.halls.insert("h", mias_hall())
+  add_player(edit state, "h", "ann")
   state
+}
+
+fn add_player(edit state: State, hall_id: Str, name: Str) {
+  state.players.insert((hall_id, name), Player { name })
 }
 
 // Returns whether the rules let `user_id` make this edit to the sample state.
 fn is_allowed(user_id: Str, make_edit: fn(edit State)) -> Bool {
-  before = sample_state()
+  is_allowed_from(sample_state(), user_id, make_edit)
+}
+
+fn is_allowed_from(before: State, user_id: Str, make_edit: fn(edit State)) -> Bool {
   var after = copy before, tx = saved_state.fake_tx(user_id, Moment.epoch())
   make_edit(edit after)
   saved_state.run_rules(before, after, edit tx)
@@ -20,8 +31,8 @@ fn is_allowed(user_id: Str, make_edit: fn(edit State)) -> Bool {
 }
 
 test "only its mentor sets or removes a hall, and nobody edits it" {
-  expect is_allowed("mia", state => state.halls.remove("h"))
-  expect not is_allowed("bo", state => state.halls.remove("h"))
+  expect is_allowed("mia", state => state.remove_hall("h"))
+  expect not is_allowed("bo", state => state.remove_hall("h"))
   expect not is_allowed("bo", state => state.halls.insert("other", mias_hall()))
   expect not is_allowed("mia", state => _ = state.halls.update("h", it => it.brief.budget = 1))
 }
@@ -31,9 +42,32 @@ test "a mentor has at most 100 halls" {
   expect not is_allowed("mia", state => for i in 0..100 { state.halls.insert("{i}", mias_hall()) })
 }
 
+test "players come and go by themselves, or go with their hall" {
+  expect is_allowed("bo", state => add_player(edit state, "h", "bo"))
+  expect not is_allowed("ann", state => add_player(edit state, "h", "bo"))
+  expect not is_allowed("bo", state => add_player(edit state, "no such hall", "bo"))
+  expect is_allowed("ann", state => state.remove_player(("h", "ann")))
+  expect not is_allowed("bo", state => state.remove_player(("h", "ann")))
+}
+
+test "a hall has at most 50 players" {
+  players = each(49, 50)
+  var before = sample_state()
+  for i in 1..players { add_player(edit before, "h", "{i}") }
+  expect is_allowed_from(before, "bo", state => add_player(edit state, "h", "bo")) == (players < 50)
+}
+
+test "a member plays in at most 1,000 halls" {
+  halls = each(999, 1_000)
+  var before = sample_state()
+  for i in 0..halls { add_player(edit before, "{i}", "bo") }
+  expect is_allowed_from(before, "bo", state => add_player(edit state, "h", "bo"))
+    == (halls < 1_000)
+}
+
 test "a removed mentor's halls are deleted, and nobody else's are" {
   var state = sample_state(), tx = saved_state.fake_tx("mia", Moment.epoch())
-  state.halls.insert("other", Hall { ..mias_hall(), mentor: "max" })
+  state.halls.insert("other", Hall { ..mias_hall(), mentor: "max", invitation: "other" })
   state.remove_member(edit tx, "mia")
-  expect state.halls.all().keys() == ["other"]
+  expect state.halls.all().keys() == ["other"] and state.players.size() == 0
 }
