@@ -1,6 +1,6 @@
 // What a mentor sets: the room, the week's performers, and the limits that every player works to.
 import json { Json }
-import ./geometry { Point }
+import ./geometry { Point, Segment }
 
 pub const nights_in_week = 7
 
@@ -23,6 +23,8 @@ pub type MoveCount = Int where 1 <= it <= 24
 
 // `reflects_percent` is the share of the sound's energy that comes back off the wall.
 pub data Wall { name: Name, from: Point, to: Point, reflects_percent: Percent = 80 }
+
+pub fn Wall.segment(self) -> Segment { Segment { from: @from, to: @to } }
 
 pub data Seat { name: Name, at: Point }
 
@@ -52,4 +54,56 @@ pub data Brief is Json {
   price_per_meter: Prices,
   moves_per_day: MoveCount = 3,
   limits: Limits,
+}
+
+// Why a brief can't be played. `field` is the path of the part that's at fault.
+pub data Flaw { field: Text, reason: Literal }
+
+pub fn Brief.flaw(self) -> Flaw? {
+  for i in 0..@walls.size {
+    if @wall_flaw(i) is some(reason) { return Flaw { field: "walls[{i}]", reason } }
+  }
+
+  for i in 0..@seats.size {
+    if @seat_flaw(i) is some(reason) { return Flaw { field: "seats[{i}]", reason } }
+  }
+
+  for night, evening in @program {
+    for i in 0..evening.performers.size {
+      if @performer_flaw(evening, i) is some(reason) {
+        return Flaw { field: "program[{night}].performers[{i}]", reason }
+      }
+    }
+  }
+
+  none
+}
+
+fn Brief.wall_flaw(self, index: Size) -> Literal? {
+  (wall, earlier) = (@walls[index], @walls[..index])
+  if wall.from == wall.to { return "has no length" }
+  if earlier.any(other => other.name == wall.name) { return "has another wall's name" }
+
+  // Each would block the other's reflections.
+  if earlier.any(other => other.segment().overlaps(wall.segment())) { return "overlaps a wall" }
+  none
+}
+
+fn Brief.seat_flaw(self, index: Size) -> Literal? {
+  seat = @seats[index]
+  if @seats[..index].any(other => other.name == seat.name) { return "has another seat's name" }
+  if @is_by_a_wall(seat.at) { return "is within 50 cm of a wall" }
+  none
+}
+
+fn Brief.performer_flaw(self, evening: Evening, index: Size) -> Literal? {
+  (performer, earlier) = (evening.performers[index], evening.performers[..index])
+  if earlier.any(other => other.name == performer.name) { return "has another performer's name" }
+  if @is_by_a_wall(performer.at) { return "is within 50 cm of a wall" }
+  if @seats.any(seat => seat.at.crowds(performer.at)) { return "is within 50 cm of a seat" }
+  none
+}
+
+fn Brief.is_by_a_wall(self, point: Point) -> Bool {
+  @walls.any(wall => wall.segment().crowds(point))
 }

@@ -25,6 +25,10 @@ fn view_for(who: Participant) -> HallView {
 data NewHall is Json { brief: Brief }
 
 fn create(caller: SignedIn<Text>, request: Request, new: NewHall) -> Response {
+  if new.brief.flaw() is some(flaw) {
+    fail error.with_field(error.bad_request("{flaw.reason}"), "brief.{flaw.field}")
+  }
+
   database.write(request, caller, (state, tx) => {
     id = tx.new_id()
     invitation = codec.hex(Random.bytes(16))

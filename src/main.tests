@@ -51,6 +51,16 @@ test "a budget is a whole number that isn't negative" with scenarios {
   })
 }
 
+test "a hall that can't be played is refused, with the part that's at fault" with scenarios {
+  with_server(() => {
+    var brief = small_brief()
+    brief.seats[1].at = brief.walls[0].from
+    reply = set_hall(sign_up("mia"), brief)
+    expect reply.status() == 400 and reply.text_at("field") == "brief.seats[1]"
+    expect reply.contains("is within 50 cm of a wall")
+  })
+}
+
 test "a player enters by invitation, and isn't shown it" with scenarios {
   with_server(() => {
     (mia, ann) = (sign_up("mia"), sign_up("ann"))

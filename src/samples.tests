@@ -1,8 +1,12 @@
 // A small hall for tests, whose paths can be worked out by hand.
 import ./brief { Brief, Evening, Limits, Performer, Prices, Seat, Wall }
-import ./geometry { Coordinate, Point }
+import ./geometry { Coordinate, Point, Segment }
 
 pub fn point(x: Coordinate, y: Coordinate) -> Point { Point { x, y } }
+
+pub fn segment(x1: Coordinate, y1: Coordinate, x2: Coordinate, y2: Coordinate) -> Segment {
+  Segment { from: point(x1, y1), to: point(x2, y2) }
+}
 
 // A violin plays along the line y = 5 m, towards two seats and a back wall. The near seat hears an
 // echo off that wall, and the far seat hears too little.
