@@ -1,0 +1,95 @@
+// Finds every path of up to two bounces from a performer to a seat, by the method of mirror images.
+import ./brief { Percent }
+import ./geometry { Point, Segment }
+import ./rays { Image, Leg, Spot, are_on_one_side, beam_between, leg_from, mirrored, spot_at }
+
+// A wall or a panel. It blocks sound, and reflects it from both faces.
+pub data Surface { segment: Segment, reflects_percent: Percent }
+
+// `surface` is a position in the list of surfaces.
+pub data Bounce { surface: Size, at: Spot }
+
+pub type Route = direct | once(Bounce) | twice(Bounce, Bounce)
+
+pub fn Route.bounces(self) -> List<Bounce> {
+  match self {
+    :direct => []
+    :once(bounce) => [bounce]
+    :twice(first, second) => [first, second]
+  }
+}
+
+pub fn routes(surfaces: [Surface], source: Point, seat: Point) -> List<Route> {
+  var found = List<Route>()
+  if direct_obstacle(surfaces, source, seat) is none { found.push(:direct) }
+
+  seat_images = surfaces.map(surface => mirrored(seat, surface.segment))
+  for first, surface in surfaces {
+    source_image = mirrored(source, surface.segment)
+    if bounce_once(surfaces, source, seat, first, source_image) is some(route) { found.push(route) }
+    for second, seat_image in seat_images {
+      route = bounce_twice(surfaces, source, seat, first, second, source_image, seat_image)
+      found.push(route else continue)
+    }
+  }
+
+  found
+}
+
+// Returns the position of a surface that stands between the two points.
+pub fn direct_obstacle(surfaces: [Surface], source: Point, seat: Point) -> Size? {
+  leg = leg_from(source, spot_at(seat))
+  surfaces.find_where(surface => leg.touches(surface.segment))
+}
+
+fn bounce_once(
+  surfaces: [Surface],
+  source: Point,
+  seat: Point,
+  index: Size,
+  source_image: Image,
+) -> Route? {
+  mirror = surfaces[index]
+  if not mirror.returns(spot_at(source), spot_at(seat)) { return none }
+
+  at = try beam_between(source_image, rays.unmirrored(seat)).strikes(mirror.segment)
+  if not is_clear(surfaces, leg_from(source, at), index, index) { return none }
+  if not is_clear(surfaces, leg_from(seat, at), index, index) { return none }
+  :once(Bounce { surface: index, at })
+}
+
+// The middle leg lies on the line from the source's image in the first surface to the seat's image
+// in the second.
+fn bounce_twice(
+  surfaces: [Surface],
+  source: Point,
+  seat: Point,
+  first: Size,
+  second: Size,
+  source_image: Image,
+  seat_image: Image,
+) -> Route? {
+  beam = beam_between(source_image, seat_image)
+  middle = try beam.leg_across(surfaces[first].segment, surfaces[second].segment)
+  if not surfaces[first].returns(spot_at(source), middle.to) { return none }
+  if not surfaces[second].returns(middle.from, spot_at(seat)) { return none }
+
+  if not is_clear(surfaces, leg_from(source, middle.from), first, first) { return none }
+  if not is_clear(surfaces, middle, first, second) { return none }
+  if not is_clear(surfaces, leg_from(seat, middle.to), second, second) { return none }
+  :twice(Bounce { surface: first, at: middle.from }, Bounce { surface: second, at: middle.to })
+}
+
+// A surface only sends sound back to the side that it came from.
+fn Surface.returns(self, from: Spot, to: Spot) -> Bool {
+  @reflects_percent > 0 and are_on_one_side(from.across(@segment), to.across(@segment))
+}
+
+// Whether the leg touches nothing but the surfaces that it bounces off at its ends.
+fn is_clear(surfaces: [Surface], leg: Leg, own: Size, other_own: Size) -> Bool {
+  for index, surface in surfaces {
+    if index != own and index != other_own and leg.touches(surface.segment) { return false }
+  }
+
+  true
+}
