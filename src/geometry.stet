@@ -21,6 +21,11 @@ pub fn Point.crowds(self, other: Point) -> Bool {
 
 pub fn Segment.squared_length(self) -> Int { @from.squared_distance_to(@to) }
 
+// The length in meters, rounded up.
+pub fn Segment.started_meters(self) -> Int {
+  if @squared_length() == 0 { 0 } else { (@squared_length() - 1).isqrt() / 100 + 1 }
+}
+
 // How far the point is to one side of the segment's line, times the segment's length. It's zero on
 // the line, and has opposite signs on its two sides.
 pub fn Segment.across(self, point: Point) -> Int {

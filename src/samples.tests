@@ -1,11 +1,20 @@
 // A small hall for tests, whose paths can be worked out by hand.
 import ./brief { Brief, Evening, Limits, Performer, Prices, Seat, Wall }
 import ./geometry { Coordinate, Point, Segment }
+import ./layout { Panel }
 
 pub fn point(x: Coordinate, y: Coordinate) -> Point { Point { x, y } }
 
 pub fn segment(x1: Coordinate, y1: Coordinate, x2: Coordinate, y2: Coordinate) -> Segment {
   Segment { from: point(x1, y1), to: point(x2, y2) }
+}
+
+pub fn reflector(x1: Coordinate, y1: Coordinate, x2: Coordinate, y2: Coordinate) -> Panel {
+  Panel { kind: :reflector, from: point(x1, y1), to: point(x2, y2) }
+}
+
+pub fn absorber(x1: Coordinate, y1: Coordinate, x2: Coordinate, y2: Coordinate) -> Panel {
+  Panel { ..reflector(x1, y1, x2, y2), kind: :absorber }
 }
 
 // A violin plays along the line y = 5 m, towards two seats and a back wall. The near seat hears an

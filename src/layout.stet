@@ -1,0 +1,83 @@
+// A player's panels: what they cost, where they may stand, and how many may change in a day.
+import json { Json }
+import ./brief { Brief, Name, Percent, Prices }
+import ./geometry { Point, Segment }
+import ./rays { segments_touch }
+
+pub table Material | reflects_percent: Percent {
+  reflector        | 95
+  absorber         | 0
+}
+
+pub data Panel is Json { kind: Material, from: Point, to: Point }
+
+pub fn Panel.segment(self) -> Segment { Segment { from: @from, to: @to } }
+
+pub fn Panel.cost(self, prices: Prices) -> Int {
+  price = match @kind {
+    :reflector => prices.reflector
+    :absorber => prices.absorber
+  }
+
+  price * @segment().started_meters()
+}
+
+pub const max_panels = 24
+
+pub data Layout { panels: Map<Name, Panel> = Map() }
+
+pub fn Layout.cost(self, prices: Prices) -> Int { @panels.values().sum(it => it.cost(prices)) }
+
+// Counts the panels that were put up, moved or taken down. One that's back where it was is free.
+pub fn Layout.moves_since(self, earlier: Layout) -> Int {
+  put_up_or_moved = @panels.count((name, panel) => earlier.panels.get(name) != panel)
+  put_up_or_moved + earlier.panels.count((name, _) => not @panels.has(name))
+}
+
+// A wall, a seat or a night is given by its position in the brief.
+pub type Refusal =
+  | no_length
+  | touches_wall(Size)
+  | touches_panel
+  | crowds_seat(Size)
+  | crowds_performer(night: Size)
+  | too_many_panels
+  | over_budget(cost: Int)
+  | out_of_moves
+
+// Returns the layout with this panel under this name, or without the name if the panel is none.
+// `yesterday` is the layout that the last concert was played in.
+pub fn Layout.with_panel(
+  self,
+  name: Name,
+  panel: Panel?,
+  brief: Brief,
+  yesterday: Layout,
+) -> Layout {
+  var next = copy self
+  next.panels.retain((other, _) => other != name)
+  if panel is some(placed) {
+    if next.obstruction(placed.segment(), brief) is some(refusal) { fail refusal }
+    if next.panels.size >= max_panels { fail Refusal.too_many_panels }
+    next.panels[name] = placed
+  }
+
+  cost = next.cost(brief.price_per_meter)
+  if cost > brief.budget { fail Refusal.over_budget(cost) }
+  if next.moves_since(yesterday) > brief.moves_per_day { fail Refusal.out_of_moves }
+  next
+}
+
+fn Layout.obstruction(self, panel: Segment, brief: Brief) -> Refusal? {
+  if panel.from == panel.to { return :no_length }
+  if brief.walls.find_where(it => segments_touch(panel, it.segment())) is some(wall) {
+    return :touches_wall(wall)
+  }
+
+  if @panels.any((_, other) => segments_touch(panel, other.segment())) { return :touches_panel }
+  if brief.seats.find_where(it => panel.crowds(it.at)) is some(seat) { return :crowds_seat(seat) }
+
+  // A panel stays up until it's moved, so it has to suit every evening of the week.
+  night = try brief.program.find_where(evening => evening.performers.any(it => panel.crowds(it.at)))
+  :crowds_performer(night)
+}
