@@ -31,12 +31,12 @@ pub fn Participant.invitation(self) -> Text? {
   if @role is :mentor { @hall.invitation } else { none }
 }
 
-// Returns the id of the hall that this invitation lets the member join.
-pub fn invited_hall(state: State, member_id: Str, invitation: Str) -> Text {
+// Returns the hall that this invitation lets the member enter, and its id.
+pub fn invited_hall(state: State, member_id: Str, invitation: Str) -> (Text, Hall) {
   (id, hall) = error.found(state.halls.find(it => it.invitation, invitation))
   if hall.mentor == member_id {
     fail error.forbidden("a mentor can't compete in their own hall", code: "wrong_role")
   }
 
-  id
+  (id, hall)
 }

@@ -5,8 +5,9 @@ import json { Json }
 import server/http { Created, Reply, Request, Response, SignedIn }
 import server/verbs { Verbs }
 import ./access { Participant, Role }
-import ./brief { Brief }
+import ./brief { Brief, nights_in_week }
 import ./state { Hall, Player, database }
+import ./week { Week }
 
 pub fn add_routes(edit router: http.Router<Text>) {
   router.with(http.Options { max_body: 256 << 10 }, group => group.write("POST /halls", create))
@@ -16,13 +17,26 @@ pub fn add_routes(edit router: http.Router<Text>) {
   router.write("POST /entries", enter)
 }
 
-data HallView is Json { id: Text, role: Role, invitation: Text?, brief: Brief }
-
-fn view_for(who: Participant) -> HallView {
-  HallView { id: who.hall_id, role: who.role, invitation: who.invitation(), brief: who.hall.brief }
+data HallView is Json {
+  id: Text,
+  role: Role,
+  invitation: Text?,
+  concerts: List<Moment>,
+  brief: Brief,
 }
 
-data NewHall is Json { brief: Brief }
+fn view_for(who: Participant) -> HallView {
+  concerts = List.filled_by(nights_in_week, i => who.hall.week.time_of(i + 1))
+  HallView {
+    id: who.hall_id,
+    role: who.role,
+    invitation: who.invitation(),
+    concerts,
+    brief: who.hall.brief,
+  }
+}
+
+data NewHall is Json { brief: Brief, first_concert: Moment? }
 
 fn create(caller: SignedIn<Text>, request: Request, new: NewHall) -> Response {
   if new.brief.flaw() is some(flaw) {
@@ -30,12 +44,21 @@ fn create(caller: SignedIn<Text>, request: Request, new: NewHall) -> Response {
   }
 
   database.write(request, caller, (state, tx) => {
+    week = week_from(new.first_concert else (tx.now + 24h), tx.now)
     id = tx.new_id()
     invitation = codec.hex(Random.bytes(16))
-    state.halls.insert(id, Hall { mentor: tx.user_id, invitation, brief: new.brief })
+    state.halls.insert(id, Hall { mentor: tx.user_id, invitation, brief: new.brief, week })
     tx.mark_response_secret()
     Created(view_for(access.participant(state, tx.user_id, id))).respond()
   })
+}
+
+fn week_from(first_concert: Moment, now: Moment) -> Week {
+  if not (now < first_concert <= now + 24h * 366) {
+    fail error.with_field(error.bad_request("must be in the coming year"), "first_concert")
+  }
+
+  Week { first_concert }
 }
 
 data HallSummary { id: Text, role: Role, title: Text }
@@ -73,11 +96,12 @@ data NewEntry is Json { invitation: Invitation }
 // Entering a hall a second time changes nothing.
 fn enter(caller: SignedIn<Text>, request: Request, new: NewEntry) -> Response {
   database.write(request, caller, (state, tx) => {
-    id = access.invited_hall(state, tx.user_id, new.invitation)
+    (id, hall) = access.invited_hall(state, tx.user_id, new.invitation)
     is_new = not state.players.has((id, tx.user_id))
     if is_new {
       member = tx.members.get(tx.user_id) else fail error.new(401)
-      state.players.insert((id, tx.user_id), Player { name: member.name })
+      player = Player { name: member.name, first_night: hall.open_night(tx.now) }
+      state.players.insert((id, tx.user_id), player)
     }
 
     view = view_for(access.participant(state, tx.user_id, id))

@@ -61,6 +61,30 @@ test "a hall that can't be played is refused, with the part that's at fault" wit
   })
 }
 
+test "the concerts are a day apart, from a time in the coming year" with scenarios {
+  with_server(() => {
+    mia = sign_up("mia")
+    expect set_hall(mia).text_at("concerts.0").starts_with("2027-03-02T09:00")
+    body = json.object().put("brief", small_brief()).put("first_concert", "WHEN").finish()
+    hall = mia.post("/halls", body.replace("WHEN", "2027-03-01T20:00:00+01:00"))
+    expect hall.text_at("concerts.6").starts_with("2027-03-07T19:00:00")
+    for time in ["2027-03-01T08:00:00Z", "2029-03-01T19:00:00Z", "tonight"] {
+      expect mia.post("/halls", body.replace("WHEN", time)).text_at("field") == "first_concert"
+    }
+  })
+}
+
+test "a player may enter until the last concert begins" with scenarios {
+  with_server(() => {
+    (mia, ann, bo) = (sign_up("mia"), sign_up("ann"), sign_up("bo"))
+    hall = set_hall(mia)
+    wait(7 * day - 1m)
+    expect enter(ann, hall).status() == 201
+    wait(1m)
+    expect enter(bo, hall).text_at("error") == "week_over" and enter(ann, hall).status() == 200
+  })
+}
+
 test "a player enters by invitation, and isn't shown it" with scenarios {
   with_server(() => {
     (mia, ann) = (sign_up("mia"), sign_up("ann"))
@@ -101,7 +125,9 @@ test "an old session needs the password to delete the account" with scenarios {
 // A customer is a mentor with a hall and its player.
 fn set_up_customer(name: Str) -> Customer {
   (mentor, spare, player) = (sign_up(name), log_in(name), sign_up("{name}player"))
-  hall = set_hall(mentor, Brief { ..small_brief(), title: "{name} hall" })
+  brief = Brief { ..small_brief(), title: "{name} hall" }
+  body = json.object().put("brief", brief).put("first_concert", "2027-03-01T19:00:00Z").finish()
+  hall = mentor.post("/halls", body)
   expect enter(player, hall).status() == 201
   Customer {
     people: [mentor, player],

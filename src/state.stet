@@ -1,9 +1,16 @@
 // The stored data, and the rules that every change to it has to pass.
+import error
 import server/saved_state { Tx }
 import server/store
 import ./brief { Brief }
+import ./week { Night, Week }
 
-pub data Hall { mentor: Text, invitation: Text, brief: Brief }
+pub data Hall { mentor: Text, invitation: Text, brief: Brief, week: Week }
+
+// Fails once the week is over.
+pub fn Hall.open_night(self, now: Moment) -> Night {
+  @week.open_night(now) else fail error.conflict("the last concert has begun", code: "week_over")
+}
 
 pub data HallIndexes { mentor: store.Index<Text>, invitation: store.Index<Text> }
 
@@ -14,7 +21,8 @@ pub HallIndexes is store.Indexes<Text, Hall> {
   }
 }
 
-pub data Player { name: Text }
+// `first_night` is the first concert that began after they entered.
+pub data Player { name: Text, first_night: Night }
 
 // A hall's id and a member's.
 pub type PlayerKey = (Text, Text)

@@ -3,7 +3,12 @@
 import ./samples { small_brief }
 
 fn mias_hall() -> Hall {
-  Hall { mentor: "mia", invitation: "come", brief: small_brief() }
+  Hall {
+    mentor: "mia",
+    invitation: "come",
+    brief: small_brief(),
+    week: Week { first_concert: Moment.epoch() + 1h },
+  }
 }
 
 // Ann plays in Mia's hall.
@@ -15,7 +20,7 @@ fn sample_state() -> State {
 }
 
 fn add_player(edit state: State, hall_id: Str, name: Str) {
-  state.players.insert((hall_id, name), Player { name })
+  state.players.insert((hall_id, name), Player { name, first_night: 1 })
 }
 
 // Returns whether the rules let `user_id` make this edit to the sample state.
