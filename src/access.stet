@@ -1,6 +1,9 @@
 // Who may see and do what. Handlers reach a hall only through these functions.
 import error
-import ./state { Hall, State }
+import server/http
+import server/private_rows { Reader }
+import ./plan { Plan }
+import ./state { Hall, Player, PlayerKey, State }
 
 pub type Role = mentor | player
 
@@ -39,4 +42,42 @@ pub fn invited_hall(state: State, member_id: Str, invitation: Str) -> (Text, Hal
   }
 
   (id, hall)
+}
+
+// Leave to read one player's work in one hall.
+pub check Work {
+  pub readonly key: PlayerKey,
+  pub readonly hall: Hall,
+  player: Player,
+  reader: Reader,
+}
+
+// A mentor says whose work they want to see, as in ?player=ann.
+pub data Whose is http.Query { player: Text? }
+
+// A player may read their own work, and a mentor that of anyone in their hall.
+pub fn work(state: State, member_id: Str, hall_id: Str, whose: Whose) -> Work {
+  who = participant(state, member_id, hall_id)
+  key: PlayerKey = match whose.player {
+    some(name) => {
+      who.require_role(:mentor)
+      players = state.players.all().under(hall_id).to_list()
+      error.found(players.first_where(((_, player)) => player.name == name)).0
+    }
+    none => {
+      who.require_role(:player)
+      (hall_id, member_id)
+    }
+  }
+
+  player = error.found(state.players.get(key))
+  Work { key, hall: who.hall, player, reader: private_rows.read_as(key.1) }
+}
+
+pub fn own_work(state: State, member_id: Str, hall_id: Str) -> Work {
+  work(state, member_id, hall_id, Whose { player: none })
+}
+
+pub fn Work.plan(self) -> Plan {
+  @player.plan.read(@reader) else panic("a player owns their plan")
 }

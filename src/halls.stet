@@ -3,9 +3,11 @@ import codec
 import error
 import json { Json }
 import server/http { Created, Reply, Request, Response, SignedIn }
+import server/private_rows { Private }
 import server/verbs { Verbs }
 import ./access { Participant, Role }
 import ./brief { Brief, nights_in_week }
+import ./plan { Plan }
 import ./state { Hall, Player, database }
 import ./week { Week }
 
@@ -100,7 +102,12 @@ fn enter(caller: SignedIn<Text>, request: Request, new: NewEntry) -> Response {
     is_new = not state.players.has((id, tx.user_id))
     if is_new {
       member = tx.members.get(tx.user_id) else fail error.new(401)
-      player = Player { name: member.name, first_night: hall.open_night(tx.now) }
+      player = Player {
+        name: member.name,
+        first_night: hall.open_night(tx.now),
+        plan: Private(tx.user_id, Plan {}),
+      }
+
       state.players.insert((id, tx.user_id), player)
     }
 

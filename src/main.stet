@@ -9,14 +9,21 @@ import server/auth
 import server/config
 import server/http
 import server/members
+import server/private_rows
 import server/saved_state
+import ./access
 import ./accounts
 import ./halls
+import ./panels
 import ./state { database }
+
+// A player's panels can only be read through the check of who is asking.
+claim never uses private_rows.read_as except [access.work]
 
 fn add_routes(edit router: http.Router<Text>) {
   accounts.add_routes(edit router)
   halls.add_routes(edit router)
+  panels.add_routes(edit router)
   router.health("/healthz", () => true)
 }
 

@@ -1,10 +1,12 @@
 // These tests run the real server on a simulated network, disk and clock.
 import json
+import tasks
 import server/access_test { Customer }
 import server/request_search
 import server/scenarios { Reply, TestClient, anonymous, as_user, day, kill, start, wait }
 import ./brief { Brief }
-import ./samples { small_brief }
+import ./layout { Panel }
+import ./samples { absorber, reflector, small_brief }
 
 fn with_server(scenario: fn()) { scenarios.run(main, scenario) }
 
@@ -26,6 +28,20 @@ fn enter(player: TestClient, hall: Reply) -> Reply {
 }
 
 fn path_of(hall: Reply) -> Text { "/halls/{hall.text_at("id")}" }
+
+fn put_up(player: TestClient, hall: Reply, name: Str, panel: Panel) -> Reply {
+  player.put("{path_of(hall)}/panels/{name}", json.encode(panel))
+}
+
+// Ann and Bo play in Mia's hall, whose first concert is a day away.
+data Game { mia: TestClient, ann: TestClient, bo: TestClient, hall: Reply }
+
+fn new_game(brief: Brief = small_brief()) -> Game {
+  (mia, ann, bo) = (sign_up("mia"), sign_up("ann"), sign_up("bo"))
+  hall = set_hall(mia, brief)
+  expect enter(ann, hall).status() == 201 and enter(bo, hall).status() == 201
+  Game { mia, ann, bo, hall }
+}
 
 test "a mentor sets a hall, and it outlasts a crash" with scenarios {
   with_server(() => {
@@ -113,6 +129,53 @@ test "only its mentor deletes a hall" with scenarios {
   })
 }
 
+test "a player spends their budget and their moves" with scenarios {
+  with_server(() => {
+    Game { ann, hall, .. } = new_game()
+    first = put_up(ann, hall, "a", reflector(0, 0, 800, 0))
+    expect first.int_at("budget_left") == 20 and first.int_at("moves_left") == 1
+    expect put_up(ann, hall, "b", reflector(0, 9, 201, 9)).text_at("error") == "over_budget"
+    expect put_up(ann, hall, "b", absorber(9, 0, 9, 9)).text_at("error") == "in_the_way"
+    expect put_up(ann, hall, "b", absorber(0, 9, 9, 9)).int_at("cost") == 85
+    expect put_up(ann, hall, "c", absorber(0, 19, 9, 19)).text_at("error") == "out_of_moves"
+
+    wait(day)
+    expect ann.delete("{path_of(hall)}/panels/a").int_at("cost") == 5
+    expect put_up(ann, hall, "c", absorber(0, 19, 9, 19)).int_at("night") == 2
+
+    wait(6 * day)
+    expect ann.delete("{path_of(hall)}/panels/b").text_at("error") == "week_over"
+    last = ann.get("{path_of(hall)}/panels")
+    expect last.int_at("panels.c.to.y") == 19 and last.int_at("moves_left") == 0
+  })
+}
+
+test "panels that are sent at once can't beat the budget or the moves" with scenarios {
+  with_server(() => {
+    Game { ann, hall, .. } = new_game()
+    (length, fitting) = each((600, 1), (100, 2))
+    statuses =
+      tasks.map_index(5, i => put_up(ann, hall, "p{i}", reflector(0, i, length, i)).status())
+    expect statuses.count(it => it == 200) == fitting
+      and statuses.count(it => it == 409) == 5 - fitting
+    expect ann.get("{path_of(hall)}/panels").int_at("cost") == fitting * length / 10
+  })
+}
+
+test "a mentor sees a player's panels, and a rival doesn't" with scenarios {
+  with_server(() => {
+    Game { mia, ann, bo, hall } = new_game()
+    _ = put_up(ann, hall, "secret", reflector(0, 0, 800, 0))
+    expect mia.get("{path_of(hall)}/panels?player=ann").contains("secret")
+    expect mia.get("{path_of(hall)}/panels?player=cy").status() == 404
+    expect put_up(mia, hall, "a", reflector(0, 9, 9, 9)).status() == 403
+
+    expect bo.get("{path_of(hall)}/panels?player=ann").status() == 403
+    expect bo.delete("{path_of(hall)}/panels/secret?player=ann").json_at("panels") == "\{}"
+    expect ann.get("{path_of(hall)}/panels").contains("secret")
+  })
+}
+
 test "an old session needs the password to delete the account" with scenarios {
   with_server(() => {
     ann = sign_up("ann")
@@ -129,15 +192,23 @@ fn set_up_customer(name: Str) -> Customer {
   body = json.object().put("brief", brief).put("first_concert", "2027-03-01T19:00:00Z").finish()
   hall = mentor.post("/halls", body)
   expect enter(player, hall).status() == 201
+  expect put_up(player, hall, "{name}panel", reflector(0, 0, 100, 0)).status() == 200
+  expect mentor.get("{path_of(hall)}/panels?player={name}player").status() == 200
   Customer {
     people: [mentor, player],
     leavers: [(spare, spare.new_request("POST", "/logout", ""))],
   }
 }
 
+// If it may set new halls, the test tries to put up panels in ones that nobody has entered. So
+// those two routes take turns.
 test "each route keeps halls apart" with scenarios {
   set_time_limit(5m)
-  access_test.run(with_server, set_up_customer, [:shared_input("POST /entries", "invitation")])
+  resting = each("POST /halls", "PUT /halls/:id/panels/:name")
+  access_test.run(with_server, set_up_customer, [
+    :shared_input("POST /entries", "invitation"),
+    :untested(resting),
+  ])
 }
 
 test "no sequence of requests breaks a rule" (seed: request_search.Seed) with scenarios {

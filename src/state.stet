@@ -1,8 +1,10 @@
 // The stored data, and the rules that every change to it has to pass.
 import error
+import server/private_rows { Private }
 import server/saved_state { Tx }
 import server/store
 import ./brief { Brief }
+import ./plan { Plan }
 import ./week { Night, Week }
 
 pub data Hall { mentor: Text, invitation: Text, brief: Brief, week: Week }
@@ -22,7 +24,7 @@ pub HallIndexes is store.Indexes<Text, Hall> {
 }
 
 // `first_night` is the first concert that began after they entered.
-pub data Player { name: Text, first_night: Night }
+pub data Player { name: Text, first_night: Night, plan: Private<Plan> }
 
 // A hall's id and a member's.
 pub type PlayerKey = (Text, Text)

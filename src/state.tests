@@ -20,7 +20,11 @@ fn sample_state() -> State {
 }
 
 fn add_player(edit state: State, hall_id: Str, name: Str) {
-  state.players.insert((hall_id, name), Player { name, first_night: 1 })
+  state.players.insert((hall_id, name), Player {
+    name,
+    first_night: 1,
+    plan: Private(name, Plan {}),
+  })
 }
 
 // Returns whether the rules let `user_id` make this edit to the sample state.

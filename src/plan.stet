@@ -1,0 +1,25 @@
+// Where one player's panels stand on each night of the week.
+import ./brief { Brief, Name, nights_in_week }
+import ./layout { Layout, Panel }
+import ./week { Night }
+
+// Panels stay up, so the nights still to come all have the latest layout. A concert that's traced
+// late therefore needs no snapshot.
+pub data Plan { layouts: Layouts = List.filled(nights_in_week, Layout {}) }
+
+pub type Layouts = List<Layout> where it.size == nights_in_week
+
+pub fn Plan.on(self, night: Night) -> Layout { @layouts[night - 1] }
+
+// The hall is bare before the first night.
+pub fn Plan.before(self, night: Night) -> Layout {
+  if night == 1 { Layout {} } else { @on(night - 1) }
+}
+
+pub fn Plan.moves_for(self, night: Night) -> Int { @on(night).moves_since(@before(night)) }
+
+// Puts the panel up from this night on, or takes it down if it's none.
+pub fn Plan.set_panel(edit self, night: Night, name: Name, panel: Panel?, brief: Brief) {
+  layout = @on(night).with_panel(name, panel, brief, @before(night))
+  for index in night - 1..nights_in_week { @layouts[index] = layout }
+}
