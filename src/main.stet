@@ -17,8 +17,8 @@ import ./halls
 import ./panels
 import ./state { database }
 
-// A player's panels can only be read through the check of who is asking.
-claim never uses private_rows.read_as except [access.work]
+// A player's panels can only be read through the check of who is asking, or by the stored rules.
+claim never uses private_rows.read_as except [access.work, state.State.rules]
 
 fn add_routes(edit router: http.Router<Text>) {
   accounts.add_routes(edit router)

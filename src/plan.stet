@@ -23,3 +23,17 @@ pub fn Plan.set_panel(edit self, night: Night, name: Name, panel: Panel?, brief:
   layout = @on(night).with_panel(name, panel, brief, @before(night))
   for index in night - 1..nights_in_week { @layouts[index] = layout }
 }
+
+pub fn Plan.is_within_budget(self, brief: Brief) -> Bool {
+  @layouts.all(layout => layout.cost(brief.price_per_meter) <= brief.budget)
+}
+
+pub fn Plan.is_within_moves(self, brief: Brief) -> Bool {
+  every night in 1..=nights_in_week { @moves_for(night) <= brief.moves_per_day }
+}
+
+// Whether the two have the same panels before the open night, or all week if there's none.
+pub fn Plan.agrees_before(self, other: Plan, open_night: Night?) -> Bool {
+  closed = if open_night is some(night) { night - 1 } else { nights_in_week }
+  @layouts[..closed] == other.layouts[..closed]
+}

@@ -1,6 +1,6 @@
 // The stored data, and the rules that every change to it has to pass.
 import error
-import server/private_rows { Private }
+import server/private_rows { Private, Reader }
 import server/saved_state { Tx }
 import server/store
 import ./brief { Brief }
@@ -65,6 +65,7 @@ pub State is saved_state.Stored {
     State { halls: _, players: _ } = after  // A new table won't compile until it's listed here.
     guard_halls(before, after, edit tx)
     guard_players(before, after, edit tx)
+    guard_plans(before, after, private_rows.read_as(tx.user_id), edit tx)
   }
 }
 
@@ -102,4 +103,36 @@ fn guard_players(before: State, after: State, edit tx: Tx) {
     after.players.count_by(it => it.member, tx.user_id) <= 1_000,
     message: "You have entered 1,000 halls.",
   )
+}
+
+fn guard_plans(before: State, after: State, reader: Reader, edit tx: Tx) {
+  within_budget =
+    all_plan_edits(before, after, reader, (hall, _, plan) => plan.is_within_budget(hall.brief))
+  tx.guard_rule("a player's panels cost no more than the budget", within_budget)
+
+  within_moves =
+    all_plan_edits(before, after, reader, (hall, _, plan) => plan.is_within_moves(hall.brief))
+  tx.guard_rule("a player makes no more moves in a day than the mentor allows", within_moves)
+
+  past_is_fixed = all_plan_edits(before, after, reader, (hall, old_plan, plan) => {
+    plan.agrees_before(old_plan, hall.week.open_night(tx.now))
+  })
+
+  tx.guard_rule("a night's panels can't change once its concert has begun", past_is_fixed)
+}
+
+// Tests the plan of each player who was added or edited, as it was and as it is.
+fn all_plan_edits(
+  before: State,
+  after: State,
+  reader: Reader,
+  rule: fn(Hall, Plan, Plan) -> Bool,
+) -> Bool {
+  after.players.all_changes(before.players, ((hall_id, _), was, now) => {
+    player = now else return true
+    hall = after.halls.get(hall_id) else return false
+    plan = player.plan.read(reader) else return false
+    old_player = was else return rule(hall, Plan {}, plan)
+    old_player.plan.read(reader) is some(old_plan) and rule(hall, old_plan, plan)
+  })
 }

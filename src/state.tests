@@ -1,6 +1,8 @@
 // These tests break each rule in `State.rules` on purpose. The routes never do, so nothing else
 // would notice if a rule were weakened or removed.
-import ./samples { small_brief }
+import ./brief { Name }
+import ./layout { Layout, Panel }
+import ./samples { reflector, small_brief }
 
 fn mias_hall() -> Hall {
   Hall {
@@ -72,6 +74,35 @@ test "a member plays in at most 1,000 halls" {
   for i in 0..halls { add_player(edit before, "{i}", "bo") }
   expect is_allowed_from(before, "bo", state => add_player(edit state, "h", "bo"))
     == (halls < 1_000)
+}
+
+// Returns whether the rules let Ann's panels be these, from this night on.
+fn may_stand(before: State, night: Night, panels: [Panel]) -> Bool {
+  layout = Layout { panels: Map.of(panels, it => (Name("{it.from.y}"), it)) }
+  plan = Plan { layouts: List.filled_by(7, i => if i + 1 < night { Layout {} } else { layout }) }
+  is_allowed_from(before, "ann", state => {
+    _ = state.players.update(("h", "ann"), it => it.plan = Private("ann", plan))
+  })
+}
+
+test "a player's panels cost no more than the budget" {
+  night = each(1, 7)
+  expect may_stand(sample_state(), night, [reflector(0, 0, 1000, 0)])
+  expect not may_stand(sample_state(), night, [reflector(0, 0, 1001, 0)])
+}
+
+test "a player makes no more moves in a day than the mentor allows" {
+  night = each(1, 7)
+  panels = List.filled_by(3, y => reflector(0, y, 9, y))
+  expect may_stand(sample_state(), night, panels[..2])
+  expect not may_stand(sample_state(), night, panels)
+}
+
+test "a night's panels can't change once its concert has begun" {
+  (begun, night) = (each(1, 2, 7), each(1, 2, 3, 7))
+  var before = sample_state()
+  _ = before.halls.update("h", it => it.week.first_concert = Moment.epoch() - 24h * (begun - 1))
+  expect may_stand(before, night, [reflector(0, 0, 9, 0)]) == (night > begun)
 }
 
 test "a removed mentor's halls are deleted, and nobody else's are" {
