@@ -1,6 +1,4 @@
-import ./samples { absorber, point, reflector, small_brief }
-
-fn layout_of(panels: [(Name, Panel)]) -> Layout { Layout { panels: Map.of_pairs(panels) } }
+import ./samples { absorber, layout_of, point, reflector, small_brief }
 
 fn first_panel(panel: Panel, brief: Brief = small_brief()) -> Layout {
   Layout {}.with_panel("a", panel, brief, Layout {})

@@ -1,7 +1,7 @@
 // A small hall for tests, whose paths can be worked out by hand.
-import ./brief { Brief, Evening, Limits, Performer, Prices, Seat, Wall }
+import ./brief { Brief, Evening, Limits, Name, Performer, Prices, Seat, Wall }
 import ./geometry { Coordinate, Point, Segment }
-import ./layout { Panel }
+import ./layout { Layout, Panel }
 
 pub fn point(x: Coordinate, y: Coordinate) -> Point { Point { x, y } }
 
@@ -16,6 +16,8 @@ pub fn reflector(x1: Coordinate, y1: Coordinate, x2: Coordinate, y2: Coordinate)
 pub fn absorber(x1: Coordinate, y1: Coordinate, x2: Coordinate, y2: Coordinate) -> Panel {
   Panel { ..reflector(x1, y1, x2, y2), kind: :absorber }
 }
+
+pub fn layout_of(panels: [(Name, Panel)]) -> Layout { Layout { panels: Map.of_pairs(panels) } }
 
 // A violin plays along the line y = 5 m, towards two seats and a back wall. The near seat hears an
 // echo off that wall, and the far seat hears too little.
