@@ -1,0 +1,68 @@
+// Judges what each seat hears by the mentor's limits.
+import json { Json }
+import ./brief { Brief, Decibels, Limits, Milliseconds, Name }
+import ./layout { Layout }
+import ./sound { Arrival, Hearing, Part, Room, Stop }
+import ./week { Night }
+
+// A complaint's path runs from the performer that it's about to the seat.
+pub type Complaint = silence(Silence) | weak(Weak) | echo(Echo)
+pub Complaint is Json { tag = :member("problem") }
+
+// No path reaches the seat. This one is the straight line that was blocked.
+pub data Silence { blocked_by: Part?, path: List<Stop> }
+
+// The level is that of all the early sound, and the path is the one that brought the most.
+pub data Weak { level_db: Decibels, blocked_by: Part?, path: List<Stop> }
+
+// The loudest of `count` echoes.
+pub data Echo { delay_ms: Milliseconds, level_db: Decibels, count: Size, path: List<Stop> }
+
+pub fn Complaint.path(self) -> List<Stop> {
+  match self {
+    :silence(silence) => silence.path
+    :weak(weak) => weak.path
+    :echo(echo) => echo.path
+  }
+}
+
+pub data SeatReport is Json { seat: Name, complaints: List<Complaint> }
+pub data Report { seats: List<SeatReport> }
+
+pub fn listen(brief: Brief, layout: Layout, night: Night) -> Report {
+  room = Room(brief, layout)
+  performers = brief.program[night - 1].performers
+  seats = brief.seats.map(seat => SeatReport {
+    seat: seat.name,
+    complaints: performers.flat_map(it => complaints(room.hear(it, seat), brief.limits)),
+  })
+
+  Report { seats }
+}
+
+fn complaints(hearing: Hearing, limits: Limits) -> List<Complaint> {
+  if hearing.arrivals.is_empty() {
+    return [:silence(Silence { blocked_by: hearing.blocked_by, path: hearing.straight_line })]
+  }
+
+  var found = List<Complaint>()
+  if weakness(hearing, limits) is some(weak) { found.push(:weak(weak)) }
+  if loudest_echo(hearing.arrivals, limits) is some(echo) { found.push(:echo(echo)) }
+  found
+}
+
+// Late sound doesn't make up for weak sound, or an echo would count as a cure.
+fn weakness(hearing: Hearing, limits: Limits) -> Weak? {
+  early = hearing.arrivals.filter(it => it.delay_ms <= limits.echo_after_ms)
+  loudest = early.max_by(it => it.level_db) else panic("the first sound has no delay")
+  level_db = sound.combined_level(early)
+  if level_db >= limits.weak_below_db { return none }
+  Weak { level_db, blocked_by: hearing.blocked_by, path: loudest.path }
+}
+
+fn loudest_echo(arrivals: [Arrival], limits: Limits) -> Echo? {
+  echoes =
+    arrivals.filter(it => it.delay_ms > limits.echo_after_ms and it.level_db > limits.echo_above_db)
+  Arrival { delay_ms, level_db, path } = try echoes.max_by(it => it.level_db)
+  Echo { delay_ms, level_db, count: echoes.size, path }
+}
