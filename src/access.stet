@@ -2,8 +2,10 @@
 import error
 import server/http
 import server/private_rows { Reader }
+import ./audience { Report }
 import ./plan { Plan }
 import ./state { Hall, Player, PlayerKey, State }
+import ./week { Night }
 
 pub type Role = mentor | player
 
@@ -80,4 +82,14 @@ pub fn own_work(state: State, member_id: Str, hall_id: Str) -> Work {
 
 pub fn Work.plan(self) -> Plan {
   @player.plan.read(@reader) else panic("a player owns their plan")
+}
+
+pub fn Work.report(self, state: State, night: Night) -> Report {
+  if night < @player.first_night {
+    fail error.new(404, "the player entered after that concert", code: "missed")
+  }
+
+  stored = state.reports.get((@key.0, @key.1, night))
+    else fail error.new(404, "that concert hasn't been played yet", code: "not_yet")
+  stored.read(@reader) else panic("a player owns their reports")
 }

@@ -11,19 +11,22 @@ import server/http
 import server/members
 import server/private_rows
 import server/saved_state
+import server/saved_state_disk
 import ./access
 import ./accounts
+import ./concerts
 import ./halls
 import ./panels
 import ./state { database }
 
-// A player's panels can only be read through the check of who is asking, or by the stored rules.
+// A player's panels and reports are only read after a check of who is asking, or by stored rules.
 claim never uses private_rows.read_as except [access.work, state.State.rules]
 
 fn add_routes(edit router: http.Router<Text>) {
   accounts.add_routes(edit router)
   halls.add_routes(edit router)
   panels.add_routes(edit router)
+  concerts.add_routes(edit router)
   router.health("/healthz", () => true)
 }
 
@@ -44,7 +47,7 @@ fn main() {
 
   // Check the settings first, since opening the data may upgrade it, and that can't be undone.
   http_config.validate(host)
-  with saved_state.Store = database.open() {
+  with saved_state.Store = saved_state_disk.open(database) {
     cores.each(config.core_count(port), _ => {
       http.serve(
         host,

@@ -3,7 +3,9 @@ import json
 import tasks
 import server/access_test { Customer }
 import server/request_search
-import server/scenarios { Reply, TestClient, anonymous, as_user, day, kill, start, wait }
+import server/scenarios {
+  Reply, TestClient, anonymous, as_user, becomes_true, day, kill, move_clock, start, wait,
+}
 import ./brief { Brief }
 import ./layout { Panel }
 import ./samples { absorber, reflector, small_brief }
@@ -176,6 +178,96 @@ test "a mentor sees a player's panels, and a rival doesn't" with scenarios {
   })
 }
 
+fn concert(member: TestClient, hall: Reply, night: Int, query: Str = "") -> Reply {
+  member.get("{path_of(hall)}/concerts/{night}{query}")
+}
+
+fn put_up_curtain(player: TestClient, hall: Reply) -> Reply {
+  put_up(player, hall, "curtain", absorber(2900, 450, 2900, 550))
+}
+
+fn hears_an_echo(reply: Reply) -> Bool { reply.int_at("seats.0.complaints.size") > 0 }
+
+test "each player hears from the audience after the concert" with scenarios {
+  with_server(() => {
+    Game { mia, ann, bo, hall } = new_game()
+    _ = put_up_curtain(ann, hall)
+    wait(day - 1m)
+    expect concert(ann, hall, 1).text_at("error") == "not_yet"
+
+    wait(2m)
+    expect not hears_an_echo(concert(ann, hall, 1))
+    echo = concert(bo, hall, 1)
+    expect echo.text_at("seats.0.complaints.0.problem") == "echo"
+    expect echo.json_at("seats.0.complaints.0.delay_ms") == "105.0"
+    expect echo.json_at("seats.0.complaints.0.path.1")
+      == `{"kind":"wall","name":"back wall","x":3000.0,"y":500.0}`
+
+    expect concert(mia, hall, 1, "?player=ann").body == concert(ann, hall, 1).body
+    expect concert(bo, hall, 1, "?player=ann").status() == 403
+    expect concert(ann, hall, each(0, 2, 8)).status() == 404
+  })
+}
+
+test "concerts that the server slept through are played as the panels stood" with scenarios {
+  with_server(() => {
+    Game { mia, ann, hall, .. } = new_game()
+    cy = sign_up("cy")
+    _ = put_up_curtain(ann, hall)
+    kill()
+    wait(3 * day + 1h)
+    start([])
+    expect ann.delete("{path_of(hall)}/panels/curtain").int_at("night") == 4
+    expect enter(cy, hall).status() == 201
+
+    wait(day)
+    expect [1, 2, 3, 4].map(night => hears_an_echo(concert(ann, hall, night)))
+      == [false, false, false, true]
+    expect concert(cy, hall, 3).text_at("error") == "missed" and hears_an_echo(concert(cy, hall, 4))
+    expect mia.delete(path_of(hall)).status() == 204 and concert(ann, hall, 1).status() == 404
+  })
+}
+
+test "setting the clock back doesn't replay a concert" with scenarios {
+  with_server(() => {
+    Game { ann, hall, .. } = new_game()
+    wait(day + 1m)
+    first = concert(ann, hall, 1).body
+    move_clock(-1h)
+    expect put_up_curtain(ann, hall).int_at("night") == 2
+    wait(2h)
+    expect concert(ann, hall, 1).body == first
+  })
+}
+
+test "whatever fails, a concert is played with the panels that were accepted for it"
+    with scenarios {
+  set_time_limit(5m)
+  with_server(() => {
+    Game { ann, bo, hall, .. } = new_game()
+    move_clock(day - 3s)
+    wait(2s)
+    var replies = List<Reply>()
+    simulate(() => {
+      replies = tasks.map_index(2, i => {
+        wait(1s * i)
+        put_up_curtain(if i == 0 { ann } else { bo }, hall)
+      })
+
+      wait(1s)
+    })
+
+    for i, player in [ann, bo] {
+      expect becomes_true(15m, () => concert(player, hall, 1).status() == 200)
+      played = concert(player, hall, 1)
+      expect hears_an_echo(played) != played.contains("curtain")
+      if replies[i].end is :status(200) {
+        expect played.contains("curtain") == (replies[i].int_at("night") == 1)
+      }
+    }
+  })
+}
+
 test "an old session needs the password to delete the account" with scenarios {
   with_server(() => {
     ann = sign_up("ann")
@@ -189,11 +281,13 @@ test "an old session needs the password to delete the account" with scenarios {
 fn set_up_customer(name: Str) -> Customer {
   (mentor, spare, player) = (sign_up(name), log_in(name), sign_up("{name}player"))
   brief = Brief { ..small_brief(), title: "{name} hall" }
-  body = json.object().put("brief", brief).put("first_concert", "2027-03-01T19:00:00Z").finish()
+  body = json.object().put("brief", brief).put("first_concert", Clock.now() + 1m).finish()
   hall = mentor.post("/halls", body)
   expect enter(player, hall).status() == 201
   expect put_up(player, hall, "{name}panel", reflector(0, 0, 100, 0)).status() == 200
   expect mentor.get("{path_of(hall)}/panels?player={name}player").status() == 200
+  wait(2m)
+  expect concert(mentor, hall, 1, "?player={name}player").status() == 200
   Customer {
     people: [mentor, player],
     leavers: [(spare, spare.new_request("POST", "/logout", ""))],

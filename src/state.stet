@@ -3,6 +3,7 @@ import error
 import server/private_rows { Private, Reader }
 import server/saved_state { Tx }
 import server/store
+import ./audience { Report }
 import ./brief { Brief }
 import ./plan { Plan }
 import ./week { Night, Week }
@@ -14,12 +15,17 @@ pub fn Hall.open_night(self, now: Moment) -> Night {
   @week.open_night(now) else fail error.conflict("the last concert has begun", code: "week_over")
 }
 
-pub data HallIndexes { mentor: store.Index<Text>, invitation: store.Index<Text> }
+pub data HallIndexes {
+  mentor: store.Index<Text>,
+  invitation: store.Index<Text>,
+  next_concert: store.Due,
+}
 
 pub HallIndexes is store.Indexes<Text, Hall> {
   fn add_keys(edit self, _id: Text, hall: Hall) {
     @mentor.add(hall.mentor)
     @invitation.add_unique(hall.invitation)
+    @next_concert.add(hall.week.next_concert())
   }
 }
 
@@ -35,9 +41,13 @@ pub PlayerIndexes is store.Indexes<PlayerKey, Player> {
   fn add_keys(edit self, key: PlayerKey, _player: Player) { @member.add(key.1) }
 }
 
+// A hall's id, a member's and a night.
+pub type ConcertKey = (Text, Text, Night)
+
 pub type State {
   pub halls: store.Table<Text, Hall, store.InMemory, HallIndexes> = store.Table(),
   pub players: store.Table<PlayerKey, Player, store.InMemory, PlayerIndexes> = store.Table(),
+  pub reports: store.Table<ConcertKey, Private<Report>, store.OnDisk> = store.Table(),
 }
 
 pub State is store.Tables
@@ -45,12 +55,15 @@ pub State is store.Tables
 pub const database = saved_state.Database<State>.new()
 
 pub fn State.remove_hall(edit self, id: Str) {
-  State { halls: _, players: _ } = self  // A new table won't compile until it's listed here.
+  State { halls: _, players: _, reports: _ } = self  // A new table has to be listed here.
   for key in @players.all().under(id).keys() { @remove_player(key) }
   @halls.remove(id)
 }
 
-fn State.remove_player(edit self, key: PlayerKey) { @players.remove(key) }
+fn State.remove_player(edit self, key: PlayerKey) {
+  @players.remove(key)
+  _ = @reports.remove_range(:under(key))
+}
 
 // Deletes what a removed member leaves behind. The library calls it as that member.
 pub fn State.remove_member(edit self, edit tx: Tx, _member_id: Str) {
@@ -60,18 +73,21 @@ pub fn State.remove_member(edit self, edit tx: Tx, _member_id: Str) {
 
 pub State is saved_state.Stored {
   keeps_members = true
+  keeps_jobs = true
 
   fn rules(before: State, after: State, edit tx: Tx) {
-    State { halls: _, players: _ } = after  // A new table won't compile until it's listed here.
+    State { halls: _, players: _, reports: _ } = after  // A new table has to be listed here.
     guard_halls(before, after, edit tx)
     guard_players(before, after, edit tx)
     guard_plans(before, after, private_rows.read_as(tx.user_id), edit tx)
+    guard_reports(before, after, edit tx)
   }
 }
 
 fn guard_halls(before: State, after: State, edit tx: Tx) {
   halls_are_fixed = after.halls.all_changes(before.halls, (_, was, now) => match (was, now) {
-    (some(old_hall), some(new_hall)) => new_hall == old_hall
+    (some(old_hall), some(new_hall)) =>
+      new_hall == old_hall or begins_a_concert(old_hall, new_hall, tx.now)
     (some(hall), none) | (none, some(hall)) => hall.mentor == tx.user_id
     (none, none) => true
   })
@@ -83,6 +99,13 @@ fn guard_halls(before: State, after: State, edit tx: Tx) {
     after.halls.count_by(it => it.mentor, tx.user_id) <= 100,
     message: "You have 100 halls. Delete one first.",
   )
+}
+
+fn begins_a_concert(was: Hall, now: Hall, time: Moment) -> Bool {
+  was.week.next_concert() is some(due)
+    and due <= time
+    and now
+      == Hall { ..was, week: Week { ..was.week, concerts_begun: was.week.concerts_begun + 1 } }
 }
 
 fn guard_players(before: State, after: State, edit tx: Tx) {
@@ -135,4 +158,20 @@ fn all_plan_edits(
     old_player = was else return rule(hall, Plan {}, plan)
     old_player.plan.read(reader) is some(old_plan) and rule(hall, old_plan, plan)
   })
+}
+
+fn guard_reports(before: State, after: State, edit tx: Tx) {
+  reports_are_fixed = after.reports.all_changes(before.reports, (key, was, now) => {
+    is_fixed_record(after, key, was is not none, now is not none)
+  })
+
+  tx.guard_rule("a concert is reported once it has begun, and the report stays", reports_are_fixed)
+}
+
+// A record of a concert may be added after it has begun, and removed after its player has gone.
+fn is_fixed_record(after: State, key: ConcertKey, existed: Bool, exists: Bool) -> Bool {
+  (hall_id, member, night) = key
+  player = after.players.get((hall_id, member)) else return not exists
+  hall = after.halls.get(hall_id) else return false
+  not existed and player.first_night <= night <= hall.week.concerts_begun
 }

@@ -48,6 +48,23 @@ test "only its mentor sets or removes a hall, and nobody edits it" {
   expect not is_allowed("mia", state => _ = state.halls.update("h", it => it.brief.budget = 1))
 }
 
+test "concerts begin one at a time, and not early" {
+  var before = sample_state()
+  expect not is_allowed("", state => _ = state.halls.update("h", it => it.week.concerts_begun = 1))
+
+  _ = before.halls.update("h", it => it.week = Week {
+    first_concert: Moment.epoch() - 99h,
+    concerts_begun: 1,
+  })
+
+  begun = each(0, 2, 3)
+  expect is_allowed_from(
+    before,
+    "",
+    state => _ = state.halls.update("h", it => it.week.concerts_begun = begun),
+  ) == (begun == 2)
+}
+
 test "a mentor has at most 100 halls" {
   expect is_allowed("mia", state => for i in 1..100 { state.halls.insert("{i}", mias_hall()) })
   expect not is_allowed("mia", state => for i in 0..100 { state.halls.insert("{i}", mias_hall()) })
@@ -103,6 +120,21 @@ test "a night's panels can't change once its concert has begun" {
   var before = sample_state()
   _ = before.halls.update("h", it => it.week.first_concert = Moment.epoch() - 24h * (begun - 1))
   expect may_stand(before, night, [reflector(0, 0, 9, 0)]) == (night > begun)
+}
+
+test "a concert is reported once it has begun, and the report stays" {
+  report = Private("ann", Report { seats: [] })
+  other = Private("ann", Report { seats: [audience.SeatReport { seat: "near", complaints: [] }] })
+  var before = sample_state()
+  _ = before.halls.update("h", it => it.week.concerts_begun = 2)
+  before.reports.insert(("h", "ann", 1), report)
+
+  expect is_allowed_from(before, "", state => state.reports.put(("h", "ann", 2), report))
+  expect not is_allowed_from(before, "", state => state.reports.put(("h", "ann", 3), report))
+  expect not is_allowed_from(before, "", state => state.reports.put(("h", "bo", 2), report))
+  expect not is_allowed_from(before, "", state => state.reports.put(("h", "ann", 1), other))
+  expect not is_allowed_from(before, "ann", state => state.reports.remove(("h", "ann", 1)))
+  expect is_allowed_from(before, "mia", state => state.remove_hall("h"))
 }
 
 test "a removed mentor's halls are deleted, and nobody else's are" {

@@ -1,0 +1,85 @@
+// Plays each night's concert for every player, and serves what the audience said.
+import cores
+import error
+import json { Json }
+import tasks
+import server/http { Request, SignedIn }
+import server/jobs
+import server/private_rows { Private }
+import server/saved_state { Tx }
+import server/verbs { Verbs }
+import ./access { Whose }
+import ./audience { Report, SeatReport }
+import ./brief { Name }
+import ./layout { Panel }
+import ./state { State, database }
+import ./week { Night }
+
+pub fn add_routes(edit router: http.Router<Text>) {
+  router.read("GET /halls/:id/concerts/:night", show)
+  router.background(() => jobs.when_due(database, s => s.halls.times(it => it.next_concert), begin))
+
+  options = jobs.Options { try_timeout: 10m, limits: tasks.Limits { cpu: :total(1m) } }
+  router.background(() => Performances {}.run(database, :one_peer, perform, save, options))
+}
+
+// One night's concert, among one player's panels.
+data Performance { hall: Text, member: Text, night: Night }
+Performance is Json { is_saved = true }
+
+data Performances {}
+
+Performances is jobs.Queue {
+  name = "performances"
+  Value = Performance
+}
+
+// Tracing is too slow for a change, so this only closes the night and queues the work.
+fn begin(edit state: State, edit tx: Tx, hall_id: Str) {
+  var hall = state.halls.get(hall_id) else panic("a hall that's due is there")
+  night = hall.week.begin_concert()
+  state.halls.put(hall_id, hall)
+  for ((_, member), player) in state.players.all().under(hall_id).to_list() {
+    if player.first_night <= night {
+      Performances {}.add(edit tx, hall_id, Performance { hall: hall_id, member, night })
+    }
+  }
+}
+
+// Returns none if the player or the hall has been deleted.
+fn perform(job: jobs.Job<Performance>) -> Report? {
+  Performance { hall, member, night } = job.value
+  state = database.state()
+  if not state.players.has((hall, member)) { return none }
+
+  work = access.own_work(state, member, hall)
+  (brief, layout) = (copy work.hall.brief, work.plan().on(night))
+  cores.compute(() => audience.listen(brief, layout, night))
+    else fail error.new(503, "tracing was canceled")
+}
+
+fn save(edit state: State, edit _tx: Tx, performance: Performance, heard: Report?) {
+  Performance { hall, member, night } = performance
+  if heard is some(report) and state.players.has((hall, member)) {
+    state.reports.insert((hall, member, night), Private(member, report))
+  }
+}
+
+data ConcertView is Json { night: Night, panels: Map<Name, Panel>, seats: List<SeatReport> }
+
+fn show(
+  caller: SignedIn<Text>,
+  request: Request,
+  id: Str,
+  night: Night,
+  whose: Whose,
+) -> ConcertView {
+  database.read(request, state => {
+    work = access.work(state, caller.id, id, whose)
+    ConcertView {
+      night,
+      panels: work.plan().on(night).panels,
+      seats: work.report(state, night).seats,
+    }
+  })
+}
