@@ -29,6 +29,16 @@ pub fn Complaint.path(self) -> List<Stop> {
 pub data SeatReport is Json { seat: Name, complaints: List<Complaint> }
 pub data Report { seats: List<SeatReport> }
 
+// A seat is contented if it has no complaint about any performer.
+pub data Score is Json { contented_seats: Size, complaints: Size }
+
+pub fn Report.score(self) -> Score {
+  Score {
+    contented_seats: @seats.count(it => it.complaints.is_empty()),
+    complaints: @seats.sum(it => it.complaints.size),
+  }
+}
+
 pub fn listen(brief: Brief, layout: Layout, night: Night) -> Report {
   room = Room(brief, layout)
   performers = brief.program[night - 1].performers

@@ -61,6 +61,7 @@ fn perform(job: jobs.Job<Performance>) -> Report? {
 fn save(edit state: State, edit _tx: Tx, performance: Performance, heard: Report?) {
   Performance { hall, member, night } = performance
   if heard is some(report) and state.players.has((hall, member)) {
+    state.scores.insert((hall, member, night), report.score())
     state.reports.insert((hall, member, night), Private(member, report))
   }
 }

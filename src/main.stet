@@ -17,6 +17,7 @@ import ./accounts
 import ./concerts
 import ./halls
 import ./panels
+import ./standings
 import ./state { database }
 
 // A player's panels and reports are only read after a check of who is asking, or by stored rules.
@@ -27,6 +28,7 @@ fn add_routes(edit router: http.Router<Text>) {
   halls.add_routes(edit router)
   panels.add_routes(edit router)
   concerts.add_routes(edit router)
+  standings.add_routes(edit router)
   router.health("/healthz", () => true)
 }
 

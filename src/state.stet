@@ -3,7 +3,7 @@ import error
 import server/private_rows { Private, Reader }
 import server/saved_state { Tx }
 import server/store
-import ./audience { Report }
+import ./audience { Report, Score }
 import ./brief { Brief }
 import ./plan { Plan }
 import ./week { Night, Week }
@@ -48,6 +48,7 @@ pub type State {
   pub halls: store.Table<Text, Hall, store.InMemory, HallIndexes> = store.Table(),
   pub players: store.Table<PlayerKey, Player, store.InMemory, PlayerIndexes> = store.Table(),
   pub reports: store.Table<ConcertKey, Private<Report>, store.OnDisk> = store.Table(),
+  pub scores: store.Table<ConcertKey, Score> = store.Table(),
 }
 
 pub State is store.Tables
@@ -55,7 +56,8 @@ pub State is store.Tables
 pub const database = saved_state.Database<State>.new()
 
 pub fn State.remove_hall(edit self, id: Str) {
-  State { halls: _, players: _, reports: _ } = self  // A new table has to be listed here.
+  // A new table has to be listed here.
+  State { halls: _, players: _, reports: _, scores: _ } = self
   for key in @players.all().under(id).keys() { @remove_player(key) }
   @halls.remove(id)
 }
@@ -63,6 +65,7 @@ pub fn State.remove_hall(edit self, id: Str) {
 fn State.remove_player(edit self, key: PlayerKey) {
   @players.remove(key)
   _ = @reports.remove_range(:under(key))
+  _ = @scores.remove_range(:under(key))
 }
 
 // Deletes what a removed member leaves behind. The library calls it as that member.
@@ -76,7 +79,8 @@ pub State is saved_state.Stored {
   keeps_jobs = true
 
   fn rules(before: State, after: State, edit tx: Tx) {
-    State { halls: _, players: _, reports: _ } = after  // A new table has to be listed here.
+    // A new table has to be listed here.
+    State { halls: _, players: _, reports: _, scores: _ } = after
     guard_halls(before, after, edit tx)
     guard_players(before, after, edit tx)
     guard_plans(before, after, private_rows.read_as(tx.user_id), edit tx)
@@ -166,6 +170,12 @@ fn guard_reports(before: State, after: State, edit tx: Tx) {
   })
 
   tx.guard_rule("a concert is reported once it has begun, and the report stays", reports_are_fixed)
+
+  scores_are_fixed = after.scores.all_changes(before.scores, (key, was, now) => {
+    is_fixed_record(after, key, was is not none, now is not none)
+  })
+
+  tx.guard_rule("a concert is scored once it has begun, and the score stays", scores_are_fixed)
 }
 
 // A record of a concert may be added after it has begun, and removed after its player has gone.

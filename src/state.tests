@@ -137,6 +137,19 @@ test "a concert is reported once it has begun, and the report stays" {
   expect is_allowed_from(before, "mia", state => state.remove_hall("h"))
 }
 
+test "a concert is scored once it has begun, and the score stays" {
+  (poor, good) =
+    (Score { contented_seats: 0, complaints: 2 }, Score { contented_seats: 2, complaints: 0 })
+  var before = sample_state()
+  _ = before.halls.update("h", it => it.week.concerts_begun = 2)
+  before.scores.insert(("h", "ann", 1), poor)
+
+  night = each(1, 2, 3)
+  expect is_allowed_from(before, "", state => state.scores.put(("h", "ann", night), good))
+    == (night == 2)
+  expect not is_allowed_from(before, "ann", state => state.scores.remove(("h", "ann", 1)))
+}
+
 test "a removed mentor's halls are deleted, and nobody else's are" {
   var state = sample_state(), tx = saved_state.fake_tx("mia", Moment.epoch())
   state.halls.insert("other", Hall { ..mias_hall(), mentor: "max", invitation: "other" })
