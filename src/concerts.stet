@@ -9,9 +9,10 @@ import server/private_rows { Private }
 import server/saved_state { Tx }
 import server/verbs { Verbs }
 import ./access { Whose }
-import ./audience { Report, SeatReport }
+import ./audience { Complaint, Report, Score, SeatReport }
 import ./brief { Name }
 import ./layout { Panel }
+import ./remarks
 import ./state { State, database }
 import ./week { Night }
 
@@ -66,7 +67,14 @@ fn save(edit state: State, edit _tx: Tx, performance: Performance, heard: Report
   }
 }
 
-data ConcertView is Json { night: Night, panels: Map<Name, Panel>, seats: List<SeatReport> }
+data SeatView { seat: Name, says: Text, complaints: List<Complaint> }
+
+data ConcertView is Json {
+  night: Night,
+  score: Score,
+  panels: Map<Name, Panel>,
+  seats: List<SeatView>,
+}
 
 fn show(
   caller: SignedIn<Text>,
@@ -77,10 +85,16 @@ fn show(
 ) -> ConcertView {
   database.read(request, state => {
     work = access.work(state, caller.id, id, whose)
-    ConcertView {
-      night,
-      panels: work.plan().on(night).panels,
-      seats: work.report(state, night).seats,
-    }
+    report = work.report(state, night)
+    seats = List.filled_by(report.seats.size, i => {
+      SeatReport { seat, complaints } = report.seats[i]
+      SeatView {
+        seat,
+        says: remarks.remark(complaints, work.hall.brief.limits, i + night),
+        complaints,
+      }
+    })
+
+    ConcertView { night, score: report.score(), panels: work.plan().on(night).panels, seats }
   })
 }

@@ -199,6 +199,7 @@ test "each player hears from the audience after the concert" with scenarios {
     expect not hears_an_echo(concert(ann, hall, 1))
     echo = concert(bo, hall, 1)
     expect echo.text_at("seats.0.complaints.0.problem") == "echo"
+    expect echo.text_at("seats.0.says") == "I heard violin all over again, off back wall."
     expect echo.json_at("seats.0.complaints.0.delay_ms") == "105.0"
     expect echo.json_at("seats.0.complaints.0.path.1")
       == `{"kind":"wall","name":"back wall","x":3000.0,"y":500.0}`
