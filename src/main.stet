@@ -17,6 +17,7 @@ import ./accounts
 import ./concerts
 import ./halls
 import ./panels
+import ./pictures
 import ./standings
 import ./state { database }
 
@@ -29,6 +30,7 @@ fn add_routes(edit router: http.Router<Text>) {
   panels.add_routes(edit router)
   concerts.add_routes(edit router)
   standings.add_routes(edit router)
+  pictures.add_routes(edit router)
   router.health("/healthz", () => true)
 }
 

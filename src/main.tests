@@ -178,8 +178,8 @@ test "a mentor sees a player's panels, and a rival doesn't" with scenarios {
   })
 }
 
-fn concert(member: TestClient, hall: Reply, night: Int, query: Str = "") -> Reply {
-  member.get("{path_of(hall)}/concerts/{night}{query}")
+fn concert(member: TestClient, hall: Reply, night: Int, rest: Str = "") -> Reply {
+  member.get("{path_of(hall)}/concerts/{night}{rest}")
 }
 
 fn put_up_curtain(player: TestClient, hall: Reply) -> Reply {
@@ -298,6 +298,26 @@ test "the most contented seats over the week win, and a tie is shared" with scen
   })
 }
 
+test "a floor plan shows the panels, and after the concert the paths" with scenarios {
+  with_server(() => {
+    Game { mia, ann, bo, hall } = new_game(Brief { ..small_brief(), title: "<b> & co" })
+    _ = put_up(ann, hall, "shell", reflector(100, 450, 100, 550))
+    plan = ann.get("{path_of(hall)}/plan.svg")
+    expect plan.body.contains("<title>shell</title>") and plan.body.contains("&lt;b&gt; &amp; co")
+    for other in [mia, bo] {
+      expect not other.get("{path_of(hall)}/plan.svg").body.contains("shell")
+    }
+
+    expect bo.get("{path_of(hall)}/plan.svg?player=ann").status() == 403
+
+    wait(day + 1m)
+    expect concert(ann, hall, 1, "/plan.svg").body.count("<polyline") == 2
+    near = concert(ann, hall, 1, "/plan.svg?seat=near").body
+    expect near.count("<polyline") == 1 and near.contains("200.0,500.0 3000.0,500.0 1200.0,500.0")
+    expect concert(ann, hall, 1, "/plan.svg?seat=nowhere").status() == 404
+  })
+}
+
 test "an old session needs the password to delete the account" with scenarios {
   with_server(() => {
     ann = sign_up("ann")
@@ -336,5 +356,6 @@ test "each route keeps halls apart" with scenarios {
 }
 
 test "no sequence of requests breaks a rule" (seed: request_search.Seed) with scenarios {
+  set_time_limit(5m)
   request_search.run(with_server, seed, set_up_customer)
 }

@@ -1,0 +1,149 @@
+// Draws a hall as an SVG floor plan. One unit is a centimeter, and y runs down the page.
+import markup
+import ./audience { Complaint, SeatReport }
+import ./brief { Brief, Performer, Seat }
+import ./geometry { Point, Segment }
+import ./layout { Layout }
+import ./remarks
+import ./week { Night }
+
+table Ink   | color: Str | label: Str {
+  performer | "#7b3fa0"  | "performer"
+  reflector | "#d99a00"  | "reflector"
+  absorber  | "#0f8f8f"  | "absorber"
+  contented | "#a9d3a0"  | "contented"
+  weak      | "#2f6fd6"  | "weak sound"
+  echo      | "#d6402f"  | "echo"
+}
+
+fn ink_for(complaint: Complaint) -> Ink {
+  match complaint {
+    :silence(_) | :weak(_) => :weak
+    :echo(_) => :echo
+  }
+}
+
+// The part of the floor that's shown, in whole meters. `dot` is the scale of the marks and text.
+data Frame { left: Int, top: Int, right: Int, bottom: Int, dot: Int }
+
+fn frame_around(brief: Brief, layout: Layout) -> Frame {
+  segments = brief.walls.map(it => it.segment()) + layout.panels.map((_, it) => it.segment())
+  people =
+    brief.seats.map(it => it.at) + brief.program.flat_map(it => it.performers.map(one => one.at))
+  points = people + segments.flat_map(it => [it.from, it.to])
+  (left, right) = meters_around(points.map(it => it.x))
+  (top, bottom) = meters_around(points.map(it => it.y))
+  Frame { left, top, right, bottom, dot: max(max(right - left, bottom - top), 8) / 2 }
+}
+
+fn meters_around(centimeters: [Int]) -> (Int, Int) {
+  (some(low), some(high)) = (centimeters.min(), centimeters.max()) else panic("a hall has seats")
+  (low / 100, high.ceil_div(100))
+}
+
+// `reports` is empty before the concert. Only the paths to the seats in it are drawn.
+pub fn floor_plan(brief: Brief, layout: Layout, night: Night, reports: [SeatReport]) -> Html {
+  frame = frame_around(brief, layout)
+  dot = frame.dot
+  (x, y) = (frame.left * 100 - 10 * dot, frame.top * 100 - 16 * dot)
+  width = max((frame.right - frame.left) * 100, 145 * dot) + 20 * dot
+  height = (frame.bottom - frame.top) * 100 + 30 * dot
+
+  var marks = grid(frame)
+  for report in reports { marks.extend(report.complaints.map(it => path(it, dot))) }
+  for wall in brief.walls {
+    marks.push(bar(wall.segment(), "#3a3632", dot / 2, wall.name))
+  }
+
+  for name, panel in layout.panels {
+    ink: Ink = if panel.kind is :reflector { :reflector } else { :absorber }
+    marks.push(bar(panel.segment(), ink.color, dot, name))
+  }
+
+  for i, seat in brief.seats {
+    report = reports.first_where(it => it.seat == seat.name)
+    says = report.map(it => remarks.remark(it.complaints, brief.limits, i + night))
+    marks.push(seat_mark(seat, report, says, dot))
+  }
+
+  marks.extend(brief.program[night - 1].performers.map(it => performer_mark(it, dot)))
+  """
+    <svg xmlns="http://www.w3.org/2000/svg" viewBox="{x} {y} {width} {height}" font-family="sans-serif" font-size="{3 * dot}" fill="#3a3632">
+    <rect x="{x}" y="{y}" width="{width}" height="{height}" fill="#fbf8f1"/>
+    <text x="{frame.left * 100}" y="{y + 7 * dot}" font-size="{5 * dot}">{brief.title}, night {night}</text>
+    {marks}{legend(frame)}
+    </svg>
+    """
+}
+
+// A line every 5 m, with its coordinate, so that a player can read off where a panel should go.
+fn grid(frame: Frame) -> List<Html> {
+  Frame { left, top, right, bottom, dot } = frame
+  var lines = List<Html>()
+  for x in left.round_up(5) * 100..=right * 100 by 500 {
+    lines.push("""
+      <line x1="{x}" y1="{top * 100}" x2="{x}" y2="{bottom * 100}" stroke="#e4ded0" stroke-width="{dot / 4}"/>
+      <text x="{x}" y="{top * 100 - 2 * dot}" text-anchor="middle" fill="#9a937f">{x}</text>
+      """)
+  }
+
+  for y in top.round_up(5) * 100..=bottom * 100 by 500 {
+    lines.push("""
+      <line x1="{left * 100}" y1="{y}" x2="{right * 100}" y2="{y}" stroke="#e4ded0" stroke-width="{dot / 4}"/>
+      <text x="{left * 100 - dot}" y="{y + dot}" text-anchor="end" fill="#9a937f">{y}</text>
+      """)
+  }
+
+  lines
+}
+
+fn path(complaint: Complaint, dot: Int) -> Html {
+  points = complaint.path().map(stop => "{stop.x},{stop.y}").join(" ")
+  dashes = if complaint is :silence(_) { "{dot}" } else { "none" }
+  """
+    <polyline points="{points}" fill="none" stroke="{ink_for(complaint).color}" stroke-opacity="0.4" stroke-width="{dot / 4}" stroke-dasharray="{dashes}"/>
+    """
+}
+
+fn bar(segment: Segment, color: Str, width: Int, name: Str) -> Html {
+  Segment { from, to } = segment
+  """
+    <line x1="{from.x}" y1="{from.y}" x2="{to.x}" y2="{to.y}" stroke="{color}" stroke-width="{width}" stroke-linecap="round"><title>{name}</title></line>
+    """
+}
+
+// A seat with both kinds of complaint has one color inside and the other around it.
+fn seat_mark(seat: Seat, report: read SeatReport?, says: Text?, dot: Int) -> Html {
+  (fill, ring) = match report {
+    some(it) => {
+      inks = it.complaints.map(ink_for).sorted_by(ink => Int(ink))
+      ((inks.first() else :contented).color, (inks.last() else :contented).color)
+    }
+    none => ("#fff", "#9a937f")
+  }
+
+  title = if says is some(words) { "{seat.name}: {words}" } else { seat.name }
+  """
+    <circle cx="{seat.at.x}" cy="{seat.at.y}" r="{3 * dot / 2}" fill="{fill}" stroke="{ring}" stroke-width="{dot * 2 / 3}"><title>{title}</title></circle>
+    """
+}
+
+fn performer_mark(performer: Performer, dot: Int) -> Html {
+  Point { x, y } = performer.at
+  """
+    <circle cx="{x}" cy="{y}" r="{2 * dot}" fill="{Ink.performer.color}"/>
+    <text x="{x}" y="{y - 3 * dot}" text-anchor="middle" fill="{Ink.performer.color}">{performer.name}</text>
+    """
+}
+
+fn legend(frame: Frame) -> List<Html> {
+  (dot, y) = (frame.dot, frame.bottom * 100 + 7 * frame.dot)
+  Ink.all.map(ink => {
+    x = frame.left * 100 + Int(ink) * 26 * dot
+    entry: Html = """
+      <rect x="{x}" y="{y - 2 * dot}" width="{2 * dot}" height="{2 * dot}" fill="{ink.color}"/>
+      <text x="{x + 3 * dot}" y="{y}">{ink.label}</text>
+      """
+    entry
+  })
+}

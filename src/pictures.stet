@@ -1,0 +1,55 @@
+// The routes that draw a floor plan.
+import error
+import markup
+import server/http { Request, Response, SignedIn }
+import server/verbs { Verbs }
+import ./access { Whose }
+import ./brief { nights_in_week }
+import ./drawing
+import ./layout { Layout }
+import ./state { database }
+import ./week { Night }
+
+pub fn add_routes(edit router: http.Router<Text>) {
+  router.read("GET /halls/:id/plan.svg", coming_concert)
+  router.read("GET /halls/:id/concerts/:night/plan.svg", past_concert)
+}
+
+// A mentor who names no player gets the bare hall.
+fn coming_concert(caller: SignedIn<Text>, request: Request, id: Str, whose: Whose) -> Response {
+  now = Clock.now()
+  database.read(request, state => {
+    who = access.participant(state, caller.id, id)
+    night: Night = who.hall.week.open_night(now) else nights_in_week
+    is_bare = who.role is :mentor and whose.player is none
+    layout = if is_bare {
+      Layout {}
+    } else {
+      access.work(state, caller.id, id, whose).plan().on(night)
+    }
+
+    svg(drawing.floor_plan(who.hall.brief, layout, night, []))
+  })
+}
+
+// ?seat=A1 shows the paths to just that seat.
+data Focus is http.Query { seat: Text? }
+
+fn past_concert(
+  caller: SignedIn<Text>,
+  request: Request,
+  id: Str,
+  night: Night,
+  whose: Whose,
+  focus: Focus,
+) -> Response {
+  database.read(request, state => {
+    work = access.work(state, caller.id, id, whose)
+    seats =
+      work.report(state, night).seats.filter(it => focus.seat is none or focus.seat == it.seat)
+    if seats.is_empty() { fail error.new(404, "the hall has no such seat") }
+    svg(drawing.floor_plan(work.hall.brief, work.plan().on(night), night, seats))
+  })
+}
+
+fn svg(picture: Html) -> Response { http.bytes(200, "image/svg+xml", picture.xml().into_bytes()) }
