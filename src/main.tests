@@ -318,6 +318,20 @@ test "a floor plan shows the panels, and after the concert the paths" with scena
   })
 }
 
+const example_hall: [u8] = embed "../examples/hall.json"
+
+test "the example hall can be played, and a drape in its south apse helps" with scenarios {
+  with_server(() => {
+    (mia, ann, bo) = (sign_up("mia"), sign_up("ann"), sign_up("bo"))
+    hall = mia.post("/halls", example_hall.utf8_lossy())
+    for player in [ann, bo] { expect enter(player, hall).status() == 201 }
+    expect put_up(ann, hall, "drape", absorber(3000, 2350, 3450, 1720)).status() == 200
+    wait(day + 1m)
+    bare = concert(bo, hall, 1).int_at("score.contented_seats")
+    expect 0 < bare < concert(ann, hall, 1).int_at("score.contented_seats")
+  })
+}
+
 test "an old session needs the password to delete the account" with scenarios {
   with_server(() => {
     ann = sign_up("ann")
