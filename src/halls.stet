@@ -87,7 +87,7 @@ fn show(caller: SignedIn<Text>, request: Request, id: Str) -> HallView {
 fn delete(caller: SignedIn<Text>, request: Request, id: Str) -> Response {
   database.write(request, caller, (state, tx) => {
     access.participant(state, tx.user_id, id).require_role(:mentor)
-    state.remove_hall(id)
+    state.remove_hall(edit tx, id)
     http.empty(204)
   })
 }

@@ -15,6 +15,7 @@ import server/saved_state_disk
 import ./access
 import ./accounts
 import ./concerts
+import ./erasing
 import ./halls
 import ./panels
 import ./pictures
@@ -31,6 +32,7 @@ fn add_routes(edit router: http.Router<Text>) {
   concerts.add_routes(edit router)
   standings.add_routes(edit router)
   pictures.add_routes(edit router)
+  erasing.add_worker(edit router)
   router.health("/healthz", () => true)
 }
 

@@ -332,6 +332,23 @@ test "the example hall can be played, and a drape in its south apse helps" with 
   })
 }
 
+test "a player may leave as a concert begins, and no report outlasts its hall" with scenarios {
+  with_server(() => {
+    Game { mia, ann, bo, hall } = new_game()
+    move_clock(2 * day - 1m)
+    wait(1m + each(-1s, 0s, 1s))
+    expect ann.call("DELETE", "/me", `{"password":"ann password"}`).status() == 204
+    wait(1m)
+    expect concert(bo, hall, 2).contains("back wall")
+    expect mia.get("{path_of(hall)}/standings").int_at("players.size") == 1
+
+    expect mia.delete(path_of(hall)).status() == 204
+    expect scenarios.count_files_containing("back wall") > 0
+    wait(2 * day)
+    expect scenarios.count_files_containing("back wall") == 0
+  })
+}
+
 test "an old session needs the password to delete the account" with scenarios {
   with_server(() => {
     ann = sign_up("ann")

@@ -5,6 +5,7 @@ import server/saved_state { Tx }
 import server/store
 import ./audience { Report, Score }
 import ./brief { Brief }
+import ./erasing
 import ./plan { Plan }
 import ./week { Night, Week }
 
@@ -55,23 +56,25 @@ pub State is store.Tables
 
 pub const database = saved_state.Database<State>.new()
 
-pub fn State.remove_hall(edit self, id: Str) {
+pub fn State.remove_hall(edit self, edit tx: Tx, id: Str) {
   // A new table has to be listed here.
   State { halls: _, players: _, reports: _, scores: _ } = self
-  for key in @players.all().under(id).keys() { @remove_player(key) }
+  for key in @players.all().under(id).keys() { @remove_player(edit tx, key) }
   @halls.remove(id)
 }
 
-fn State.remove_player(edit self, key: PlayerKey) {
+fn State.remove_player(edit self, edit tx: Tx, key: PlayerKey) {
   @players.remove(key)
-  _ = @reports.remove_range(:under(key))
   _ = @scores.remove_range(:under(key))
+  erasing.queue(edit tx, key)
 }
 
 // Deletes what a removed member leaves behind. The library calls it as that member.
 pub fn State.remove_member(edit self, edit tx: Tx, _member_id: Str) {
-  for id in @halls.all_with_key(it => it.mentor, tx.user_id).keys() { @remove_hall(id) }
-  for key in @players.all_with_key(it => it.member, tx.user_id).keys() { @remove_player(key) }
+  for id in @halls.all_with_key(it => it.mentor, tx.user_id).keys() { @remove_hall(edit tx, id) }
+  for key in @players.all_with_key(it => it.member, tx.user_id).keys() {
+    @remove_player(edit tx, key)
+  }
 }
 
 pub State is saved_state.Stored {

@@ -29,6 +29,11 @@ fn add_player(edit state: State, hall_id: Str, name: Str) {
   })
 }
 
+fn State.drop_hall(edit self) {
+  var tx = saved_state.fake_tx("", Moment.epoch())
+  @remove_hall(edit tx, "h")
+}
+
 // Returns whether the rules let `user_id` make this edit to the sample state.
 fn is_allowed(user_id: Str, make_edit: fn(edit State)) -> Bool {
   is_allowed_from(sample_state(), user_id, make_edit)
@@ -42,8 +47,8 @@ fn is_allowed_from(before: State, user_id: Str, make_edit: fn(edit State)) -> Bo
 }
 
 test "only its mentor sets or removes a hall, and nobody edits it" {
-  expect is_allowed("mia", state => state.remove_hall("h"))
-  expect not is_allowed("bo", state => state.remove_hall("h"))
+  expect is_allowed("mia", state => state.drop_hall())
+  expect not is_allowed("bo", state => state.drop_hall())
   expect not is_allowed("bo", state => state.halls.insert("other", mias_hall()))
   expect not is_allowed("mia", state => _ = state.halls.update("h", it => it.brief.budget = 1))
 }
@@ -74,8 +79,8 @@ test "players come and go by themselves, or go with their hall" {
   expect is_allowed("bo", state => add_player(edit state, "h", "bo"))
   expect not is_allowed("ann", state => add_player(edit state, "h", "bo"))
   expect not is_allowed("bo", state => add_player(edit state, "no such hall", "bo"))
-  expect is_allowed("ann", state => state.remove_player(("h", "ann")))
-  expect not is_allowed("bo", state => state.remove_player(("h", "ann")))
+  expect is_allowed("ann", state => state.players.remove(("h", "ann")))
+  expect not is_allowed("bo", state => state.players.remove(("h", "ann")))
 }
 
 test "a hall has at most 50 players" {
@@ -134,7 +139,8 @@ test "a concert is reported once it has begun, and the report stays" {
   expect not is_allowed_from(before, "", state => state.reports.put(("h", "bo", 2), report))
   expect not is_allowed_from(before, "", state => state.reports.put(("h", "ann", 1), other))
   expect not is_allowed_from(before, "ann", state => state.reports.remove(("h", "ann", 1)))
-  expect is_allowed_from(before, "mia", state => state.remove_hall("h"))
+  before.drop_hall()
+  expect is_allowed_from(before, "", state => state.reports.remove(("h", "ann", 1)))
 }
 
 test "a concert is scored once it has begun, and the score stays" {

@@ -1,0 +1,33 @@
+// Deletes the reports of players who have gone. A hall's reports can be too large for one change,
+// so each player's are deleted by a job. Nobody can read them meanwhile.
+import json { Json }
+import server/http
+import server/jobs
+import server/rules
+import server/saved_state { Tx }
+import ./state { PlayerKey, database }
+
+data Leaver { hall: Text, member: Text }
+Leaver is Json { is_saved = true }
+
+data Erasures {}
+
+Erasures is jobs.Queue {
+  name = "erasures"
+  Value = Leaver
+}
+
+pub fn queue(edit tx: Tx, key: PlayerKey) {
+  (hall, member) = key
+  Erasures {}.add(edit tx, hall, Leaver { hall, member })
+}
+
+pub fn add_worker(edit router: http.Router<Text>) {
+  router.background(() => Erasures {}.run_calls(database, :one_peer, erase))
+}
+
+fn erase(job: jobs.Job<Leaver>) {
+  database.change(rules.no_caller(), (state, _) => {
+    _ = state.reports.remove_range(:under((job.value.hall, job.value.member)))
+  })
+}
