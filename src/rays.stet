@@ -6,6 +6,8 @@
 // `Leg.side_of`, is under 10^37, which fits in an i128.
 must only panic explicitly
 
+part rays_meaning
+
 import ./geometry { Point, Segment }
 
 const e12: i128 = 1_000_000_000_000
@@ -59,6 +61,8 @@ pub fn beam_between(from: Image, to: Image) -> Beam {
 
 // Returns where the beam passes between the segment's ends. Grazing an end doesn't count.
 pub fn Beam.strikes(self, segment: Segment) -> Spot? {
+  claim if result is some(spot) { is_inside(spot, segment) and @line().has(spot.place()) }
+
   Segment { from, to } = segment
   (from_side, to_side) = (@a * from.x + @b * from.y + @c, @a * to.x + @b * to.y + @c)
   if from_side > 0 and to_side < 0 { return spot_between(segment, -to_side, from_side) }
@@ -70,6 +74,10 @@ type Weight = i128 where 1 <= it <= 120 * e24
 
 // The weighted average of the segment's ends.
 fn spot_between(segment: Segment, from_weight: Weight, to_weight: Weight) -> Spot {
+  claim is_inside(result, segment) by {
+    prove result.place() == along(segment, Weights { first: from_weight, second: to_weight })
+  }
+
   Spot {
     x: from_weight * segment.from.x + to_weight * segment.to.x,
     y: from_weight * segment.from.y + to_weight * segment.to.y,
@@ -89,8 +97,12 @@ pub type Leg {
   b: LegSlope,
   c: LegOffset,
 }
+  claim Line { a: @a, b: @b, c: @c }.has(@from.place())
+    and Line { a: @a, b: @b, c: @c }.has(@to.place())
 
 pub fn leg_from(point: Point, to: Spot) -> Leg {
+  claim result.from == spot_at(point) and result.to == to
+
   Leg {
     from: spot_at(point),
     to,
@@ -102,6 +114,8 @@ pub fn leg_from(point: Point, to: Spot) -> Leg {
 
 // Returns the leg from where the beam strikes one segment to where it strikes the other.
 pub fn Beam.leg_across(self, first: Segment, second: Segment) -> Leg? {
+  claim if result is some(leg) { is_inside(leg.from, first) and is_inside(leg.to, second) }
+
   Leg { from: try @strikes(first), to: try @strikes(second), a: @a, b: @b, c: @c }
 }
 
@@ -111,6 +125,8 @@ pub fn are_on_one_side(first: i128, second: i128) -> Bool {
 
 // Whether the two have any point in common, even an end.
 pub fn Leg.touches(self, segment: Segment) -> Bool {
+  claim if not result { misses(@from, @to, segment) } by { apart_if_separated(self, segment) }
+
   if are_on_one_side(@side_of(segment.from), @side_of(segment.to)) { return false }
   if are_on_one_side(@from.across(segment), @to.across(segment)) { return false }
 

@@ -20,6 +20,8 @@ pub fn Route.bounces(self) -> List<Bounce> {
 }
 
 pub fn routes(surfaces: [Surface], source: Point, seat: Point) -> List<Route> {
+  claim every route in result { is_real(route, surfaces, spot_at(source), spot_at(seat)) }
+
   var found = List<Route>()
   if direct_obstacle(surfaces, source, seat) is none { found.push(:direct) }
 
@@ -49,6 +51,8 @@ fn bounce_once(
   index: Size,
   source_image: Image,
 ) -> Route? {
+  claim if result is some(route) { is_real(route, surfaces, spot_at(source), spot_at(seat)) }
+
   mirror = surfaces[index]
   if not mirror.returns(spot_at(source), spot_at(seat)) { return none }
 
@@ -69,6 +73,8 @@ fn bounce_twice(
   source_image: Image,
   seat_image: Image,
 ) -> Route? {
+  claim if result is some(route) { is_real(route, surfaces, spot_at(source), spot_at(seat)) }
+
   beam = beam_between(source_image, seat_image)
   middle = try beam.leg_across(surfaces[first].segment, surfaces[second].segment)
   if not surfaces[first].returns(spot_at(source), middle.to) { return none }
@@ -87,9 +93,38 @@ fn Surface.returns(self, from: Spot, to: Spot) -> Bool {
 
 // Whether the leg touches nothing but the surfaces that it bounces off at its ends.
 fn is_clear(surfaces: [Surface], leg: Leg, own: Size, other_own: Size) -> Bool {
+  claim if result { is_open(surfaces, leg.from, leg.to, own, other_own) }
+
   for index, surface in surfaces {
     if index != own and index != other_own and leg.touches(surface.segment) { return false }
   }
 
   true
+}
+
+// Whether each bounce is on its surface, and no leg has a point in common with any other surface.
+spec fn is_real(route: Route, surfaces: [Surface], source: Spot, seat: Spot) -> Bool {
+  match route {
+    :direct => every surface in surfaces { rays.misses(source, seat, surface.segment) }
+    :once(only) => is_on_surface(only, surfaces)
+      and is_open(surfaces, source, only.at, only.surface, only.surface)
+      and is_open(surfaces, seat, only.at, only.surface, only.surface)
+    :twice(first, second) => is_on_surface(first, surfaces)
+      and is_on_surface(second, surfaces)
+      and is_open(surfaces, source, first.at, first.surface, first.surface)
+      and is_open(surfaces, first.at, second.at, first.surface, second.surface)
+      and is_open(surfaces, seat, second.at, second.surface, second.surface)
+  }
+}
+
+spec fn is_on_surface(bounce: Bounce, surfaces: [Surface]) -> Bool {
+  surfaces.get(bounce.surface) is some(surface)
+    and surface.reflects_percent > 0
+    and rays.is_inside(bounce.at, surface.segment)
+}
+
+spec fn is_open(surfaces: [Surface], from: Spot, to: Spot, own: Int, other_own: Int) -> Bool {
+  every index, surface in surfaces {
+    index == own or index == other_own or rays.misses(from, to, surface.segment)
+  }
 }
