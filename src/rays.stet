@@ -52,6 +52,8 @@ type BeamOffset = i128 where -72 * e24 <= it <= 72 * e24
 pub type Beam { a: BeamSlope, b: BeamSlope, c: BeamOffset }
 
 pub fn beam_between(from: Image, to: Image) -> Beam {
+  claim result.line().has(from.place()) and result.line().has(to.place())
+
   Beam {
     a: i128(from.y) * to.scale - i128(to.y) * from.scale,
     b: i128(to.x) * from.scale - i128(from.x) * to.scale,
@@ -62,6 +64,7 @@ pub fn beam_between(from: Image, to: Image) -> Beam {
 // Returns where the beam passes between the segment's ends. Grazing an end doesn't count.
 pub fn Beam.strikes(self, segment: Segment) -> Spot? {
   claim if result is some(spot) { is_inside(spot, segment) and @line().has(spot.place()) }
+  claim if result is not none { @line().has_direction() }
 
   Segment { from, to } = segment
   (from_side, to_side) = (@a * from.x + @b * from.y + @c, @a * to.x + @b * to.y + @c)
@@ -115,6 +118,9 @@ pub fn leg_from(point: Point, to: Spot) -> Leg {
 // Returns the leg from where the beam strikes one segment to where it strikes the other.
 pub fn Beam.leg_across(self, first: Segment, second: Segment) -> Leg? {
   claim if result is some(leg) { is_inside(leg.from, first) and is_inside(leg.to, second) }
+  claim if result is some(leg) {
+    @line().has_direction() and @line().has(leg.from.place()) and @line().has(leg.to.place())
+  }
 
   Leg { from: try @strikes(first), to: try @strikes(second), a: @a, b: @b, c: @c }
 }

@@ -1,4 +1,4 @@
-// What "on a panel" and "not blocked" mean, and why the tests in rays.stet decide them. These
+// What "strikes", "reflects" and "misses" mean, and why the tests in rays.stet decide them. These
 // numbers have no limit, so the claims are about every point with rational coordinates.
 part of rays
 
@@ -6,6 +6,8 @@ part of rays
 pub spec data Place { x: Int, y: Int, scale: Int }
 
 pub spec fn Spot.place(self) -> Place { Place { x: @x, y: @y, scale: @scale } }
+
+pub spec fn Image.place(self) -> Place { Place { x: @x, y: @y, scale: @scale } }
 
 pub spec fn place_of(point: Point) -> Place { Place { x: point.x, y: point.y, scale: 1 } }
 
@@ -43,6 +45,23 @@ pub spec fn meet(from: Spot, to: Spot, leg: Weights, segment: Segment, bar: Weig
     and mix(from.place(), to.place(), leg) == along(segment, bar)
 }
 
+// Whether a path that turns at the spot stays on one side of the mirror, and leaves it at the
+// angle at which it came.
+pub spec fn reflects(from: Spot, at: Spot, to: Spot, mirror: Segment) -> Bool {
+  (back, on) = (step(at.place(), from.place(), mirror), step(at.place(), to.place(), mirror))
+  ((back.off > 0 and on.off > 0) or (back.off < 0 and on.off < 0))
+    and back.sideways * on.off == -on.sideways * back.off
+}
+
+// The direction from one place to another, measured along a mirror and away from it.
+pub spec data Step { sideways: Int, off: Int }
+
+pub spec fn step(from: Place, to: Place, mirror: Segment) -> Step {
+  (x, y) = (to.x * from.scale - from.x * to.scale, to.y * from.scale - from.y * to.scale)
+  (dx, dy) = (mirror.to.x - mirror.from.x, mirror.to.y - mirror.from.y)
+  Step { sideways: dx * x + dy * y, off: dx * y - dy * x }
+}
+
 // The points where a * x + b * y + c is zero.
 pub spec data Line { a: Int, b: Int, c: Int }
 
@@ -53,6 +72,8 @@ pub spec fn Line.height(self, place: Place) -> Int {
 }
 
 pub spec fn Line.has(self, place: Place) -> Bool { @height(place) == 0 }
+
+pub spec fn Line.has_direction(self) -> Bool { @a != 0 or @b != 0 }
 
 // Whether the spots are below the line and the segment is above it. One of the two may touch it.
 spec fn Line.separates(self, from: Spot, to: Spot, segment: Segment) -> Bool {
@@ -120,4 +141,45 @@ proof fn apart_if_separated(leg: Leg, segment: Segment) {
     try_line(Line { a: 0, b: 1, c: -min(segment.from.y, segment.to.y) }, leg, segment)
     try_line(Line { a: 0, b: -1, c: max(segment.from.y, segment.to.y) }, leg, segment)
   }
+}
+
+// The method of images: a ray that seems to come from a point's image is its reflection.
+pub proof fn image_gives_reflection(point: Point, at: Spot, to: Spot, mirror: Segment, line: Line) {
+  require line.has_direction() and line.has(mirrored(point, mirror).place())
+  require line.has(at.place()) and line.has(to.place()) and is_inside(at, mirror)
+  require are_on_one_side(spot_at(point).across(mirror), to.across(mirror))
+  claim reflects(spot_at(point), at, to, mirror) and reflects(to, at, spot_at(point), mirror)
+
+  inside_is_on_line(at, mirror)
+  are_in_a_row(line, mirrored(point, mirror).place(), at.place(), to.place())
+  spec back = step(at.place(), place_of(point), mirror)
+  spec on = step(at.place(), to.place(), mirror)
+  prove back.off == at.scale * spot_at(point).across(mirror) - at.across(mirror)
+  prove on.off == at.scale * to.across(mirror) - to.scale * at.across(mirror)
+  prove back.sideways * on.off + on.sideways * back.off
+    == -at.scale * area(mirrored(point, mirror).place(), at.place(), to.place())
+      - 2 * on.sideways * at.across(mirror)
+}
+
+proof fn inside_is_on_line(spot: Spot, segment: Segment) {
+  require is_inside(spot, segment)
+  claim spot.across(segment) == 0
+}
+
+// A multiple of the triangle's area.
+spec fn area(p: Place, q: Place, r: Place) -> Int {
+  p.x * (q.y * r.scale - r.y * q.scale)
+    - p.y * (q.x * r.scale - r.x * q.scale)
+    + p.scale * (q.x * r.y - r.x * q.y)
+}
+
+proof fn are_in_a_row(line: Line, p: Place, q: Place, r: Place) {
+  require line.has_direction() and line.has(p) and line.has(q) and line.has(r)
+  claim area(p, q, r) == 0
+
+  (on_p, on_q, on_r) = (line.height(p), line.height(q), line.height(r))
+  prove line.a * area(p, q, r)
+    == area(Place { ..p, x: on_p }, Place { ..q, x: on_q }, Place { ..r, x: on_r })
+  prove line.b * area(p, q, r)
+    == area(Place { ..p, y: on_p }, Place { ..q, y: on_q }, Place { ..r, y: on_r })
 }

@@ -51,12 +51,15 @@ fn bounce_once(
   index: Size,
   source_image: Image,
 ) -> Route? {
+  proved require index < surfaces.size and source_image == mirrored(source, surfaces[index].segment)
   claim if result is some(route) { is_real(route, surfaces, spot_at(source), spot_at(seat)) }
 
   mirror = surfaces[index]
   if not mirror.returns(spot_at(source), spot_at(seat)) { return none }
 
-  at = try beam_between(source_image, rays.unmirrored(seat)).strikes(mirror.segment)
+  beam = beam_between(source_image, rays.unmirrored(seat))
+  at = try beam.strikes(mirror.segment)
+  proof rays.image_gives_reflection(source, at, spot_at(seat), mirror.segment, beam.line())
   if not is_clear(surfaces, leg_from(source, at), index, index) { return none }
   if not is_clear(surfaces, leg_from(seat, at), index, index) { return none }
   :once(Bounce { surface: index, at })
@@ -73,12 +76,28 @@ fn bounce_twice(
   source_image: Image,
   seat_image: Image,
 ) -> Route? {
+  proved require first < surfaces.size and source_image == mirrored(source, surfaces[first].segment)
+  proved require second < surfaces.size and seat_image == mirrored(seat, surfaces[second].segment)
   claim if result is some(route) { is_real(route, surfaces, spot_at(source), spot_at(seat)) }
 
   beam = beam_between(source_image, seat_image)
   middle = try beam.leg_across(surfaces[first].segment, surfaces[second].segment)
   if not surfaces[first].returns(spot_at(source), middle.to) { return none }
   if not surfaces[second].returns(middle.from, spot_at(seat)) { return none }
+  proof rays.image_gives_reflection(
+    source,
+    middle.from,
+    middle.to,
+    surfaces[first].segment,
+    beam.line(),
+  )
+  proof rays.image_gives_reflection(
+    seat,
+    middle.to,
+    middle.from,
+    surfaces[second].segment,
+    beam.line(),
+  )
 
   if not is_clear(surfaces, leg_from(source, middle.from), first, first) { return none }
   if not is_clear(surfaces, middle, first, second) { return none }
@@ -102,25 +121,27 @@ fn is_clear(surfaces: [Surface], leg: Leg, own: Size, other_own: Size) -> Bool {
   true
 }
 
-// Whether each bounce is on its surface, and no leg has a point in common with any other surface.
+// Whether each bounce is a true reflection within its surface, and no leg has a point in common
+// with any other surface.
 spec fn is_real(route: Route, surfaces: [Surface], source: Spot, seat: Spot) -> Bool {
   match route {
     :direct => every surface in surfaces { rays.misses(source, seat, surface.segment) }
-    :once(only) => is_on_surface(only, surfaces)
+    :once(only) => turns_at(only, surfaces, source, seat)
       and is_open(surfaces, source, only.at, only.surface, only.surface)
       and is_open(surfaces, seat, only.at, only.surface, only.surface)
-    :twice(first, second) => is_on_surface(first, surfaces)
-      and is_on_surface(second, surfaces)
+    :twice(first, second) => turns_at(first, surfaces, source, second.at)
+      and turns_at(second, surfaces, first.at, seat)
       and is_open(surfaces, source, first.at, first.surface, first.surface)
       and is_open(surfaces, first.at, second.at, first.surface, second.surface)
       and is_open(surfaces, seat, second.at, second.surface, second.surface)
   }
 }
 
-spec fn is_on_surface(bounce: Bounce, surfaces: [Surface]) -> Bool {
+spec fn turns_at(bounce: Bounce, surfaces: [Surface], from: Spot, to: Spot) -> Bool {
   surfaces.get(bounce.surface) is some(surface)
     and surface.reflects_percent > 0
     and rays.is_inside(bounce.at, surface.segment)
+    and rays.reflects(from, bounce.at, to, surface.segment)
 }
 
 spec fn is_open(surfaces: [Surface], from: Spot, to: Spot, own: Int, other_own: Int) -> Bool {
