@@ -19,10 +19,23 @@ pub check Participant {
 
 // Anyone who is neither the hall's mentor nor one of its players gets 404, as if it didn't exist.
 pub fn participant(state: State, member_id: Str, hall_id: Str) -> Participant {
+  claim succeeds == (is_mentor(state, member_id, hall_id) or is_player(state, member_id, hall_id))
+  claim if succeeds {
+    (result.role is :mentor) == is_mentor(state, member_id, hall_id)
+  }
+
   hall = error.found(state.halls.get(hall_id))
   role: Role = if hall.mentor == member_id { :mentor } else { :player }
   if role is :player and not state.players.has((hall_id, member_id)) { fail error.not_found() }
   Participant { id: member_id, role, hall_id, hall }
+}
+
+spec fn is_mentor(state: State, member_id: Str, hall_id: Str) -> Bool {
+  state.halls.row(hall_id) is some(hall) and hall.mentor == member_id
+}
+
+spec fn is_player(state: State, member_id: Str, hall_id: Str) -> Bool {
+  state.halls.has(hall_id) and state.players.has((hall_id, member_id))
 }
 
 pub fn Participant.require_role(self, role: Role) {
@@ -59,6 +72,14 @@ pub data Whose is http.Query { player: Text? }
 
 // A player may read their own work, and a mentor that of anyone in their hall.
 pub fn work(state: State, member_id: Str, hall_id: Str, whose: Whose) -> Work {
+  claim if succeeds {
+    result.key.0 == hall_id and result.reader.owner == result.key.1
+  }
+
+  claim if succeeds {
+    result.key.1 == member_id or is_mentor(state, member_id, hall_id)
+  }
+
   who = participant(state, member_id, hall_id)
   key: PlayerKey = match whose.player {
     some(name) => {

@@ -51,6 +51,22 @@ pub fn listen(brief: Brief, layout: Layout, night: Night) -> Report {
 }
 
 fn complaints(hearing: Hearing, limits: Limits) -> List<Complaint> {
+  claim result.any(it => it is :echo(_)) == hearing.arrivals.any(it => is_echo(it, limits))
+  claim every complaint in result {
+    if complaint is :echo(echo) { is_loudest_echo(echo, hearing.arrivals, limits) }
+  }
+
+  // Nobody is blamed for weak sound that reaches the limit, or by a path that wasn't heard.
+  claim every complaint in result {
+    if complaint is :weak(weak) {
+      weak.level_db < limits.weak_below_db
+        and hearing.arrivals.any(it => it.path == weak.path and it.delay_ms <= limits.echo_after_ms)
+    }
+  }
+
+  // Cutting a seat off from all sound doesn't make it contented.
+  claim result.any(it => it is :silence(_)) == hearing.arrivals.is_empty()
+
   if hearing.arrivals.is_empty() {
     return [:silence(Silence { blocked_by: hearing.blocked_by, path: hearing.straight_line })]
   }
@@ -75,4 +91,17 @@ fn loudest_echo(arrivals: [Arrival], limits: Limits) -> Echo? {
     arrivals.filter(it => it.delay_ms > limits.echo_after_ms and it.level_db > limits.echo_above_db)
   Arrival { delay_ms, level_db, path } = try echoes.max_by(it => it.level_db)
   Echo { delay_ms, level_db, count: echoes.size, path }
+}
+
+spec fn is_echo(arrival: Arrival, limits: Limits) -> Bool {
+  limits.echo_after_ms < arrival.delay_ms and limits.echo_above_db < arrival.level_db
+}
+
+spec fn is_loudest_echo(echo: Echo, arrivals: [Arrival], limits: Limits) -> Bool {
+  arrivals.any(it => {
+    is_echo(it, limits)
+      and it.delay_ms == echo.delay_ms
+      and it.level_db == echo.level_db
+      and it.path == echo.path
+  }) and arrivals.all(it => not is_echo(it, limits) or it.level_db <= echo.level_db)
 }

@@ -23,6 +23,10 @@ pub fn Segment.squared_length(self) -> Int { @from.squared_distance_to(@to) }
 
 // The length in meters, rounded up.
 pub fn Segment.started_meters(self) -> Int {
+  claim 0 <= result <= 142
+  claim @squared_length() <= (100 * result) * (100 * result)
+  claim result == 0 or (100 * (result - 1)) * (100 * (result - 1)) < @squared_length()
+
   if @squared_length() == 0 { 0 } else { (@squared_length() - 1).isqrt() / 100 + 1 }
 }
 

@@ -14,6 +14,8 @@ pub data Panel is Json { kind: Material, from: Point, to: Point }
 pub fn Panel.segment(self) -> Segment { Segment { from: @from, to: @to } }
 
 pub fn Panel.cost(self, prices: Prices) -> Int {
+  claim result == price_of(self, prices)
+
   price = match @kind {
     :reflector => prices.reflector
     :absorber => prices.absorber
@@ -26,10 +28,27 @@ pub const max_panels = 24
 
 pub data Layout { panels: Map<Name, Panel> = Map() }
 
-pub fn Layout.cost(self, prices: Prices) -> Int { @panels.values().sum(it => it.cost(prices)) }
+pub fn Layout.cost(self, prices: Prices) -> Int {
+  claim result == total_price(self, prices)
+
+  @panels.values().sum(it => it.cost(prices))
+}
+
+spec fn price_of(panel: Panel, prices: Prices) -> Int {
+  claim result >= 0
+
+  panel.segment().started_meters()
+    * if panel.kind is :absorber { prices.absorber } else { prices.reflector }
+}
+
+spec fn total_price(layout: Layout, prices: Prices) -> Int {
+  layout.panels.values().sum(panel => price_of(panel, prices))
+}
 
 // Counts the panels that were put up, moved or taken down. One that's back where it was is free.
 pub fn Layout.moves_since(self, earlier: Layout) -> Int {
+  claim result >= 0 and (result == 0) == (@panels == earlier.panels)
+
   put_up_or_moved = @panels.count((name, panel) => earlier.panels.get(name) != panel)
   put_up_or_moved + earlier.panels.count((name, _) => not @panels.has(name))
 }
@@ -54,8 +73,21 @@ pub fn Layout.with_panel(
   brief: Brief,
   yesterday: Layout,
 ) -> Layout {
+  claim if succeeds { total_price(result, brief.price_per_meter) <= brief.budget }
+  claim if succeeds { result.moves_since(yesterday) <= brief.moves_per_day }
+  claim if succeeds {
+    every other: Name {
+      result.panels.get(other) == if other == name { panel } else { @panels.get(other) }
+    }
+  }
+
+  // Taking a panel down never costs anything.
+  claim if panel is none and total_price(self, brief.price_per_meter) <= brief.budget {
+    never fails Refusal.over_budget(_)
+  }
+
   var next = copy self
-  next.panels.retain((other, _) => other != name)
+  _ = next.panels.swap_remove(name)
   if panel is some(placed) {
     if next.obstruction(placed.segment(), brief) is some(refusal) { fail refusal }
     if next.panels.size >= max_panels { fail Refusal.too_many_panels }

@@ -20,6 +20,10 @@ pub fn Plan.moves_for(self, night: Night) -> Int { @on(night).moves_since(@befor
 
 // Puts the panel up from this night on, or takes it down if it's none.
 pub fn Plan.set_panel(edit self, night: Night, name: Name, panel: Panel?, brief: Brief) {
+  claim if (old self).is_within_budget(brief) { @is_within_budget(brief) }
+  claim if (old self).is_within_moves(brief) { @is_within_moves(brief) }
+  claim @agrees_before(old self, night)
+
   layout = @on(night).with_panel(name, panel, brief, @before(night))
   for index in night - 1..nights_in_week { @layouts[index] = layout }
 }

@@ -12,6 +12,11 @@ pub fn Week.time_of(self, night: Night) -> Moment { @first_concert + 24h * (nigh
 
 // Returns the night that players are preparing for, or none once the last concert has begun.
 pub fn Week.open_night(self, now: Moment) -> Night? {
+  claim every night in 1..=nights_in_week {
+    (night <= @concerts_begun or @time_of(night) <= now)
+      == (night < (result else (nights_in_week + 1)))
+  }
+
   for night in @concerts_begun + 1..=nights_in_week {
     if now < @time_of(night) { return night }
   }
