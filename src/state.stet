@@ -57,6 +57,8 @@ pub State is store.Tables
 pub const database = saved_state.Database<State>.new()
 
 pub fn State.remove_hall(edit self, edit tx: Tx, id: Str) {
+  claim no_player_is_edited(old self, self)
+
   // A new table has to be listed here.
   State { halls: _, players: _, reports: _, scores: _ } = self
   for key in @players.all().under(id).keys() { @remove_player(edit tx, key) }
@@ -71,9 +73,17 @@ fn State.remove_player(edit self, edit tx: Tx, key: PlayerKey) {
 
 // Deletes what a removed member leaves behind. The library calls it as that member.
 pub fn State.remove_member(edit self, edit tx: Tx, _member_id: Str) {
+  claim no_player_is_edited(old self, self)
+
   for id in @halls.all_with_key(it => it.mentor, tx.user_id).keys() { @remove_hall(edit tx, id) }
   for key in @players.all_with_key(it => it.member, tx.user_id).keys() {
     @remove_player(edit tx, key)
+  }
+}
+
+spec fn no_player_is_edited(before: State, after: State) -> Bool {
+  every key: PlayerKey {
+    after.players.row(key) is none or identical(after.players.row(key), before.players.row(key))
   }
 }
 
@@ -86,8 +96,31 @@ pub State is saved_state.Stored {
     State { halls: _, players: _, reports: _, scores: _ } = after
     guard_halls(before, after, edit tx)
     guard_players(before, after, edit tx)
-    guard_plans(before, after, private_rows.read_as(tx.user_id), edit tx)
     guard_reports(before, after, edit tx)
+
+    // A plan starts bare, so it keeps to the budget and the moves unless an edit takes it past
+    // them.
+    reader = private_rows.read_as(tx.user_id)
+    within_budget = all_plan_edits(before, after, reader, (hall, old_plan, plan) => {
+      plan.is_within_budget(hall.brief) or not old_plan.is_within_budget(hall.brief)
+    })
+
+    kept_budget = tx.keeps_rule("a player's panels cost no more than the budget", within_budget)
+    proved require kept_budget
+
+    within_moves = all_plan_edits(before, after, reader, (hall, old_plan, plan) => {
+      plan.is_within_moves(hall.brief) or not old_plan.is_within_moves(hall.brief)
+    })
+
+    kept_moves = tx.keeps_rule("a player makes no more moves in a day than allowed", within_moves)
+    proved require kept_moves
+
+    past_is_fixed = all_plan_edits(before, after, reader, (hall, old_plan, plan) => {
+      plan.agrees_before(old_plan, hall.week.open_night(tx.now))
+    })
+
+    kept_past = tx.keeps_rule("a night's panels are fixed once its concert begins", past_is_fixed)
+    proved require kept_past
   }
 }
 
@@ -133,22 +166,6 @@ fn guard_players(before: State, after: State, edit tx: Tx) {
     after.players.count_by(it => it.member, tx.user_id) <= 1_000,
     message: "You have entered 1,000 halls.",
   )
-}
-
-fn guard_plans(before: State, after: State, reader: Reader, edit tx: Tx) {
-  within_budget =
-    all_plan_edits(before, after, reader, (hall, _, plan) => plan.is_within_budget(hall.brief))
-  tx.guard_rule("a player's panels cost no more than the budget", within_budget)
-
-  within_moves =
-    all_plan_edits(before, after, reader, (hall, _, plan) => plan.is_within_moves(hall.brief))
-  tx.guard_rule("a player makes no more moves in a day than the mentor allows", within_moves)
-
-  past_is_fixed = all_plan_edits(before, after, reader, (hall, old_plan, plan) => {
-    plan.agrees_before(old_plan, hall.week.open_night(tx.now))
-  })
-
-  tx.guard_rule("a night's panels can't change once its concert has begun", past_is_fixed)
 }
 
 // Tests the plan of each player who was added or edited, as it was and as it is.

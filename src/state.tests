@@ -113,14 +113,14 @@ test "a player's panels cost no more than the budget" {
   expect not may_stand(sample_state(), night, [reflector(0, 0, 1001, 0)])
 }
 
-test "a player makes no more moves in a day than the mentor allows" {
+test "a player makes no more moves in a day than allowed" {
   night = each(1, 7)
   panels = List.filled_by(3, y => reflector(0, y, 9, y))
   expect may_stand(sample_state(), night, panels[..2])
   expect not may_stand(sample_state(), night, panels)
 }
 
-test "a night's panels can't change once its concert has begun" {
+test "a night's panels are fixed once its concert begins" {
   (begun, night) = (each(1, 2, 7), each(1, 2, 3, 7))
   var before = sample_state()
   _ = before.halls.update("h", it => it.week.first_concert = Moment.epoch() - 24h * (begun - 1))
