@@ -129,6 +129,8 @@ proof fn apart_if_separated(leg: Leg, segment: Segment) {
     spec a = segment.from.y - segment.to.y
     spec b = segment.to.x - segment.from.x
     spec c = segment.from.x * segment.to.y - segment.to.x * segment.from.y
+
+    // `across` is a height above the segment's own line.
     prove leg.from.across(segment) == Line { a, b, c }.height(leg.from.place())
     prove leg.to.across(segment) == Line { a, b, c }.height(leg.to.place())
     try_line(Line { a, b, c }, leg, segment)
@@ -180,6 +182,8 @@ proof fn are_in_a_row(line: Line, p: Place, q: Place, r: Place) {
   (on_p, on_q, on_r) = (line.height(p), line.height(q), line.height(r))
   prove line.a * area(p, q, r)
     == area(Place { ..p, x: on_p }, Place { ..q, x: on_q }, Place { ..r, x: on_r })
+
+  // One of a and b isn't zero, so the area is.
   prove line.b * area(p, q, r)
     == area(Place { ..p, y: on_p }, Place { ..q, y: on_q }, Place { ..r, y: on_r })
 }

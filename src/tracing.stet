@@ -91,6 +91,8 @@ fn bounce_twice(
     surfaces[first].segment,
     beam.line(),
   )
+
+  // The second bounce is the first of the same path, run backwards.
   proof rays.image_gives_reflection(
     seat,
     middle.to,
