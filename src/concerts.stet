@@ -10,8 +10,8 @@ import server/saved_state { Tx }
 import server/verbs { Verbs }
 import ./access { Whose }
 import ./audience { Complaint, Report, Score, SeatReport }
-import ./brief { Name }
-import ./layout { Panel }
+import ./brief { Brief, Name }
+import ./layout { Layout, Panel }
 import ./remarks
 import ./state { State, database }
 import ./week { Night }
@@ -47,16 +47,19 @@ fn begin(edit state: State, edit tx: Tx, hall_id: Str) {
   }
 }
 
-// Returns none if the player or the hall has been deleted.
 fn perform(job: jobs.Job<Performance>) -> Report? {
-  Performance { hall, member, night } = job.value
-  state = database.state()
-  if not state.players.has((hall, member)) { return none }
+  night = job.value.night
+  (brief, layout) = try setting_for(database.state(), job.value)
+  report = cores.compute(() => audience.listen(brief, layout, night))
+  report else fail error.new(503, "tracing was canceled")
+}
 
+// Returns none if the player or the hall has been deleted.
+fn setting_for(state: State, performance: Performance) -> (Brief, Layout)? {
+  Performance { hall, member, night } = performance
+  if not state.players.has((hall, member)) { return none }
   work = access.own_work(state, member, hall)
-  (brief, layout) = (copy work.hall.brief, work.plan().on(night))
-  cores.compute(() => audience.listen(brief, layout, night))
-    else fail error.new(503, "tracing was canceled")
+  (work.hall.brief, work.plan().on(night))
 }
 
 fn save(edit state: State, edit _tx: Tx, performance: Performance, heard: Report?) {
