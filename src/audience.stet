@@ -56,7 +56,12 @@ fn complaints(hearing: Hearing, limits: Limits) -> List<Complaint> {
     if complaint is :echo(echo) { is_loudest_echo(echo, hearing.arrivals, limits) }
   }
 
-  // Nobody is blamed for weak sound that reaches the limit, or by a path that wasn't heard.
+  spec early = hearing.arrivals.filter(it => it.delay_ms <= limits.echo_after_ms)
+  claim if not early.is_empty() {
+    result.any(it => it is :weak(_)) == (sound.combined_level(early) < limits.weak_below_db)
+  }
+
+  // A complaint of weak sound shows a level under the limit, and a path that was really heard.
   claim every complaint in result {
     if complaint is :weak(weak) {
       weak.level_db < limits.weak_below_db
