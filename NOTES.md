@@ -25,3 +25,47 @@ SPEC.md is a short brief. These are the readings chosen where it could mean more
 5. A concert is played once, in the same hall for everyone, with my panels as they stood when it
    began. Nothing that happens later changes what its audience said.
 6. No rival can see or move my panels, or read my complaints.
+
+## Other rules
+
+Sound
+
+- Sound travels at 343 m/s. A performer's `level_db` (90 unless given) is their level at 1 m, and
+  falls by 6 dB each time that the distance doubles.
+- A reflector returns 95% of the energy, an absorber none, and a wall its `reflects_percent` (80
+  unless given). Both faces act alike, and nothing passes through or bends around an edge.
+- A ray that just meets the end of a wall or a panel is blocked by it, and isn't reflected.
+- Seats and performers don't block sound, and a hall's walls needn't enclose it.
+- Delays and levels are rounded to a tenth, and judged as they're shown. A value that equals a limit
+  brings no complaint.
+- Sound is weak if all that arrives within `echo_after_ms` adds up to less than `weak_below_db`.
+  The complaint shows the loudest of those paths, or the blocked straight line if no sound arrives.
+- Each performer is judged alone. A seat makes at most one complaint of each kind about each, so an
+  echo's shows the loudest path and counts them all.
+
+Panels
+
+- A panel costs its kind's price for each started meter.
+- A move is a named panel that differs from the last concert's. So it can be adjusted or put back
+  all day at no further cost. There are 3 a day unless the mentor says otherwise, and they aren't
+  saved up.
+- A panel can't touch a wall or another panel, or come within 50 cm of a seat or of any of the
+  week's performers. To line a wall, stand the panel a centimeter off it.
+- A mentor's seats and performers keep 50 cm from the walls, and performers 50 cm from the seats.
+  Walls may meet and cross, but not overlap.
+
+The week
+
+- The seven concerts are exactly 24 hours apart, whatever local clocks do. The first is within a
+  year. A hall can't be edited once it's set.
+- A concert that the server was down for is played when it's back, with the panels of that night.
+- A player may enter until the last concert begins. They start with a bare hall, and score nothing
+  for the nights that they missed.
+- A seat is contented if it has no complaint. Players with equal totals share a rank. Everyone in a
+  hall sees its players' names and scores.
+- Deleting a hall deletes its players' work. Deleting an account deletes its halls and its entries.
+
+Quotas
+
+- A hall has at most 64 walls, 300 seats, 4 performers a night and 50 players. A player has at most
+  24 panels. A member mentors at most 100 halls, and plays in at most 1,000.
