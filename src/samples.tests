@@ -1,5 +1,8 @@
-// A small hall for tests, whose paths can be worked out by hand.
-import ./brief { Brief, Evening, Limits, Name, Performer, Prices, Seat, Wall }
+// Halls for tests: a small one whose paths can be worked out by hand, and random ones.
+import random
+import ./brief {
+  Brief, Decibels, Evening, Limits, Milliseconds, Name, Performer, Prices, Seat, Wall,
+}
 import ./geometry { Coordinate, Point, Segment }
 import ./layout { Layout, Panel }
 
@@ -36,4 +39,56 @@ pub fn small_brief() -> Brief {
     moves_per_day: 2,
     limits: Limits { weak_below_db: 65, echo_after_ms: 50, echo_above_db: 50 },
   }
+}
+
+// A roughly square room with a slanted wall inside, and three panels. Its walls all reflect
+// differently, and no two of its evenings are alike.
+pub fn random_hall(seed: u64) -> (Brief, Layout) {
+  var rng = random.new(seed)
+  corners = [(0, 0), (3_000, 0), (3_000, 3_000), (0, 3_000)].map(
+    ((x, y)) => point(x + rng.below(300), y + rng.below(300))
+  )
+  ends = List.filled_by(4, i => (corners[i], corners[(i + 1) % 4]))
+    + [(point_inside(edit rng), point_inside(edit rng))]
+  brief = Brief {
+    ..small_brief(),
+    walls: List.filled_by(5, i => Wall {
+      name: Name("wall {i}"),
+      from: ends[i].0,
+      to: ends[i].1,
+      reflects_percent: rng.below(101),
+    }),
+    seats: List.filled_by(3, i => Seat { name: Name("seat {i}"), at: point_inside(edit rng) }),
+    program: List.filled_by(7, _ => random_evening(edit rng)),
+    limits: Limits {
+      weak_below_db: Decibels.units(550 + rng.below(150)),
+      echo_after_ms: Milliseconds.units(rng.below(800)),
+      echo_above_db: Decibels.units(400 + rng.below(200)),
+    },
+  }
+
+  panels = List.filled_by(3, i => {
+    from = point_inside(edit rng)
+    to = point(from.x - 400 + rng.below(800), from.y - 400 + rng.below(800))
+    (
+      Name("panel {i}"),
+      Panel { kind: if rng.below(3) == 0 { :absorber } else { :reflector }, from, to },
+    )
+  })
+
+  (brief, layout_of(panels))
+}
+
+fn random_evening(edit rng: random.Rng) -> Evening {
+  performers = List.filled_by(1 + rng.below(3), i => Performer {
+    name: Name("performer {i}"),
+    at: point_inside(edit rng),
+    level_db: Decibels.units(800 + rng.below(200)),
+  })
+
+  Evening { performers }
+}
+
+fn point_inside(edit rng: random.Rng) -> Point {
+  point(400 + rng.below(2_500), 400 + rng.below(2_500))
 }

@@ -19,6 +19,19 @@ test "sound fades with distance and at each bounce" {
     == ["0.0 ms, 70.0 dB: violin > near", "105.0 ms, 55.8 dB: violin > back wall > near"]
 }
 
+test "a wall returns the share of the sound that its mentor gave it" {
+  var brief = small_brief()
+  brief.walls[0].reflects_percent = each(0, 1, 50, 100)
+  hearing = Room(brief, Layout {}).hear(brief.program[0].performers[0], brief.seats[0])
+  level_db = hearing.arrivals.get(1).map(it => "{it.level_db}") else "none"
+  expect level_db == match brief.walls[0].reflects_percent {
+    0 => "none"
+    1 => "36.7"
+    50 => "53.7"
+    else => "56.7"
+  }
+}
+
 test "a path shows where it strikes each panel and wall" {
   // By the shell and the back wall it's 48 m, and 90 - 20 log 48 + 10 log (0.95 * 0.8) is 55.18.
   hearing = near_seat([("shell", reflector(100, 400, 100, 600))])

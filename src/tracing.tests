@@ -69,12 +69,7 @@ test "the tracer finds just the paths that the model does" {
   for seed in 0..1_000 {
     Room { surfaces, source, seat } = random_room(u64(seed), grid)
     if source == seat { continue }  // A brief can't have that.
-    var candidates: List<List<Size>> = [[]]
-    for first in 0..surfaces.size {
-      candidates.push([first])
-      for second in 0..surfaces.size { candidates.push([first, second]) }
-    }
-
+    candidates = tracing_model.orders_of(surfaces.size)
     expected = candidates.filter(order => tracing_model.is_heard(surfaces, source, seat, order))
     expect orders(surfaces, source, seat) == expected
     double_bounces += expected.count(order => order.size == 2)

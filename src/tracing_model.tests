@@ -29,6 +29,7 @@ fn Fraction.over(self, other: Fraction) -> Fraction {
   @times(Fraction { top: other.bottom.mul_int(other.top.sign()), bottom: other.top.abs() })
 }
 
+fn Fraction.to_float(self) -> F64 { @top.divide_to_float(@bottom) else panic("it's in the hall") }
 fn Fraction.is_zero(self) -> Bool { @top.is_zero() }
 fn Fraction.is_below_0(self) -> Bool { @top.sign() < 0 }
 fn Fraction.is_above_1(self) -> Bool { @top.compare(@bottom) > 0 }
@@ -69,15 +70,20 @@ fn Span.meets(self, other: Span) -> Bool {
 
 // Whether sound gets to the seat by bouncing off these surfaces, in this order.
 pub fn is_heard(surfaces: [Surface], source: Point, seat: Point, order: [Size]) -> Bool {
-  if order.any(index => surfaces[index].reflects_percent == 0) { return false }
+  path(surfaces, source, seat, order) is not none
+}
+
+// The corners of that path, from the source to the seat.
+pub fn path(surfaces: [Surface], source: Point, seat: Point, order: [Size]) -> List<(F64, F64)>? {
+  if order.any(index => surfaces[index].reflects_percent == 0) { return none }
   var images: List<Vector> = [vector(source)]
   for i, index in order { images.push(span_of(surfaces[index]).mirror(images[i])) }
 
   var corners: List<Vector> = [vector(seat)]
   for i in reverse 0..order.size {
     mirror = span_of(surfaces[order[i]])
-    (on_mirror, on_ray) = mirror.crossing(span(corners[0], images[i + 1])) else return false
-    if not on_mirror.is_inside_0_to_1() or not on_ray.is_inside_0_to_1() { return false }
+    (on_mirror, on_ray) = mirror.crossing(span(corners[0], images[i + 1])) else return none
+    if not on_mirror.is_inside_0_to_1() or not on_ray.is_inside_0_to_1() { return none }
     corners.insert(0, mirror.at(on_mirror))
   }
 
@@ -85,9 +91,20 @@ pub fn is_heard(surfaces: [Surface], source: Point, seat: Point, order: [Size]) 
   for i in 0..=order.size {
     for index, surface in surfaces {
       if order.get(i - 1) == index or order.get(i) == index { continue }
-      if span_of(surface).meets(span(corners[i], corners[i + 1])) { return false }
+      if span_of(surface).meets(span(corners[i], corners[i + 1])) { return none }
     }
   }
 
-  true
+  corners.map(it => (it.x.to_float(), it.y.to_float()))
+}
+
+// Every order in which sound could bounce off up to two of this many surfaces.
+pub fn orders_of(count: Size) -> List<List<Size>> {
+  var orders: List<List<Size>> = [[]]
+  for first in 0..count {
+    orders.push([first])
+    for second in 0..count { orders.push([first, second]) }
+  }
+
+  orders
 }
