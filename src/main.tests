@@ -4,11 +4,13 @@ import tasks
 import server/access_test { Customer }
 import server/request_search
 import server/scenarios {
-  Reply, TestClient, anonymous, as_user, becomes_true, day, kill, move_clock, start, wait,
+  Reply, TestClient, anonymous, as_user, becomes_true, day, kill, move_clock, power_loss,
+  set_disk_fault, start, wait,
 }
-import ./brief { Brief }
-import ./layout { Panel }
-import ./samples { absorber, reflector, small_brief }
+import ./audience_model
+import ./brief { Brief, Name }
+import ./layout { Layout, Panel }
+import ./samples { absorber, reflector, small_brief, touring_brief }
 
 fn with_server(scenario: fn()) { scenarios.run(main, scenario) }
 
@@ -315,6 +317,161 @@ test "a floor plan shows the panels, and after the concert the paths" with scena
     near = concert(ann, hall, 1, "/plan.svg?seat=near").body
     expect near.count("<polyline") == 1 and near.contains("200.0,500.0 3000.0,500.0 1200.0,500.0")
     expect concert(ann, hall, 1, "/plan.svg?seat=nowhere").status() == 404
+  })
+}
+
+test "each night keeps its own performers and panels, in its report and its picture"
+    with scenarios {
+  with_server(() => {
+    Game { ann, hall, .. } = new_game(touring_brief())
+    _ = put_up(ann, hall, "early", reflector(0, 0, 9, 0))
+    wait(day + 1m)
+    _ = ann.delete("{path_of(hall)}/panels/early")
+    _ = put_up(ann, hall, "later", reflector(0, 0, 9, 0))
+    wait(day)
+    _ = ann.delete("{path_of(hall)}/panels/later")
+    for rest in ["", "/plan.svg"] {
+      (first, second) = (concert(ann, hall, 1, rest), concert(ann, hall, 2, rest))
+      expect mentions(first) == ["soloist 1", "early"]
+        and mentions(second) == ["soloist 2", "later"]
+    }
+
+    expect mentions(ann.get("{path_of(hall)}/plan.svg")) == ["soloist 3"]
+  })
+}
+
+fn mentions(reply: Reply) -> List<Text> {
+  words: List<Text> = ["soloist 1", "soloist 2", "soloist 3", "early", "later"]
+  words.filter(word => reply.body.contains(word))
+}
+
+// Panels that touch nothing but a copy of themselves.
+table Piece | price: Int {
+  curtain   | 5
+  shell     | 10
+  screen    | 50
+  side      | 90
+}
+
+fn Piece.panel(self) -> Panel {
+  match self {
+    :curtain => absorber(2900, 450, 2900, 550)
+    :shell => reflector(100, 450, 100, 550)
+    :screen => absorber(2000, 300, 2000, 1300)
+    :side => reflector(1200, 100, 2100, 100)
+  }
+}
+
+type Rival = ann | bo
+type Hook = hook_a | hook_b | hook_c
+
+// A player takes a panel down by hanging nothing.
+type Action = hang(Rival, Hook, Piece?) | play_a_night | sleep_through_a_night | lose_power
+type Actions = List<Action> where it.size <= 24
+
+// What NOTES.md says of one player, who has a budget of 100 and two moves a day.
+data ModelPlayer { standing: Map<Hook, Piece> = Map(), played: List<Map<Hook, Piece>> = [] }
+
+// Returns the code of the refusal, if there's one.
+fn ModelPlayer.hang(edit self, hook: Hook, piece: Piece?) -> Text? {
+  if @played.size == 7 { return "week_over" }
+  var next = copy @standing
+  _ = next.swap_remove(hook)
+  if piece is some(it) {
+    if next.values().has(it) { return "in_the_way" }
+    next[hook] = it
+  }
+
+  if next.values().sum(it => it.price) > 100 { return "over_budget" }
+  if Hook.all.count(it => next.get(it) != @played.last()?.get(it)) > 2 { return "out_of_moves" }
+  @standing = next
+  none
+}
+
+fn ModelPlayer.close_night(edit self) {
+  if @played.size < 7 { @played.push(@standing) }
+}
+
+// Returns how many seats were contented.
+fn expect_concert(player: TestClient, hall: Reply, night: Int, pieces: Map<Hook, Piece>) -> Int {
+  panels = Map.of_pairs(pieces.map((hook, piece) => (Name(hook.name), piece.panel())))
+  seats = audience_model.report(touring_brief(), Layout { panels }, night).seats
+  (played, picture) = (concert(player, hall, night), concert(player, hall, night, "/plan.svg").body)
+  expect json.decode<Map<Name, Panel>>(played.json_at("panels")) == panels
+  for i, seat in seats {
+    expect played.json_at("seats.{i}.complaints") == json.encode(seat.complaints)
+  }
+
+  for hook in Hook.all {
+    expect picture.contains("<title>{hook}</title>") == pieces.has(hook)
+  }
+
+  expect picture.count("<polyline") == seats.sum(it => it.complaints.size)
+  expect played.int_at("score.complaints") == seats.sum(it => it.complaints.size)
+  seats.count(it => it.complaints.is_empty())
+}
+
+test "a week on the server goes as it does in a plain model" (actions: Actions) with scenarios {
+  set_time_limit(5m)
+  with_server(() => {
+    Game { ann, bo, hall, .. } = new_game(touring_brief())
+    var clients = [ann, bo], models = [ModelPlayer {}, ModelPlayer {}]
+    wait(1h)
+    for action in actions {
+      match action {
+        :hang(rival, hook, piece) => {
+          reply = match piece {
+            some(it) => put_up(clients[Int(rival)], hall, hook.name, it.panel())
+            none => clients[Int(rival)].delete("{path_of(hall)}/panels/{hook}")
+          }
+
+          refusal = if reply.status() == 200 { none } else { some(reply.text_at("error")) }
+          expect refusal == models[Int(rival)].hang(hook, piece)
+        }
+        :play_a_night | :sleep_through_a_night => {
+          if action is :sleep_through_a_night { kill() }
+          move_clock(day)
+          if action is :sleep_through_a_night { start([]) } else { wait(1m) }
+          for edit model in models { model.close_night() }
+        }
+        :lose_power => {
+          power_loss()
+          start([])
+        }
+      }
+    }
+
+    move_clock(7 * day)
+    clients = [log_in("ann"), log_in("bo")]  // A session only lasts for 30 days.
+    expect becomes_true(
+      15m,
+      () => clients[0].get("{path_of(hall)}/standings").json_at("is_final") == "true",
+    )
+    var totals = List<(Int, Text)>()
+    for rival in Rival.all {
+      edit model = models[Int(rival)]
+      while model.played.size < 7 { model.close_night() }
+      scores =
+        List.filled_by(7, i => expect_concert(clients[Int(rival)], hall, i + 1, model.played[i]))
+      totals.push((-scores.sum(), rival.name))
+    }
+
+    standings = clients[0].get("{path_of(hall)}/standings")
+    for i, (minus_total, name) in totals.sorted() {
+      expect standings.text_at("players.{i}.player") == name
+      expect standings.int_at("players.{i}.contented_seats") == -minus_total
+    }
+  })
+}
+
+test "concerts are played once a disk that was full for days has room" with scenarios {
+  with_server(() => {
+    Game { ann, hall, .. } = new_game()
+    wait(day - 1s)
+    set_disk_fault(:full)
+    wait(4 * day)
+    set_disk_fault(:ok)
+    expect becomes_true(1h, () => [1, 2, 3, 4].all(it => concert(ann, hall, it).status() == 200))
   })
 }
 

@@ -41,6 +41,15 @@ pub fn small_brief() -> Brief {
   }
 }
 
+// The same hall, with another soloist each night, who stands two meters farther down it.
+pub fn touring_brief() -> Brief {
+  program = List.filled_by(7, i => Evening {
+    performers: [Performer { name: Name("soloist {i + 1}"), at: point(300 + 200 * i, 500) }],
+  })
+
+  Brief { ..small_brief(), program }
+}
+
 // A roughly square room with a slanted wall inside, and three panels. Its walls all reflect
 // differently, and no two of its evenings are alike.
 pub fn random_hall(seed: u64) -> (Brief, Layout) {
