@@ -1,4 +1,6 @@
 // A player's panels: what they cost, where they may stand, and how many may change in a day.
+part layout_meaning
+
 import json { Json }
 import ./brief { Brief, Name, Percent, Prices }
 import ./geometry { Point, Segment }
@@ -34,20 +36,10 @@ pub fn Layout.cost(self, prices: Prices) -> Int {
   @panels.values().sum(it => it.cost(prices))
 }
 
-spec fn price_of(panel: Panel, prices: Prices) -> Int {
-  claim result >= 0
-
-  panel.segment().started_meters()
-    * if panel.kind is :absorber { prices.absorber } else { prices.reflector }
-}
-
-spec fn total_price(layout: Layout, prices: Prices) -> Int {
-  layout.panels.values().sum(panel => price_of(panel, prices))
-}
-
 // Counts the panels that were put up, moved or taken down. One that's back where it was is free.
 pub fn Layout.moves_since(self, earlier: Layout) -> Int {
   claim result >= 0 and (result == 0) == (@panels == earlier.panels)
+  claim result == changed_names(self, earlier).size
 
   put_up_or_moved = @panels.count((name, panel) => earlier.panels.get(name) != panel)
   put_up_or_moved + earlier.panels.count((name, _) => not @panels.has(name))
@@ -81,6 +73,8 @@ pub fn Layout.with_panel(
     }
   }
 
+  claim succeeds == @can_take(name, panel, brief, yesterday)
+
   // Taking a panel down never costs anything.
   claim if panel is none and total_price(self, brief.price_per_meter) <= brief.budget {
     never fails Refusal.over_budget(_)
@@ -94,6 +88,7 @@ pub fn Layout.with_panel(
     next.panels[name] = placed
   }
 
+  proof moves_after_one_change(self, next, name, yesterday)
   cost = next.cost(brief.price_per_meter)
   if cost > brief.budget { fail Refusal.over_budget(cost) }
   if next.moves_since(yesterday) > brief.moves_per_day { fail Refusal.out_of_moves }

@@ -16,13 +16,28 @@ pub fn Plan.before(self, night: Night) -> Layout {
   if night == 1 { Layout {} } else { @on(night - 1) }
 }
 
-pub fn Plan.moves_for(self, night: Night) -> Int { @on(night).moves_since(@before(night)) }
+pub fn Plan.moves_for(self, night: Night) -> Int {
+  claim result == @layouts[night - 1].moves_since(@layouts.get(night - 2) else Layout {})
+
+  @on(night).moves_since(@before(night))
+}
 
 // Puts the panel up from this night on, or takes it down if it's none.
 pub fn Plan.set_panel(edit self, night: Night, name: Name, panel: Panel?, brief: Brief) {
   claim if (old self).is_within_budget(brief) { @is_within_budget(brief) }
   claim if (old self).is_within_moves(brief) { @is_within_moves(brief) }
   claim @agrees_before(old self, night)
+  claim if fails { identical(self, old self) }
+  claim if succeeds {
+    every later in @layouts[night - 1..] {
+      every other: Name {
+        later.panels.get(other)
+          == if other == name { panel } else { (old self).on(night).panels.get(other) }
+      }
+    }
+  }
+
+  claim succeeds == (old self).on(night).can_take(name, panel, brief, (old self).before(night))
 
   layout = @on(night).with_panel(name, panel, brief, @before(night))
   for index in night - 1..nights_in_week { @layouts[index] = layout }
@@ -38,6 +53,9 @@ pub fn Plan.is_within_moves(self, brief: Brief) -> Bool {
 
 // Whether the two have the same panels before the open night, or all week if there's none.
 pub fn Plan.agrees_before(self, other: Plan, open_night: Night?) -> Bool {
+  claim result
+    == every night in 1..(open_night else (nights_in_week + 1)) { @on(night) == other.on(night) }
+
   closed = if open_night is some(night) { night - 1 } else { nights_in_week }
   @layouts[..closed] == other.layouts[..closed]
 }
