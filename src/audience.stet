@@ -40,6 +40,15 @@ pub fn Report.score(self) -> Score {
 }
 
 pub fn listen(brief: Brief, layout: Layout, night: Night) -> Report {
+  // Each seat is judged, on all of that night's performers and no others.
+  claim result.seats.size == brief.seats.size
+  claim every i, seat in brief.seats {
+    result.seats[i].seat == seat.name
+      and result.seats[i].complaints == brief.program[night - 1].performers.flat_map(performer => {
+        complaints(Room(brief, layout).hear(performer, seat), brief.limits)
+      })
+  }
+
   room = Room(brief, layout)
   performers = brief.program[night - 1].performers
   seats = brief.seats.map(seat => SeatReport {
@@ -53,7 +62,10 @@ pub fn listen(brief: Brief, layout: Layout, night: Night) -> Report {
 fn complaints(hearing: Hearing, limits: Limits) -> List<Complaint> {
   claim result.any(it => it is :echo(_)) == hearing.arrivals.any(it => is_echo(it, limits))
   claim every complaint in result {
-    if complaint is :echo(echo) { is_loudest_echo(echo, hearing.arrivals, limits) }
+    if complaint is :echo(echo) {
+      is_loudest_echo(echo, hearing.arrivals, limits)
+        and echo.count == hearing.arrivals.count(it => is_echo(it, limits))
+    }
   }
 
   spec early = hearing.arrivals.filter(it => it.delay_ms <= limits.echo_after_ms)
@@ -61,16 +73,28 @@ fn complaints(hearing: Hearing, limits: Limits) -> List<Complaint> {
     result.any(it => it is :weak(_)) == (sound.combined_level(early) < limits.weak_below_db)
   }
 
-  // A complaint of weak sound shows a level under the limit, and a path that was really heard.
+  // A complaint of weak sound shows the level, the loudest early path and what's in the way.
   claim every complaint in result {
     if complaint is :weak(weak) {
       weak.level_db < limits.weak_below_db
-        and hearing.arrivals.any(it => it.path == weak.path and it.delay_ms <= limits.echo_after_ms)
+        and weak.level_db == sound.combined_level(early)
+        and weak.blocked_by == hearing.blocked_by
+        and early.any(
+          it => it.path == weak.path and early.all(other => other.level_db <= it.level_db)
+        )
     }
   }
 
   // Cutting a seat off from all sound doesn't make it contented.
   claim result.any(it => it is :silence(_)) == hearing.arrivals.is_empty()
+  claim every complaint in result {
+    if complaint is :silence(silence) {
+      silence.blocked_by == hearing.blocked_by and silence.path == hearing.straight_line
+    }
+  }
+
+  // No complaint is made twice.
+  claim result.size <= 1 or result is [:weak(_), :echo(_)]
 
   if hearing.arrivals.is_empty() {
     return [:silence(Silence { blocked_by: hearing.blocked_by, path: hearing.straight_line })]

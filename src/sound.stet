@@ -1,8 +1,8 @@
 // How late and how loud a performer is at a seat, by each path that the tracer finds.
 import json { Json }
-import ./brief { Brief, Decibels, Milliseconds, Name, Performer, Seat }
+import ./brief { Brief, Decibels, Milliseconds, Name, Performer, Seat, Wall }
 import ./geometry { Point }
-import ./layout { Layout }
+import ./layout { Layout, Panel }
 import ./rays { Spot, spot_at }
 import ./tracing { Route, Surface }
 
@@ -27,6 +27,12 @@ pub data Hearing { arrivals: List<Arrival>, straight_line: List<Stop>, blocked_b
 pub type Room { parts: List<Part> = [], surfaces: List<Surface> = [] }
 
 pub fn Room.new(brief: Brief, layout: Layout) -> Room {
+  spec walls = brief.walls
+  spec panels = layout.panels.entry_list()
+  claim result.parts.size == result.surfaces.size == walls.size + panels.size
+  claim every i, wall in walls { result.has_wall(i, wall) }
+  claim every i, panel in panels { result.has_panel(walls.size + i, panel.key, panel.value) }
+
   var room = Room {}
   for wall in brief.walls {
     room.parts.push(Part { kind: :wall, name: wall.name })
@@ -50,6 +56,16 @@ pub fn Room.new(brief: Brief, layout: Layout) -> Room {
 }
 
 pub fn Room.hear(self, performer: Performer, seat: Seat) -> Hearing {
+  // Each route brings one sound, whose path names all that it bounced off.
+  spec found = tracing.routes(@surfaces, performer.at, seat.at)
+  claim result.arrivals.size == found.size
+  claim every i, route in found { @is_path_of(result.arrivals[i].path, route, performer, seat) }
+  claim @is_path_of(result.straight_line, :direct, performer, seat)
+  claim match tracing.direct_obstacle(@surfaces, performer.at, seat.at) {
+    some(index) => result.blocked_by == @parts[index]
+    none => result.blocked_by is none
+  }
+
   routes = tracing.routes(@surfaces, performer.at, seat.at)
   lengths = routes.map(route => length_of(route, performer.at, seat.at))
   var arrivals = List<Arrival>()
@@ -121,3 +137,36 @@ fn to_decibels(energy: F64) -> Decibels { rounded(10.0 * energy.log10()) }
 fn rounded<D: Decimal>(number: F64) -> D {
   D.from_float(number, :half_up) else panic("no path is endless, or has no length or strength")
 }
+
+spec fn Room.has_wall(self, index: Int, wall: Wall) -> Bool {
+  @parts.get(index) == (Part { kind: :wall, name: wall.name })
+    and @surfaces.get(index) is some(Surface { segment, reflects_percent })
+    and segment.from == wall.from
+    and segment.to == wall.to
+    and reflects_percent == wall.reflects_percent
+}
+
+spec fn Room.has_panel(self, index: Int, name: Name, panel: Panel) -> Bool {
+  @parts.get(index)
+      == (Part { kind: if panel.kind is :absorber { :absorber } else { :reflector }, name })
+    and @surfaces.get(index) is some(Surface { segment, reflects_percent })
+    and segment.from == panel.from
+    and segment.to == panel.to
+    and reflects_percent == if panel.kind is :absorber { 0 } else { 95 }
+}
+
+spec fn Room.is_path_of(
+  self,
+  path: [Stop],
+  route: Route,
+  performer: Performer,
+  seat: Seat,
+) -> Bool {
+  bounces = route.bounces()
+  path.size == bounces.size + 2
+    and path[0].part() == (Part { kind: :performer, name: performer.name })
+    and path[path.size - 1].part() == (Part { kind: :seat, name: seat.name })
+    and every i, bounce in bounces { @parts.get(bounce.surface) == path[i + 1].part() }
+}
+
+spec fn Stop.part(self) -> Part { Part { kind: @kind, name: @name } }
