@@ -6,7 +6,7 @@
 // `Leg.side_of`, is under 10^37, which fits in an i128.
 must only panic explicitly
 
-part rays_meaning
+part rays_meaning, rays_meeting
 
 import ./geometry { Point, Segment }
 
@@ -63,7 +63,10 @@ pub fn beam_between(from: Image, to: Image) -> Beam {
 
 // Returns where the beam passes between the segment's ends. Grazing an end doesn't count.
 pub fn Beam.strikes(self, segment: Segment) -> Spot? {
-  claim if result is some(spot) { is_inside(spot, segment) and @line().has(spot.place()) }
+  claim if result is some(spot) {
+    is_inside(spot.place(), segment) and @line().has(spot.place())
+  }
+
   claim if result is not none { @line().has_direction() }
 
   Segment { from, to } = segment
@@ -77,7 +80,7 @@ type Weight = i128 where 1 <= it <= 120 * e24
 
 // The weighted average of the segment's ends.
 fn spot_between(segment: Segment, from_weight: Weight, to_weight: Weight) -> Spot {
-  claim is_inside(result, segment) by {
+  claim is_inside(result.place(), segment) by {
     prove result.place() == along(segment, Weights { first: from_weight, second: to_weight })
   }
 
@@ -102,6 +105,7 @@ pub type Leg {
 }
   claim Line { a: @a, b: @b, c: @c }.has(@from.place())
     and Line { a: @a, b: @b, c: @c }.has(@to.place())
+  claim @a != 0 or @b != 0 or are_one_point(@from.place(), @to.place())
 
 pub fn leg_from(point: Point, to: Spot) -> Leg {
   claim result.from == spot_at(point) and result.to == to
@@ -117,7 +121,10 @@ pub fn leg_from(point: Point, to: Spot) -> Leg {
 
 // Returns the leg from where the beam strikes one segment to where it strikes the other.
 pub fn Beam.leg_across(self, first: Segment, second: Segment) -> Leg? {
-  claim if result is some(leg) { is_inside(leg.from, first) and is_inside(leg.to, second) }
+  claim if result is some(leg) {
+    is_inside(leg.from.place(), first) and is_inside(leg.to.place(), second)
+  }
+
   claim if result is some(leg) {
     @line().has_direction() and @line().has(leg.from.place()) and @line().has(leg.to.place())
   }
@@ -131,7 +138,13 @@ pub fn are_on_one_side(first: i128, second: i128) -> Bool {
 
 // Whether the two have any point in common, even an end.
 pub fn Leg.touches(self, segment: Segment) -> Bool {
-  claim if not result { misses(@from, @to, segment) } by { apart_if_separated(self, segment) }
+  claim if not result { misses(@from.place(), @to.place(), segment) } by {
+    apart_if_separated(self, segment)
+  }
+
+  claim if result { not misses(@from.place(), @to.place(), segment) } by {
+    meet_unless_separated(self, segment)
+  }
 
   if are_on_one_side(@side_of(segment.from), @side_of(segment.to)) { return false }
   if are_on_one_side(@from.across(segment), @to.across(segment)) { return false }
@@ -153,5 +166,7 @@ fn Leg.is_beyond(self, segment: Segment) -> Bool {
 }
 
 pub fn segments_touch(first: Segment, second: Segment) -> Bool {
+  claim result != misses(place_of(first.from), place_of(first.to), second)
+
   leg_from(first.from, spot_at(first.to)).touches(second)
 }

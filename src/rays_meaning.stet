@@ -26,29 +26,29 @@ pub spec fn along(segment: Segment, weights: Weights) -> Place {
   mix(place_of(segment.from), place_of(segment.to), weights)
 }
 
-// Whether the spot is on the segment, and isn't one of its ends.
-pub spec fn is_inside(spot: Spot, segment: Segment) -> Bool {
+// Whether the place is on the segment, and isn't one of its ends.
+pub spec fn is_inside(place: Place, segment: Segment) -> Bool {
   any weights: Weights {
-    weights.first > 0 and weights.second > 0 and spot.place() == along(segment, weights)
+    weights.first > 0 and weights.second > 0 and place == along(segment, weights)
   }
 }
 
-// Whether no point from one spot to the other, ends included, is a point of the segment.
-pub spec fn misses(from: Spot, to: Spot, segment: Segment) -> Bool {
+// Whether no point from one place to the other, ends included, is a point of the segment.
+pub spec fn misses(from: Place, to: Place, segment: Segment) -> Bool {
   every leg: Weights, bar: Weights { not meet(from, to, leg, segment, bar) }
 }
 
-pub spec fn meet(from: Spot, to: Spot, leg: Weights, segment: Segment, bar: Weights) -> Bool {
+pub spec fn meet(from: Place, to: Place, leg: Weights, segment: Segment, bar: Weights) -> Bool {
   min(leg.first, leg.second) >= 0
     and min(bar.first, bar.second) >= 0
     and bar.first + bar.second > 0
-    and mix(from.place(), to.place(), leg) == along(segment, bar)
+    and mix(from, to, leg) == along(segment, bar)
 }
 
-// Whether a path that turns at the spot stays on one side of the mirror, and leaves it at the
+// Whether a path that turns at a place stays on one side of the mirror, and leaves it at the
 // angle at which it came.
-pub spec fn reflects(from: Spot, at: Spot, to: Spot, mirror: Segment) -> Bool {
-  (back, on) = (step(at.place(), from.place(), mirror), step(at.place(), to.place(), mirror))
+pub spec fn reflects(from: Place, at: Place, to: Place, mirror: Segment) -> Bool {
+  (back, on) = (step(at, from, mirror), step(at, to, mirror))
   ((back.off > 0 and on.off > 0) or (back.off < 0 and on.off < 0))
     and back.sideways * on.off == -on.sideways * back.off
 }
@@ -62,10 +62,20 @@ pub spec fn step(from: Place, to: Place, mirror: Segment) -> Step {
   Step { sideways: dx * x + dy * y, off: dx * y - dy * x }
 }
 
+pub spec fn are_one_point(p: Place, q: Place) -> Bool {
+  p.x * q.scale == q.x * p.scale and p.y * q.scale == q.y * p.scale
+}
+
 // The points where a * x + b * y + c is zero.
 pub spec data Line { a: Int, b: Int, c: Int }
 
 pub spec fn Beam.line(self) -> Line { Line { a: @a, b: @b, c: @c } }
+
+// A point's height above this line is `segment.across(point)`.
+pub spec fn line_of(segment: Segment) -> Line {
+  Segment { from, to } = segment
+  Line { a: from.y - to.y, b: to.x - from.x, c: from.x * to.y - to.x * from.y }
+}
 
 pub spec fn Line.height(self, place: Place) -> Int {
   @a * place.x + @b * place.y + @c * place.scale
@@ -75,9 +85,13 @@ pub spec fn Line.has(self, place: Place) -> Bool { @height(place) == 0 }
 
 pub spec fn Line.has_direction(self) -> Bool { @a != 0 or @b != 0 }
 
-// Whether the spots are below the line and the segment is above it. One of the two may touch it.
-spec fn Line.separates(self, from: Spot, to: Spot, segment: Segment) -> Bool {
-  highest = max(@height(from.place()), @height(to.place()))
+pub spec fn have_one_sign(first: Int, second: Int) -> Bool {
+  (first > 0 and second > 0) or (first < 0 and second < 0)
+}
+
+// Whether the places are below the line and the segment is above it. One of the two may touch it.
+spec fn Line.separates(self, from: Place, to: Place, segment: Segment) -> Bool {
+  highest = max(@height(from), @height(to))
   lowest = min(@height(place_of(segment.from)), @height(place_of(segment.to)))
   highest <= 0 <= lowest and highest < lowest
 }
@@ -85,8 +99,8 @@ spec fn Line.separates(self, from: Spot, to: Spot, segment: Segment) -> Bool {
 // A common point would have to be on both sides of the line.
 proof fn no_meeting(
   line: Line,
-  from: Spot,
-  to: Spot,
+  from: Place,
+  to: Place,
   leg: Weights,
   segment: Segment,
   bar: Weights,
@@ -95,7 +109,7 @@ proof fn no_meeting(
   claim not meet(from, to, leg, segment, bar)
 
   if meet(from, to, leg, segment, bar) {
-    prove leg.first * line.height(from.place()) + leg.second * line.height(to.place())
+    prove leg.first * line.height(from) + leg.second * line.height(to)
       == bar.first * line.height(place_of(segment.from))
         + bar.second * line.height(place_of(segment.to))
     prove leg.first > 0 or leg.second > 0
@@ -103,13 +117,15 @@ proof fn no_meeting(
 }
 
 proof fn try_line(line: Line, leg: Leg, segment: Segment) {
-  claim if line.separates(leg.from, leg.to, segment) { misses(leg.from, leg.to, segment) }
+  claim if line.separates(leg.from.place(), leg.to.place(), segment) {
+    misses(leg.from.place(), leg.to.place(), segment)
+  }
 
-  if line.separates(leg.from, leg.to, segment) {
+  if line.separates(leg.from.place(), leg.to.place(), segment) {
     prove every on_leg: Weights, on_bar: Weights {
-      not meet(leg.from, leg.to, on_leg, segment, on_bar)
+      not meet(leg.from.place(), leg.to.place(), on_leg, segment, on_bar)
     } by {
-      no_meeting(line, leg.from, leg.to, on_leg, segment, on_bar)
+      no_meeting(line, leg.from.place(), leg.to.place(), on_leg, segment, on_bar)
     }
   }
 }
@@ -117,14 +133,14 @@ proof fn try_line(line: Line, leg: Leg, segment: Segment) {
 // Each of the tests in `Leg.touches` finds a line that separates the two.
 proof fn apart_if_separated(leg: Leg, segment: Segment) {
   claim if are_on_one_side(leg.side_of(segment.from), leg.side_of(segment.to)) {
-    misses(leg.from, leg.to, segment)
+    misses(leg.from.place(), leg.to.place(), segment)
   } by {
     try_line(Line { a: leg.a, b: leg.b, c: leg.c }, leg, segment)
     try_line(Line { a: -leg.a, b: -leg.b, c: -leg.c }, leg, segment)
   }
 
   claim if are_on_one_side(leg.from.across(segment), leg.to.across(segment)) {
-    misses(leg.from, leg.to, segment)
+    misses(leg.from.place(), leg.to.place(), segment)
   } by {
     spec a = segment.from.y - segment.to.y
     spec b = segment.to.x - segment.from.x
@@ -137,7 +153,7 @@ proof fn apart_if_separated(leg: Leg, segment: Segment) {
     try_line(Line { a: -a, b: -b, c: -c }, leg, segment)
   }
 
-  claim if leg.is_beyond(segment) { misses(leg.from, leg.to, segment) } by {
+  claim if leg.is_beyond(segment) { misses(leg.from.place(), leg.to.place(), segment) } by {
     try_line(Line { a: 1, b: 0, c: -min(segment.from.x, segment.to.x) }, leg, segment)
     try_line(Line { a: -1, b: 0, c: max(segment.from.x, segment.to.x) }, leg, segment)
     try_line(Line { a: 0, b: 1, c: -min(segment.from.y, segment.to.y) }, leg, segment)
@@ -148,9 +164,10 @@ proof fn apart_if_separated(leg: Leg, segment: Segment) {
 // The method of images: a ray that seems to come from a point's image is its reflection.
 pub proof fn image_gives_reflection(point: Point, at: Spot, to: Spot, mirror: Segment, line: Line) {
   require line.has_direction() and line.has(mirrored(point, mirror).place())
-  require line.has(at.place()) and line.has(to.place()) and is_inside(at, mirror)
+  require line.has(at.place()) and line.has(to.place()) and is_inside(at.place(), mirror)
   require are_on_one_side(spot_at(point).across(mirror), to.across(mirror))
-  claim reflects(spot_at(point), at, to, mirror) and reflects(to, at, spot_at(point), mirror)
+  claim reflects(place_of(point), at.place(), to.place(), mirror)
+    and reflects(to.place(), at.place(), place_of(point), mirror)
 
   inside_is_on_line(at, mirror)
   are_in_a_row(line, mirrored(point, mirror).place(), at.place(), to.place())
@@ -164,7 +181,7 @@ pub proof fn image_gives_reflection(point: Point, at: Spot, to: Spot, mirror: Se
 }
 
 proof fn inside_is_on_line(spot: Spot, segment: Segment) {
-  require is_inside(spot, segment)
+  require is_inside(spot.place(), segment)
   claim spot.across(segment) == 0
 }
 

@@ -40,6 +40,12 @@ pub fn routes(surfaces: [Surface], source: Point, seat: Point) -> List<Route> {
 
 // Returns the position of a surface that stands between the two points.
 pub fn direct_obstacle(surfaces: [Surface], source: Point, seat: Point) -> Size? {
+  claim match result {
+    some(index) => index < surfaces.size
+      and not rays.misses(rays.place_of(source), rays.place_of(seat), surfaces[index].segment)
+    none => is_real(:direct, surfaces, spot_at(source), spot_at(seat))
+  }
+
   leg = leg_from(source, spot_at(seat))
   surfaces.find_where(surface => leg.touches(surface.segment))
 }
@@ -127,7 +133,9 @@ fn is_clear(surfaces: [Surface], leg: Leg, own: Size, other_own: Size) -> Bool {
 // with any other surface.
 spec fn is_real(route: Route, surfaces: [Surface], source: Spot, seat: Spot) -> Bool {
   match route {
-    :direct => every surface in surfaces { rays.misses(source, seat, surface.segment) }
+    :direct => every surface in surfaces {
+      rays.misses(source.place(), seat.place(), surface.segment)
+    }
     :once(only) => turns_at(only, surfaces, source, seat)
       and is_open(surfaces, source, only.at, only.surface, only.surface)
       and is_open(surfaces, seat, only.at, only.surface, only.surface)
@@ -142,12 +150,12 @@ spec fn is_real(route: Route, surfaces: [Surface], source: Spot, seat: Spot) -> 
 spec fn turns_at(bounce: Bounce, surfaces: [Surface], from: Spot, to: Spot) -> Bool {
   surfaces.get(bounce.surface) is some(surface)
     and surface.reflects_percent > 0
-    and rays.is_inside(bounce.at, surface.segment)
-    and rays.reflects(from, bounce.at, to, surface.segment)
+    and rays.is_inside(bounce.at.place(), surface.segment)
+    and rays.reflects(from.place(), bounce.at.place(), to.place(), surface.segment)
 }
 
 spec fn is_open(surfaces: [Surface], from: Spot, to: Spot, own: Int, other_own: Int) -> Bool {
   every index, surface in surfaces {
-    index == own or index == other_own or rays.misses(from, to, surface.segment)
+    index == own or index == other_own or rays.misses(from.place(), to.place(), surface.segment)
   }
 }
