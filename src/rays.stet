@@ -6,7 +6,7 @@
 // `Leg.side_of`, is under 10^37, which fits in an i128.
 must only panic explicitly
 
-part rays_meaning, rays_meeting
+part rays_finding, rays_meaning, rays_meeting
 
 import ./geometry { Point, Segment }
 

@@ -1,7 +1,12 @@
 // Finds every path of up to two bounces from a performer to a seat, by the method of mirror images.
+part tracing_meaning
+
 import ./brief { Percent }
 import ./geometry { Point, Segment }
-import ./rays { Image, Leg, Spot, are_on_one_side, beam_between, leg_from, mirrored, spot_at }
+import ./rays {
+  Image, Leg, Place, Spot, are_on_one_side, are_one_point, beam_between, leg_from, mirrored,
+  place_of, spot_at,
+}
 
 // A wall or a panel. It blocks sound, and reflects it from both faces.
 pub data Surface { segment: Segment, reflects_percent: Percent }
@@ -20,16 +25,25 @@ pub fn Route.bounces(self) -> List<Bounce> {
 }
 
 pub fn routes(surfaces: [Surface], source: Point, seat: Point) -> List<Route> {
-  claim every route in result { is_real(route, surfaces, spot_at(source), spot_at(seat)) }
+  claim every route in result { is_real(route.path(), surfaces, source, seat) }
+  claim every path: Path {
+    if is_real(path, surfaces, source, seat) { is_among(path, result) }
+  }
+
+  claim result.all_distinct(route => route.path().order())
 
   var found = List<Route>()
   if direct_obstacle(surfaces, source, seat) is none { found.push(:direct) }
 
   seat_images = surfaces.map(surface => mirrored(seat, surface.segment))
   for first, surface in surfaces {
+    invariant is_done_before((first, -1), found, surfaces, source, seat)
+
     source_image = mirrored(source, surface.segment)
     if bounce_once(surfaces, source, seat, first, source_image) is some(route) { found.push(route) }
     for second, seat_image in seat_images {
+      invariant is_done_before((first, second), found, surfaces, source, seat)
+
       route = bounce_twice(surfaces, source, seat, first, second, source_image, seat_image)
       found.push(route else continue)
     }
@@ -42,8 +56,8 @@ pub fn routes(surfaces: [Surface], source: Point, seat: Point) -> List<Route> {
 pub fn direct_obstacle(surfaces: [Surface], source: Point, seat: Point) -> Size? {
   claim match result {
     some(index) => index < surfaces.size
-      and not rays.misses(rays.place_of(source), rays.place_of(seat), surfaces[index].segment)
-    none => is_real(:direct, surfaces, spot_at(source), spot_at(seat))
+      and not rays.misses(place_of(source), place_of(seat), surfaces[index].segment)
+    none => is_real(:direct, surfaces, source, seat)
   }
 
   leg = leg_from(source, spot_at(seat))
@@ -58,7 +72,15 @@ fn bounce_once(
   source_image: Image,
 ) -> Route? {
   proved require index < surfaces.size and source_image == mirrored(source, surfaces[index].segment)
-  claim if result is some(route) { is_real(route, surfaces, spot_at(source), spot_at(seat)) }
+  claim if result is some(route) { is_real(route.path(), surfaces, source, seat) }
+  claim if result is some(route) { route.path().order() == (index, -1) }
+  claim every at: Place {
+    if is_real(:once(Turn { surface: index, at }), surfaces, source, seat) {
+      result is some(:once(bounce)) and are_one_point(bounce.at.place(), at)
+    }
+  } by {
+    once_passes_each_test(surfaces, source, seat, index, at)
+  }
 
   mirror = surfaces[index]
   if not mirror.returns(spot_at(source), spot_at(seat)) { return none }
@@ -84,7 +106,22 @@ fn bounce_twice(
 ) -> Route? {
   proved require first < surfaces.size and source_image == mirrored(source, surfaces[first].segment)
   proved require second < surfaces.size and seat_image == mirrored(seat, surfaces[second].segment)
-  claim if result is some(route) { is_real(route, surfaces, spot_at(source), spot_at(seat)) }
+  claim if result is some(route) { is_real(route.path(), surfaces, source, seat) }
+  claim if result is some(route) { route.path().order() == (first, second) }
+  claim every at: Place, next: Place {
+    if is_real(
+      :twice(Turn { surface: first, at }, Turn { surface: second, at: next }),
+      surfaces,
+      source,
+      seat,
+    ) {
+      result is some(:twice(one, other))
+        and are_one_point(one.at.place(), at)
+        and are_one_point(other.at.place(), next)
+    }
+  } by {
+    twice_passes_each_test(surfaces, source, seat, first, at, second, next)
+  }
 
   beam = beam_between(source_image, seat_image)
   middle = try beam.leg_across(surfaces[first].segment, surfaces[second].segment)
@@ -120,42 +157,11 @@ fn Surface.returns(self, from: Spot, to: Spot) -> Bool {
 
 // Whether the leg touches nothing but the surfaces that it bounces off at its ends.
 fn is_clear(surfaces: [Surface], leg: Leg, own: Size, other_own: Size) -> Bool {
-  claim if result { is_open(surfaces, leg.from, leg.to, own, other_own) }
+  claim result == is_open(surfaces, leg.from.place(), leg.to.place(), own, other_own)
 
   for index, surface in surfaces {
     if index != own and index != other_own and leg.touches(surface.segment) { return false }
   }
 
   true
-}
-
-// Whether each bounce is a true reflection within its surface, and no leg has a point in common
-// with any other surface.
-spec fn is_real(route: Route, surfaces: [Surface], source: Spot, seat: Spot) -> Bool {
-  match route {
-    :direct => every surface in surfaces {
-      rays.misses(source.place(), seat.place(), surface.segment)
-    }
-    :once(only) => turns_at(only, surfaces, source, seat)
-      and is_open(surfaces, source, only.at, only.surface, only.surface)
-      and is_open(surfaces, seat, only.at, only.surface, only.surface)
-    :twice(first, second) => turns_at(first, surfaces, source, second.at)
-      and turns_at(second, surfaces, first.at, seat)
-      and is_open(surfaces, source, first.at, first.surface, first.surface)
-      and is_open(surfaces, first.at, second.at, first.surface, second.surface)
-      and is_open(surfaces, seat, second.at, second.surface, second.surface)
-  }
-}
-
-spec fn turns_at(bounce: Bounce, surfaces: [Surface], from: Spot, to: Spot) -> Bool {
-  surfaces.get(bounce.surface) is some(surface)
-    and surface.reflects_percent > 0
-    and rays.is_inside(bounce.at.place(), surface.segment)
-    and rays.reflects(from.place(), bounce.at.place(), to.place(), surface.segment)
-}
-
-spec fn is_open(surfaces: [Surface], from: Spot, to: Spot, own: Int, other_own: Int) -> Bool {
-  every index, surface in surfaces {
-    index == own or index == other_own or rays.misses(from.place(), to.place(), surface.segment)
-  }
 }
