@@ -38,6 +38,7 @@ Performances is jobs.Queue {
 // Tracing is too slow for a change, so this only closes the night and queues the work.
 fn begin(edit state: State, edit tx: Tx, hall_id: Str) {
   var hall = state.halls.get(hall_id) else panic("a hall that's due is there")
+  if hall.week.next_concert() is some(due) and tx.now < due { panic("the clock was set back") }
   night = hall.week.begin_concert()
   state.halls.put(hall_id, hall)
   for ((_, member), player) in state.players.all().under(hall_id).to_list() {
@@ -64,10 +65,12 @@ fn setting_for(state: State, performance: Performance) -> (Brief, Layout)? {
 
 fn save(edit state: State, edit _tx: Tx, performance: Performance, heard: Report?) {
   Performance { hall, member, night } = performance
-  if heard is some(report) and state.players.has((hall, member)) {
-    state.scores.insert((hall, member, night), report.score())
-    state.reports.insert((hall, member, night), Private(member, report))
-  }
+  report = heard else return
+  player = state.players.get((hall, member)) else return
+  begun = state.halls.get(hall)?.week.concerts_begun else panic("players go with their hall")
+  if not (player.first_night <= night <= begun) { panic("only `begin` queues a performance") }
+  state.scores.insert((hall, member, night), report.score())
+  state.reports.insert((hall, member, night), Private(member, report))
 }
 
 data SeatView { seat: Name, says: Text, complaints: List<Complaint> }

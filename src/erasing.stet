@@ -28,6 +28,11 @@ pub fn add_worker(edit router: http.Router<Text>) {
 
 fn erase(job: jobs.Job<Leaver>) {
   database.change(rules.no_caller(), (state, _) => {
-    _ = state.reports.remove_range(:under((job.value.hall, job.value.member)))
+    key = (job.value.hall, job.value.member)
+    if state.players.has(key) {
+      panic("a player only leaves with their account or their hall")
+    }
+
+    _ = state.reports.remove_range(:under(key))
   })
 }

@@ -57,11 +57,16 @@ pub State is store.Tables
 pub const database = saved_state.Database<State>.new()
 
 pub fn State.remove_hall(edit self, edit tx: Tx, id: Str) {
-  claim no_player_is_edited(old self, self)
+  claim no_player_is_edited(old self, self) and scores_go_with_players(old self, self)
 
   // A new table has to be listed here.
   State { halls: _, players: _, reports: _, scores: _ } = self
-  for key in @players.all().under(id).keys() { @remove_player(edit tx, key) }
+  for key in @players.all().under(id).keys() {
+    invariant no_player_is_edited(old self, self) and scores_go_with_players(old self, self)
+
+    @remove_player(edit tx, key)
+  }
+
   @halls.remove(id)
 }
 
@@ -73,7 +78,7 @@ fn State.remove_player(edit self, edit tx: Tx, key: PlayerKey) {
 
 // Deletes what a removed member leaves behind. The library calls it as that member.
 pub fn State.remove_member(edit self, edit tx: Tx, _member_id: Str) {
-  claim no_player_is_edited(old self, self)
+  claim no_player_is_edited(old self, self) and scores_go_with_players(old self, self)
 
   for id in @halls.all_with_key(it => it.mentor, tx.user_id).keys() { @remove_hall(edit tx, id) }
   for key in @players.all_with_key(it => it.member, tx.user_id).keys() {
@@ -84,6 +89,13 @@ pub fn State.remove_member(edit self, edit tx: Tx, _member_id: Str) {
 spec fn no_player_is_edited(before: State, after: State) -> Bool {
   every key: PlayerKey {
     after.players.row(key) is none or identical(after.players.row(key), before.players.row(key))
+  }
+}
+
+spec fn scores_go_with_players(before: State, after: State) -> Bool {
+  every key: ConcertKey {
+    after.scores.row(key) == before.scores.row(key)
+      or (after.scores.row(key) is none and after.players.row((key.0, key.1)) is none)
   }
 }
 
@@ -132,7 +144,9 @@ fn guard_halls(before: State, after: State, edit tx: Tx) {
     (none, none) => true
   })
 
-  tx.guard_rule("only its mentor sets or removes a hall, and nobody edits it", halls_are_fixed)
+  kept_halls =
+    tx.keeps_rule("only its mentor sets or removes a hall, and nobody edits it", halls_are_fixed)
+  proved require kept_halls
 
   tx.guard_rule(
     "a mentor has at most 100 halls",
@@ -153,7 +167,9 @@ fn guard_players(before: State, after: State, edit tx: Tx) {
     if after.halls.has(hall_id) { member == tx.user_id } else { now is none }
   })
 
-  tx.guard_rule("players come and go by themselves, or go with their hall", own_choice)
+  kept_choice =
+    tx.keeps_rule("players come and go by themselves, or go with their hall", own_choice)
+  proved require kept_choice
 
   has_room = after.players.all_changes(before.players, ((hall_id, _), _, _) => {
     after.players.count_under(hall_id) <= 50
@@ -189,13 +205,19 @@ fn guard_reports(before: State, after: State, edit tx: Tx) {
     is_fixed_record(after, key, was is not none, now is not none)
   })
 
-  tx.guard_rule("a concert is reported once it has begun, and the report stays", reports_are_fixed)
+  kept_reports = tx.keeps_rule(
+    "a concert is reported once it has begun, and the report stays",
+    reports_are_fixed,
+  )
+  proved require kept_reports
 
   scores_are_fixed = after.scores.all_changes(before.scores, (key, was, now) => {
     is_fixed_record(after, key, was is not none, now is not none)
   })
 
-  tx.guard_rule("a concert is scored once it has begun, and the score stays", scores_are_fixed)
+  kept_scores =
+    tx.keeps_rule("a concert is scored once it has begun, and the score stays", scores_are_fixed)
+  proved require kept_scores
 }
 
 // A record of a concert may be added after it has begun, and removed after its player has gone.
