@@ -8,12 +8,12 @@ spec fn price_of(panel: Panel, prices: Prices) -> Int {
     * if panel.kind is :absorber { prices.absorber } else { prices.reflector }
 }
 
-spec fn total_price(layout: Layout, prices: Prices) -> Int {
+pub spec fn total_price(layout: Layout, prices: Prices) -> Int {
   layout.panels.values().sum(panel => price_of(panel, prices))
 }
 
 // Each name whose panel differs between the two, just once.
-spec fn changed_names(layout: Layout, earlier: Layout) -> [Name] {
+pub spec fn changed_names(layout: Layout, earlier: Layout) -> [Name] {
   claim every name: Name {
     result.has(name) == (layout.panels.get(name) != earlier.panels.get(name))
   }

@@ -1,6 +1,6 @@
 // Where one player's panels stand on each night of the week.
 import ./brief { Brief, Name, nights_in_week }
-import ./layout { Layout, Panel }
+import ./layout { Layout, Panel, changed_names, total_price }
 import ./week { Night }
 
 // Panels stay up, so the nights still to come all have the latest layout. A concert that's traced
@@ -26,6 +26,7 @@ pub fn Plan.moves_for(self, night: Night) -> Int {
 pub fn Plan.set_panel(edit self, night: Night, name: Name, panel: Panel?, brief: Brief) {
   claim if (old self).is_within_budget(brief) { @is_within_budget(brief) }
   claim if (old self).is_within_moves(brief) { @is_within_moves(brief) }
+  claim if (old self).is_fair(brief) { @is_fair(brief) }
   claim @agrees_before(old self, night)
   claim if fails { identical(self, old self) }
   claim if succeeds {
@@ -58,4 +59,12 @@ pub fn Plan.agrees_before(self, other: Plan, open_night: Night?) -> Bool {
 
   closed = if open_night is some(night) { night - 1 } else { nights_in_week }
   @layouts[..closed] == other.layouts[..closed]
+}
+
+// Rules 1 and 4 of NOTES.md, without the code that works out the cost or counts the moves.
+pub spec fn Plan.is_fair(self, brief: Brief) -> Bool {
+  every index, layout in @layouts {
+    total_price(layout, brief.price_per_meter) <= brief.budget
+      and changed_names(layout, @layouts.get(index - 1) else Layout {}).size <= brief.moves_per_day
+  }
 }

@@ -58,6 +58,7 @@ pub const database = saved_state.Database<State>.new()
 
 pub fn State.remove_hall(edit self, edit tx: Tx, id: Str) {
   claim no_player_is_edited(old self, self) and scores_go_with_players(old self, self)
+  claim if (old self).is_valid() { @is_valid() }
 
   // A new table has to be listed here.
   State { halls: _, players: _, reports: _, scores: _ } = self
@@ -79,6 +80,7 @@ fn State.remove_player(edit self, edit tx: Tx, key: PlayerKey) {
 // Deletes what a removed member leaves behind. The library calls it as that member.
 pub fn State.remove_member(edit self, edit tx: Tx, _member_id: Str) {
   claim no_player_is_edited(old self, self) and scores_go_with_players(old self, self)
+  claim if (old self).is_valid() { @is_valid() }
 
   for id in @halls.all_with_key(it => it.mentor, tx.user_id).keys() { @remove_hall(edit tx, id) }
   for key in @players.all_with_key(it => it.member, tx.user_id).keys() {
@@ -133,8 +135,25 @@ pub State is saved_state.Stored {
 
     kept_past = tx.keeps_rule("a night's panels are fixed once its concert begins", past_is_fixed)
     proved require kept_past
+
+    if not tx.skips_proof {
+      proved require if before.is_valid() { after.is_valid() }
+    }
   }
 }
+
+// Each player is in a hall, owns their plan, and is within the budget and the moves on every night.
+spec fn State.is_valid(self) -> Bool {
+  every key: PlayerKey {
+    if @players.row(key) is some(player) {
+      @halls.row(key.0) is some(hall)
+        and player.plan.read(private_rows.read_as(key.1)) is some(plan)
+        and plan.is_fair(hall.brief)
+    }
+  }
+}
+
+pub proof fn new_state_is_valid() { claim State {}.is_valid() }
 
 fn guard_halls(before: State, after: State, edit tx: Tx) {
   halls_are_fixed = after.halls.all_changes(before.halls, (_, was, now) => match (was, now) {
