@@ -49,6 +49,13 @@ fn begin(edit state: State, edit tx: Tx, hall_id: Str) {
 }
 
 fn perform(job: jobs.Job<Performance>) -> Report? {
+  // A concert is traced for the job's own night, in the setting that was read for it.
+  claim before audience.listen(traced_brief, traced_layout, traced_night) {
+    traced_night == job.value.night and any setting_for(_, performance) returned setting {
+      performance == job.value and identical(setting, some((traced_brief, traced_layout)))
+    }
+  }
+
   night = job.value.night
   (brief, layout) = try setting_for(database.state(), job.value)
   report = cores.compute(() => audience.listen(brief, layout, night))
@@ -57,6 +64,12 @@ fn perform(job: jobs.Job<Performance>) -> Report? {
 
 // Returns none if the player or the hall has been deleted.
 fn setting_for(state: State, performance: Performance) -> (Brief, Layout)? {
+  spec key = (performance.hall, performance.member)
+  claim if succeeds { (result is not none) == state.players.has(key) }
+  claim if succeeds and result is some((brief, layout)) {
+    state.halls.row(key.0)?.brief == brief and state.has_layout(key, performance.night, layout)
+  }
+
   Performance { hall, member, night } = performance
   if not state.players.has((hall, member)) { return none }
   work = access.own_work(state, member, hall)
@@ -64,6 +77,11 @@ fn setting_for(state: State, performance: Performance) -> (Brief, Layout)? {
 }
 
 fn save(edit state: State, edit _tx: Tx, performance: Performance, heard: Report?) {
+  spec key = (performance.hall, performance.member, performance.night)
+  claim if heard is some(report) and state.players.has((key.0, key.1)) {
+    state.has_report(key, report)
+  }
+
   Performance { hall, member, night } = performance
   report = heard else return
   player = state.players.get((hall, member)) else return

@@ -7,7 +7,7 @@ import ./access { Whose }
 import ./brief { nights_in_week }
 import ./drawing
 import ./layout { Layout }
-import ./state { database }
+import ./state { State, database }
 import ./week { Night }
 
 pub fn add_routes(edit router: http.Router<Text>) {
@@ -33,7 +33,7 @@ fn coming_concert(caller: SignedIn<Text>, request: Request, id: Str, whose: Whos
 }
 
 // ?seat=A1 shows the paths to just that seat.
-data Focus is http.Query { seat: Text? }
+pub data Focus is http.Query { seat: Text? }
 
 fn past_concert(
   caller: SignedIn<Text>,
@@ -43,13 +43,27 @@ fn past_concert(
   whose: Whose,
   focus: Focus,
 ) -> Response {
-  database.read(request, state => {
-    work = access.work(state, caller.id, id, whose)
-    seats =
-      work.report(state, night).seats.filter(it => focus.seat is none or focus.seat == it.seat)
-    if seats.is_empty() { fail error.new(404, "the hall has no such seat") }
-    svg(drawing.floor_plan(work.hall.brief, work.plan().on(night), night, seats))
-  })
+  database.read(request, state => svg(past_plan(state, caller.id, id, night, whose, focus)))
+}
+
+pub fn past_plan(
+  state: State,
+  member_id: Str,
+  id: Str,
+  night: Night,
+  whose: Whose,
+  focus: Focus,
+) -> Html {
+  // It's drawn with that night's panels and performers, whatever has been moved since.
+  claim before drawing.floor_plan(_, layout, drawn_night, _) {
+    drawn_night == night
+      and any access.work(_, _, _, _) returned work { state.has_layout(work.key, night, layout) }
+  }
+
+  work = access.work(state, member_id, id, whose)
+  seats = work.report(state, night).seats.filter(it => focus.seat is none or focus.seat == it.seat)
+  if seats.is_empty() { fail error.new(404, "the hall has no such seat") }
+  drawing.floor_plan(work.hall.brief, work.plan().on(night), night, seats)
 }
 
 fn svg(picture: Html) -> Response { http.bytes(200, "image/svg+xml", picture.xml().into_bytes()) }

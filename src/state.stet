@@ -6,6 +6,7 @@ import server/store
 import ./audience { Report, Score }
 import ./brief { Brief }
 import ./erasing
+import ./layout { Layout }
 import ./plan { Plan }
 import ./week { Night, Week }
 
@@ -86,6 +87,20 @@ pub fn State.remove_member(edit self, edit tx: Tx, _member_id: Str) {
   for key in @players.all_with_key(it => it.member, tx.user_id).keys() {
     @remove_player(edit tx, key)
   }
+}
+
+// Whether that player's stored plan has this layout on this night.
+pub spec fn State.has_layout(self, key: PlayerKey, night: Night, layout: Layout) -> Bool {
+  @players.row(key) is some(player)
+    and player.plan.read(private_rows.read_as(key.1)) is some(plan)
+    and identical(layout, plan.layouts[night - 1])
+}
+
+// Whether this report is stored as its player's own, along with its score.
+pub spec fn State.has_report(self, key: ConcertKey, report: Report) -> Bool {
+  @reports.row(key) is some(stored)
+    and stored.read(private_rows.read_as(key.1)) == report
+    and @scores.row(key) == report.score()
 }
 
 spec fn no_player_is_edited(before: State, after: State) -> Bool {
