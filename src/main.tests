@@ -7,6 +7,7 @@ import server/scenarios {
   Reply, TestClient, anonymous, as_user, becomes_true, day, kill, move_clock, power_loss,
   set_disk_fault, start, wait,
 }
+import server/two_worlds
 import ./audience_model
 import ./brief { Brief, Name }
 import ./layout { Layout, Panel }
@@ -512,6 +513,42 @@ test "an old session needs the password to delete the account" with scenarios {
     wait(day)
     expect ann.delete("/me").status() == 403
     expect ann.call("DELETE", "/me", `{"password":"ann password"}`).status() == 204
+  })
+}
+
+test "a rival can't tell whether a player has put up a panel" with scenarios {
+  set_time_limit(5m)
+  two_worlds.run(with_server, worlds => {
+    Game { ann, bo, hall, .. } = new_game()
+    _ = worlds.secretly(owner: ann, outsiders: [bo, anonymous()], () => {
+      put_up(ann, hall, "secret", reflector(0, 0, 1000, 0))
+    })
+
+    // Neither her place, her panel's name nor her spending is in Bo's way.
+    _ = put_up(bo, hall, "secret", reflector(0, 0, 1000, 0))
+    worlds.also_get(["{path_of(hall)}/panels?player=ann", "{path_of(hall)}/plan.svg?player=ann"])
+  })
+}
+
+// Scores are public, so the two worlds have the same ones: each seat hears silence.
+test "a rival can't tell what a player's audience said, beyond the score" with scenarios {
+  set_time_limit(5m)
+  two_worlds.run(with_server, worlds => {
+    Game { ann, bo, hall, .. } = new_game()
+    max = sign_up("max")
+    _ = enter(ann, set_hall(max))  // Max is Ann's mentor, but in another hall.
+    _ = worlds.secretly_either(
+      owner: ann,
+      outsiders: [bo, max],
+      () => put_up(ann, hall, "drape", absorber(700, 0, 700, 1000)),
+      () => put_up(ann, hall, "board", reflector(900, 400, 900, 600)),
+    )
+
+    move_clock(day)
+    wait(1m)
+    expect concert(bo, hall, 1).status() == 200
+    pages = ["/panels", "/plan.svg", "/concerts/1", "/concerts/1/plan.svg"]
+    worlds.also_get(pages.flat_map(it => ["{path_of(hall)}{it}", "{path_of(hall)}{it}?player=ann"]))
   })
 }
 
