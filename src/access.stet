@@ -84,8 +84,7 @@ pub fn work(state: State, member_id: Str, hall_id: Str, whose: Whose) -> Work {
   key: PlayerKey = match whose.player {
     some(name) => {
       who.require_role(:mentor)
-      players = state.players.all().under(hall_id).to_list()
-      error.found(players.first_where(((_, player)) => player.name == name)).0
+      (hall_id, error.found(member_named(state, hall_id, name)))
     }
     none => {
       who.require_role(:player)
@@ -95,6 +94,29 @@ pub fn work(state: State, member_id: Str, hall_id: Str, whose: Whose) -> Work {
 
   player = error.found(state.players.get(key))
   Work { key, hall: who.hall, player, reader: private_rows.read_as(key.1) }
+}
+
+// Names are unique, but a proof doesn't know that. Taking the lowest id lets privacy.stet show that
+// the answer depends on the hall's names alone.
+fn member_named(state: State, hall_id: Str, name: Str) -> Text? {
+  claim if result is some(member) { is_named(state, hall_id, member, name) }
+  claim every other: Text {
+    if is_named(state, hall_id, other, name) { result is some(member) and member <= other }
+  }
+
+  players = state.players.all().under(hall_id).to_list()
+  members = players.filter(((_, player)) => player.name == name).map((((_, member), _)) => member)
+  prove every other: Text {
+    if is_named(state, hall_id, other, name) { members.has(other) }
+  } by {
+    prove any row in players { row.0 == (hall_id, other) and row.1.name == name }
+  }
+
+  members.min()
+}
+
+spec fn is_named(state: State, hall_id: Str, member_id: Str, name: Str) -> Bool {
+  state.players.row((hall_id, member_id)) is some(player) and player.name == name
 }
 
 pub fn own_work(state: State, member_id: Str, hall_id: Str) -> Work {

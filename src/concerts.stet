@@ -91,9 +91,9 @@ fn save(edit state: State, edit _tx: Tx, performance: Performance, heard: Report
   state.reports.insert((hall, member, night), Private(member, report))
 }
 
-data SeatView { seat: Name, says: Text, complaints: List<Complaint> }
+pub data SeatView { seat: Name, says: Text, complaints: List<Complaint> }
 
-data ConcertView is Json {
+pub data ConcertView is Json {
   night: Night,
   score: Score,
   panels: Map<Name, Panel>,
@@ -107,18 +107,21 @@ fn show(
   night: Night,
   whose: Whose,
 ) -> ConcertView {
-  database.read(request, state => {
-    work = access.work(state, caller.id, id, whose)
-    report = work.report(state, night)
-    seats = List.filled_by(report.seats.size, i => {
-      SeatReport { seat, complaints } = report.seats[i]
-      SeatView {
-        seat,
-        says: remarks.remark(complaints, work.hall.brief.limits, i + night),
-        complaints,
-      }
-    })
+  claim before access.work(_, member_id, _, _) { member_id == caller.id }
 
-    ConcertView { night, score: report.score(), panels: work.plan().on(night).panels, seats }
+  database.read(request, state => view_for(state, caller.id, id, night, whose))
+}
+
+pub fn view_for(state: State, member_id: Str, id: Str, night: Night, whose: Whose) -> ConcertView {
+  work = access.work(state, member_id, id, whose)
+  view_of(work.report(state, night), work.plan().on(night), night, work.hall.brief)
+}
+
+fn view_of(report: Report, layout: Layout, night: Night, brief: Brief) -> ConcertView {
+  seats = List.filled_by(report.seats.size, i => {
+    SeatReport { seat, complaints } = report.seats[i]
+    SeatView { seat, says: remarks.remark(complaints, brief.limits, i + night), complaints }
   })
+
+  ConcertView { night, score: report.score(), panels: layout.panels, seats }
 }

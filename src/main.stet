@@ -19,11 +19,22 @@ import ./erasing
 import ./halls
 import ./panels
 import ./pictures
+import ./privacy
 import ./standings
 import ./state { database }
 
 // A player's panels and reports are only read after a check of who is asking, or by stored rules.
 claim never uses private_rows.read_as except [access.work, state.State.rules]
+
+// Only these ask for that check. A GET that's added here needs a case in privacy.stet too.
+claim never uses access.work except [
+  panels.show,
+  panels.set_panel,
+  concerts.show,
+  concerts.perform,
+  pictures.coming_concert,
+  pictures.past_concert,
+]
 
 fn add_routes(edit router: http.Router<Text>) {
   accounts.add_routes(edit router)

@@ -8,7 +8,7 @@ import ./access { Whose }
 import ./brief { Brief, Name, nights_in_week }
 import ./layout { Panel, Refusal }
 import ./plan { Plan }
-import ./state { database }
+import ./state { State, database }
 import ./week { Night }
 
 pub fn add_routes(edit router: http.Router<Text>) {
@@ -17,7 +17,7 @@ pub fn add_routes(edit router: http.Router<Text>) {
   router.write("DELETE /halls/:id/panels/:name", take_down)
 }
 
-data PanelsView is Json {
+pub data PanelsView is Json {
   night: Night,
   panels: Map<Name, Panel>,
   cost: Int,
@@ -37,14 +37,18 @@ fn view_of(plan: Plan, night: Night, brief: Brief) -> PanelsView {
 }
 
 fn show(caller: SignedIn<Text>, request: Request, id: Str, whose: Whose) -> PanelsView {
+  claim before access.work(_, member_id, _, _) { member_id == caller.id }
+
   now = Clock.now()
-  database.read(request, state => {
-    work = access.work(state, caller.id, id, whose)
-    match work.hall.week.open_night(now) {
-      some(night) => view_of(work.plan(), night, work.hall.brief)
-      none => PanelsView { ..view_of(work.plan(), nights_in_week, work.hall.brief), moves_left: 0 }
-    }
-  })
+  database.read(request, state => view_for(state, caller.id, id, whose, now))
+}
+
+pub fn view_for(state: State, member_id: Str, id: Str, whose: Whose, now: Moment) -> PanelsView {
+  work = access.work(state, member_id, id, whose)
+  match work.hall.week.open_night(now) {
+    some(night) => view_of(work.plan(), night, work.hall.brief)
+    none => PanelsView { ..view_of(work.plan(), nights_in_week, work.hall.brief), moves_left: 0 }
+  }
 }
 
 fn put_up(caller: SignedIn<Text>, request: Request, id: Str, name: Name, panel: Panel) -> Response {

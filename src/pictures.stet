@@ -1,10 +1,10 @@
 // The routes that draw a floor plan.
 import error
-import markup
 import server/http { Request, Response, SignedIn }
 import server/verbs { Verbs }
 import ./access { Whose }
-import ./brief { nights_in_week }
+import ./audience { SeatReport }
+import ./brief { Brief, nights_in_week }
 import ./drawing
 import ./layout { Layout }
 import ./state { State, database }
@@ -15,25 +15,32 @@ pub fn add_routes(edit router: http.Router<Text>) {
   router.read("GET /halls/:id/concerts/:night/plan.svg", past_concert)
 }
 
-// A mentor who names no player gets the bare hall.
-fn coming_concert(caller: SignedIn<Text>, request: Request, id: Str, whose: Whose) -> Response {
-  now = Clock.now()
-  database.read(request, state => {
-    who = access.participant(state, caller.id, id)
-    night: Night = who.hall.week.open_night(now) else nights_in_week
-    is_bare = who.role is :mentor and whose.player is none
-    layout = if is_bare {
-      Layout {}
-    } else {
-      access.work(state, caller.id, id, whose).plan().on(night)
-    }
+// All that goes into a picture. `reports` is empty before the concert.
+pub data Scene { brief: Brief, layout: Layout, night: Night, reports: List<SeatReport> }
 
-    svg(drawing.floor_plan(who.hall.brief, layout, night, []))
-  })
+fn coming_concert(caller: SignedIn<Text>, request: Request, id: Str, whose: Whose) -> Response {
+  claim before access.work(_, member_id, _, _) { member_id == caller.id }
+
+  now = Clock.now()
+  database.read(request, state => svg(coming_scene(state, caller.id, id, whose, now)))
+}
+
+// A mentor who names no player gets the bare hall.
+pub fn coming_scene(state: State, member_id: Str, id: Str, whose: Whose, now: Moment) -> Scene {
+  who = access.participant(state, member_id, id)
+  night: Night = who.hall.week.open_night(now) else nights_in_week
+  is_bare = who.role is :mentor and whose.player is none
+  layout = if is_bare {
+    Layout {}
+  } else {
+    access.work(state, member_id, id, whose).plan().on(night)
+  }
+
+  Scene { brief: who.hall.brief, layout, night, reports: [] }
 }
 
 // ?seat=A1 shows the paths to just that seat.
-pub data Focus is http.Query { seat: Text? }
+data Focus is http.Query { seat: Text? }
 
 fn past_concert(
   caller: SignedIn<Text>,
@@ -43,27 +50,30 @@ fn past_concert(
   whose: Whose,
   focus: Focus,
 ) -> Response {
-  database.read(request, state => svg(past_plan(state, caller.id, id, night, whose, focus)))
+  claim before access.work(_, member_id, _, _) { member_id == caller.id }
+
+  database.read(request, state => {
+    var scene = past_scene(state, caller.id, id, night, whose)
+    scene.reports.retain(it => focus.seat is none or focus.seat == it.seat)
+    if scene.reports.is_empty() { fail error.new(404, "the hall has no such seat") }
+    svg(scene)
+  })
 }
 
-pub fn past_plan(
-  state: State,
-  member_id: Str,
-  id: Str,
-  night: Night,
-  whose: Whose,
-  focus: Focus,
-) -> Html {
-  // It's drawn with that night's panels and performers, whatever has been moved since.
-  claim before drawing.floor_plan(_, layout, drawn_night, _) {
-    drawn_night == night
-      and any access.work(_, _, _, _) returned work { state.has_layout(work.key, night, layout) }
+pub fn past_scene(state: State, member_id: Str, id: Str, night: Night, whose: Whose) -> Scene {
+  // It has that night's panels and performers, whatever has been moved since.
+  claim if succeeds {
+    result.night == night and any access.work(_, _, _, _) returned work {
+      state.has_layout(work.key, night, result.layout)
+    }
   }
 
   work = access.work(state, member_id, id, whose)
-  seats = work.report(state, night).seats.filter(it => focus.seat is none or focus.seat == it.seat)
-  if seats.is_empty() { fail error.new(404, "the hall has no such seat") }
-  drawing.floor_plan(work.hall.brief, work.plan().on(night), night, seats)
+  reports = work.report(state, night).seats
+  Scene { brief: work.hall.brief, layout: work.plan().on(night), night, reports }
 }
 
-fn svg(picture: Html) -> Response { http.bytes(200, "image/svg+xml", picture.xml().into_bytes()) }
+fn svg(scene: Scene) -> Response {
+  picture = drawing.floor_plan(scene.brief, scene.layout, scene.night, scene.reports)
+  http.bytes(200, "image/svg+xml", picture.xml().into_bytes())
+}
