@@ -466,9 +466,15 @@ test "a week on the server goes as it does in a plain model" (actions: Actions) 
 }
 
 test "concerts are played once a disk that was full for days has room" with scenarios {
+  set_time_limit(5m)
   with_server(() => {
     Game { ann, hall, .. } = new_game()
-    wait(day - 1s)
+    move_clock(day - 1m)
+    wait(59s)
+
+    // The disk is slow, so that it can fill up between a concert's beginning and its report.
+    set_disk_fault(:slow(1s), optional: true)
+    wait(each(0s, 2.5s, 3.5s))
     set_disk_fault(:full)
     wait(4 * day)
     set_disk_fault(:ok)
