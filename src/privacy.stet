@@ -45,6 +45,7 @@ pub fn panels_are_hidden(
   key: PlayerKey,
   other: Plan,
 ) -> ProofOnly<Bool> fails nothing {
+  // Taking one page at a time keeps the search short.
   claim result by { cases get.page }
 
   if is_entitled(state, get.member_id, key) { return proof_only(true) }

@@ -61,8 +61,6 @@ pub proof fn two_bounces_are_struck(
     and are_on_one_side(leg.from.across(next_mirror), spot_at(seat).across(next_mirror))
 
   (source_image, seat_image) = (mirrored(source, mirror), mirrored(seat, next_mirror))
-  prove reflects(place_of(seat), next, at, next_mirror)
-  prove reflects(next, at, place_of(source), mirror)
   first_bounce_is_between_images(source, at, next, seat, mirror, next_mirror)
   first_bounce_is_between_images(seat, next, at, source, next_mirror, mirror)
   is_struck(source_image, at, seat_image, mirror)
@@ -72,6 +70,8 @@ pub proof fn two_bounces_are_struck(
   if beam_between(source_image, seat_image).leg_across(mirror, next_mirror) is some(leg) {
     same_side(line_of(mirror), leg.to.place(), next)
     same_side(line_of(next_mirror), leg.from.place(), at)
+
+    // `across` is a height above the mirror's own line.
     prove leg.to.across(mirror) == line_of(mirror).height(leg.to.place())
     prove leg.from.across(next_mirror) == line_of(next_mirror).height(leg.from.place())
   }
@@ -94,7 +94,6 @@ proof fn reflection_gives_image(point: Point, at: Place, to: Place, mirror: Segm
 
   (line, image) = (line_of(mirror), mirrored(point, mirror).place())
   (back, on) = (step(at, place_of(point), mirror), step(at, to, mirror))
-  prove at.scale > 0 and line.has(at)
   prove spot_at(point).across(mirror) == line.height(place_of(point))
   prove back.off == at.scale * line.height(place_of(point)) - line.height(at)
   prove on.off == at.scale * line.height(to) - to.scale * line.height(at)
@@ -119,19 +118,8 @@ proof fn stays_on_its_side(from: Place, through: Place, to: Place, left: Line, p
   require passed.has(through) and have_one_sign(-passed.height(to), passed.height(from))
   claim have_one_sign(left.height(through), left.height(to))
 
-  prove area(
-    in_heights(to, left, passed),
-    in_heights(through, left, passed),
-    in_heights(from, left, passed),
-  ) == (left.a * passed.b - left.b * passed.a) * area(to, through, from)
-
   spec reach = passed.height(from) * to.scale - passed.height(to) * from.scale
   prove left.height(to) * (passed.height(from) * through.scale) == left.height(through) * reach
-  prove have_one_sign(passed.height(from) * through.scale, reach)
-}
-
-spec fn in_heights(place: Place, first: Line, second: Line) -> Place {
-  Place { x: first.height(place), y: second.height(place), scale: place.scale }
 }
 
 proof fn is_struck(from: Image, at: Place, to: Image, mirror: Segment) {
@@ -161,14 +149,6 @@ proof fn is_struck(from: Image, at: Place, to: Image, mirror: Segment) {
 proof fn same_proportion(segment: Segment, these: Weights, those: Weights) {
   require these.first * those.second == these.second * those.first
   claim are_one_point(along(segment, these), along(segment, those))
-
-  (p, q, gap) = (
-    along(segment, these),
-    along(segment, those),
-    these.first * those.second - these.second * those.first,
-  )
-  prove p.x * q.scale - q.x * p.scale == gap * (segment.from.x - segment.to.x)
-  prove p.y * q.scale - q.y * p.scale == gap * (segment.from.y - segment.to.y)
 }
 
 // What a leg misses doesn't depend on how its ends are written.

@@ -10,7 +10,6 @@ proof fn meet_unless_separated(leg: Leg, segment: Segment) {
 
   (from, to, line) = (leg.from.place(), leg.to.place(), Line { a: leg.a, b: leg.b, c: leg.c })
   (start, end, bar) = (place_of(segment.from), place_of(segment.to), line_of(segment))
-  prove leg.from.across(segment) == bar.height(from) and leg.to.across(segment) == bar.height(to)
   if have_one_sign(line.height(start), line.height(end)) { return }
   if have_one_sign(bar.height(from), bar.height(to)) or leg.is_beyond(segment) { return }
   if not bar.has(from) or not bar.has(to) {
@@ -24,7 +23,6 @@ proof fn meet_unless_separated(leg: Leg, segment: Segment) {
   } else {
     // So is the leg.
     level = Line { a: 0, b: 1, c: -segment.from.y }
-    same_side(level, from, to)
     overlap(level, from, to, segment)
   }
 }
@@ -50,12 +48,13 @@ proof fn cross(line: Line, from: Place, to: Place, segment: Segment) {
   if line.has(start) and line.has(end) {
     are_in_a_row(line, start, end, from)
     are_in_a_row(line, start, end, to)
-    prove bar.height(from) == area(start, end, from) and bar.height(to) == area(start, end, to)
     return
   }
 
   on_leg = Weights { first: bar.height(to), second: -bar.height(from) }
   on_bar = Weights { first: -area(from, to, end), second: area(from, to, start) }
+
+  // This is where the lines cross. The weights may only need their signs turned.
   prove mix(from, to, on_leg) == along(segment, on_bar)
   if bar.height(from) < bar.height(to) {
     meet_at(line, from, to, on_leg, segment, on_bar)
@@ -77,11 +76,9 @@ proof fn meet_at(line: Line, from: Place, to: Place, leg: Weights, segment: Segm
   require mix(from, to, leg) == along(segment, bar)
   claim not misses(from, to, segment)
 
-  height_of_mix(line, from, to, leg)
-  height_of_mix(line, place_of(segment.from), place_of(segment.to), bar)
   prove bar.first + bar.second > 0
+
   balanced(bar, line.height(place_of(segment.from)), line.height(place_of(segment.to)))
-  prove meet(from, to, leg, segment, bar)
 }
 
 proof fn balanced(weights: Weights, first: Int, second: Int) {
@@ -111,10 +108,10 @@ proof fn overlap(line: Line, from: Place, to: Place, segment: Segment) {
     shared_number(from.y, from.scale, to.y, to.scale, segment.from.y, segment.to.y)
   }
 
+  // Both mixes are on the line.
   height_of_mix(line, from, to, leg)
   height_of_mix(line, place_of(segment.from), place_of(segment.to), bar)
   fixed_by_one_coordinate(line, mix(from, to, leg), along(segment, bar))
-  prove meet(from, to, leg, segment, bar)
 }
 
 proof fn fixed_by_one_coordinate(line: Line, p: Place, q: Place) {

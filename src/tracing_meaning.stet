@@ -111,7 +111,11 @@ proof fn once_passes_each_test(
   rays.one_bounce_is_struck(source, at, seat, mirror)
   if beam_between(mirrored(source, mirror), rays.unmirrored(seat)).strikes(mirror) is some(spot) {
     (start, end) = (place_of(source), place_of(seat))
+
+    // The spot is the same point as `at`, so the source's leg is still open.
     still_open(surfaces, start, at, start, spot.place(), index, index)
+
+    // So is the seat's leg.
     still_open(surfaces, end, at, end, spot.place(), index, index)
   }
 }
@@ -150,7 +154,7 @@ proof fn twice_passes_each_test(
       (place_of(source), place_of(seat), middle.from.place(), middle.to.place())
     still_open(surfaces, start, at, start, from, first, first)
     still_open(surfaces, at, next, from, to, first, second)
-    still_open(surfaces, end, next, end, to, second, second)
+    still_open(surfaces, end, next, end, to, second, second)  // The last leg is run backwards.
   }
 }
 
