@@ -17,6 +17,9 @@ pub data Bounce { surface: Size, at: Spot }
 pub type Route = direct | once(Bounce) | twice(Bounce, Bounce)
 
 pub fn Route.bounces(self) -> List<Bounce> {
+  claim result.size <= 2
+  claim @path().order() == (result.get(0)?.surface else -1, result.get(1)?.surface else -1)
+
   match self {
     :direct => []
     :once(bounce) => [bounce]
