@@ -59,11 +59,16 @@ The week
 - The seven concerts are exactly 24 hours apart, whatever local clocks do. The first is within a
   year. A hall can't be edited once it's set.
 - A concert that the server was down for is played when it's back, with the panels of that night.
+  But one whose job keeps failing for three days is given up, with an error in the log.
 - A player may enter until the last concert begins. They start with a bare hall, and score nothing
   for the nights that they missed.
 - A seat is contented if it has no complaint. Players with equal totals share a rank. Everyone in a
   hall sees its players' names and scores.
 - Deleting a hall deletes its players' work. Deleting an account deletes its halls and its entries.
+
+Accounts
+
+- A token lasts for 30 days from its login.
 
 Quotas
 

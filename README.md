@@ -46,13 +46,64 @@ from 0 to 10,000. NOTES.md has the finer rules of the game.
 
 ## What's proved, and what isn't
 
-The numbers are those of the rules in NOTES.md. The proofs take the server library's store on trust.
+The numbers are those of the rules in NOTES.md. The proofs take the server library's store and
+sign-in on trust, and say nothing of a request that panics. The store also checks each rule about
+saved data at every write.
 
-| Rule | Proved | Only tested, or checked at run time |
-|-|-|-|
-| 1. Budget | No route or job takes a player's panels over the budget, at the price of each started meter. Taking a panel down is never refused for cost | That a panel which fits the budget is accepted |
-| 2. Reflections | Every path that the tracer finds bounces within a real panel or wall, at equal angles, and no leg touches any other one. The fractions that it works in can't overflow | That it finds every such path, against a slow model. Handing it the right panels and performers |
-| 3. Complaints | Given the sounds that reach a seat from a performer, it complains of an echo just when one is later and stronger than the limits, and shows the loudest one's path. It complains of weak sound just when the early sound is under the limit, and of silence just when there's none | Working out delays and levels and adding them up, which is done in floating point. The words, the pictures and the standings |
-| 4. Moves | No route or job takes a day's count of moves over the limit, and the count is 0 only if nothing changed | The rest of the counting, and where a panel may stand |
-| 5. Fixed concerts | No route or job changes the panels of a night whose concert has begun | Every write is checked for changing a hall, a report or a score. That each concert is played, through crashes and downtime, is tested |
-| 6. Privacy | Stored panels and reports can only be opened by the store's rules and by one function, which admits only that player and the hall's mentor | Every write is checked for changing another player. That routes pass on the real caller is tested |
+**1. Budget**
+
+- Proved: on a server that starts empty, no route or job leaves any player's panels over the budget
+  on any night, at the price of each started meter. The function that changes a plan accepts a
+  change just when the panel can stand there and it fits the budget and the moves.
+- Only tested: that the routes hand it the panel that was sent, and the amounts that they show.
+
+**2. Reflections**
+
+- Proved: the tracer finds every real path of up to two bounces, each once, and nothing else. A real
+  path bounces within a panel or wall that reflects, at equal angles, and no leg touches any other
+  one. That covers every point with rational coordinates, and the fractions can't overflow. The
+  tracer is handed the hall's walls, each with its own `reflects_percent`, and the layout's panels.
+- Only tested: the coordinates that are shown for a bounce, which are rounded.
+
+**3. Complaints**
+
+- Proved: each seat judges each of that night's performers, from one sound for each real path. Given
+  those sounds' delays and levels, it complains of an echo just when one is later and stronger than
+  the limits. The complaint counts those, and names the stops on the loudest one's path. It
+  complains of weak sound just when the early sound is under the limit, with the loudest early path,
+  and of silence just when there's no path. Both name something that blocks the straight line, if
+  anything does.
+- Only tested: working out the delays and levels and adding them up, which is done in floating
+  point. Whole reports are compared with those of a slow model, in random halls. The words, the
+  drawing, the scores and the standings are only tested too.
+
+**4. Moves**
+
+- Proved: the count of moves is the number of names whose panel differs from the last concert's. On
+  a server that starts empty, no route or job leaves it over the limit on any night. A change alters
+  just the named panel, from its night on. "Touches a wall or a panel" means just that the two have
+  a point in common.
+- Only tested: measuring the 50 cm around seats and performers, and the checks on a mentor's hall.
+
+**5. Fixed concerts**
+
+- Proved: no route or job changes the panels of a night whose concert has begun, or a hall's brief
+  or times. None changes a report or a score, or removes one while its player is in the hall. A
+  concert is traced with its own night's stored panels and performers, and its picture is given the
+  same panels. A report is saved under its job's player and night, along with its score.
+- Checked at run time: the jobs panic, and save nothing, if they're run for a concert that isn't due
+  or hasn't begun, or to erase a player who is still there. The proofs rely on those checks.
+- Only tested: that every concert is played for every player, through crashes, downtime and a full
+  disk, and that a reply shows what was saved. Generated weeks are played beside a plain model.
+
+**6. Privacy**
+
+- Proved: stored panels and reports can only be opened by the store's rules and by one function,
+  which admits only that player and the hall's mentor. Four GETs use it, each for its signed-in
+  caller. What they have to show, or their refusal, is the same whatever a player's panels and
+  reports are, for anyone but those two. No route or job changes another player's entry, except to
+  remove it with its hall.
+- Only tested: that no other reply gives anything away, including those to writes, by playing the
+  same game with and without the secret. Scores are public, and how long a reply takes isn't covered.
+
+The quotas on halls and players are checked at every write, and aren't proved.
