@@ -47,8 +47,8 @@ from 0 to 10,000. NOTES.md has the finer rules of the game.
 ## What's proved, and what isn't
 
 The numbers are those of the rules in NOTES.md. The proofs take the server library's store and
-sign-in on trust, and say nothing of a request that panics. The store also checks each rule about
-saved data at every write.
+sign-in on trust, and say nothing of a request that panics. The store also checks the rules in
+`State.rules` at every write.
 
 **1. Budget**
 
@@ -89,8 +89,8 @@ saved data at every write.
 
 - Proved: no route or job changes the panels of a night whose concert has begun, or a hall's brief
   or times. None changes a report or a score, or removes one while its player is in the hall. A
-  concert is traced with its own night's stored panels and performers, and its picture is given the
-  same panels. A report is saved under its job's player and night, along with its score.
+  concert is traced with its own night's stored panels and performers, and the same panels are
+  fetched for its picture. A report is saved under its job's player and night, along with its score.
 - Checked at run time: the jobs panic, and save nothing, if they're run for a concert that isn't due
   or hasn't begun, or to erase a player who is still there. The proofs rely on those checks.
 - Only tested: that every concert is played for every player, through crashes, downtime and a full
@@ -99,11 +99,12 @@ saved data at every write.
 **6. Privacy**
 
 - Proved: stored panels and reports can only be opened by the store's rules and by one function,
-  which admits only that player and the hall's mentor. Four GETs use it, each for its signed-in
+  which admits only that player and the hall's mentor. Just four GETs use it, each for its signed-in
   caller. What they have to show, or their refusal, is the same whatever a player's panels and
   reports are, for anyone but those two. No route or job changes another player's entry, except to
   remove it with its hall.
 - Only tested: that no other reply gives anything away, including those to writes, by playing the
-  same game with and without the secret. Scores are public, and how long a reply takes isn't covered.
+  same game with and without the secret. Scores are public, and how long a reply takes isn't
+  covered.
 
 The quotas on halls and players are checked at every write, and aren't proved.
