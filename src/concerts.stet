@@ -19,8 +19,6 @@ import ./week { Night }
 pub fn add_routes(edit router: http.Router<Text>) {
   router.read("GET /halls/:id/concerts/:night", show)
   router.background(() => jobs.when_due(database, s => s.halls.times(it => it.next_concert), begin))
-
-  options = jobs.Options { try_timeout: 10m, limits: tasks.Limits { cpu: :total(1m) } }
   router.background(() => Performances {}.run(database, :one_peer, perform, save, options))
 }
 
@@ -34,6 +32,8 @@ Performances is jobs.Queue {
   name = "performances"
   Value = Performance
 }
+
+const options = jobs.Options { try_timeout: 10m, limits: tasks.Limits { cpu: :total(1m) } }
 
 // Tracing is too slow for a change, so this only closes the night and queues the work.
 fn begin(edit state: State, edit tx: Tx, hall_id: Str) {

@@ -10,29 +10,11 @@ import server/scenarios {
 import server/two_worlds
 import ./audience_model
 import ./brief { Brief, Name }
+import ./clients { enter, log_in, path_of, set_hall, sign_up }
 import ./layout { Layout, Panel }
 import ./samples { absorber, reflector, small_brief, touring_brief }
 
 fn with_server(scenario: fn()) { scenarios.run(main, scenario) }
-
-fn sign_up(name: Str) -> TestClient {
-  as_user(name).with_login(anonymous().post("/join", "name={name}&password={name}+password", :form))
-}
-
-fn log_in(name: Str) -> TestClient {
-  as_user(name)
-    .with_login(anonymous().post("/login", "name={name}&password={name}+password", :form))
-}
-
-fn set_hall(mentor: TestClient, brief: Brief = small_brief()) -> Reply {
-  mentor.post("/halls", json.object().put("brief", brief).finish())
-}
-
-fn enter(player: TestClient, hall: Reply) -> Reply {
-  player.post("/entries", json.object().put("invitation", hall.text_at("invitation")).finish())
-}
-
-fn path_of(hall: Reply) -> Text { "/halls/{hall.text_at("id")}" }
 
 fn put_up(player: TestClient, hall: Reply, name: Str, panel: Panel) -> Reply {
   player.put("{path_of(hall)}/panels/{name}", json.encode(panel))

@@ -1,0 +1,24 @@
+// The calls that most scenes begin with.
+import json
+import server/scenarios { Reply, TestClient, anonymous, as_user }
+import ./brief { Brief }
+import ./samples { small_brief }
+
+pub fn sign_up(name: Str) -> TestClient {
+  as_user(name).with_login(anonymous().post("/join", "name={name}&password={name}+password", :form))
+}
+
+pub fn log_in(name: Str) -> TestClient {
+  as_user(name)
+    .with_login(anonymous().post("/login", "name={name}&password={name}+password", :form))
+}
+
+pub fn set_hall(mentor: TestClient, brief: Brief = small_brief()) -> Reply {
+  mentor.post("/halls", json.object().put("brief", brief).finish())
+}
+
+pub fn enter(player: TestClient, hall: Reply) -> Reply {
+  player.post("/entries", json.object().put("invitation", hall.text_at("invitation")).finish())
+}
+
+pub fn path_of(hall: Reply) -> Text { "/halls/{hall.text_at("id")}" }

@@ -1,0 +1,71 @@
+// In a scene, tracing takes no time and never runs out of memory. So these tests serve the real
+// queue of performances with a tracer that's given such troubles.
+import server/members
+import server/saved_state
+import server/saved_state_disk
+import server/scenarios { Reply, TestClient, day, move_clock, wait }
+import ./accounts
+import ./clients { enter, path_of, set_hall, sign_up }
+import ./halls
+import ./standings
+
+type Trouble = fails_for(Duration)
+
+fn perform_with(trouble: Trouble, job: jobs.Job<Performance>) -> Report? {
+  match trouble {
+    :fails_for(time) => if Clock.now() < job.added_at + time { fail error.other("out of memory") }
+  }
+
+  perform(job)
+}
+
+fn with_server(trouble: Trouble, scene: fn()) {
+  scenarios.run(() => {
+    serve(trouble) catch e { panic("the server didn't start: {e}") }
+    0
+  }, scene)
+}
+
+fn serve(trouble: Trouble) {
+  with saved_state.Store = saved_state_disk.open(database) {
+    http.serve(
+      "127.0.0.1",
+      scenarios.port,
+      http.Config {},
+      request => members.identify_caller(request, database.members()),
+      http.coded_errors,
+      router => {
+        accounts.add_routes(edit router)
+        halls.add_routes(edit router)
+        standings.add_routes(edit router)
+        router.background(
+          () => jobs.when_due(database, s => s.halls.times(it => it.next_concert), begin)
+        )
+        router.background(() => {
+          Performances {}.run(database, :one_peer, job => perform_with(trouble, job), save, options)
+        })
+      },
+      store: database.upkeep(),
+    )
+  }
+}
+
+fn is_final(mentor: TestClient, hall: Reply) -> Bool {
+  mentor.get("{path_of(hall)}/standings").json_at("is_final") == "true"
+}
+
+test "a concert that can't be traced for days is played in the end" with scenarios {
+  with_server(:fails_for(4 * day), () => {
+    mia = sign_up("mia")
+    hall = set_hall(mia)
+    _ = enter(sign_up("ann"), hall)
+    move_clock(7 * day)
+    wait(1m)
+    move_clock(4 * day - 1h)
+    wait(30m, jumps: 30)
+    expect not is_final(mia, hall)
+
+    wait(1h, jumps: 60)
+    expect is_final(mia, hall)
+  })
+}
