@@ -8,6 +8,7 @@ import system
 import server/auth
 import server/config
 import server/http
+import server/jobs
 import server/members
 import server/private_rows
 import server/saved_state
@@ -37,6 +38,10 @@ claim never uses access.work except [
 ]
 
 fn add_routes(edit router: http.Router<Text>) {
+  // A job is the only record that its work is owed, so no queue ever gives one up.
+  claim before jobs.Queue.run(_, _, _, _, _, options) { options.give_up is :not_ever }
+  claim before jobs.Queue.run_calls(_, _, _, _, options) { options.give_up is :not_ever }
+
   accounts.add_routes(edit router)
   halls.add_routes(edit router)
   panels.add_routes(edit router)
