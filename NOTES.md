@@ -59,7 +59,7 @@ The week
 - The seven concerts are exactly 24 hours apart, whatever local clocks do. The first is within a
   year. A hall can't be edited once it's set.
 - A concert that the server was down for is played when it's back, with the panels of that night.
-  But one whose job keeps failing for three days is given up, with an error in the log.
+  One that fails, as when memory is short, is tried again for as long as it takes.
 - A player may enter until the last concert begins. They start with a bare hall, and score nothing
   for the nights that they missed.
 - A seat is contented if it has no complaint. Players with equal totals share a rank. Everyone in a

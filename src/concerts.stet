@@ -33,7 +33,11 @@ Performances is jobs.Queue {
   Value = Performance
 }
 
-const options = jobs.Options { try_timeout: 10m, limits: tasks.Limits { cpu: :total(1m) } }
+const options = jobs.Options {
+  give_up: :not_ever,
+  try_timeout: 10m,
+  limits: tasks.Limits { cpu: :total(1m) },
+}
 
 // Tracing is too slow for a change, so this only closes the night and queues the work.
 fn begin(edit state: State, edit tx: Tx, hall_id: Str) {

@@ -23,7 +23,8 @@ pub fn queue(edit tx: Tx, key: PlayerKey) {
 }
 
 pub fn add_worker(edit router: http.Router<Text>) {
-  router.background(() => Erasures {}.run_calls(database, :one_peer, erase))
+  options = jobs.Options { give_up: :not_ever }
+  router.background(() => Erasures {}.run_calls(database, :one_peer, erase, options))
 }
 
 fn erase(job: jobs.Job<Leaver>) {
