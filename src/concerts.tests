@@ -9,10 +9,11 @@ import ./clients { enter, path_of, set_hall, sign_up }
 import ./halls
 import ./standings
 
-type Trouble = fails_for(Duration)
+type Trouble = takes(Duration) | fails_for(Duration)
 
 fn perform_with(trouble: Trouble, job: jobs.Job<Performance>) -> Report? {
   match trouble {
+    :takes(time) => _ = tasks.sleep(time)
     :fails_for(time) => if Clock.now() < job.added_at + time { fail error.other("out of memory") }
   }
 
@@ -66,6 +67,18 @@ test "a concert that can't be traced for days is played in the end" with scenari
     expect not is_final(mia, hall)
 
     wait(1h, jumps: 60)
+    expect is_final(mia, hall)
+  })
+}
+
+test "one mentor's many halls don't keep another's players waiting" with scenarios {
+  with_server(:takes(5s), () => {
+    (max, mia, ann) = (sign_up("max"), sign_up("mia"), sign_up("ann"))
+    for _ in 0..40 { _ = enter(ann, set_hall(max)) }
+    hall = set_hall(mia)
+    _ = enter(ann, hall)
+    move_clock(7 * day)
+    wait(30s)
     expect is_final(mia, hall)
   })
 }
