@@ -82,3 +82,32 @@ test "one mentor's many halls don't keep another's players waiting" with scenari
     expect is_final(mia, hall)
   })
 }
+
+type HallCount = Int where 0 <= it <= 30
+type ClassSize = Int where 1 <= it <= 4
+
+// When two mentors both have concerts waiting, the queue traces three of each one's at a time.
+test "a class waits for its own concerts, however much another mentor has queued" (
+  other_halls: HallCount,
+  other_size: ClassSize,
+  size: ClassSize,
+) with scenarios {
+  set_time_limit(5m)
+  with_server(:takes(5s), () => {
+    (max, mia) = (sign_up("max"), sign_up("mia"))
+    players = List.filled_by(4, i => sign_up("player{i}"))
+    for _ in 0..other_halls { _ = set_class(max, players[..other_size]) }
+    hall = set_class(mia, players[..size])
+    move_clock(7 * day)
+
+    // She may also have to wait for the queue to wake, and for a round that has begun.
+    wait(5s * ((7 * size).ceil_div(3) + 2))
+    expect is_final(mia, hall)
+  })
+}
+
+fn set_class(mentor: TestClient, players: [TestClient]) -> Reply {
+  hall = set_hall(mentor)
+  for player in players { expect enter(player, hall).status() == 201 }
+  hall
+}
