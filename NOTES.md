@@ -60,6 +60,7 @@ The week
   year. A hall can't be edited once it's set.
 - A concert that the server was down for is played when it's back, with the panels of that night.
   One that fails, as when memory is short, is tried again for as long as it takes.
+- When concerts are waiting to be traced, mentors take turns, however many halls each has.
 - A player may enter until the last concert begins. They start with a bare hall, and score nothing
   for the nights that they missed.
 - A seat is contented if it has no complaint. Players with equal totals share a rank. Everyone in a

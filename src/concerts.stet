@@ -47,7 +47,8 @@ fn begin(edit state: State, edit tx: Tx, hall_id: Str) {
   state.halls.put(hall_id, hall)
   for ((_, member), player) in state.players.all().under(hall_id).to_list() {
     if player.first_night <= night {
-      Performances {}.add(edit tx, hall_id, Performance { hall: hall_id, member, night })
+      // Jobs' owners take turns, so a mentor with many halls doesn't hold up the others.
+      Performances {}.add(edit tx, hall.mentor, Performance { hall: hall_id, member, night })
     }
   }
 }
