@@ -14,6 +14,15 @@ SPEC.md is a short brief. These are the readings chosen where it could mean more
   plan their few moves.
 - **Who may be a mentor?** Any member, by setting a hall. A mentor can't compete in their own hall.
 
+REVIEWS.md shows what can come of these four.
+
+- **Should two walls that continue in a straight line reflect at their joint?** They don't.
+- **Should a mentor be able to remove a player, or withdraw an invitation?** They can't, and a
+  player only leaves by deleting their account.
+- **Should sign-up be limited, or old halls expire?** Anyone may join, and a hall stays until its
+  mentor deletes it.
+- **Should `?player=` ignore case, as logging in does?** It takes the name as the standings spell it.
+
 ## Rules that must always hold
 
 1. My panels never cost more than my budget.
@@ -45,6 +54,8 @@ Sound
 
 Panels
 
+- A panel's name has 1 to 40 characters. It's part of a path, so it has no slash, and isn't `.` or
+  `..`.
 - A panel costs its kind's price for each started meter.
 - A move is a named panel that differs from the last concert's. So it can be adjusted or put back
   all day at no further cost. There are 3 a day unless the mentor says otherwise, and they aren't
