@@ -91,18 +91,22 @@ sign-in on trust, and say nothing of a request that panics. The store also check
   or times. None changes a report or a score, or removes one while its player is in the hall. A
   concert is traced with its own night's stored panels and performers, and the same panels are
   fetched for its picture. A report is saved under its job's player and night, along with its score.
+  No queue is set to give up on a job that keeps failing.
 - Checked at run time: the jobs panic, and save nothing, if they're run for a concert that isn't due
   or hasn't begun, or to erase a player who is still there. The proofs rely on those checks.
-- Only tested: that every concert is played for every player, through crashes, downtime and a full
-  disk, and that a reply shows what was saved. Generated weeks are played beside a plain model.
+- Only tested: that the concerts begin 24 hours apart, that the report which is saved is the one
+  that was traced, and that a reply shows it. Generated weeks are played beside a plain model.
+- Only tested: that every concert is played for every player, through crashes, downtime, a full disk
+  and days of failed tries, and that another mentor's backlog doesn't hold it up.
 
 **6. Privacy**
 
-- Proved: stored panels and reports can only be opened by the store's rules and by one function,
-  which admits only that player and the hall's mentor. Just four GETs use it, each for its signed-in
-  caller. What they have to show, or their refusal, is the same whatever a player's panels and
-  reports are, for anyone but those two. No route or job changes another player's entry, except to
-  remove it with its hall.
+- Proved: apart from the store's rules, one function opens stored panels and reports, and it admits
+  only that player and the hall's mentor. It's used only to move a panel, to play a concert, and by
+  the four GETs that show panels or complaints. Those GETs ask as their signed-in caller, and to a
+  rival or a stranger their answer or refusal is the same whatever a player's panels and reports
+  are.
+- Proved: no route or job changes another player's entry, except to remove it with its hall.
 - Only tested: that no other reply gives anything away, including those to writes, by playing the
   same game with and without the secret. Scores are public, and how long a reply takes isn't
   covered.
