@@ -2,26 +2,7 @@
 
 ## Open questions
 
-SPEC.md is a short brief. These are the readings chosen where it could mean more than one thing.
-
-- **Is an echo's strength limit absolute, or relative to the direct sound?** Absolute, in dB at the
-  seat. So more early sound never hides an echo.
-- **What is an echo's delay measured from?** The first sound to reach that seat from that performer,
-  which is a reflection if the direct path is blocked.
-- **Does the budget pay for each purchase, or for what is standing?** For what is standing. Taking
-  a panel down gives its cost back. Every player of a hall has the same budget.
-- **Do players know where the performers will stand?** Yes, for the whole week, so that they can
-  plan their few moves.
-- **Who may be a mentor?** Any member, by setting a hall. A mentor can't compete in their own hall.
-
-REVIEWS.md shows what can come of these four.
-
-- **Should two walls that continue in a straight line reflect at their joint?** They don't.
-- **Should a mentor be able to remove a player, or withdraw an invitation?** They can't, and a
-  player only leaves by deleting their account.
-- **Should sign-up be limited, or old halls expire?** Anyone may join, and a hall stays until its
-  mentor deletes it.
-- **Should `?player=` ignore case, as logging in does?** It takes the name as the standings spell it.
+None.
 
 ## Rules that must always hold
 
@@ -34,6 +15,11 @@ REVIEWS.md shows what can come of these four.
 5. A concert is played once, in the same hall for everyone, with my panels as they stood when it
    began. Nothing that happens later changes what its audience said.
 6. No rival can see or move my panels, or read my complaints.
+7. Cutting a straight wall into pieces that reflect alike changes no delay, level, count or score.
+8. Only a hall's mentor can remove another player or replace its invitation, and doing so changes no
+   remaining player's panels, complaints or scores.
+9. A removed player never gets back in, a replaced invitation admits nobody, and nobody joins
+   without the code when one is set.
 
 ## Other rules
 
@@ -43,10 +29,17 @@ Sound
   falls by 6 dB each time that the distance doubles.
 - A reflector returns 95% of the energy, an absorber none, and a wall its `reflects_percent` (80
   unless given). Both faces act alike, and nothing passes through or bends around an edge.
-- A ray that just meets the end of a wall or a panel is blocked by it, and isn't reflected.
+- Where two walls share an end and continue in exactly one straight line, a ray that strikes the
+  joint is reflected once, by the wall with the higher `reflects_percent`, or by the one listed
+  first if they're equal. The path names that wall, and the other doesn't block that bounce.
+- A free end, a panel's end, a corner and a point that a third wall touches block a ray, and reflect
+  nothing.
 - Seats and performers don't block sound, and a hall's walls needn't enclose it.
 - Delays and levels are rounded to a tenth, and judged as they're shown. A value that equals a limit
   brings no complaint.
+- An echo's strength limit is absolute, in dB at the seat, so more early sound never hides an echo.
+- A delay is measured from the first sound to reach that seat from that performer, which is a
+  reflection if the direct path is blocked.
 - Sound is weak if all that arrives within `echo_after_ms` adds up to less than `weak_below_db`.
   The complaint shows the loudest of those paths, or the blocked straight line if no sound arrives.
 - Each performer is judged alone. A seat makes at most one complaint of each kind about each, so an
@@ -57,6 +50,8 @@ Panels
 - A panel's name has 1 to 40 characters. It's part of a path, so it has no slash, and isn't `.` or
   `..`.
 - A panel costs its kind's price for each started meter.
+- The budget pays for what is standing, so taking a panel down gives its cost back. Every player of
+  a hall has the same budget.
 - A move is a named panel that differs from the last concert's. So it can be adjusted or put back
   all day at no further cost. There are 3 a day unless the mentor says otherwise, and they aren't
   saved up.
@@ -68,7 +63,8 @@ Panels
 The week
 
 - The seven concerts are exactly 24 hours apart, whatever local clocks do. The first is within a
-  year. A hall can't be edited once it's set.
+  year. A hall's brief and times can't be edited once it's set.
+- Players know where the performers will stand, for the whole week.
 - A concert that the server was down for is played when it's back, with the panels of that night.
   One that fails, as when memory is short, is tried again for as long as it takes.
 - When concerts are waiting to be traced, mentors take turns, however many halls each has.
@@ -76,10 +72,23 @@ The week
   for the nights that they missed.
 - A seat is contented if it has no complaint. Players with equal totals share a rank. Everyone in a
   hall sees its players' names and scores.
-- Deleting a hall deletes its players' work. Deleting an account deletes its halls and its entries.
+- Halls don't expire. Deleting a hall deletes its players' work. Deleting an account deletes its
+  halls and its entries.
+
+Mentors
+
+- Any member may be a mentor, by setting a hall. A mentor can't compete in their own hall.
+- A mentor names a player just as the standings spell it, in `?player=` and to remove them.
+- A mentor may remove a player at any time. That player's panels, reports, scores and waiting
+  concerts in the hall go, and their place is free. The hall is hidden from them, and its current
+  invitation gets them 403 `removed`. Their account and other halls stay.
+- A mentor may replace the invitation at any time. The old one then gets 404, and those who have
+  entered stay.
 
 Accounts
 
+- If `JOIN_CODE` isn't empty, joining needs exactly that code in the header `join-code`, or it gets
+  403 `wrong_code`. Logging in needs no code. With no `JOIN_CODE`, anyone may join.
 - A token lasts for 30 days from its login.
 
 Quotas
