@@ -1,7 +1,8 @@
 import ./audience_model
-import ./brief { Level, Performer }
+import ./brief { Evening, Level, Percent, Performer, Seat, Wall }
 import ./layout { Panel }
-import ./samples { absorber, layout_of, point, random_hall, reflector, small_brief }
+import ./samples { absorber, layout_of, point, random_hall, reflector, segment, small_brief }
+import ./geometry { Point, Segment }
 
 // Each complaint, as its problem and its path.
 fn heard(panels: [(Name, Panel)], brief: Brief = small_brief(), night: Night = 1) -> List<Text> {
@@ -111,4 +112,65 @@ test "in any hall, each seat makes just the complaints that the model does" {
   expect all.count(it => it is :weak(weak) and weak.blocked_by is not none) >= 20
   expect all.count(it => it is :weak(weak) and weak.blocked_by is none) >= 20
   expect all.count(it => it is :echo(echo) and echo.count > 1 and echo.path.size == 4) >= 5
+}
+
+fn wall(name: Name, segment: Segment, reflects_percent: Percent = 80) -> Wall {
+  Wall { name, from: segment.from, to: segment.to, reflects_percent }
+}
+
+const north = wall("north", segment(3000, 0, 3000, 500))
+const south = wall("south", segment(3000, 500, 3000, 1000))
+
+// What one seat says of one performer among these walls.
+fn said_among(
+  walls: List<Wall>,
+  performer: Point = point(200, 500),
+  seat: Point = point(1200, 500),
+) -> List<Text> {
+  brief = Brief {
+    ..small_brief(),
+    walls,
+    seats: [Seat { name: "seat", at: seat }],
+    program: List.filled(7, Evening { performers: [Performer { name: "violin", at: performer }] }),
+    limits: Limits { weak_below_db: 60, echo_after_ms: 50, echo_above_db: 50 },
+  }
+
+  listen(brief, Layout {}, 1).seats[0].complaints.map(complaint => match complaint {
+    :silence(_) => "silence"
+    :weak(_) => "weak"
+    :echo(Echo { delay_ms, level_db, count, path }) => {
+      bounces = path[1..path.size - 1].map(it => "{it.name} at {it.x}, {it.y}").join(" and ")
+      "{count} of {delay_ms} ms, {level_db} dB, off {bounces}"
+    }
+  })
+}
+
+test "the joint of two walls in a line reflects once, off the one that's listed first" {
+  expect said_among([north, south]) == ["1 of 105.0 ms, 55.8 dB, off north at 3000.0, 500.0"]
+  expect said_among([south, north]) == ["1 of 105.0 ms, 55.8 dB, off south at 3000.0, 500.0"]
+}
+
+test "a joint reflects off the harder of its walls" {
+  walls: List<Wall> = [
+    Wall { ..north, reflects_percent: each(40, 0) },
+    Wall { ..south, reflects_percent: 90 },
+  ]
+  expect said_among(walls) == ["1 of 105.0 ms, 56.3 dB, off south at 3000.0, 500.0"]
+}
+
+test "a free end, a corner and a joint that a third wall touches reflect nothing" {
+  expect said_among([north]).is_empty()
+  expect said_among([north, wall("bent", segment(3000, 500, 3001, 1000))]).is_empty()
+  expect said_among([north, wall("apart", segment(3000, 501, 3000, 1000))]).is_empty()
+  expect said_among([north, south, wall("third", segment(3000, 500, 3500, 500))]).is_empty()
+}
+
+test "no sound passes through a joint" {
+  expect said_among([north, south], seat: point(3200, 500)) == ["silence"]
+}
+
+test "both bounces of a path may be at joints" {
+  (west, east) = (wall("west", segment(0, 0, 1000, 0)), wall("east", segment(1000, 0, 3000, 0)))
+  expect said_among([north, south, west, east], point(200, 200), point(1000, 1000))
+    == ["2 of 108.9 ms, 55.3 dB, off south at 3000.0, 666.7"]
 }
