@@ -1,7 +1,10 @@
+import random
 import ./audience_model
 import ./brief { Evening, Level, Percent, Performer, Seat, Wall }
 import ./layout { Panel }
-import ./samples { absorber, layout_of, point, random_hall, reflector, segment, small_brief }
+import ./samples {
+  grid_hall, in_pieces, absorber, layout_of, point, random_hall, reflector, segment, small_brief,
+}
 import ./geometry { Point, Segment }
 
 // Each complaint, as its problem and its path.
@@ -173,4 +176,31 @@ test "both bounces of a path may be at joints" {
   (west, east) = (wall("west", segment(0, 0, 1000, 0)), wall("east", segment(1000, 0, 3000, 0)))
   expect said_among([north, south, west, east], point(200, 200), point(1000, 1000))
     == ["2 of 108.9 ms, 55.3 dB, off south at 3000.0, 666.7"]
+}
+
+// Each seat's complaints, without the names of the walls that they blame.
+fn numbers_in(brief: Brief) -> List<List<Text>> {
+  listen(brief, Layout {}, 1).seats.map(seat => {
+    seat.complaints.map(complaint => match complaint {
+      :silence(_) => "silence"
+      :weak(weak) => "weak at {weak.level_db} dB"
+      :echo(echo) => "{echo.count} of {echo.delay_ms} ms, {echo.level_db} dB"
+    })
+  })
+}
+
+test "cutting walls into pieces that reflect alike changes no delay, level, count or score" {
+  set_time_limit(120s)
+  var playable = 0
+  for seed in 0..2_000 {
+    var rng = random.new(u64(seed))
+    whole = grid_hall(edit rng)
+    if whole.flaw() is not none { continue }
+    cut = in_pieces(whole, edit rng)
+    expect cut.flaw() is none
+    expect numbers_in(cut) == numbers_in(whole)
+    playable += 1
+  }
+
+  expect playable >= 1_000
 }

@@ -101,3 +101,55 @@ fn random_evening(edit rng: random.Rng) -> Evening {
 fn point_inside(edit rng: random.Rng) -> Point {
   point(400 + rng.below(2_500), 400 + rng.below(2_500))
 }
+
+// A rectangular room with up to two walls inside. Everything stands on a coarse grid, so that
+// rays often strike the same points, and sounds are often equally loud.
+pub fn grid_hall(edit rng: random.Rng) -> Brief {
+  corners = [point(0, 0), point(3_200, 0), point(3_200, 3_200), point(0, 3_200)]
+  var ends = List.filled_by(4, i => (corners[i], corners[(i + 1) % 4]))
+  for _ in 0..rng.below(3) { ends.push((point_on_grid(edit rng), point_on_grid(edit rng))) }
+  performer = Performer { name: "violin", at: point_on_grid(edit rng) }
+  Brief {
+    ..small_brief(),
+    walls: List.filled_by(ends.size, i => Wall {
+      name: Name("wall {i}"),
+      from: ends[i].0,
+      to: ends[i].1,
+      reflects_percent: [0, 50, 80, 80, 80, 100][rng.below(6)],
+    }),
+    seats: List.filled_by(3, i => Seat { name: Name("seat {i}"), at: point_on_grid(edit rng) }),
+    program: List.filled(7, Evening { performers: [performer] }),
+    limits: Limits {
+      weak_below_db: 70,
+      echo_after_ms: Milliseconds.units(rng.below(1_200)),
+      echo_above_db: 40,
+    },
+  }
+}
+
+fn point_on_grid(edit rng: random.Rng) -> Point {
+  point(400 + 400 * rng.below(7), 400 + 400 * rng.below(7))
+}
+
+// The same hall, with each wall cut at some of its eighths. The pieces run either way, and are
+// listed in any order.
+pub fn in_pieces(brief: Brief, edit rng: random.Rng) -> Brief {
+  var pieces = List<Wall>()
+  for wall in brief.walls {
+    var from = wall.from
+    for eighths in 1..=8 {
+      if eighths < 8 and rng.below(2) == 0 { continue }
+      to = point(
+        wall.from.x + (wall.to.x - wall.from.x) * eighths / 8,
+        wall.from.y + (wall.to.y - wall.from.y) * eighths / 8,
+      )
+
+      piece = Wall { ..wall, name: Name("{wall.name}.{eighths}"), from, to }
+      pieces.push(if rng.below(2) == 0 { piece } else { Wall { ..piece, from: to, to: from } })
+      from = to
+    }
+  }
+
+  rng.shuffle(edit pieces)
+  Brief { ..brief, walls: pieces }
+}
