@@ -44,6 +44,10 @@ call $ann GET $at/standings
 A mentor adds `?player=ann` to read a player's panels or concerts. Positions are whole centimeters,
 from 0 to 10,000. NOTES.md has the finer rules of the game.
 
+A straight wall may be drawn in pieces, as for doors and window bays. A joint reflects only where
+exactly two walls share an end and continue in exactly one straight line. A ray that strikes a free
+end, a panel's end, a corner or a point that a third wall touches is blocked, and isn't reflected.
+
 ## What's proved, and what isn't
 
 The numbers are those of the rules in NOTES.md. The proofs take the server library's store and
@@ -60,9 +64,12 @@ sign-in on trust, and say nothing of a request that panics. The store also check
 **2. Reflections**
 
 - Proved: the tracer finds every real path of up to two bounces, each once, and nothing else. A real
-  path bounces within a panel or wall that reflects, at equal angles, and no leg touches any other
-  one. That covers every point with rational coordinates, and the fractions can't overflow. The
-  tracer is handed the hall's walls, each with its own `reflects_percent`, and the layout's panels.
+  path bounces at equal angles off a panel or wall that reflects, either between its ends or at the
+  joint of two walls in a straight line. At a joint, that's the wall that reflects more, or the first
+  of two that are alike, and no path is found off both. No leg touches anything but what it bounces
+  off and that joint's other wall. That covers every point with rational coordinates, and the
+  fractions can't overflow. The tracer is handed the hall's walls, each with its own
+  `reflects_percent`, and the layout's panels.
 - Only tested: the coordinates that are shown for a bounce, which are rounded.
 
 **3. Complaints**

@@ -31,6 +31,7 @@ fn solids_in(brief: Brief, layout: Layout) -> List<Solid> {
     surface: Surface {
       segment: Segment { from: wall.from, to: wall.to },
       reflects_percent: wall.reflects_percent,
+      is_wall: true,
     },
   })
 
@@ -39,6 +40,7 @@ fn solids_in(brief: Brief, layout: Layout) -> List<Solid> {
     surface: Surface {
       segment: Segment { from: panel.from, to: panel.to },
       reflects_percent: if panel.kind is :reflector { 95 } else { 0 },
+      is_wall: false,
     },
   })
 }

@@ -37,7 +37,7 @@ pub fn Segment.across(self, point: Point) -> Int {
 }
 
 // How far the point is along the segment from its start, times the segment's length.
-fn Segment.along(self, point: Point) -> Int {
+pub fn Segment.along(self, point: Point) -> Int {
   (@to.x - @from.x) * (point.x - @from.x) + (@to.y - @from.y) * (point.y - @from.y)
 }
 
@@ -45,6 +45,17 @@ pub fn Segment.crowds(self, point: Point) -> Bool {
   if @along(point) <= 0 { return @from.crowds(point) }
   if @along(point) >= @squared_length() { return @to.crowds(point) }
   @across(point) * @across(point) < clearance * clearance * @squared_length()
+}
+
+// Whether both have an end at the joint, and run on from it in opposite directions.
+pub fn Segment.continues(self, other: Segment, joint: Point) -> Bool {
+  away = Segment { from: joint, to: @other_end(joint) else return false }
+  beyond = other.other_end(joint) else return false
+  away.across(beyond) == 0 and away.along(beyond) < 0
+}
+
+pub fn Segment.other_end(self, end: Point) -> Point? {
+  if end == @from { @to } else if end == @to { @from } else { none }
 }
 
 // Whether the two run along each other for more than a point.

@@ -6,7 +6,7 @@
 // `Leg.side_of`, is under 10^37, which fits in an i128.
 must only panic explicitly
 
-part rays_finding, rays_meaning, rays_meeting
+part rays_finding, rays_joints, rays_meaning, rays_meeting
 
 import ./geometry { Point, Segment }
 
@@ -40,6 +40,13 @@ pub fn spot_at(point: Point) -> Spot { Spot { x: point.x, y: point.y, scale: 1 }
 
 pub fn Spot.in_centimeters(self) -> (F64, F64) { (F64(@x) / F64(@scale), F64(@y) / F64(@scale)) }
 
+// Returns the end of the segment that the spot is at, if it's at one.
+pub fn Spot.end_of(self, segment: Segment) -> Point? {
+  if @is_at(segment.from) { segment.from } else if @is_at(segment.to) { segment.to } else { none }
+}
+
+fn Spot.is_at(self, point: Point) -> Bool { @x == @scale * point.x and @y == @scale * point.y }
+
 // Like `Segment.across`, but times the spot's scale as well.
 pub fn Spot.across(self, segment: Segment) -> i128 {
   Segment { from, to } = segment
@@ -61,26 +68,25 @@ pub fn beam_between(from: Image, to: Image) -> Beam {
   }
 }
 
-// Returns where the beam passes between the segment's ends. Grazing an end doesn't count.
+// Returns where the beam crosses the segment, even at an end. Running along it doesn't count.
 pub fn Beam.strikes(self, segment: Segment) -> Spot? {
-  claim if result is some(spot) {
-    is_inside(spot.place(), segment) and @line().has(spot.place())
-  }
-
+  claim if result is some(spot) { is_on(spot.place(), segment) and @line().has(spot.place()) }
   claim if result is not none { @line().has_direction() }
 
   Segment { from, to } = segment
   (from_side, to_side) = (@a * from.x + @b * from.y + @c, @a * to.x + @b * to.y + @c)
-  if from_side > 0 and to_side < 0 { return spot_between(segment, -to_side, from_side) }
-  if from_side < 0 and to_side > 0 { return spot_between(segment, to_side, -from_side) }
+  if from_side == to_side { return none }
+  if from_side >= 0 and to_side <= 0 { return spot_between(segment, -to_side, from_side) }
+  if from_side <= 0 and to_side >= 0 { return spot_between(segment, to_side, -from_side) }
   none
 }
 
-type Weight = i128 where 1 <= it <= 120 * e24
+type Weight = i128 where 0 <= it <= 120 * e24
 
 // The weighted average of the segment's ends.
 fn spot_between(segment: Segment, from_weight: Weight, to_weight: Weight) -> Spot {
-  claim is_inside(result.place(), segment) by {
+  proved require from_weight + to_weight > 0
+  claim is_on(result.place(), segment) by {
     prove result.place() == along(segment, Weights { first: from_weight, second: to_weight })
   }
 
@@ -122,7 +128,7 @@ pub fn leg_from(point: Point, to: Spot) -> Leg {
 // Returns the leg from where the beam strikes one segment to where it strikes the other.
 pub fn Beam.leg_across(self, first: Segment, second: Segment) -> Leg? {
   claim if result is some(leg) {
-    is_inside(leg.from.place(), first) and is_inside(leg.to.place(), second)
+    is_on(leg.from.place(), first) and is_on(leg.to.place(), second)
   }
 
   claim if result is some(leg) {

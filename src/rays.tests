@@ -5,11 +5,11 @@ test "an image is as far behind the mirror as its point is in front" {
   expect image.x == 300 * image.scale and image.y == 100 * image.scale
 }
 
-test "a beam strikes a segment only between its ends" {
+test "a beam strikes a segment only from end to end" {
   beam = beam_between(unmirrored(point(0, 0)), unmirrored(point(300, 100)))
   expect beam.strikes(segment(150, 0, 150, 51))?.in_centimeters() == (150.0, 50.0)
   expect beam.strikes(segment(150, 51, 150, 0))?.in_centimeters() == (150.0, 50.0)
-  expect beam.strikes(segment(150, 0, 150, 50)) is none
+  expect beam.strikes(segment(150, 0, 150, 50))?.in_centimeters() == (150.0, 50.0)
   expect beam.strikes(segment(150, 0, 150, 49)) is none
   expect beam.strikes(segment(0, 0, 600, 200)) is none
 }

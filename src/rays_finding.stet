@@ -3,7 +3,7 @@
 part of rays
 
 pub proof fn one_bounce_is_struck(source: Point, at: Place, seat: Point, mirror: Segment) {
-  require is_inside(at, mirror) and reflects(place_of(source), at, place_of(seat), mirror)
+  require is_on(at, mirror) and reflects(place_of(source), at, place_of(seat), mirror)
   claim are_on_one_side(spot_at(source).across(mirror), spot_at(seat).across(mirror))
   claim beam_between(mirrored(source, mirror), unmirrored(seat)).strikes(mirror) is some(spot)
     and are_one_point(spot.place(), at)
@@ -21,8 +21,8 @@ proof fn first_bounce_is_between_images(
   mirror: Segment,
   next_mirror: Segment,
 ) {
-  require is_inside(at, mirror) and reflects(place_of(source), at, next, mirror)
-  require is_inside(next, next_mirror) and reflects(place_of(seat), next, at, next_mirror)
+  require is_on(at, mirror) and reflects(place_of(source), at, next, mirror)
+  require is_on(next, next_mirror) and reflects(place_of(seat), next, at, next_mirror)
   claim passes_through(
     mirrored(source, mirror).place(),
     at,
@@ -50,8 +50,8 @@ pub proof fn two_bounces_are_struck(
   mirror: Segment,
   next_mirror: Segment,
 ) {
-  require is_inside(at, mirror) and reflects(place_of(source), at, next, mirror)
-  require is_inside(next, next_mirror) and reflects(at, next, place_of(seat), next_mirror)
+  require is_on(at, mirror) and reflects(place_of(source), at, next, mirror)
+  require is_on(next, next_mirror) and reflects(at, next, place_of(seat), next_mirror)
   claim beam_between(mirrored(source, mirror), mirrored(seat, next_mirror))
         .leg_across(mirror, next_mirror)
       is some(leg)
@@ -87,7 +87,7 @@ spec fn passes_through(from: Place, at: Place, to: Place, mirror: Segment) -> Bo
 
 // The converse of `image_gives_reflection`.
 proof fn reflection_gives_image(point: Point, at: Place, to: Place, mirror: Segment) {
-  require is_inside(at, mirror) and to.scale > 0 and reflects(place_of(point), at, to, mirror)
+  require is_on(at, mirror) and to.scale > 0 and reflects(place_of(point), at, to, mirror)
   claim at.scale > 0 and line_of(mirror).has(at)
   claim have_one_sign(spot_at(point).across(mirror), line_of(mirror).height(to))
   claim passes_through(mirrored(point, mirror).place(), at, to, mirror)
@@ -123,7 +123,7 @@ proof fn stays_on_its_side(from: Place, through: Place, to: Place, left: Line, p
 }
 
 proof fn is_struck(from: Image, at: Place, to: Image, mirror: Segment) {
-  require is_inside(at, mirror)
+  require is_on(at, mirror)
   require passes_through(from.place(), at, to.place(), mirror)
     or passes_through(to.place(), at, from.place(), mirror)
   claim beam_between(from, to).strikes(mirror) is some(spot) and are_one_point(spot.place(), at)
@@ -136,12 +136,12 @@ proof fn is_struck(from: Image, at: Place, to: Image, mirror: Segment) {
       - line_of(mirror).height(to.place()) * from.scale
   prove start != end
   prove every weights: Weights {
-    if weights.first > 0 and weights.second > 0 and at == along(mirror, weights) {
+    if weights.are_shares() and at == along(mirror, weights) {
       beam_between(from, to).strikes(mirror) is some(spot) and are_one_point(spot.place(), at)
     }
   } by {
     height_of_mix(line, place_of(mirror.from), place_of(mirror.to), weights)
-    prove have_one_sign(start, -end)
+    prove not have_one_sign(start, end)
     same_proportion(mirror, Weights { first: end.abs(), second: start.abs() }, weights)
   }
 }

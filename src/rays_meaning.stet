@@ -26,11 +26,38 @@ pub spec fn along(segment: Segment, weights: Weights) -> Place {
   mix(place_of(segment.from), place_of(segment.to), weights)
 }
 
+// Whether the place is on the segment, ends included.
+pub spec fn is_on(place: Place, segment: Segment) -> Bool {
+  any weights: Weights { weights.are_shares() and place == along(segment, weights) }
+}
+
+spec fn Weights.are_shares(self) -> Bool { min(@first, @second) >= 0 and @first + @second > 0 }
+
 // Whether the place is on the segment, and isn't one of its ends.
 pub spec fn is_inside(place: Place, segment: Segment) -> Bool {
   any weights: Weights {
     weights.first > 0 and weights.second > 0 and place == along(segment, weights)
   }
+}
+
+// Whether the place is an end of both segments, and lies straight between their other ends.
+pub spec fn is_joint(place: Place, first: Segment, second: Segment) -> Bool {
+  far_end(first, place) is some(from)
+    and far_end(second, place) is some(to)
+    and is_between(place, from, to)
+}
+
+spec fn is_between(place: Place, from: Point, to: Point) -> Bool {
+  from != to and any weights: Weights {
+    weights.first > 0
+      and weights.second > 0
+      and are_one_point(place, along(Segment { from, to }, weights))
+  }
+}
+
+spec fn far_end(segment: Segment, place: Place) -> Point? {
+  if are_one_point(place, place_of(segment.from)) { return segment.to }
+  if are_one_point(place, place_of(segment.to)) { segment.from } else { none }
 }
 
 // Whether no point from one place to the other, ends included, is a point of the segment.
@@ -164,12 +191,12 @@ proof fn apart_if_separated(leg: Leg, segment: Segment) {
 // The method of images: a ray that seems to come from a point's image is its reflection.
 pub proof fn image_gives_reflection(point: Point, at: Spot, to: Spot, mirror: Segment, line: Line) {
   require line.has_direction() and line.has(mirrored(point, mirror).place())
-  require line.has(at.place()) and line.has(to.place()) and is_inside(at.place(), mirror)
+  require line.has(at.place()) and line.has(to.place()) and is_on(at.place(), mirror)
   require are_on_one_side(spot_at(point).across(mirror), to.across(mirror))
   claim reflects(place_of(point), at.place(), to.place(), mirror)
     and reflects(to.place(), at.place(), place_of(point), mirror)
 
-  inside_is_on_line(at, mirror)
+  is_on_line(at, mirror)
   are_in_a_row(line, mirrored(point, mirror).place(), at.place(), to.place())
   spec back = step(at.place(), place_of(point), mirror)
   spec on = step(at.place(), to.place(), mirror)
@@ -180,8 +207,8 @@ pub proof fn image_gives_reflection(point: Point, at: Spot, to: Spot, mirror: Se
       - 2 * on.sideways * at.across(mirror)
 }
 
-proof fn inside_is_on_line(spot: Spot, segment: Segment) {
-  require is_inside(spot.place(), segment)
+proof fn is_on_line(spot: Spot, segment: Segment) {
+  require is_on(spot.place(), segment)
   claim spot.across(segment) == 0
 }
 

@@ -107,7 +107,10 @@ fn point_inside(edit rng: random.Rng) -> Point {
 pub fn grid_hall(edit rng: random.Rng) -> Brief {
   corners = [point(0, 0), point(3_200, 0), point(3_200, 3_200), point(0, 3_200)]
   var ends = List.filled_by(4, i => (corners[i], corners[(i + 1) % 4]))
-  for _ in 0..rng.below(3) { ends.push((point_on_grid(edit rng), point_on_grid(edit rng))) }
+  for _ in 0..rng.below(3) {
+    ends.push((point_on_grid(edit rng), point_on_grid(edit rng)))
+  }
+
   performer = Performer { name: "violin", at: point_on_grid(edit rng) }
   Brief {
     ..small_brief(),

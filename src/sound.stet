@@ -36,7 +36,11 @@ pub fn Room.new(brief: Brief, layout: Layout) -> Room {
   var room = Room {}
   for wall in brief.walls {
     room.parts.push(Part { kind: :wall, name: wall.name })
-    room.surfaces.push(Surface { segment: wall.segment(), reflects_percent: wall.reflects_percent })
+    room.surfaces.push(Surface {
+      segment: wall.segment(),
+      reflects_percent: wall.reflects_percent,
+      is_wall: true,
+    })
   }
 
   for name, panel in layout.panels {
@@ -49,6 +53,7 @@ pub fn Room.new(brief: Brief, layout: Layout) -> Room {
     room.surfaces.push(Surface {
       segment: panel.segment(),
       reflects_percent: panel.kind.reflects_percent,
+      is_wall: false,
     })
   }
 
@@ -140,7 +145,7 @@ fn rounded<D: Decimal>(number: F64) -> D {
 
 spec fn Room.has_wall(self, index: Int, wall: Wall) -> Bool {
   @parts.get(index) == (Part { kind: :wall, name: wall.name })
-    and @surfaces.get(index) is some(Surface { segment, reflects_percent })
+    and @surfaces.get(index) is some(Surface { segment, reflects_percent, is_wall: true })
     and segment.from == wall.from
     and segment.to == wall.to
     and reflects_percent == wall.reflects_percent
@@ -149,7 +154,7 @@ spec fn Room.has_wall(self, index: Int, wall: Wall) -> Bool {
 spec fn Room.has_panel(self, index: Int, name: Name, panel: Panel) -> Bool {
   @parts.get(index)
       == (Part { kind: if panel.kind is :absorber { :absorber } else { :reflector }, name })
-    and @surfaces.get(index) is some(Surface { segment, reflects_percent })
+    and @surfaces.get(index) is some(Surface { segment, reflects_percent, is_wall: false })
     and segment.from == panel.from
     and segment.to == panel.to
     and reflects_percent == if panel.kind is :absorber { 0 } else { 95 }

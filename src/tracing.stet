@@ -9,10 +9,12 @@ import ./rays {
 }
 
 // A wall or a panel. It blocks sound, and reflects it from both faces.
-pub data Surface { segment: Segment, reflects_percent: Percent }
+pub data Surface { segment: Segment, reflects_percent: Percent, is_wall: Bool }
 
-// `surface` is a position in the list of surfaces.
-pub data Bounce { surface: Size, at: Spot }
+// `surface` is a position in the list of surfaces. At a joint, `beside` is that of the other wall.
+pub data Bounce { surface: Size, beside: Size?, at: Spot }
+
+fn Bounce.is_on(self, index: Size) -> Bool { index == @surface or @beside == index }
 
 pub type Route = direct | once(Bounce) | twice(Bounce, Bounce)
 
@@ -33,7 +35,13 @@ pub fn routes(surfaces: [Surface], source: Point, seat: Point) -> List<Route> {
     if is_real(path, surfaces, source, seat) { is_among(path, result) }
   }
 
+  // No path is found twice, even by way of a joint's two walls.
   claim result.all_distinct(route => route.path().order())
+  claim every one in result, other in result {
+    if one.path().has_points_of(other.path()) { one.path().order() == other.path().order() }
+  } by {
+    points_decide_order(surfaces, source, seat, one.path(), other.path())
+  }
 
   var found = List<Route>()
   if direct_obstacle(surfaces, source, seat) is none { found.push(:direct) }
@@ -77,12 +85,12 @@ fn bounce_once(
   proved require index < surfaces.size and source_image == mirrored(source, surfaces[index].segment)
   claim if result is some(route) { is_real(route.path(), surfaces, source, seat) }
   claim if result is some(route) { route.path().order() == (index, -1) }
-  claim every at: Place {
-    if is_real(:once(Turn { surface: index, at }), surfaces, source, seat) {
-      result is some(:once(bounce)) and are_one_point(bounce.at.place(), at)
+  claim every turn: Turn {
+    if turn.surface == index and is_real(:once(turn), surfaces, source, seat) {
+      result is some(:once(bounce)) and bounce.turn().is_same(turn)
     }
   } by {
-    once_passes_each_test(surfaces, source, seat, index, at)
+    once_passes_each_test(surfaces, source, seat, turn)
   }
 
   mirror = surfaces[index]
@@ -91,9 +99,10 @@ fn bounce_once(
   beam = beam_between(source_image, rays.unmirrored(seat))
   at = try beam.strikes(mirror.segment)
   proof rays.image_gives_reflection(source, at, spot_at(seat), mirror.segment, beam.line())
-  if not is_clear(surfaces, leg_from(source, at), index, index) { return none }
-  if not is_clear(surfaces, leg_from(seat, at), index, index) { return none }
-  :once(Bounce { surface: index, at })
+  bounce = try bounce_at(surfaces, index, at)
+  if not is_clear(surfaces, leg_from(source, at), bounce, bounce) { return none }
+  if not is_clear(surfaces, leg_from(seat, at), bounce, bounce) { return none }
+  :once(bounce)
 }
 
 // The middle leg lies on the line from the source's image in the first surface to the seat's image
@@ -111,19 +120,14 @@ fn bounce_twice(
   proved require second < surfaces.size and seat_image == mirrored(seat, surfaces[second].segment)
   claim if result is some(route) { is_real(route.path(), surfaces, source, seat) }
   claim if result is some(route) { route.path().order() == (first, second) }
-  claim every at: Place, next: Place {
-    if is_real(
-      :twice(Turn { surface: first, at }, Turn { surface: second, at: next }),
-      surfaces,
-      source,
-      seat,
-    ) {
-      result is some(:twice(one, other))
-        and are_one_point(one.at.place(), at)
-        and are_one_point(other.at.place(), next)
+  claim every turn: Turn, next: Turn {
+    if turn.surface == first
+        and next.surface == second
+        and is_real(:twice(turn, next), surfaces, source, seat) {
+      result is some(:twice(one, other)) and one.turn().is_same(turn) and other.turn().is_same(next)
     }
   } by {
-    twice_passes_each_test(surfaces, source, seat, first, at, second, next)
+    twice_passes_each_test(surfaces, source, seat, turn, next)
   }
 
   beam = beam_between(source_image, seat_image)
@@ -147,10 +151,32 @@ fn bounce_twice(
     beam.line(),
   )
 
-  if not is_clear(surfaces, leg_from(source, middle.from), first, first) { return none }
-  if not is_clear(surfaces, middle, first, second) { return none }
-  if not is_clear(surfaces, leg_from(seat, middle.to), second, second) { return none }
-  :twice(Bounce { surface: first, at: middle.from }, Bounce { surface: second, at: middle.to })
+  one = try bounce_at(surfaces, first, middle.from)
+  other = try bounce_at(surfaces, second, middle.to)
+  if not is_clear(surfaces, leg_from(source, middle.from), one, one) { return none }
+  if not is_clear(surfaces, middle, one, other) { return none }
+  if not is_clear(surfaces, leg_from(seat, middle.to), other, other) { return none }
+  :twice(one, other)
+}
+
+// An end only reflects at a joint, and there just one of the two walls does. Anything else that
+// touches the joint is left for `is_clear` to find.
+fn bounce_at(surfaces: [Surface], index: Size, at: Spot) -> Bounce? {
+  proved require index < surfaces.size
+    and surfaces[index].segment.from != surfaces[index].segment.to
+  proved require rays.is_on(at.place(), surfaces[index].segment)
+  claim if result is some(bounce) {
+    bounce.surface == index and bounce.at == at and is_on_face(bounce.turn(), surfaces)
+  }
+
+  mirror = surfaces[index]
+  proof rays.inside_unless_at_end(at, at.place(), mirror.segment)
+  end = at.end_of(mirror.segment) else return Bounce { surface: index, beside: none, at }
+  if not mirror.is_wall { return none }
+  beside = try surfaces.find_where(it => it.is_wall and mirror.segment.continues(it.segment, end))
+  if (mirror.reflects_percent, beside) < (surfaces[beside].reflects_percent, index) { return none }
+  proof rays.joint_if_continued(at, at.place(), mirror.segment, surfaces[beside].segment)
+  Bounce { surface: index, beside, at }
 }
 
 // A surface only sends sound back to the side that it came from.
@@ -158,12 +184,14 @@ fn Surface.returns(self, from: Spot, to: Spot) -> Bool {
   @reflects_percent > 0 and are_on_one_side(from.across(@segment), to.across(@segment))
 }
 
-// Whether the leg touches nothing but the surfaces that it bounces off at its ends.
-fn is_clear(surfaces: [Surface], leg: Leg, own: Size, other_own: Size) -> Bool {
-  claim result == is_open(surfaces, leg.from.place(), leg.to.place(), own, other_own)
+// Whether the leg touches nothing but the surfaces that the bounces at its ends are on.
+fn is_clear(surfaces: [Surface], leg: Leg, own: Bounce, other_own: Bounce) -> Bool {
+  claim result == is_open(surfaces, leg.from.place(), leg.to.place(), own.turn(), other_own.turn())
 
   for index, surface in surfaces {
-    if index != own and index != other_own and leg.touches(surface.segment) { return false }
+    if not own.is_on(index) and not other_own.is_on(index) and leg.touches(surface.segment) {
+      return false
+    }
   }
 
   true

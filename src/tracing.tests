@@ -3,8 +3,8 @@ import ./geometry { Coordinate }
 import ./samples { point, segment }
 import ./tracing_model
 
-fn hard(segment: Segment) -> Surface { Surface { segment, reflects_percent: 100 } }
-fn soft(segment: Segment) -> Surface { Surface { segment, reflects_percent: 0 } }
+fn hard(segment: Segment) -> Surface { Surface { segment, reflects_percent: 100, is_wall: false } }
+fn soft(segment: Segment) -> Surface { Surface { segment, reflects_percent: 0, is_wall: false } }
 
 // The surfaces that each route bounces off.
 fn orders(surfaces: [Surface], source: Point, seat: Point) -> List<List<Size>> {
@@ -53,6 +53,7 @@ fn random_room(seed: u64, grid: Int) -> Room {
   surfaces = List.filled_by(2 + rng.below(5), i => Surface {
     segment: Segment { from: points[2 * i + 2], to: points[2 * i + 3] },
     reflects_percent: if rng.below(6) == 0 { 0 } else { 50 },
+    is_wall: i % 3 < 2,
   })
 
   Room {
@@ -76,6 +77,47 @@ test "the tracer finds just the paths that the model does" {
   }
 
   expect double_bounces >= 20
+}
+
+// Each surface is drawn as two halves, which are mostly walls and often reflect differently.
+fn in_halves(surfaces: [Surface], seed: u64) -> List<Surface> {
+  var rng = random.new(seed)
+  var halves = surfaces.flat_map(surface => {
+    Segment { from, to } = surface.segment
+    middle = point((from.x + to.x) / 2, (from.y + to.y) / 2)
+    [from, to].map(end => Surface {
+      segment: if rng.below(2) == 0 {
+        Segment { from: end, to: middle }
+      } else {
+        Segment { from: middle, to: end }
+      },
+      reflects_percent: [0, 50, 50, 90][rng.below(4)],
+      is_wall: rng.below(8) > 0,
+    })
+  })
+
+  rng.shuffle(edit halves)
+  halves
+}
+
+test "the tracer finds just the paths that the model does, among joints" {
+  set_time_limit(120s)
+  var at_joints = List<Int>()
+  for seed in 0..3_000 {
+    Room { surfaces: wholes, source, seat } = random_room(u64(seed), 4)
+    if source == seat { continue }
+    surfaces = in_halves(wholes.first_items(4), u64(seed))
+    candidates = tracing_model.orders_of(surfaces.size)
+    expected = candidates.filter(order => tracing_model.is_heard(surfaces, source, seat, order))
+    expect orders(surfaces, source, seat) == expected
+    for route in routes(surfaces, source, seat) {
+      for i, bounce in route.bounces() {
+        if bounce.beside is not none { at_joints.push(i) }
+      }
+    }
+  }
+
+  expect at_joints.count(it => it == 0) >= 20 and at_joints.count(it => it == 1) >= 5
 }
 
 fn direction(from: (F64, F64), to: (F64, F64)) -> (F64, F64) {

@@ -1,7 +1,7 @@
 // A slow tracer in fractions of any size, written from the textbook. It mirrors the source in each
 // surface in turn, and then walks back from the seat. It shares no code with the real one.
 import big { Integer }
-import ./geometry { Point }
+import ./geometry { Point, Segment }
 import ./tracing { Surface }
 
 data Fraction { top: Integer, bottom: Integer }  // The bottom is positive.
@@ -79,11 +79,17 @@ pub fn path(surfaces: [Surface], source: Point, seat: Point, order: [Size]) -> L
   var images: List<Vector> = [vector(source)]
   for i, index in order { images.push(span_of(surfaces[index]).mirror(images[i])) }
 
-  var corners: List<Vector> = [vector(seat)]
+  // A bounce's partner is the other wall of its joint, or else its own surface.
+  var corners: List<Vector> = [vector(seat)], partners = copy order
   for i in reverse 0..order.size {
     mirror = span_of(surfaces[order[i]])
     (on_mirror, on_ray) = mirror.crossing(span(corners[0], images[i + 1])) else return none
-    if not on_mirror.is_inside_0_to_1() or not on_ray.is_inside_0_to_1() { return none }
+    if not on_mirror.is_0_to_1() or not on_ray.is_inside_0_to_1() { return none }
+    if not on_mirror.is_inside_0_to_1() {
+      Segment { from, to } = surfaces[order[i]].segment
+      partners[i] = try partner_at(if on_mirror.is_zero() { from } else { to }, order[i], surfaces)
+    }
+
     corners.insert(0, mirror.at(on_mirror))
   }
 
@@ -91,11 +97,34 @@ pub fn path(surfaces: [Surface], source: Point, seat: Point, order: [Size]) -> L
   for i in 0..=order.size {
     for index, surface in surfaces {
       if order.get(i - 1) == index or order.get(i) == index { continue }
+      if partners.get(i - 1) == index or partners.get(i) == index { continue }
       if span_of(surface).meets(span(corners[i], corners[i + 1])) { return none }
     }
   }
 
   corners.map(it => (it.x.to_float(), it.y.to_float()))
+}
+
+// Returns the other wall, if this end of the surface is a joint and the surface reflects there.
+fn partner_at(end: Point, index: Size, surfaces: [Surface]) -> Size? {
+  sharing = List
+    .filled_by(surfaces.size, i => i)
+    .filter(i => surfaces[i].segment.from == end or surfaces[i].segment.to == end)
+  [first, second] = sharing else return none
+  if not surfaces[first].is_wall or not surfaces[second].is_wall { return none }
+  (one, other) = (step_from(end, surfaces[first]), step_from(end, surfaces[second]))
+  if not one.cross(other).is_zero() or not one.dot(other).is_below_0() { return none }
+  (reflecting, partner) = if surfaces[second].reflects_percent > surfaces[first].reflects_percent {
+    (second, first)
+  } else {
+    (first, second)
+  }
+
+  if index == reflecting { partner } else { none }
+}
+
+fn step_from(end: Point, surface: Surface) -> Vector {
+  span_of(surface).step.times(whole(if surface.segment.from == end { 1 } else { -1 }))
 }
 
 // Every order in which sound could bounce off up to two of this many surfaces.
