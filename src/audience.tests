@@ -178,6 +178,16 @@ test "both bounces of a path may be at joints" {
     == ["2 of 108.9 ms, 55.3 dB, off south at 3000.0, 666.7"]
 }
 
+// By the soft wall it's 40 m, and by the hard one 46 m.
+test "of two equally loud echoes, a seat names the earlier, whichever wall is listed first" {
+  (soft, hard) =
+    (wall("soft", segment(500, 0, 500, 1000), 61), wall("hard", segment(4800, 0, 4800, 1000)))
+  for walls in [[soft, hard], [hard, soft]] {
+    expect said_among(copy walls[..], point(2000, 500), point(3000, 500))
+      == ["2 of 87.5 ms, 55.8 dB, off soft at 500.0, 500.0"]
+  }
+}
+
 // Each seat's complaints, without the names of the walls that they blame.
 fn numbers_in(brief: Brief) -> List<List<Text>> {
   listen(brief, Layout {}, 1).seats.map(seat => {
