@@ -126,11 +126,17 @@ spec fn is_echo(arrival: Arrival, limits: Limits) -> Bool {
   limits.echo_after_ms < arrival.delay_ms and limits.echo_above_db < arrival.level_db
 }
 
+// This leaves just one delay and level, whatever order the sounds are listed in.
 spec fn is_loudest_echo(echo: Echo, arrivals: [Arrival], limits: Limits) -> Bool {
   arrivals.any(it => {
     is_echo(it, limits)
       and it.delay_ms == echo.delay_ms
       and it.level_db == echo.level_db
       and it.path == echo.path
-  }) and arrivals.all(it => not is_echo(it, limits) or it.level_db <= echo.level_db)
+  })
+    and arrivals.all(it => {
+      not is_echo(it, limits)
+        or it.level_db < echo.level_db
+        or (it.level_db == echo.level_db and it.delay_ms >= echo.delay_ms)
+    })
 }
