@@ -43,7 +43,8 @@ Sound
 - Sound is weak if all that arrives within `echo_after_ms` adds up to less than `weak_below_db`.
   The complaint shows the loudest of those paths, or the blocked straight line if no sound arrives.
 - Each performer is judged alone. A seat makes at most one complaint of each kind about each, so an
-  echo's shows the loudest path and counts them all.
+  echo's shows the loudest path and counts them all. Of echoes that are equally loud, it shows the
+  earliest, so that the order of the walls can't change its delay (rule 7).
 
 Panels
 

@@ -76,10 +76,10 @@ sign-in on trust, and say nothing of a request that panics. The store also check
 
 - Proved: each seat judges each of that night's performers, from one sound for each real path. Given
   those sounds' delays and levels, it complains of an echo just when one is later and stronger than
-  the limits. The complaint counts those, and names the stops on the loudest one's path. It
-  complains of weak sound just when the early sound is under the limit, with the loudest early path,
-  and of silence just when there's no path. Both name something that blocks the straight line, if
-  anything does.
+  the limits. The complaint counts those, and names the stops on the loudest one's path, or the
+  earliest one's in a tie. It complains of weak sound just when the early sound is under the limit,
+  with the loudest early path, and of silence just when there's no path. Both name something that
+  blocks the straight line, if anything does.
 - Only tested: working out the delays and levels and adding them up, which is done in floating
   point. Whole reports are compared with those of a slow model, in random halls. The words, the
   drawing, the scores and the standings are only tested too.
@@ -117,5 +117,10 @@ sign-in on trust, and say nothing of a request that panics. The store also check
 - Only tested: that no other reply gives anything away, including those to writes, by playing the
   same game with and without the secret. Scores are public, and how long a reply takes isn't
   covered.
+
+**7. Walls in pieces**
+
+- Only tested: in over 1,000 random halls, cutting the walls and shuffling the pieces changes no
+  delay, level or count. What's proved of joints is under 2.
 
 The quotas on halls and players are checked at every write, and aren't proved.

@@ -15,7 +15,7 @@ pub data Silence { blocked_by: Part?, path: List<Stop> }
 // The level is that of all the early sound, and the path is the one that brought the most.
 pub data Weak { level_db: Decibels, blocked_by: Part?, path: List<Stop> }
 
-// The loudest of `count` echoes.
+// The loudest of `count` echoes, or the earliest of those that are equally loud.
 pub data Echo { delay_ms: Milliseconds, level_db: Decibels, count: Size, path: List<Stop> }
 
 pub fn Complaint.path(self) -> List<Stop> {
@@ -118,7 +118,7 @@ fn weakness(hearing: Hearing, limits: Limits) -> Weak? {
 fn loudest_echo(arrivals: [Arrival], limits: Limits) -> Echo? {
   echoes =
     arrivals.filter(it => it.delay_ms > limits.echo_after_ms and it.level_db > limits.echo_above_db)
-  Arrival { delay_ms, level_db, path } = try echoes.max_by(it => it.level_db)
+  Arrival { delay_ms, level_db, path } = try echoes.min_by(it => (-it.level_db, it.delay_ms))
   Echo { delay_ms, level_db, count: echoes.size, path }
 }
 

@@ -188,6 +188,17 @@ test "of two equally loud echoes, a seat names the earlier, whichever wall is li
   }
 }
 
+test "among joints too, each seat makes just the complaints that the model does" {
+  set_time_limit(120s)
+  for seed in 0..30 {
+    var rng = random.new(u64(seed))
+    var brief = in_pieces(grid_hall(edit rng), edit rng)
+    if brief.flaw() is not none { continue }
+    for edit piece in brief.walls { piece.reflects_percent = [0, 50, 80, 80][rng.below(4)] }
+    expect listen(brief, Layout {}, 1) == audience_model.report(brief, Layout {}, 1)
+  }
+}
+
 // Each seat's complaints, without the names of the walls that they blame.
 fn numbers_in(brief: Brief) -> List<List<Text>> {
   listen(brief, Layout {}, 1).seats.map(seat => {

@@ -108,7 +108,7 @@ fn complaints_about(
   late = sounds.filter(it => delay_of(it, shortest) > limits.echo_after_ms)
   count = late.count(it => it.level_db > limits.echo_above_db)
   if count > 0 {
-    echo = loudest_of(late)
+    echo = loudest_of(late.sorted_by(it => delay_of(it, shortest)))
     delay_ms = delay_of(echo, shortest)
     complaints.push(:echo(Echo { delay_ms, level_db: echo.level_db, count, path: echo.path }))
   }
