@@ -83,6 +83,10 @@ Mentors
 - A mentor may remove a player at any time. That player's panels, reports, scores and waiting
   concerts in the hall go, and their place is free. The hall is hidden from them, and its current
   invitation gets them 403 `removed`. Their account and other halls stay.
+- A hall remembers a removed account by its id alone, until the hall is deleted. A new account can
+  still enter, even under the same name, so a mentor should replace the invitation too.
+- After a removal, that player's repeat of any earlier write under its `idempotency-key` gets 409
+  `already_done`, and not the first reply.
 - A mentor may replace the invitation at any time. The old one then gets 404, and those who have
   entered stay.
 

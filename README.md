@@ -34,6 +34,7 @@ call $ann GET $at/standings
 | `POST /join`, `/login`, `/logout`; `DELETE /me` | Accounts. Send the token as a bearer |
 | `POST /halls`; `DELETE /halls/:id` | A mentor sets a hall, as in examples/hall.json, or deletes it |
 | `POST /entries` | A player enters a hall by its invitation |
+| `DELETE /halls/:id/players/:name` | The mentor removes a player and their work, for good |
 | `GET /halls`, `/halls/:id` | Your halls, and one's brief and concert times |
 | `PUT`, `DELETE /halls/:id/panels/:name` | Puts up, moves or takes down a `reflector` or an `absorber` |
 | `GET /halls/:id/panels`, `/halls/:id/plan.svg` | Your panels for the coming concert, with the budget and moves left, or drawn |
@@ -113,7 +114,8 @@ sign-in on trust, and say nothing of a request that panics. The store also check
   the four GETs that show panels or complaints. Those GETs ask as their signed-in caller, and to a
   rival or a stranger their answer or refusal is the same whatever a player's panels and reports
   are.
-- Proved: no route or job changes another player's entry, except to remove it with its hall.
+- Proved: no route or job changes another player's entry, except to remove it with its hall or as
+  that hall's mentor.
 - Only tested: that no other reply gives anything away, including those to writes, by playing the
   same game with and without the secret. Scores are public, and how long a reply takes isn't
   covered.
@@ -122,5 +124,14 @@ sign-in on trust, and say nothing of a request that panics. The store also check
 
 - Only tested: in over 1,000 random halls, cutting the walls and shuffling the pieces changes no
   delay, level or count. What's proved of joints is under 2.
+
+**8 and 9. Keeping strangers out**
+
+- Proved: no route or job removes another player from a hall that stays, except as its mentor, and
+  then the removal is recorded. That record lasts as long as the hall, and nobody who has one is
+  added to the hall again. Removing a player takes away their entry and scores, and nobody else's.
+  The others' reports stay, as under 5.
+- Only tested: the statuses, that the player who is removed is the one in the path, and that their
+  reports are erased and their waiting concerts dropped.
 
 The quotas on halls and players are checked at every write, and aren't proved.

@@ -56,7 +56,21 @@ pub fn invited_hall(state: State, member_id: Str, invitation: Str) -> (Text, Hal
     fail error.forbidden("a mentor can't compete in their own hall", code: "wrong_role")
   }
 
+  if state.removals.has((id, member_id)) {
+    fail error.forbidden("the mentor has removed you from this hall", code: "removed")
+  }
+
   (id, hall)
+}
+
+// Returns the key of the player whom the standings call `name`. Only the mentor may ask.
+pub fn Participant.player_named(self, state: State, name: Str) -> PlayerKey {
+  claim if succeeds {
+    @role is :mentor and result.0 == @hall_id and is_named(state, @hall_id, result.1, name)
+  }
+
+  @require_role(:mentor)
+  (@hall_id, error.found(member_named(state, @hall_id, name)))
 }
 
 // Leave to read one player's work in one hall.
@@ -82,10 +96,7 @@ pub fn work(state: State, member_id: Str, hall_id: Str, whose: Whose) -> Work {
 
   who = participant(state, member_id, hall_id)
   key: PlayerKey = match whose.player {
-    some(name) => {
-      who.require_role(:mentor)
-      (hall_id, error.found(member_named(state, hall_id, name)))
-    }
+    some(name) => who.player_named(state, name)
     none => {
       who.require_role(:player)
       (hall_id, member_id)

@@ -21,4 +21,8 @@ pub fn enter(player: TestClient, hall: Reply) -> Reply {
   player.post("/entries", json.object().put("invitation", hall.text_at("invitation")).finish())
 }
 
+pub fn remove(mentor: TestClient, hall: Reply, name: Str) -> Reply {
+  mentor.delete("{path_of(hall)}/players/{name.percent_encode()}")
+}
+
 pub fn path_of(hall: Reply) -> Text { "/halls/{hall.text_at("id")}" }

@@ -67,7 +67,7 @@ fn perform(job: jobs.Job<Performance>) -> Report? {
   report else fail error.new(503, "tracing was canceled")
 }
 
-// Returns none if the player or the hall has been deleted.
+// Returns none if the player or the hall has gone.
 fn setting_for(state: State, performance: Performance) -> (Brief, Layout)? {
   spec key = (performance.hall, performance.member)
   claim if succeeds { (result is not none) == state.players.has(key) }

@@ -5,7 +5,7 @@ import server/saved_state
 import server/saved_state_disk
 import server/scenarios { Reply, TestClient, day, move_clock, wait }
 import ./accounts
-import ./clients { enter, path_of, set_hall, sign_up }
+import ./clients { enter, path_of, remove, set_hall, sign_up }
 import ./halls
 import ./standings
 
@@ -80,6 +80,19 @@ test "one mentor's many halls don't keep another's players waiting" with scenari
     move_clock(7 * day)
     wait(30s)
     expect is_final(mia, hall)
+  })
+}
+
+test "a player's concerts are dropped if they're removed while those wait or are traced"
+    with scenarios {
+  with_server(:takes(5s), () => {
+    (mia, ann, bo) = (sign_up("mia"), sign_up("ann"), sign_up("bo"))
+    hall = set_class(mia, [ann, bo])
+    move_clock(7 * day)
+    wait(each(2s, 7s))
+    expect not is_final(mia, hall) and remove(mia, hall, "bo").status() == 204
+    wait(1m)
+    expect is_final(mia, hall) and mia.get("{path_of(hall)}/standings").int_at("players.size") == 1
   })
 }
 

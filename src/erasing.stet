@@ -30,9 +30,7 @@ pub fn add_worker(edit router: http.Router<Text>) {
 fn erase(job: jobs.Job<Leaver>) {
   database.change(rules.no_caller(), (state, _) => {
     key = (job.value.hall, job.value.member)
-    if state.players.has(key) {
-      panic("a player only leaves with their account or their hall")
-    }
+    if state.players.has(key) { panic("a player who has gone never comes back") }
 
     _ = state.reports.remove_range(:under(key))
   })

@@ -1,4 +1,4 @@
-// The routes by which a mentor sets a hall and players enter it.
+// The routes by which a mentor sets a hall and says who may play, and players enter it.
 import codec
 import error
 import json { Json }
@@ -17,6 +17,7 @@ pub fn add_routes(edit router: http.Router<Text>) {
   router.read("GET /halls/:id", show)
   router.write("DELETE /halls/:id", delete)
   router.write("POST /entries", enter)
+  router.write("DELETE /halls/:id/players/:name", remove_player)
 }
 
 data HallView is Json {
@@ -113,5 +114,17 @@ fn enter(caller: SignedIn<Text>, request: Request, new: NewEntry) -> Response {
 
     view = view_for(access.participant(state, tx.user_id, id))
     http.json_of(if is_new { 201 } else { 200 }, view)
+  })
+}
+
+fn remove_player(caller: SignedIn<Text>, request: Request, id: Str, name: Str) -> Response {
+  database.write(request, caller, (state, tx) => {
+    key = access.participant(state, tx.user_id, id).player_named(state, name)
+    state.expel(edit tx, key)
+    tx.allow_when_full()
+
+    // A repeat of one of their earlier writes would show them the hall again.
+    tx.withhold_stored_responses(key.1)
+    http.empty(204)
   })
 }

@@ -10,7 +10,7 @@ import server/scenarios {
 import server/two_worlds
 import ./audience_model
 import ./brief { Brief, Name }
-import ./clients { enter, log_in, path_of, set_hall, sign_up }
+import ./clients { enter, log_in, path_of, remove, set_hall, sign_up }
 import ./layout { Layout, Panel }
 import ./samples { absorber, reflector, small_brief, touring_brief }
 
@@ -495,6 +495,126 @@ test "a player may leave as a concert begins, and no report outlasts its hall" w
   })
 }
 
+test "a mentor removes a player, who never gets back in" with scenarios {
+  with_server(() => {
+    Game { mia, ann, bo, hall } = new_game()
+    (stranger, standings) = (sign_up("cy"), "{path_of(hall)}/standings")
+    other_hall = set_hall(mia)
+    _ = enter(bo, other_hall)
+    _ = put_up(ann, hall, "spare", absorber(0, 0, 9, 0))
+    for it in [hall, other_hall] { _ = put_up_curtain(bo, it) }
+    wait(day + 1m)
+    before = ann.get(standings)
+    expect before.text_at("players.0.player") == "bo" and before.int_at("players.1.rank") == 2
+    (report, panels) = (concert(ann, hall, 1).body, ann.get("{path_of(hall)}/panels").body)
+    other_report = concert(bo, other_hall, 1).body
+
+    for player in [ann, bo] {
+      expect is_refused(remove(player, hall, "bo"), 403, "wrong_role")
+    }
+
+    expect is_refused(remove(ann, hall, "nobody"), 403, "wrong_role")
+    expect remove(stranger, hall, "bo").status() == 404
+    for name in ["Bo", "cy", "mia"] { expect remove(mia, hall, name).status() == 404 }
+    expect remove(mia, hall, "bo").status() == 204 and remove(mia, hall, "bo").status() == 404
+
+    wait(1m)
+    after = ann.get(standings)
+    expect after.int_at("players.size") == 1 and after.int_at("players.0.rank") == 1
+    expect after.json_at("players.0.nights") == before.json_at("players.1.nights")
+    expect concert(ann, hall, 1).body == report and ann.get("{path_of(hall)}/panels").body == panels
+    expect concert(mia, hall, 1, "?player=bo").status() == 404
+    for page in ["", "/panels", "/plan.svg", "/concerts/1", "/standings"] {
+      expect bo.get("{path_of(hall)}{page}").status() == 404
+    }
+
+    expect put_up_curtain(bo, hall).status() == 404
+    expect not bo.get("/halls").contains(hall.text_at("id"))
+    expect concert(bo, other_hall, 1).body == other_report
+
+    expect is_refused(enter(bo, hall), 403, "removed")
+    power_loss()
+    start([])
+    expect is_refused(enter(bo, hall), 403, "removed")
+    move_clock(7 * day)
+    expect is_refused(enter(bo, hall), 403, "removed") and remove(mia, hall, "ann").status() == 204
+  })
+}
+
+fn is_refused(reply: Reply, status: Int, code: Str) -> Bool {
+  reply.status() == status and reply.text_at("error") == code
+}
+
+test "a removed player's place is free" with scenarios {
+  with_server(() => {
+    Game { mia, hall, .. } = new_game()
+    for i in 2..50 { expect enter(sign_up("player{i}"), hall).status() == 201 }
+    newcomer = sign_up("cy")
+    expect enter(newcomer, hall).status() == 409
+    expect remove(mia, hall, "bo").status() == 204 and enter(newcomer, hall).status() == 201
+  })
+}
+
+test "a removed player's panels and reports are erased" with scenarios {
+  with_server(() => {
+    Game { mia, bo, hall, .. } = new_game()
+    _ = put_up(bo, hall, "telltale", absorber(700, 0, 700, 1000))
+    wait(day + 1m)
+    expect concert(bo, hall, 1).text_at("seats.0.complaints.0.blocked_by.name") == "telltale"
+    expect remove(mia, hall, "bo").status() == 204
+    expect scenarios.count_files_containing("telltale") > 0
+    wait(2 * day)
+    expect scenarios.count_files_containing("telltale") == 0
+  })
+}
+
+test "a player can't see the hall again by repeating a write from before their removal"
+    with scenarios {
+  with_server(() => {
+    (mia, ann) = (sign_up("mia"), sign_up("ann").with_header("idempotency-key", "entry"))
+    hall = set_hall(mia)
+    expect enter(ann, hall).status() == 201 and remove(mia, hall, "ann").status() == 204
+    expect is_refused(enter(ann, hall), 409, "already_done")
+  })
+}
+
+test "no name keeps a player from being removed" with scenarios {
+  with_server(() => {
+    mia = sign_up("mia")
+    hall = set_hall(mia)
+    for name in [
+      "a/b", "a\\b", ".", "..", "...", "a b", " a", "a+b", "%2F", "a?b#c", "a;b", "*", "Émile",
+    ] {
+      body = json.object().put("name", name).put("password", "a long password").finish()
+      joined = anonymous().post("/join", body)
+      if joined.status() == 400 { continue }
+      expect enter(as_user("odd").with_login(joined), hall).status() == 201
+      listed = mia.get("{path_of(hall)}/standings").text_at("players.0.player")
+      expect remove(mia, hall, listed).status() == 204
+    }
+  })
+}
+
+test "a player who acts while they're being removed ends up out" with scenarios {
+  set_time_limit(5m)
+  with_server(() => {
+    Game { mia, bo, hall, .. } = new_game()
+    var replies = List<Reply>()
+    simulate(() => {
+      replies = tasks.map_index(3, i => match i {
+        0 => put_up_curtain(bo, hall)
+        1 => remove(mia, hall, "bo")
+        else => enter(bo, hall)
+      })
+    })
+
+    again = remove(mia, hall, "bo").status()
+    expect again == 404 or (again == 204 and replies[1].end is not :status(204))
+    expect is_refused(enter(bo, hall), 403, "removed")
+    expect mia.get("{path_of(hall)}/standings").int_at("players.size") == 1
+  })
+}
+
 test "an old session needs the password to delete the account" with scenarios {
   with_server(() => {
     ann = sign_up("ann")
@@ -549,6 +669,8 @@ fn set_up_customer(name: Str) -> Customer {
   expect enter(player, hall).status() == 201
   expect put_up(player, hall, "{name}panel", reflector(0, 0, 100, 0)).status() == 200
   expect mentor.get("{path_of(hall)}/panels?player={name}player").status() == 200
+  expect enter(sign_up("{name}guest"), hall).status() == 201
+  expect remove(mentor, hall, "{name}guest").status() == 204
   wait(2m)
   expect concert(mentor, hall, 1, "?player={name}player").status() == 200
   Customer {
@@ -566,6 +688,27 @@ test "each route keeps halls apart" with scenarios {
     :shared_input("POST /entries", "invitation"),
     :untested(resting),
   ])
+}
+
+// Here the mentor mustn't try removals of their own, or the leaver would be gone too soon.
+test "no route shows the hall to a removed player" with scenarios {
+  set_time_limit(5m)
+  access_test.run(
+    with_server,
+    name => {
+      (customer, leaver) = (set_up_customer(name), sign_up("{name}leaver"))
+      mentor = customer.people[0]
+      hall = mentor.get("/halls/{mentor.get("/halls").text_at("halls.0.id")}")
+      expect enter(leaver, hall).status() == 201
+      removal = mentor.new_request("DELETE", "{path_of(hall)}/players/{name}leaver", "")
+      Customer { ..customer, leavers: [(leaver, removal)] }
+    },
+    [
+      :shared_input("POST /entries", "invitation"),
+      :untested("POST /halls"),
+      :untested("DELETE /halls/:id/players/:name"),
+    ],
+  )
 }
 
 test "no sequence of requests breaks a rule" (seed: request_search.Seed) with scenarios {

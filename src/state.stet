@@ -51,6 +51,9 @@ pub type State {
   pub players: store.Table<PlayerKey, Player, store.InMemory, PlayerIndexes> = store.Table(),
   pub reports: store.Table<ConcertKey, Private<Report>, store.OnDisk> = store.Table(),
   pub scores: store.Table<ConcertKey, Score> = store.Table(),
+
+  // Those whom a hall's mentor has removed. They're kept for as long as the hall is.
+  pub removals: store.Table<PlayerKey, ()> = store.Table(),
 }
 
 pub State is store.Tables
@@ -62,14 +65,28 @@ pub fn State.remove_hall(edit self, edit tx: Tx, id: Str) {
   claim if (old self).is_valid() { @is_valid() }
 
   // A new table has to be listed here.
-  State { halls: _, players: _, reports: _, scores: _ } = self
+  State { halls: _, players: _, reports: _, scores: _, removals: _ } = self
   for key in @players.all().under(id).keys() {
     invariant no_player_is_edited(old self, self) and scores_go_with_players(old self, self)
 
     @remove_player(edit tx, key)
   }
 
+  _ = @removals.remove_range(:under(id))
   @halls.remove(id)
+}
+
+// Puts a player out of their hall for good.
+pub fn State.expel(edit self, edit tx: Tx, key: PlayerKey) {
+  claim @players.row(key) is none and @removals.row(key) is not none
+  claim @players.differs_only_at(old @players, key)
+  claim every concert: ConcertKey {
+    @scores.row(concert)
+      == if (concert.0, concert.1) == key { none } else { (old @scores).row(concert) }
+  }
+
+  @remove_player(edit tx, key)
+  @removals.put(key, ())
 }
 
 fn State.remove_player(edit self, edit tx: Tx, key: PlayerKey) {
@@ -122,9 +139,10 @@ pub State is saved_state.Stored {
 
   fn rules(before: State, after: State, edit tx: Tx) {
     // A new table has to be listed here.
-    State { halls: _, players: _, reports: _, scores: _ } = after
+    State { halls: _, players: _, reports: _, scores: _, removals: _ } = after
     guard_halls(before, after, edit tx)
     guard_players(before, after, edit tx)
+    guard_removals(before, after, edit tx)
     guard_reports(before, after, edit tx)
 
     // A plan starts bare, so it keeps to the budget and the moves unless an edit takes it past
@@ -198,11 +216,15 @@ fn begins_a_concert(was: Hall, now: Hall, time: Moment) -> Bool {
 
 fn guard_players(before: State, after: State, edit tx: Tx) {
   own_choice = after.players.all_changes(before.players, ((hall_id, member), _, now) => {
-    if after.halls.has(hall_id) { member == tx.user_id } else { now is none }
+    hall = after.halls.get(hall_id) else return now is none
+    member == tx.user_id
+      or (now is none and hall.mentor == tx.user_id and after.removals.has((hall_id, member)))
   })
 
-  kept_choice =
-    tx.keeps_rule("players come and go by themselves, or go with their hall", own_choice)
+  kept_choice = tx.keeps_rule(
+    "players come and go by themselves, go with their hall, or are removed by its mentor",
+    own_choice,
+  )
   proved require kept_choice
 
   has_room = after.players.all_changes(before.players, ((hall_id, _), _, _) => {
@@ -216,6 +238,24 @@ fn guard_players(before: State, after: State, edit tx: Tx) {
     after.players.count_by(it => it.member, tx.user_id) <= 1_000,
     message: "You have entered 1,000 halls.",
   )
+}
+
+fn guard_removals(before: State, after: State, edit tx: Tx) {
+  removals_stay = after.removals.all_changes(before.removals, (key, _, now) => {
+    hall = after.halls.get(key.0) else return now is none
+    now is not none and hall.mentor == tx.user_id and not after.players.has(key)
+  })
+
+  kept_removals =
+    tx.keeps_rule("only its mentor removes a hall's player, and that's final", removals_stay)
+  proved require kept_removals
+
+  stays_out = after.players.all_changes(before.players, (key, was, _) => {
+    was is not none or not after.removals.has(key)
+  })
+
+  kept_out = tx.keeps_rule("a removed player never gets back in", stays_out)
+  proved require kept_out
 }
 
 // Tests the plan of each player who was added or edited, as it was and as it is.

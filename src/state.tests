@@ -83,6 +83,34 @@ test "players come and go by themselves, or go with their hall" {
   expect not is_allowed("bo", state => state.players.remove(("h", "ann")))
 }
 
+fn State.put_out(edit self, name: Str) {
+  var tx = saved_state.fake_tx("", Moment.epoch())
+  @expel(edit tx, ("h", name))
+}
+
+test "only its mentor removes a hall's player, and can't edit or add one" {
+  user = each("mia", "bo", "ann", "")
+  expect is_allowed(user, state => state.put_out("ann")) == (user == "mia")
+  expect not is_allowed("mia", state => state.players.remove(("h", "ann")))
+  expect not is_allowed("mia", state => state.removals.put(("h", "ann"), ()))
+  expect not is_allowed("mia", state => add_player(edit state, "h", "bo"))
+  expect not is_allowed("mia", state => _ = state.players.update(("h", "ann"), it => it.name = "a"))
+}
+
+test "a removed player never gets back in, and their removal only goes with the hall" {
+  var before = sample_state()
+  before.put_out("ann")
+  expect not is_allowed_from(before, "ann", state => add_player(edit state, "h", "ann"))
+  expect not is_allowed_from(
+    before,
+    each("mia", "ann", ""),
+    state => state.removals.remove(("h", "ann")),
+  )
+  expect is_allowed_from(before, "mia", state => state.drop_hall())
+  before.drop_hall()
+  expect before.removals.size() == 0
+}
+
 test "a hall has at most 50 players" {
   players = each(49, 50)
   var before = sample_state()
