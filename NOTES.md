@@ -89,6 +89,7 @@ Mentors
   `already_done`, and not the first reply.
 - A mentor may replace the invitation at any time. The old one then gets 404, and those who have
   entered stay.
+- Both of those can draw on the store's small reserve when the server is full.
 
 Accounts
 

@@ -34,6 +34,7 @@ call $ann GET $at/standings
 | `POST /join`, `/login`, `/logout`; `DELETE /me` | Accounts. Send the token as a bearer |
 | `POST /halls`; `DELETE /halls/:id` | A mentor sets a hall, as in examples/hall.json, or deletes it |
 | `POST /entries` | A player enters a hall by its invitation |
+| `POST /halls/:id/invitation` | The mentor replaces the invitation. Those who have entered stay |
 | `DELETE /halls/:id/players/:name` | The mentor removes a player and their work, for good |
 | `GET /halls`, `/halls/:id` | Your halls, and one's brief and concert times |
 | `PUT`, `DELETE /halls/:id/panels/:name` | Puts up, moves or takes down a `reflector` or an `absorber` |
@@ -131,7 +132,10 @@ sign-in on trust, and say nothing of a request that panics. The store also check
   then the removal is recorded. That record lasts as long as the hall, and nobody who has one is
   added to the hall again. Removing a player takes away their entry and scores, and nobody else's.
   The others' reports stay, as under 5.
+- Proved: no route or job changes a hall's invitation, except as its mentor. The function that finds
+  a hall by an invitation accepts only its current one.
 - Only tested: the statuses, that the player who is removed is the one in the path, and that their
-  reports are erased and their waiting concerts dropped.
+  reports are erased and their waiting concerts dropped. So is that a new invitation differs from
+  the old, and that entering goes through that function.
 
 The quotas on halls and players are checked at every write, and aren't proved.

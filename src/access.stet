@@ -51,6 +51,9 @@ pub fn Participant.invitation(self) -> Text? {
 
 // Returns the hall that this invitation lets the member enter, and its id.
 pub fn invited_hall(state: State, member_id: Str, invitation: Str) -> (Text, Hall) {
+  // Only a hall's current invitation admits anyone.
+  claim if succeeds { state.halls.row(result.0)?.invitation == invitation }
+
   (id, hall) = error.found(state.halls.find(it => it.invitation, invitation))
   if hall.mentor == member_id {
     fail error.forbidden("a mentor can't compete in their own hall", code: "wrong_role")

@@ -17,6 +17,7 @@ pub fn add_routes(edit router: http.Router<Text>) {
   router.read("GET /halls/:id", show)
   router.write("DELETE /halls/:id", delete)
   router.write("POST /entries", enter)
+  router.write("POST /halls/:id/invitation", replace_invitation)
   router.write("DELETE /halls/:id/players/:name", remove_player)
 }
 
@@ -49,12 +50,14 @@ fn create(caller: SignedIn<Text>, request: Request, new: NewHall) -> Response {
   database.write(request, caller, (state, tx) => {
     week = week_from(new.first_concert else (tx.now + 24h), tx.now)
     id = tx.new_id()
-    invitation = codec.hex(Random.bytes(16))
+    invitation = new_invitation()
     state.halls.insert(id, Hall { mentor: tx.user_id, invitation, brief: new.brief, week })
     tx.mark_response_secret()
     Created(view_for(access.participant(state, tx.user_id, id))).respond()
   })
 }
+
+fn new_invitation() -> Text { codec.hex(Random.bytes(16)) }
 
 fn week_from(first_concert: Moment, now: Moment) -> Week {
   if not (now < first_concert <= now + 24h * 366) {
@@ -114,6 +117,19 @@ fn enter(caller: SignedIn<Text>, request: Request, new: NewEntry) -> Response {
 
     view = view_for(access.participant(state, tx.user_id, id))
     http.json_of(if is_new { 201 } else { 200 }, view)
+  })
+}
+
+data InvitationView is Json { invitation: Text }
+
+fn replace_invitation(caller: SignedIn<Text>, request: Request, id: Str) -> Response {
+  database.write(request, caller, (state, tx) => {
+    access.participant(state, tx.user_id, id).require_role(:mentor)
+    invitation = new_invitation()
+    _ = state.halls.update(id, hall => hall.invitation = invitation)
+    tx.allow_when_full()
+    tx.mark_response_secret()
+    http.json_of(200, InvitationView { invitation })
   })
 }
 

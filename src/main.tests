@@ -545,6 +545,54 @@ fn is_refused(reply: Reply, status: Int, code: Str) -> Bool {
   reply.status() == status and reply.text_at("error") == code
 }
 
+fn replace_invitation(mentor: TestClient, hall: Reply) -> Reply {
+  mentor.post("{path_of(hall)}/invitation", "")
+}
+
+test "a mentor replaces the invitation, and those who have entered stay" with scenarios {
+  with_server(() => {
+    Game { mia, ann, bo, hall } = new_game()
+    cy = sign_up("cy")
+    panels = put_up_curtain(ann, hall).body
+    expect remove(mia, hall, "bo").status() == 204
+    expect is_refused(replace_invitation(ann, hall), 403, "wrong_role")
+    for stranger in [bo, cy] { expect replace_invitation(stranger, hall).status() == 404 }
+
+    replaced = replace_invitation(mia, hall)
+    invitation = replaced.text_at("invitation")
+    expect replaced.status() == 200 and invitation != hall.text_at("invitation")
+    expect replaced.body == json.object().put("invitation", invitation).finish()
+    power_loss()
+    start([])
+    expect mia.get(path_of(hall)).body == hall.body.replace(hall.text_at("invitation"), invitation)
+
+    never_issued = cy.post("/entries", `{"invitation":"a guess"}`)
+    for member in [mia, ann, bo, cy] {
+      expect enter(member, hall).status() == 404 and enter(member, hall).body == never_issued.body
+    }
+
+    expect enter(cy, replaced).status() == 201 and is_refused(enter(bo, replaced), 403, "removed")
+    expect ann.get("{path_of(hall)}/panels").body == panels
+
+    move_clock(7 * day)
+    expect replace_invitation(mia, hall).status() == 200 and enter(cy, replaced).status() == 404
+    expect becomes_true(15m, () => concert(ann, hall, 7).status() == 200)
+  })
+}
+
+test "of invitations that are replaced at once, just the last admits anyone" with scenarios {
+  with_server(() => {
+    Game { mia, hall, .. } = new_game()
+    replies = tasks.map_index(4, _ => replace_invitation(mia, hall))
+    (cy, current) = (sign_up("cy"), mia.get(path_of(hall)).text_at("invitation"))
+    expect replies.count(it => it.text_at("invitation") == current) == 1
+    for reply in replies {
+      expect enter(cy, reply).status()
+        == if reply.text_at("invitation") == current { 201 } else { 404 }
+    }
+  })
+}
+
 test "a removed player's place is free" with scenarios {
   with_server(() => {
     Game { mia, hall, .. } = new_game()

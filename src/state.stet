@@ -190,14 +190,18 @@ pub proof fn new_state_is_valid() { claim State {}.is_valid() }
 
 fn guard_halls(before: State, after: State, edit tx: Tx) {
   halls_are_fixed = after.halls.all_changes(before.halls, (_, was, now) => match (was, now) {
-    (some(old_hall), some(new_hall)) =>
-      new_hall == old_hall or begins_a_concert(old_hall, new_hall, tx.now)
+    (some(old_hall), some(new_hall)) => new_hall == old_hall
+      or begins_a_concert(old_hall, new_hall, tx.now)
+      or (old_hall.mentor == tx.user_id
+        and new_hall == Hall { ..old_hall, invitation: new_hall.invitation })
     (some(hall), none) | (none, some(hall)) => hall.mentor == tx.user_id
     (none, none) => true
   })
 
-  kept_halls =
-    tx.keeps_rule("only its mentor sets or removes a hall, and nobody edits it", halls_are_fixed)
+  kept_halls = tx.keeps_rule(
+    "only its mentor sets or removes a hall, and they only edit its invitation",
+    halls_are_fixed,
+  )
   proved require kept_halls
 
   tx.guard_rule(

@@ -46,11 +46,24 @@ fn is_allowed_from(before: State, user_id: Str, make_edit: fn(edit State)) -> Bo
   tx.broken_rule is none
 }
 
-test "only its mentor sets or removes a hall, and nobody edits it" {
+test "only its mentor sets or removes a hall, and nobody edits its brief" {
   expect is_allowed("mia", state => state.drop_hall())
   expect not is_allowed("bo", state => state.drop_hall())
   expect not is_allowed("bo", state => state.halls.insert("other", mias_hall()))
   expect not is_allowed("mia", state => _ = state.halls.update("h", it => it.brief.budget = 1))
+}
+
+test "only its mentor replaces a hall's invitation, and nothing else changes with it" {
+  user = each("mia", "ann", "")
+  expect is_allowed(user, state => _ = state.halls.update("h", it => it.invitation = "new"))
+    == (user == "mia")
+  hall = Hall { ..mias_hall(), invitation: "new" }
+  for other in [
+    Hall { ..hall, mentor: "ann" },
+    Hall { ..hall, week: Week { first_concert: Moment.epoch() + 2h } },
+  ] {
+    expect not is_allowed(user, state => state.halls.put("h", other))
+  }
 }
 
 test "concerts begin one at a time, and not early" {
