@@ -95,6 +95,7 @@ Accounts
 
 - If `JOIN_CODE` isn't empty, joining needs exactly that code in the header `join-code`, or it gets
   403 `wrong_code`. Logging in needs no code. With no `JOIN_CODE`, anyone may join.
+- The code is checked before the name and password, and wrong guesses aren't limited.
 - A token lasts for 30 days from its login.
 
 Quotas

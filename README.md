@@ -8,7 +8,13 @@ echo says so, with the path that caused it. The most contented seats over the we
 ## Running it
 
 `stet release` builds `out/main`. It listens on `HOST` and `PORT` (127.0.0.1:8080), answers to the
-names in `HOSTS`, and keeps its data in the folder `DATA` (`data`). Start it, and play a night:
+names in `HOSTS`, and keeps its data in the folder `DATA` (`data`).
+
+**A server that strangers can reach needs a `JOIN_CODE`,** or they can fill it with accounts and
+halls. `POST /join` then needs that code in the header `join-code`. Guesses aren't slowed down, so
+choose a long one, such as `openssl rand -hex 16` prints.
+
+Start it without one, and play a night:
 
 ```sh
 call() { curl -sS -X "$2" "localhost:8080$3" ${1:+-H "authorization: Bearer $1"} ${4:+--json "$4"}; }
@@ -134,8 +140,11 @@ sign-in on trust, and say nothing of a request that panics. The store also check
   The others' reports stay, as under 5.
 - Proved: no route or job changes a hall's invitation, except as its mentor. The function that finds
   a hall by an invitation accepts only its current one.
+- Proved: only `POST /join` signs anyone up by password. Given a join code, it does so only after
+  finding exactly that code in a header.
 - Only tested: the statuses, that the player who is removed is the one in the path, and that their
   reports are erased and their waiting concerts dropped. So is that a new invitation differs from
-  the old, and that entering goes through that function.
+  the old, that entering goes through that function, and that `JOIN_CODE` is the code which is
+  looked for, in `join-code`.
 
 The quotas on halls and players are checked at every write, and aren't proved.

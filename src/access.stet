@@ -1,11 +1,32 @@
 // Who may see and do what. Handlers reach a hall only through these functions.
 import error
+import settings
+import sha256
 import server/http
 import server/private_rows { Reader }
 import ./audience { Report }
 import ./plan { Plan }
 import ./state { Hall, Player, PlayerKey, State }
 import ./week { Night }
+
+// Who may make an account. With no code, anyone may.
+pub data Door { join_code: settings.Secret? }
+
+pub fn Door.admit(self, request: http.Request) {
+  claim if @join_code is some(code) {
+    if succeeds {
+      any http.Request.header_bytes(_, _) returned sent { (sent else []) == code.expose().bytes }
+    }
+  } else {
+    succeeds
+  }
+
+  code = @join_code else return
+  sent = request.header_bytes("join-code") else []
+  if not sha256.constant_time_eq(code.expose(), sent) {
+    fail error.forbidden("joining needs the right join-code header", code: "wrong_code")
+  }
+}
 
 pub type Role = mentor | player
 

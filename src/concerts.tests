@@ -1,5 +1,6 @@
 // In a scene, tracing takes no time and never runs out of memory. So these tests serve the real
 // queue of performances with a tracer that's given such troubles.
+import settings
 import server/members
 import server/saved_state
 import server/saved_state_disk
@@ -28,7 +29,8 @@ fn with_server(trouble: Trouble, scene: fn()) {
 }
 
 fn serve(trouble: Trouble) {
-  with saved_state.Store = saved_state_disk.open(database) {
+  with saved_state.Store = saved_state_disk.open(database),
+      settings.Given = settings.give(access.Door { join_code: none }) {
     http.serve(
       "127.0.0.1",
       scenarios.port,

@@ -5,6 +5,7 @@
 import cores
 import settings
 import system
+import server/account
 import server/auth
 import server/config
 import server/http
@@ -37,6 +38,9 @@ claim never uses access.work except [
   pictures.past_concert,
 ]
 
+// Every sign-up with a password goes through this, so no other route gets around the join code.
+claim never uses account.sign_up_with_rules except [accounts.join]
+
 fn add_routes(edit router: http.Router<Text>) {
   // A job is the only record that its work is owed, so no queue ever gives one up.
   claim before jobs.Queue.run(_, _, _, _, _, options) { options.give_up is :not_ever }
@@ -56,11 +60,13 @@ fn sign_in(request: http.SignInRequest) -> auth.SignIn<Text> {
   members.identify_caller(request, database.members())
 }
 
-// HOSTS lists the names that the server answers to, and DATA is the folder for its data.
+// HOSTS lists the names that the server answers to, and DATA is the folder for its data. If
+// JOIN_CODE is set, nobody joins without it.
 fn main() {
   system.private_file_modes()  // so that this machine's other users can't read what it saves
   host = settings.host("HOST") else "127.0.0.1"
   port = settings.port("PORT") else 8080
+  door = access.Door { join_code: settings.secret("JOIN_CODE") }
 
   http_config = http.Config {
     max_body: 65_536,
@@ -69,7 +75,7 @@ fn main() {
 
   // Check the settings first, since opening the data may upgrade it, and that can't be undone.
   http_config.validate(host)
-  with saved_state.Store = saved_state_disk.open(database) {
+  with saved_state.Store = saved_state_disk.open(database), settings.Given = settings.give(door) {
     cores.each(config.core_count(port), _ => {
       http.serve(
         host,

@@ -663,6 +663,34 @@ test "a player who acts while they're being removed ends up out" with scenarios 
   })
 }
 
+const dees_login = `{"name":"dee","password":"dee password"}`
+
+fn join_with(code: Str) -> Reply {
+  anonymous().with_header("join-code", code).post("/join", dees_login)
+}
+
+test "where there's a join code, joining needs it and logging in doesn't" with scenarios {
+  scenarios.run(main, settings: ["JOIN_CODE=stalls-and-circle"], () => {
+    expect is_refused(anonymous().post("/join", dees_login), 403, "wrong_code")
+    for code in ["", "stalls", "stalls-and-circles", "Stalls-and-circle", "stalls-and-circlé"] {
+      expect is_refused(join_with(code), 403, "wrong_code")
+    }
+
+    expect anonymous().post("/login", dees_login).status() == 401
+    expect join_with("stalls-and-circle").status() == 200
+    expect log_in("dee").get("/halls").status() == 200
+
+    // A stranger isn't told that the name is taken.
+    expect is_refused(join_with("stalls"), 403, "wrong_code")
+  })
+}
+
+test "with no join code or an empty one, anyone may join" with scenarios {
+  scenarios.run(main, settings: [each("OTHER=1", "JOIN_CODE=")], () => {
+    expect join_with("anything").status() == 200 and sign_up("ann").get("/halls").status() == 200
+  })
+}
+
 test "an old session needs the password to delete the account" with scenarios {
   with_server(() => {
     ann = sign_up("ann")
