@@ -15,7 +15,7 @@
 
 ### For the owner to decide
 
-Each of these is a question at the top of NOTES.md.
+The owner has since decided each of these, and NOTES.md has the rules.
 
 - **A ray that meets the joint of two walls is lost.** A back wall from (3000, 0) to (3000, 1000)
   sends an echo from (200, 500) to a seat at (1200, 500). Draw it as two halves that meet at

@@ -98,6 +98,8 @@ fn main() {
   _ = player.get("/halls/{hall.id}/concerts/1/plan.svg")
   _ = player.get("/halls/{hall.id}/standings")
   _ = player.request("/halls/{hall.id}/panels/{long_name(0)}", web.Request { method: "DELETE" })
+  _ = mentor.request("/halls/{hall.id}/invitation", web.Request { method: "POST" })
+  _ = mentor.request("/halls/{hall.id}/players/ann", web.Request { method: "DELETE" })
   _ = mentor.request("/halls/{hall.id}", web.Request { method: "DELETE" })
   if exec.stop(server, :term, 10s) is not :exited(0) { panic("the server didn't stop cleanly") }
 }
