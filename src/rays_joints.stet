@@ -6,6 +6,7 @@ pub proof fn inside_unless_at_end(spot: Spot, at: Place, segment: Segment) {
   require is_on(at, segment) and segment.from != segment.to and are_one_point(spot.place(), at)
   claim is_inside(at, segment) == (spot.end_of(segment) is none)
 
+  // The spot and `at` agree about both ends.
   same_point(spot, at, segment.from)
   same_point(spot, at, segment.to)
   prove every weights: Weights {
@@ -27,9 +28,6 @@ proof fn weights_at_ends(segment: Segment, weights: Weights) {
 proof fn same_point(spot: Spot, at: Place, point: Point) {
   require at.scale > 0 and are_one_point(spot.place(), at)
   claim spot.is_at(point) == are_one_point(at, place_of(point))
-
-  same_side(Line { a: 1, b: 0, c: -point.x }, spot.place(), at)
-  same_side(Line { a: 0, b: 1, c: -point.y }, spot.place(), at)
 }
 
 pub proof fn joint_if_continued(spot: Spot, at: Place, first: Segment, second: Segment) {
@@ -37,6 +35,7 @@ pub proof fn joint_if_continued(spot: Spot, at: Place, first: Segment, second: S
   claim is_joint(at, first, second)
     == (spot.end_of(first) is some(end) and first.continues(second, end))
 
+  // The code and the spec find the same ends, so what's left is whether those are in a row.
   same_point(spot, at, first.from)
   same_point(spot, at, first.to)
   if spot.end_of(first) is some(end) {
@@ -75,9 +74,6 @@ proof fn between_if_opposite(at: Place, joint: Point, from: Point, to: Point) {
       away.across(to) == 0 and away.along(to) < 0
     }
   } by {
-    place = along(Segment { from, to }, weights)
-    same_side(Line { a: 1, b: 0, c: -joint.x }, at, place)
-    same_side(Line { a: 0, b: 1, c: -joint.y }, at, place)
     opposite_if_balanced(
       weights,
       from.x - joint.x,
@@ -93,9 +89,6 @@ proof fn opposite_if_balanced(weights: Weights, x: Int, y: Int, other_x: Int, ot
   require weights.first * x + weights.second * other_x == 0
   require weights.first * y + weights.second * other_y == 0
   claim x * other_y == y * other_x and x * other_x + y * other_y < 0
-
-  prove weights.second * (x * other_y - y * other_x) == 0
-  prove weights.second * (x * other_x + y * other_y) == -weights.first * (x * x + y * y)
 }
 
 // A leg that ends at a joint touches the other segment.

@@ -76,8 +76,6 @@ proof fn meet_at(line: Line, from: Place, to: Place, leg: Weights, segment: Segm
   require mix(from, to, leg) == along(segment, bar)
   claim not misses(from, to, segment)
 
-  prove bar.first + bar.second > 0
-
   balanced(bar, line.height(place_of(segment.from)), line.height(place_of(segment.to)))
 }
 

@@ -170,7 +170,6 @@ fn bounce_at(surfaces: [Surface], index: Size, at: Spot) -> Bounce? {
   }
 
   mirror = surfaces[index]
-  proof rays.inside_unless_at_end(at, at.place(), mirror.segment)
   end = at.end_of(mirror.segment) else return Bounce { surface: index, beside: none, at }
   if not mirror.is_wall { return none }
   beside = try surfaces.find_where(it => it.is_wall and mirror.segment.continues(it.segment, end))

@@ -199,6 +199,7 @@ proof fn turn_is_bounce(surfaces: [Surface], from: Place, turn: Turn, to: Place,
       prove every index, other in surfaces {
         if mirror.continues(other.segment, end) { index == beside }
       } by {
+        // Any wall that continues the mirror has a joint here, which the leg touches.
         rays.joint_if_continued(spot, turn.at, mirror, other.segment)
         rays.joint_is_touched(from, turn.at, mirror, other.segment)
       }
