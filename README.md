@@ -73,10 +73,10 @@ sign-in on trust, and say nothing of a request that panics. The store also check
 
 - Proved: the tracer finds every real path of up to two bounces, each once, and nothing else. A real
   path bounces at equal angles off a panel or wall that reflects, either between its ends or at the
-  joint of two walls in a straight line. At a joint, that's the wall that reflects more, or the first
-  of two that are alike, and no path is found off both. No leg touches anything but what it bounces
-  off and that joint's other wall. That covers every point with rational coordinates, and the
-  fractions can't overflow. The tracer is handed the hall's walls, each with its own
+  joint of two walls in a straight line. At a joint, that's the wall that reflects more, or the
+  first of two that are alike, and no path is found off both. No leg touches anything but what it
+  bounces off and that joint's other wall. That covers every point with rational coordinates, and
+  the fractions can't overflow. The tracer is handed the hall's walls, each with its own
   `reflects_percent`, and the layout's panels.
 - Only tested: the coordinates that are shown for a bounce, which are rounded.
 
@@ -121,7 +121,7 @@ sign-in on trust, and say nothing of a request that panics. The store also check
   the four GETs that show panels or complaints. Those GETs ask as their signed-in caller, and to a
   rival or a stranger their answer or refusal is the same whatever a player's panels and reports
   are.
-- Proved: no route or job changes another player's entry, except to remove it with its hall or as
+- Proved: no route or job changes another player's entry, except to remove it, with its hall or as
   that hall's mentor.
 - Only tested: that no other reply gives anything away, including those to writes, by playing the
   same game with and without the secret. Scores are public, and how long a reply takes isn't
