@@ -45,8 +45,12 @@ pub fn panels_are_hidden(
   key: PlayerKey,
   other: Plan,
 ) -> ProofOnly<Bool> fails nothing {
-  // Taking one page at a time keeps the search short.
-  claim result by { cases get.page }
+  // Taking one kind of request at a time keeps the search short.
+  claim result by {
+    cases get.page
+    cases get.whose.player
+    cases get.hall_id == key.0
+  }
 
   if is_entitled(state, get.member_id, key) { return proof_only(true) }
   before = outcome_of(state, get)
@@ -62,7 +66,10 @@ pub fn complaints_are_hidden(
   key: ConcertKey,
   other: Report,
 ) -> ProofOnly<Bool> fails nothing {
-  claim result
+  claim result by {
+    cases get.page
+    cases get.whose.player
+  }
 
   if is_entitled(state, get.member_id, (key.0, key.1)) { return proof_only(true) }
   before = outcome_of(state, get)
