@@ -20,6 +20,11 @@ None.
    remaining player's panels, complaints or scores.
 9. A removed player never gets back in, a replaced invitation admits nobody, and nobody joins
    without the code when one is set.
+10. A rehearsal says exactly what that night's concert would say with the same panels, and a seat's
+    `heard` agrees with its complaints.
+11. Rehearsing changes nobody's panels, moves, concerts or standings, and no rival can see my
+    rehearsals or what my seats heard.
+12. Nobody gets more rehearsals between two concerts than the mentor allows.
 
 ## Other rules
 
@@ -45,11 +50,19 @@ Sound
 - Each performer is judged alone. A seat makes at most one complaint of each kind about each, so an
   echo's shows the loudest path and counts them all. Of echoes that are equally loud, it shows the
   earliest, so that the order of the walls can't change its delay (rule 7).
+- Where a complaint could equally name either of two panels, their names decide, and not the order
+  in which they were put up or sent (rule 10).
+- A seat's `heard` lists that night's performers in the program's order. Each has the `early_db`
+  that's judged for weakness, or null if nothing arrives, and every path, earliest first and louder
+  first in a tie. A sound is `early` within `echo_after_ms`, `echo` if it's over both echo limits,
+  and otherwise `late`.
+- `heard` is traced when it's asked for, and uses no allowance. Saved complaints stay as they are,
+  so those from before joints reflected may differ from it.
 
 Panels
 
 - A panel's name has 1 to 40 characters. It's part of a path, so it has no slash, and isn't `.` or
-  `..`.
+  `..`. Such a name gets 400 in a rehearsal too.
 - A panel costs its kind's price for each started meter.
 - The budget pays for what is standing, so taking a panel down gives its cost back. Every player of
   a hall has the same budget.
@@ -58,6 +71,8 @@ Panels
   saved up.
 - A panel can't touch a wall or another panel, or come within 50 cm of a seat or of any of the
   week's performers. To line a wall, stand the panel a centimeter off it.
+- An `in_the_way` refusal names the panel, and the wall, panel, seat or performer in its way.
+- A floor plan prints each seat's and panel's name beside it.
 - A mentor's seats and performers keep 50 cm from the walls, and performers 50 cm from the seats.
   Walls may meet and cross, but not overlap.
 
@@ -76,13 +91,31 @@ The week
 - Halls don't expire. Deleting a hall deletes its players' work. Deleting an account deletes its
   halls and its entries.
 
+Rehearsals
+
+- A brief's `rehearsals_per_day` is from 0 to 10. It's 0 if it's left out, and in older halls.
+- A rehearsal uses one of the allowance for the day on which it's asked, whichever night it's for. A
+  refusal uses none. The allowance is renewed as each concert begins, and isn't saved up.
+- Without `night`, it's for the coming concert. Without `panels`, it has the player's panels as they
+  stand when they ask.
+- A trial layout obeys the rules on placement, on 24 panels and on the budget, but may take any
+  number of moves. `moves_needed` counts those from the last concert's panels.
+- A request gets the first of these that applies: 404 for a stranger, 403 `wrong_role` for the
+  mentor, 409 `week_over`, 400 for a bad body, 409 `night_over` if that night's concert has begun,
+  the layout's refusal, and 409 `out_of_rehearsals`.
+- Numbers count from 1 for each player in each hall, all week. Until a rehearsal is traced, its
+  score is null, and reading it gets 404 `not_yet`.
+- An accepted rehearsal is always played, even after a crash or once its night has passed.
+  Rehearsals are traced one at a time, with mentors taking turns, and concerts don't wait for them.
+- Rehearsals never change, and go when the player's reports do.
+
 Mentors
 
 - Any member may be a mentor, by setting a hall. A mentor can't compete in their own hall.
 - A mentor names a player just as the standings spell it, in `?player=` and to remove them.
-- A mentor may remove a player at any time. That player's panels, reports, scores and waiting
-  concerts in the hall go, and their place is free. The hall is hidden from them, and its current
-  invitation gets them 403 `removed`. Their account and other halls stay.
+- A mentor may remove a player at any time. That player's panels, reports, scores, rehearsals and
+  waiting concerts in the hall go, and their place is free. The hall is hidden from them, and its
+  current invitation gets them 403 `removed`. Their account and other halls stay.
 - A hall remembers a removed account by its id alone, until the hall is deleted. A new account can
   still enter, even under the same name, so a mentor should replace the invitation too.
 - After a removal, that player's repeat of any earlier write under its `idempotency-key` gets 409
