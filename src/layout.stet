@@ -45,13 +45,11 @@ pub fn Layout.moves_since(self, earlier: Layout) -> Int {
   put_up_or_moved + earlier.panels.count((name, _) => not @panels.has(name))
 }
 
-// A wall, a seat or a night is given by its position in the brief.
+pub type Obstacle = wall(Name) | panel(Name) | seat(Name) | performer(Name, night: Int)
+
 pub type Refusal =
   | no_length
-  | touches_wall(Size)
-  | touches_panel
-  | crowds_seat(Size)
-  | crowds_performer(night: Size)
+  | in_the_way(panel: Name, obstacle: Obstacle)
   | too_many_panels
   | over_budget(cost: Int)
   | out_of_moves
@@ -82,11 +80,7 @@ pub fn Layout.with_panel(
 
   var next = copy self
   _ = next.panels.swap_remove(name)
-  if panel is some(placed) {
-    if next.obstruction(placed.segment(), brief) is some(refusal) { fail refusal }
-    if next.panels.size >= max_panels { fail Refusal.too_many_panels }
-    next.panels[name] = placed
-  }
+  if panel is some(placed) { next.add_panel(name, placed, brief) }
 
   proof moves_after_one_change(self, next, name, yesterday)
   cost = next.cost(brief.price_per_meter)
@@ -95,16 +89,30 @@ pub fn Layout.with_panel(
   next
 }
 
-fn Layout.obstruction(self, panel: Segment, brief: Brief) -> Refusal? {
-  if panel.from == panel.to { return :no_length }
-  if brief.walls.find_where(it => segments_touch(panel, it.segment())) is some(wall) {
-    return :touches_wall(wall)
+fn Layout.add_panel(edit self, name: Name, panel: Panel, brief: Brief) {
+  if panel.from == panel.to { fail Refusal.no_length }
+  if @obstacle_to(panel.segment(), brief) is some(it) { fail Refusal.in_the_way(name, it) }
+  if @panels.size >= max_panels { fail Refusal.too_many_panels }
+  @panels[name] = panel
+}
+
+fn Layout.obstacle_to(self, panel: Segment, brief: Brief) -> Obstacle? {
+  if brief.walls.first_where(it => segments_touch(panel, it.segment())) is some(wall) {
+    return :wall(wall.name)
   }
 
-  if @panels.any((_, other) => segments_touch(panel, other.segment())) { return :touches_panel }
-  if brief.seats.find_where(it => panel.crowds(it.at)) is some(seat) { return :crowds_seat(seat) }
+  for name, other in @panels {
+    if segments_touch(panel, other.segment()) { return :panel(name) }
+  }
+
+  if brief.seats.first_where(it => panel.crowds(it.at)) is some(seat) { return :seat(seat.name) }
 
   // A panel stays up until it's moved, so it has to suit every evening of the week.
-  night = try brief.program.find_where(evening => evening.performers.any(it => panel.crowds(it.at)))
-  :crowds_performer(night)
+  for index, evening in brief.program {
+    if evening.performers.first_where(it => panel.crowds(it.at)) is some(performer) {
+      return :performer(performer.name, index + 1)
+    }
+  }
+
+  none
 }

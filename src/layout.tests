@@ -55,15 +55,21 @@ test "with no moves left, a player can still rethink the ones they made" {
 
 test "a panel keeps clear of walls, panels and people" {
   expect first_panel(reflector(5, 5, 5, 5)) fails :no_length
-  expect first_panel(reflector(2900, 100, 3000, 100)) fails :touches_wall(0)
+  expect first_panel(reflector(2900, 100, 3000, 100)) fails :in_the_way("a", :wall("back wall"))
   expect first_panel(reflector(2999, 0, 2999, 1000)).panels.size == 1
-  expect first_panel(reflector(2649, 400, 2649, 600)) fails :crowds_seat(1)
+  expect first_panel(reflector(2649, 400, 2649, 600)) fails :in_the_way("a", :seat("far"))
 
   var brief = small_brief()
   brief.program[6].performers[0].at = point(700, 100)
-  expect first_panel(reflector(600, 51, 800, 51), brief) fails :crowds_performer(6)
+  expect first_panel(reflector(600, 51, 800, 51), brief) fails :in_the_way(
+    "a",
+    :performer("violin", 7),
+  )
   one = first_panel(reflector(600, 50, 800, 50), brief)
-  expect one.with_panel("b", absorber(700, 0, 700, 50), brief, one) fails :touches_panel
+  expect one.with_panel("b", absorber(700, 0, 700, 50), brief, one) fails :in_the_way(
+    "b",
+    :panel("a"),
+  )
 }
 
 test "a player has at most 24 panels" {

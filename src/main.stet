@@ -22,6 +22,7 @@ import ./halls
 import ./panels
 import ./pictures
 import ./privacy
+import ./refusals
 import ./standings
 import ./state { database }
 
@@ -82,7 +83,7 @@ fn main() {
         port,
         http_config,
         sign_in,
-        http.coded_errors,
+        refusals.reply_to,
         add_routes,
         store: database.upkeep(),
       )

@@ -137,6 +137,26 @@ test "a player spends their budget and their moves" with scenarios {
   })
 }
 
+test "a refusal names the panel and what's in its way, and the log doesn't" with scenarios {
+  with_server(() => {
+    Game { ann, hall, .. } = new_game(touring_brief())
+    _ = put_up_curtain(ann, hall)
+    since = scenarios.checkpoint()
+    for (panel, problem) in [
+      (absorber(2950, 9, 3000, 9), "touches the wall 'back wall'"),
+      (absorber(2850, 500, 2950, 500), "touches the panel 'curtain'"),
+      (absorber(2600, 460, 2700, 460), "is within 50 cm of the seat 'far'"),
+      (absorber(700, 0, 700, 460), "is within 50 cm of the performer 'soloist 3' on night 3"),
+    ] {
+      reply = put_up(ann, hall, `"{baffle}"`.percent_encode(), panel)
+      expect is_refused(reply, 409, "in_the_way")
+      expect reply.text_at("message") == "the panel '\"\{baffle}\"' {problem}"
+    }
+
+    expect not since.was_logged("baffle")
+  })
+}
+
 test "panels that are sent at once can't beat the budget or the moves" with scenarios {
   with_server(() => {
     Game { ann, hall, .. } = new_game()

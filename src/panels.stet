@@ -1,13 +1,13 @@
 // The routes by which a player sees and moves their panels.
-import error
 import json { Json }
 import server/http { Request, Response, SignedIn }
 import server/private_rows { Private }
 import server/verbs { Verbs }
 import ./access { Whose }
 import ./brief { Brief, Name, nights_in_week }
-import ./layout { Panel, Refusal }
+import ./layout { Panel }
 import ./plan { Plan }
+import ./refusals
 import ./state { State, database }
 import ./week { Night }
 
@@ -71,26 +71,11 @@ fn set_panel(
     work = access.own_work(state, tx.user_id, id)
     night = work.hall.open_night(tx.now)
     var plan = work.plan()
-    plan.set_panel(night, name, panel, work.hall.brief) catch refusal { fail error_for(refusal) }
+    plan.set_panel(night, name, panel, work.hall.brief) catch refusal {
+      fail refusals.error_for(refusal)
+    }
+
     _ = state.players.update(work.key, player => player.plan = Private(tx.user_id, plan))
     http.json_of(200, view_of(plan, night, work.hall.brief))
   })
-}
-
-fn error_for(refusal: Refusal) -> error.Error {
-  match refusal {
-    :no_length => error.bad_request("the panel has no length")
-    :touches_wall(wall) => in_the_way("the panel touches walls[{wall}]")
-    :touches_panel => in_the_way("the panel touches another")
-    :crowds_seat(seat) => in_the_way("the panel is within 50 cm of seats[{seat}]")
-    :crowds_performer(night) =>
-      in_the_way("the panel is within 50 cm of a performer in program[{night}]")
-    :too_many_panels => error.conflict("you have 24 panels", code: "too_many_panels")
-    :over_budget(cost) => error.conflict("your panels would cost {cost}", code: "over_budget")
-    :out_of_moves => error.conflict("you've made your moves for this concert", code: "out_of_moves")
-  }
-}
-
-fn in_the_way(take reason: error.Sentence) -> error.Error {
-  error.conflict(reason, code: "in_the_way")
 }
