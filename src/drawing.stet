@@ -36,6 +36,10 @@ fn frame_around(brief: Brief, layout: Layout) -> Frame {
   Frame { left, top, right, bottom, dot: max(max(right - left, bottom - top), 8) / 2 }
 }
 
+// The picture has margins, and is wide enough for its legend.
+fn Frame.page_left(self) -> Int { @left * 100 - 10 * @dot }
+fn Frame.page_width(self) -> Int { max((@right - @left) * 100, 145 * @dot) + 20 * @dot }
+
 fn meters_around(centimeters: [Int]) -> (Int, Int) {
   (some(low), some(high)) = (centimeters.min(), centimeters.max()) else panic("a hall has seats")
   (low / 100, high.ceil_div(100))
@@ -45,9 +49,8 @@ fn meters_around(centimeters: [Int]) -> (Int, Int) {
 pub fn floor_plan(brief: Brief, layout: Layout, night: Night, reports: [SeatReport]) -> Html {
   frame = frame_around(brief, layout)
   dot = frame.dot
-  (x, y) = (frame.left * 100 - 10 * dot, frame.top * 100 - 16 * dot)
-  width = max((frame.right - frame.left) * 100, 145 * dot) + 20 * dot
-  height = (frame.bottom - frame.top) * 100 + 30 * dot
+  (x, y) = (frame.page_left(), frame.top * 100 - 16 * dot)
+  (width, height) = (frame.page_width(), (frame.bottom - frame.top) * 100 + 30 * dot)
 
   var marks = grid(frame)
   for report in reports { marks.extend(report.complaints.map(it => path(it, dot))) }
@@ -67,6 +70,10 @@ pub fn floor_plan(brief: Brief, layout: Layout, night: Night, reports: [SeatRepo
   }
 
   marks.extend(brief.program[night - 1].performers.map(it => performer_mark(it, dot)))
+
+  // The names come last, so that nothing covers them.
+  marks.extend(brief.seats.map(it => label(it.name, Segment { from: it.at, to: it.at }, frame)))
+  marks.extend(layout.panels.map((name, panel) => label(name, panel.segment(), frame)))
   """
     <svg xmlns="http://www.w3.org/2000/svg" viewBox="{x} {y} {width} {height}" font-family="sans-serif" font-size="{3 * dot}" fill="#3a3632">
     <rect x="{x}" y="{y}" width="{width}" height="{height}" fill="#fbf8f1"/>
@@ -133,6 +140,22 @@ fn performer_mark(performer: Performer, dot: Int) -> Html {
   """
     <circle cx="{x}" cy="{y}" r="{2 * dot}" fill="{Ink.performer.color}"/>
     <text x="{x}" y="{y - 3 * dot}" text-anchor="middle" fill="{Ink.performer.color}">{performer.name}</text>
+    """
+}
+
+// Prints a name to the right of a thing's middle, or to the left if it might run off the page.
+fn label(name: Str, thing: Segment, frame: Frame) -> Html {
+  (Segment { from, to }, dot) = (thing, frame.dot)
+  (x, y, size) = ((from.x + to.x) / 2, (from.y + to.y) / 2, 5 * dot / 2)
+  room = frame.page_left() + frame.page_width() - x
+  is_left = room < min(2 * dot + name.char_count() * size, frame.page_width() / 2)
+  (side, anchor) = if is_left { (-1, "end") } else { (1, "start") }
+
+  // It goes above a panel that's level or slopes down on that side, and otherwise below.
+  slope = side * (to.x - from.x) * (to.y - from.y)
+  drop = if from.x == to.x { dot } else if slope >= 0 { -3 * dot / 2 } else { 3 * dot }
+  """
+    <text x="{x + side * 2 * dot}" y="{y + drop}" font-size="{size}" text-anchor="{anchor}">{name}</text>
     """
 }
 
