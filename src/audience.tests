@@ -91,6 +91,21 @@ test "a complaint of weak sound says what blocks the straight line, if anything 
   expect far.complaints[0].path().map(it => it.name) == ["violin", "side", "far"]
 }
 
+// Both screens block the straight line, and the two sides bring equally loud sounds.
+test "the order in which panels were put up doesn't change which of them a seat names" {
+  var panels: List<(Name, Panel)> = [
+    ("screen a", absorber(2100, 490, 2100, 510)),
+    ("screen b", absorber(2000, 490, 2000, 510)),
+    ("side a", reflector(1300, 900, 1500, 900)),
+    ("side b", reflector(1300, 100, 1500, 100)),
+  ]
+
+  if each(false, true) { panels.reverse() }
+  far = listen(with_limits(it => it.weak_below_db = 70), layout_of(panels), 1).seats[1]
+  expect far.complaints is [:weak(weak)] and weak.blocked_by?.name == "screen a"
+  expect far.complaints[0].path().map(it => it.name) == ["violin", "side a", "far"]
+}
+
 test "each of that evening's performers is judged alone" {
   var brief = small_brief()
   brief.program[2].performers.push(Performer { name: "flute", at: point(2500, 500), level_db: 60 })

@@ -35,7 +35,7 @@ fn solids_in(brief: Brief, layout: Layout) -> List<Solid> {
     },
   })
 
-  walls + layout.panels.map((name, panel) => Solid {
+  panels = layout.panels.map((name, panel) => Solid {
     part: Part { kind: if panel.kind is :reflector { :reflector } else { :absorber }, name },
     surface: Surface {
       segment: Segment { from: panel.from, to: panel.to },
@@ -43,6 +43,8 @@ fn solids_in(brief: Brief, layout: Layout) -> List<Solid> {
       is_wall: false,
     },
   })
+
+  walls + panels.sorted_by(it => it.part.name[..])
 }
 
 data Sound { meters: F64, level_db: Decibels, path: List<Stop> }

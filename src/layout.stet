@@ -30,6 +30,12 @@ pub const max_panels = 24
 
 pub data Layout { panels: Map<Name, Panel> = Map() }
 
+pub fn Layout.by_name(self) -> List<MapEntry<Name, Panel>> {
+  claim is_permutation(result, @panels.entry_list())
+
+  @panels.entry_list().sorted_by(it => it.key[..])
+}
+
 pub fn Layout.cost(self, prices: Prices) -> Int {
   claim result == total_price(self, prices)
 

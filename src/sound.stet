@@ -28,7 +28,7 @@ pub type Room { parts: List<Part> = [], surfaces: List<Surface> = [] }
 
 pub fn Room.new(brief: Brief, layout: Layout) -> Room {
   spec walls = brief.walls
-  spec panels = layout.panels.entry_list()
+  spec panels = layout.by_name()
   claim result.parts.size == result.surfaces.size == walls.size + panels.size
   claim every i, wall in walls { result.has_wall(i, wall) }
   claim every i, panel in panels { result.has_panel(walls.size + i, panel.key, panel.value) }
@@ -43,7 +43,10 @@ pub fn Room.new(brief: Brief, layout: Layout) -> Room {
     })
   }
 
-  for name, panel in layout.panels {
+  // Where a complaint could name either of two panels, it names the first. So their order mustn't
+  // depend on how they were put up, or a rehearsal could differ from its concert.
+  for entry in layout.by_name() {
+    (name, panel) = (entry.key, entry.value)
     kind: Kind = match panel.kind {
       :reflector => :reflector
       :absorber => :absorber
