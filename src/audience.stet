@@ -1,6 +1,6 @@
 // Judges what each seat hears by the mentor's limits.
 import json { Json }
-import ./brief { Brief, Decibels, Limits, Milliseconds, Name }
+import ./brief { Brief, Decibels, Limits, Milliseconds, Name, Seat }
 import ./layout { Layout }
 import ./sound { Arrival, Hearing, Part, Room, Stop }
 import ./week { Night }
@@ -108,7 +108,7 @@ fn complaints(hearing: Hearing, limits: Limits) -> List<Complaint> {
 
 // Late sound doesn't make up for weak sound, or an echo would count as a cure.
 fn weakness(hearing: Hearing, limits: Limits) -> Weak? {
-  early = hearing.arrivals.filter(it => it.delay_ms <= limits.echo_after_ms)
+  early = early_arrivals(hearing, limits)
   loudest = early.max_by(it => it.level_db) else panic("the first sound has no delay")
   level_db = sound.combined_level(early)
   if level_db >= limits.weak_below_db { return none }
@@ -116,10 +116,48 @@ fn weakness(hearing: Hearing, limits: Limits) -> Weak? {
 }
 
 fn loudest_echo(arrivals: [Arrival], limits: Limits) -> Echo? {
-  echoes =
-    arrivals.filter(it => it.delay_ms > limits.echo_after_ms and it.level_db > limits.echo_above_db)
+  echoes = arrivals.filter(it => kind_of(it, limits) is :echo)
   Arrival { delay_ms, level_db, path } = try echoes.min_by(it => (-it.level_db, it.delay_ms))
   Echo { delay_ms, level_db, count: echoes.size, path }
+}
+
+pub type SoundKind = early | echo | late
+
+pub data Sound { delay_ms: Milliseconds, level_db: Decibels, path: List<Stop>, kind: SoundKind }
+
+// All that reaches a seat from one performer. `early_db` is none if nothing does.
+pub data Heard { performer: Name, early_db: Decibels?, sounds: List<Sound> }
+pub Heard is Json { writes_null = true }
+
+pub fn heard_at(seat: Seat, brief: Brief, layout: Layout, night: Night) -> List<Heard> {
+  room = Room(brief, layout)
+  performers = brief.program[night - 1].performers
+  performers.map(it => heard_from(it.name, room.hear(it, seat), brief.limits))
+}
+
+fn heard_from(performer: Name, hearing: Hearing, limits: Limits) -> Heard {
+  early = early_arrivals(hearing, limits)
+  sounds = hearing.arrivals.map(it => Sound {
+    delay_ms: it.delay_ms,
+    level_db: it.level_db,
+    path: it.path,
+    kind: kind_of(it, limits),
+  })
+
+  Heard {
+    performer,
+    early_db: if early.is_empty() { none } else { sound.combined_level(early) },
+    sounds: sounds.sorted_by(it => (it.delay_ms, -it.level_db)),
+  }
+}
+
+fn early_arrivals(hearing: Hearing, limits: Limits) -> List<Arrival> {
+  hearing.arrivals.filter(it => kind_of(it, limits) is :early)
+}
+
+fn kind_of(arrival: Arrival, limits: Limits) -> SoundKind {
+  if arrival.delay_ms <= limits.echo_after_ms { return :early }
+  if arrival.level_db > limits.echo_above_db { :echo } else { :late }
 }
 
 spec fn is_echo(arrival: Arrival, limits: Limits) -> Bool {

@@ -132,6 +132,38 @@ test "in any hall, each seat makes just the complaints that the model does" {
   expect all.count(it => it is :echo(echo) and echo.count > 1 and echo.path.size == 4) >= 5
 }
 
+test "in any hall, each seat hears just the sounds that it does in the model" {
+  set_time_limit(120s)
+  for seed in 0..200 {
+    (brief, layout) = random_hall(u64(seed))
+    night: Night = seed % 7 + 1
+    for seat in brief.seats {
+      expect heard_at(seat, brief, layout, night)
+        == audience_model.heard_at(seat, brief, layout, night)
+    }
+  }
+}
+
+// The two side walls are equally far from the line between the violin and the seat.
+test "of sounds that arrive together, the louder is listed first" {
+  walls = [wall("soft", segment(0, 0, 2000, 0), 40), wall("hard", segment(0, 1000, 2000, 1000))]
+  brief = Brief { ..small_brief(), walls }
+  sounds = heard_at(brief.seats[0], brief, Layout {}, 1)[0].sounds
+  expect sounds[..3].map(it => "{it.path[1].name} {it.delay_ms}")
+    == ["near 0.0", "hard 12.1", "soft 12.1"]
+}
+
+test "a sound that equals a limit isn't an echo" {
+  (limits, kind): (Limits, SoundKind) = each(
+    (Limits { weak_below_db: 0, echo_after_ms: 105, echo_above_db: 55.7 }, :early),
+    (Limits { weak_below_db: 0, echo_after_ms: 104.9, echo_above_db: 55.7 }, :echo),
+    (Limits { weak_below_db: 0, echo_after_ms: 104.9, echo_above_db: 55.8 }, :late),
+  )
+
+  brief = Brief { ..small_brief(), limits }
+  expect heard_at(brief.seats[0], brief, Layout {}, 1)[0].sounds[1].kind == kind
+}
+
 fn wall(name: Name, segment: Segment, reflects_percent: Percent = 80) -> Wall {
   Wall { name, from: segment.from, to: segment.to, reflects_percent }
 }

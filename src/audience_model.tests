@@ -1,6 +1,6 @@
 // A slow audience, written from NOTES.md. It finds its paths with the model tracer, and calls none
 // of the real code. Where the notes leave a choice, it takes the first wall or panel that will do.
-import ./audience { Complaint, Echo, Report, SeatReport, Silence, Weak }
+import ./audience { Complaint, Echo, Heard, Report, SeatReport, Silence, Weak }
 import ./brief { Brief, Decibels, Milliseconds, Performer, Seat }
 import ./geometry { Segment }
 import ./layout { Layout }
@@ -21,6 +21,34 @@ pub fn report(brief: Brief, layout: Layout, night: Night) -> Report {
   }
 
   Report { seats }
+}
+
+pub fn heard_at(seat: Seat, brief: Brief, layout: Layout, night: Night) -> List<Heard> {
+  brief.program[night - 1].performers.map(performer => {
+    sounds = sounds_of(performer, seat, solids_in(brief, layout))
+    shortest = sounds.map(it => it.meters).min()
+      else return Heard { performer: performer.name, early_db: none, sounds: [] }
+    listed = sounds.map(it => {
+      delay_ms = delay_of(it, shortest)
+      kind: audience.SoundKind = match (
+        delay_ms > brief.limits.echo_after_ms,
+        it.level_db > brief.limits.echo_above_db,
+      ) {
+        (false, _) => :early
+        (true, true) => :echo
+        (true, false) => :late
+      }
+
+      audience.Sound { delay_ms, level_db: it.level_db, path: it.path, kind }
+    })
+
+    early = sounds.filter(it => delay_of(it, shortest) <= brief.limits.echo_after_ms)
+    Heard {
+      performer: performer.name,
+      early_db: level_of(early),
+      sounds: listed.sorted_by(it => -it.level_db).sorted_by(it => it.delay_ms),
+    }
+  })
 }
 
 data Solid { part: Part, surface: Surface }
@@ -101,8 +129,7 @@ fn complaints_about(
 
   var complaints = List<Complaint>()
   early = sounds.filter(it => delay_of(it, shortest) <= limits.echo_after_ms)
-  level_db: Decibels =
-    to_a_tenth(10.0 * early.sum(it => F64(10).pow(F64(it.level_db) / 10.0)).log10())
+  level_db = level_of(early)
   if level_db < limits.weak_below_db {
     complaints.push(:weak(Weak { level_db, blocked_by, path: loudest_of(early).path }))
   }
@@ -116,6 +143,10 @@ fn complaints_about(
   }
 
   complaints
+}
+
+fn level_of(sounds: [Sound]) -> Decibels {
+  to_a_tenth(10.0 * sounds.sum(it => F64(10).pow(F64(it.level_db) / 10.0)).log10())
 }
 
 fn loudest_of(sounds: [Sound]) -> Sound {

@@ -9,7 +9,7 @@ import server/private_rows { Private }
 import server/saved_state { Tx }
 import server/verbs { Verbs }
 import ./access { Whose }
-import ./audience { Complaint, Report, Score, SeatReport }
+import ./audience { Complaint, Heard, Report, Score, SeatReport }
 import ./brief { Brief, Name }
 import ./layout { Layout, Panel }
 import ./remarks
@@ -96,7 +96,7 @@ fn save(edit state: State, edit _tx: Tx, performance: Performance, heard: Report
   state.reports.insert((hall, member, night), Private(member, report))
 }
 
-pub data SeatView { seat: Name, says: Text, complaints: List<Complaint> }
+pub data SeatView { seat: Name, says: Text, complaints: List<Complaint>, heard: List<Heard>? }
 
 pub data ConcertView is Json {
   night: Night,
@@ -105,28 +105,59 @@ pub data ConcertView is Json {
   seats: List<SeatView>,
 }
 
+// ?seat=A1 shows just that seat.
+pub data Focus is http.Query { seat: Text? }
+
+// Returns the seat's position in the brief, which is also its position in a report.
+pub fn Focus.index_in(self, brief: Brief) -> Size? {
+  name = try @seat
+  brief.seats.find_where(it => it.name == name)
+    else fail error.new(404, "the hall has no such seat")
+}
+
 fn show(
   caller: SignedIn<Text>,
   request: Request,
   id: Str,
   night: Night,
   whose: Whose,
+  focus: Focus,
 ) -> ConcertView {
   claim before access.work(_, member_id, _, _) { member_id == caller.id }
 
-  database.read(request, state => view_for(state, caller.id, id, night, whose))
+  database.read(request, state => view_for(state, caller.id, id, night, whose, focus))
 }
 
-pub fn view_for(state: State, member_id: Str, id: Str, night: Night, whose: Whose) -> ConcertView {
+pub fn view_for(
+  state: State,
+  member_id: Str,
+  id: Str,
+  night: Night,
+  whose: Whose,
+  focus: Focus,
+) -> ConcertView {
   work = access.work(state, member_id, id, whose)
-  view_of(work.report(state, night), work.plan().on(night), night, work.hall.brief)
+  view_of(work.report(state, night), work.plan().on(night), night, work.hall.brief, focus)
 }
 
-fn view_of(report: Report, layout: Layout, night: Night, brief: Brief) -> ConcertView {
-  seats = List.filled_by(report.seats.size, i => {
+fn view_of(
+  report: Report,
+  layout: Layout,
+  night: Night,
+  brief: Brief,
+  focus: Focus,
+) -> ConcertView {
+  var seats = List.filled_by(report.seats.size, i => {
     SeatReport { seat, complaints } = report.seats[i]
-    SeatView { seat, says: remarks.remark(complaints, brief.limits, i + night), complaints }
+    says = remarks.remark(complaints, brief.limits, i + night)
+    SeatView { seat, says, complaints, heard: none }
   })
+
+  // Every path to every seat would be too much to save, so this seat is traced again.
+  if focus.index_in(brief) is some(i) {
+    seats = [seats.remove(i)]
+    seats[0].heard = audience.heard_at(brief.seats[i], brief, layout, night)
+  }
 
   ConcertView { night, score: report.score(), panels: layout.panels, seats }
 }

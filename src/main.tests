@@ -215,6 +215,35 @@ test "each player hears from the audience after the concert" with scenarios {
   })
 }
 
+test "one seat of a concert shows all that it heard, with that night's panels" with scenarios {
+  with_server(() => {
+    Game { mia, ann, bo, hall } = new_game()
+    _ = put_up(ann, hall, "screen", absorber(2000, 0, 2000, 1000))
+    wait(day + 1m)
+    _ = ann.delete("{path_of(hall)}/panels/screen")
+    (whole, far) = (concert(ann, hall, 1), concert(ann, hall, 1, "?seat=far"))
+    expect far.int_at("seats.size") == 1 and not whole.contains(`"heard"`)
+    expect far.json_at("seats.0.heard") == `[{"performer":"violin","early_db":null,"sounds":[]}]`
+    expect far.json_at("seats.0.complaints") == whole.json_at("seats.1.complaints")
+    expect far.json_at("score") == `{"contented_seats":1,"complaints":1}`
+
+    expect concert(mia, hall, 1, "?player=ann&seat=far").body == far.body
+    expect concert(bo, hall, 1, "?player=ann&seat=far").status() == 403
+    expect concert(ann, hall, 1, "?seat=nowhere").status() == 404
+  })
+}
+
+test "a contented seat says the same when it's shown alone" with scenarios {
+  with_server(() => {
+    var brief = small_brief()
+    brief.limits.weak_below_db = 0
+    Game { ann, hall, .. } = new_game(brief)
+    wait(day + 1m)
+    expect concert(ann, hall, 1, "?seat=far").text_at("seats.0.says")
+      == concert(ann, hall, 1).text_at("seats.1.says")
+  })
+}
+
 test "concerts that the server slept through are played as the panels stood" with scenarios {
   with_server(() => {
     Game { mia, ann, hall, .. } = new_game()

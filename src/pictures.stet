@@ -1,10 +1,10 @@
 // The routes that draw a floor plan.
-import error
 import server/http { Request, Response, SignedIn }
 import server/verbs { Verbs }
 import ./access { Whose }
 import ./audience { SeatReport }
 import ./brief { Brief, nights_in_week }
+import ./concerts { Focus }
 import ./drawing
 import ./layout { Layout }
 import ./state { State, database }
@@ -39,9 +39,6 @@ pub fn coming_scene(state: State, member_id: Str, id: Str, whose: Whose, now: Mo
   Scene { brief: who.hall.brief, layout, night, reports: [] }
 }
 
-// ?seat=A1 shows the paths to just that seat.
-data Focus is http.Query { seat: Text? }
-
 fn past_concert(
   caller: SignedIn<Text>,
   request: Request,
@@ -52,12 +49,16 @@ fn past_concert(
 ) -> Response {
   claim before access.work(_, member_id, _, _) { member_id == caller.id }
 
-  database.read(request, state => {
-    var scene = past_scene(state, caller.id, id, night, whose)
-    scene.reports.retain(it => focus.seat is none or focus.seat == it.seat)
-    if scene.reports.is_empty() { fail error.new(404, "the hall has no such seat") }
-    svg(scene)
-  })
+  database.read(
+    request,
+    state => svg(past_scene(state, caller.id, id, night, whose).narrowed(focus)),
+  )
+}
+
+// Leaves just the paths to one seat, if one is named.
+fn Scene.narrowed(take self, focus: Focus) -> Scene {
+  index = focus.index_in(@brief) else return self
+  Scene { ..self, reports: [@reports[index]] }
 }
 
 pub fn past_scene(state: State, member_id: Str, id: Str, night: Night, whose: Whose) -> Scene {

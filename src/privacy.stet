@@ -4,7 +4,7 @@ import error
 import server/private_rows { Private }
 import ./access { Whose }
 import ./audience { Report }
-import ./concerts { ConcertView }
+import ./concerts { ConcertView, Focus }
 import ./panels { PanelsView }
 import ./pictures { Scene }
 import ./plan { Plan }
@@ -12,7 +12,11 @@ import ./state { ConcertKey, PlayerKey, State }
 import ./week { Night }
 
 // Each GET that opens a player's work. A claim in main.stet lists their handlers.
-pub type Page = panels(now: Moment) | coming_plan(now: Moment) | concert(Night) | past_plan(Night)
+pub type Page =
+  | panels(now: Moment)
+  | coming_plan(now: Moment)
+  | concert(Night, Focus)
+  | past_plan(Night)
 
 pub data Get { member_id: Text, hall_id: Text, whose: Whose, page: Page }
 
@@ -23,7 +27,8 @@ fn reply_to(state: State, get: Get) -> Outcome {
   match page {
     :panels(now) => :panels(panels.view_for(state, member_id, hall_id, whose, now))
     :coming_plan(now) => :picture(pictures.coming_scene(state, member_id, hall_id, whose, now))
-    :concert(night) => :concert(concerts.view_for(state, member_id, hall_id, night, whose))
+    :concert(night, focus) =>
+      :concert(concerts.view_for(state, member_id, hall_id, night, whose, focus))
     :past_plan(night) => :picture(pictures.past_scene(state, member_id, hall_id, night, whose))
   }
 }
