@@ -4,6 +4,7 @@
     "budget": 300,
     "price_per_meter": {"reflector": 15, "absorber": 10},
     "moves_per_day": 3,
+    "rehearsals_per_day": 3,
     "limits": {"weak_below_db": 66, "echo_after_ms": 50, "echo_above_db": 57},
     "walls": [
       {"name": "the stage curtain", "from": {"x": 0, "y": 700}, "to": {"x": 0, "y": 1700}, "reflects_percent": 10},

@@ -20,6 +20,7 @@ pub type Milliseconds = Decimal(1)
 pub type Level = Decibels where 0 <= it <= 140
 pub type Delay = Milliseconds where 0 <= it <= 1_000
 pub type MoveCount = Int where 1 <= it <= 24
+pub type RehearsalCount = Int where 0 <= it <= 10
 
 // `reflects_percent` is the share of the sound's energy that comes back off the wall.
 pub data Wall { name: Name, from: Point, to: Point, reflects_percent: Percent = 80 }
@@ -53,6 +54,7 @@ pub data Brief is Json {
   budget: Money,
   price_per_meter: Prices,
   moves_per_day: MoveCount = 3,
+  rehearsals_per_day: RehearsalCount = 0,
   limits: Limits,
 }
 

@@ -95,6 +95,15 @@ pub fn Layout.with_panel(
   next
 }
 
+// Returns a layout with just these panels, however many moves it would take.
+pub fn trial_layout(panels: Map<Name, Panel>, brief: Brief) -> Layout {
+  var layout = Layout {}
+  for name, panel in panels { layout.add_panel(name, panel, brief) }
+  cost = layout.cost(brief.price_per_meter)
+  if cost > brief.budget { fail Refusal.over_budget(cost) }
+  layout
+}
+
 fn Layout.add_panel(edit self, name: Name, panel: Panel, brief: Brief) {
   if panel.from == panel.to { fail Refusal.no_length }
   if @obstacle_to(panel.segment(), brief) is some(it) { fail Refusal.in_the_way(name, it) }

@@ -78,3 +78,27 @@ test "a player has at most 24 panels" {
   expect full.with_panel("more", absorber(0, 30, 9, 30), brief, full) fails :too_many_panels
   expect full.with_panel("0", absorber(0, 30, 9, 30), brief, full).panels.size == 24
 }
+
+fn trial(panels: [(Name, Panel)], brief: Brief = small_brief()) -> Layout {
+  trial_layout(Map.of_pairs(panels), brief)
+}
+
+test "a trial layout has up to 24 panels, whatever the limit on moves" {
+  brief = Brief { ..small_brief(), budget: 1_000 }
+  panels = List.filled_by(25, i => (Name("{i}"), absorber(0, i, 9, i)))
+  expect trial([]) == Layout {} and trial(panels[..24], brief) == layout_of(panels[..24])
+  expect trial(panels, brief) fails :too_many_panels
+}
+
+test "a trial layout keeps to the budget, and a refusal gives its whole cost" {
+  (full, more) = (reflector(0, 0, 1000, 0), absorber(0, 9, 9, 9))
+  expect trial([("a", full)]).panels.size == 1
+  expect trial([("a", full), ("b", more), ("c", absorber(0, 19, 9, 19))]) fails :over_budget(110)
+}
+
+test "a trial layout's panels keep clear of the hall and of each other" {
+  first: (Name, Panel) = ("a", absorber(0, 9, 9, 9))
+  expect trial([first, ("b", absorber(5, 5, 5, 5))]) fails :no_length
+  expect trial([first, ("b", absorber(9, 0, 9, 9))]) fails :in_the_way("b", :panel("a"))
+  expect trial([first, ("b", absorber(2649, 400, 2649, 600))]) fails :in_the_way("b", :seat("far"))
+}

@@ -54,6 +54,19 @@ test "a budget is a whole number that isn't negative" with scenarios {
   })
 }
 
+test "a brief allows 0 to 10 rehearsals a day, and none if it doesn't say" with scenarios {
+  with_server(() => {
+    mia = sign_up("mia")
+    (body, field) = (json.object().put("brief", small_brief()).finish(), `"rehearsals_per_day":`)
+    expect mia.post("/halls", body.replace("{field}0,", "")).int_at("brief.rehearsals_per_day") == 0
+    expect mia.post("/halls", body.replace("{field}0", "{field}10")).status() == 201
+    for count in ["11", "-1", "1.5"] {
+      reply = mia.post("/halls", body.replace("{field}0", "{field}{count}"))
+      expect reply.status() == 400 and reply.text_at("field") == "brief.rehearsals_per_day"
+    }
+  })
+}
+
 test "a hall that can't be played is refused, with the part that's at fault" with scenarios {
   with_server(() => {
     var brief = small_brief()
