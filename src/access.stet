@@ -5,6 +5,7 @@ import sha256
 import server/http
 import server/private_rows { Reader }
 import ./audience { Report }
+import ./diary { Diary }
 import ./plan { Plan }
 import ./state { Hall, Player, PlayerKey, State }
 import ./week { Night }
@@ -170,4 +171,9 @@ pub fn Work.report(self, state: State, night: Night) -> Report {
   stored = state.reports.get((@key.0, @key.1, night))
     else fail error.new(404, "that concert hasn't been played yet", code: "not_yet")
   stored.read(@reader) else panic("a player owns their reports")
+}
+
+pub fn Work.diary(self, state: State) -> Diary {
+  stored = state.diaries.get(@key) else return Diary {}
+  stored.read(@reader) else panic("a player owns their diary")
 }

@@ -2,6 +2,7 @@
 import json
 import server/scenarios { Reply, TestClient, anonymous, as_user }
 import ./brief { Brief }
+import ./layout { Panel }
 import ./samples { small_brief }
 
 pub fn sign_up(name: Str) -> TestClient {
@@ -26,3 +27,13 @@ pub fn remove(mentor: TestClient, hall: Reply, name: Str) -> Reply {
 }
 
 pub fn path_of(hall: Reply) -> Text { "/halls/{hall.text_at("id")}" }
+
+pub fn rehearse(player: TestClient, hall: Reply, body: Str = `{}`) -> Reply {
+  player.post("{path_of(hall)}/rehearsals", body)
+}
+
+pub fn trial_of(panels: [(Text, Panel)], night: Int? = none) -> Text {
+  json.encode(Trial { night, panels: Map.of_pairs(panels) })
+}
+
+data Trial is json.Json { night: Int?, panels: Map<Text, Panel> }

@@ -33,3 +33,24 @@ pub fn Diary.add(edit self, take rehearsal: Rehearsal, brief: Brief) -> Int {
   @rehearsals.push(rehearsal)
   @rehearsals.size
 }
+
+// Whether it still has all the earlier diary's rehearsals, with no change but a first score.
+pub fn Diary.keeps(self, earlier: Diary) -> Bool {
+  earlier.rehearsals.size <= @rehearsals.size
+    and every i, was in earlier.rehearsals { @rehearsals[i].keeps(was) }
+}
+
+fn Rehearsal.keeps(self, was: Rehearsal) -> Bool {
+  Rehearsal { day, night, layout, moves_needed, score } = was
+  (@day, @night, @moves_needed) == (day, night, moves_needed)
+    and @layout == layout
+    and (score is none or @score == score)
+}
+
+// Whether any rehearsals that it has gained were asked for today, and fit today's allowance.
+pub fn Diary.is_allowed_after(self, earlier: Diary, today: Night?, brief: Brief) -> Bool {
+  every i in earlier.rehearsals.size..@rehearsals.size {
+    @rehearsals[i].day == today
+      and @rehearsals.count(it => it.day == today) <= brief.rehearsals_per_day
+  }
+}

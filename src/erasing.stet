@@ -1,5 +1,5 @@
-// Deletes the reports of players who have gone. A hall's reports can be too large for one change,
-// so each player's are deleted by a job. Nobody can read them meanwhile.
+// Deletes the reports and rehearsals of players who have gone. A hall's can be too large for one
+// change, so each player's are deleted by a job. Nobody can read them meanwhile.
 import json { Json }
 import server/http
 import server/jobs
@@ -33,5 +33,6 @@ fn erase(job: jobs.Job<Leaver>) {
     if state.players.has(key) { panic("a player who has gone never comes back") }
 
     _ = state.reports.remove_range(:under(key))
+    state.diaries.remove(key)
   })
 }

@@ -23,10 +23,11 @@ import ./panels
 import ./pictures
 import ./privacy
 import ./refusals
+import ./rehearsals
 import ./standings
 import ./state { database }
 
-// A player's panels and reports are only read after a check of who is asking, or by stored rules.
+// A player's work is only read after a check of who is asking, or by stored rules.
 claim never uses private_rows.read_as except [access.work, state.State.rules]
 
 // Only these ask for that check. A GET that's added here needs a case in privacy.stet too.
@@ -35,6 +36,8 @@ claim never uses access.work except [
   panels.set_panel,
   concerts.show,
   concerts.perform,
+  rehearsals.ask,
+  rehearsals.list,
   pictures.coming_concert,
   pictures.past_concert,
 ]
@@ -51,6 +54,7 @@ fn add_routes(edit router: http.Router<Text>) {
   halls.add_routes(edit router)
   panels.add_routes(edit router)
   concerts.add_routes(edit router)
+  rehearsals.add_routes(edit router)
   standings.add_routes(edit router)
   pictures.add_routes(edit router)
   erasing.add_worker(edit router)

@@ -10,7 +10,7 @@ import server/scenarios {
 import server/two_worlds
 import ./audience_model
 import ./brief { Brief, Name }
-import ./clients { enter, log_in, path_of, remove, set_hall, sign_up }
+import ./clients { enter, log_in, path_of, rehearse, remove, set_hall, sign_up, trial_of }
 import ./layout { Layout, Panel }
 import ./samples { absorber, reflector, small_brief, touring_brief }
 
@@ -540,6 +540,82 @@ test "the example hall can be played, and a drape in its south apse helps" with 
   })
 }
 
+fn rehearsal_game() -> Game { new_game(Brief { ..touring_brief(), rehearsals_per_day: 2 }) }
+
+fn diary_of(member: TestClient, hall: Reply, rest: Str = "") -> Reply {
+  member.get("{path_of(hall)}/rehearsals{rest}")
+}
+
+test "rehearsals are renewed as each concert begins, until the last" with scenarios {
+  with_server(() => {
+    Game { ann, hall, .. } = rehearsal_game()
+    expect rehearse(ann, hall, `{"night":7}`).body
+      == `{"number":1,"night":7,"moves_needed":0,"rehearsals_left":1}`
+    wait(day - 1m)
+    expect diary_of(ann, hall).int_at("rehearsals_left") == 1
+    wait(1m)
+    _ = put_up_curtain(ann, hall)
+    expect rehearse(ann, hall).body == `{"number":2,"night":2,"moves_needed":1,"rehearsals_left":1}`
+    expect rehearse(ann, hall, `{"panels":{}}`).int_at("moves_needed") == 0
+    expect is_refused(rehearse(ann, hall), 409, "out_of_rehearsals")
+
+    // Setting the clock back brings no more.
+    wait(1m)
+    move_clock(-1h)
+    expect is_refused(rehearse(ann, hall), 409, "out_of_rehearsals")
+
+    move_clock(7 * day)
+    for body in [`{}`, `{"night":1}`, `{"night":8}`] {
+      expect is_refused(rehearse(ann, hall, body), 409, "week_over")
+    }
+
+    last = diary_of(ann, hall)
+    expect last.int_at("rehearsals_left") == 0 and last.int_at("rehearsals.size") == 3
+  })
+}
+
+test "a bad rehearsal is refused for its own fault, and uses none" with scenarios {
+  with_server(() => {
+    Game { mia, ann, hall, .. } = rehearsal_game()
+    wait(day)
+    used = each(0, 2)
+    for _ in 0..used { expect rehearse(ann, hall).status() == 201 }
+    expect rehearse(sign_up("cy"), hall, "nonsense").status() == 404
+    expect is_refused(rehearse(mia, hall, "nonsense"), 403, "wrong_role")
+    expect is_refused(rehearse(ann, hall, `{"night":1}`), 409, "night_over")
+    expect is_refused(
+      rehearse(ann, hall, trial_of([("a", reflector(0, 0, 1001, 0))])),
+      409,
+      "over_budget",
+    )
+
+    // It's in the way on another night, so it could never be put up.
+    expect is_refused(
+      rehearse(ann, hall, trial_of([("a", absorber(700, 0, 700, 460))])),
+      409,
+      "in_the_way",
+    )
+    bad_names = ["", "a/b", ".", ".."].map(it => trial_of([(it, absorber(0, 0, 9, 0))]))
+    for body in [`{"night":0}`, `{"panel":{}}`, trial_of([("a", absorber(0, 0, 0, 0))])]
+        + bad_names {
+      expect rehearse(ann, hall, body).status() == 400
+    }
+
+    expect diary_of(ann, hall).int_at("rehearsals_left") == 2 - used
+  })
+}
+
+test "rehearsals that are asked for at once can't beat the allowance" with scenarios {
+  with_server(() => {
+    Game { ann, bo, hall, .. } = rehearsal_game()
+    replies = tasks.map_index(10, i => rehearse(if i < 5 { ann } else { bo }, hall))
+    for own in replies.chunks(5) {
+      expect own.filter(it => it.status() == 201).map(it => it.int_at("number")).sorted() == [1, 2]
+      expect own.count(it => is_refused(it, 409, "out_of_rehearsals")) == 3
+    }
+  })
+}
+
 test "a player may leave as a concert begins, and no report outlasts its hall" with scenarios {
   with_server(() => {
     Game { mia, ann, bo, hall } = new_game()
@@ -765,13 +841,14 @@ test "an old session needs the password to delete the account" with scenarios {
 test "a rival can't tell whether a player has put up a panel" with scenarios {
   set_time_limit(5m)
   two_worlds.run(with_server, worlds => {
-    Game { ann, bo, hall, .. } = new_game()
+    Game { ann, bo, hall, .. } = new_game(Brief { ..small_brief(), rehearsals_per_day: 2 })
     _ = worlds.secretly(owner: ann, outsiders: [bo, anonymous()], () => {
       put_up(ann, hall, "secret", reflector(0, 0, 1000, 0))
     })
 
     // Neither her place, her panel's name nor her spending is in Bo's way.
     _ = put_up(bo, hall, "secret", reflector(0, 0, 1000, 0))
+    _ = rehearse(bo, hall, trial_of([("other", reflector(0, 0, 1000, 0))]))
     worlds.also_get(["{path_of(hall)}/panels?player=ann", "{path_of(hall)}/plan.svg?player=ann"])
   })
 }
@@ -780,7 +857,7 @@ test "a rival can't tell whether a player has put up a panel" with scenarios {
 test "a rival can't tell what a player's audience said, beyond the score" with scenarios {
   set_time_limit(5m)
   two_worlds.run(with_server, worlds => {
-    Game { ann, bo, hall, .. } = new_game()
+    Game { ann, bo, hall, .. } = new_game(Brief { ..small_brief(), rehearsals_per_day: 2 })
     max = sign_up("max")
     _ = enter(ann, set_hall(max))  // Max is Ann's mentor, but in another hall.
     _ = worlds.secretly_either(
@@ -793,7 +870,9 @@ test "a rival can't tell what a player's audience said, beyond the score" with s
     move_clock(day)
     wait(1m)
     expect concert(bo, hall, 1).status() == 200
+    for outsider in [bo, max] { _ = rehearse(outsider, hall) }
     pages = ["/panels", "/plan.svg", "/concerts/1", "/concerts/1/plan.svg"]
+    worlds.also_get(["", "&player=ann"].map(it => "{path_of(hall)}/concerts/1?seat=near{it}"))
     worlds.also_get(pages.flat_map(it => ["{path_of(hall)}{it}", "{path_of(hall)}{it}?player=ann"]))
   })
 }
@@ -801,12 +880,14 @@ test "a rival can't tell what a player's audience said, beyond the score" with s
 // A customer is a mentor with a hall and its player.
 fn set_up_customer(name: Str) -> Customer {
   (mentor, spare, player) = (sign_up(name), log_in(name), sign_up("{name}player"))
-  brief = Brief { ..small_brief(), title: "{name} hall" }
+  brief = Brief { ..small_brief(), title: "{name} hall", rehearsals_per_day: 10 }
   body = json.object().put("brief", brief).put("first_concert", Clock.now() + 1m).finish()
   hall = mentor.post("/halls", body)
   expect enter(player, hall).status() == 201
   expect put_up(player, hall, "{name}panel", reflector(0, 0, 100, 0)).status() == 200
   expect mentor.get("{path_of(hall)}/panels?player={name}player").status() == 200
+  trial = trial_of([("{name}trial", reflector(0, 0, 9, 0)), ("{name}spare", absorber(0, 9, 9, 9))])
+  expect rehearse(player, hall, trial).status() == 201
   expect enter(sign_up("{name}guest"), hall).status() == 201
   expect remove(mentor, hall, "{name}guest").status() == 204
   wait(2m)

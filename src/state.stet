@@ -5,6 +5,7 @@ import server/saved_state { Tx }
 import server/store
 import ./audience { Report, Score }
 import ./brief { Brief }
+import ./diary { Diary }
 import ./erasing
 import ./layout { Layout }
 import ./plan { Plan }
@@ -54,6 +55,9 @@ pub type State {
 
   // Those whom a hall's mentor has removed. They're kept for as long as the hall is.
   pub removals: store.Table<PlayerKey, ()> = store.Table(),
+
+  // A player who hasn't rehearsed has no diary.
+  pub diaries: store.Table<PlayerKey, Private<Diary>, store.OnDisk> = store.Table(),
 }
 
 pub State is store.Tables
@@ -65,7 +69,7 @@ pub fn State.remove_hall(edit self, edit tx: Tx, id: Str) {
   claim if (old self).is_valid() { @is_valid() }
 
   // A new table has to be listed here.
-  State { halls: _, players: _, reports: _, scores: _, removals: _ } = self
+  State { halls: _, players: _, reports: _, scores: _, removals: _, diaries: _ } = self
   for key in @players.all().under(id).keys() {
     invariant no_player_is_edited(old self, self) and scores_go_with_players(old self, self)
 
@@ -139,11 +143,12 @@ pub State is saved_state.Stored {
 
   fn rules(before: State, after: State, edit tx: Tx) {
     // A new table has to be listed here.
-    State { halls: _, players: _, reports: _, scores: _, removals: _ } = after
+    State { halls: _, players: _, reports: _, scores: _, removals: _, diaries: _ } = after
     guard_halls(before, after, edit tx)
     guard_players(before, after, edit tx)
     guard_removals(before, after, edit tx)
     guard_reports(before, after, edit tx)
+    guard_rehearsals(before, after, edit tx)
 
     // A plan starts bare, so it keeps to the budget and the moves unless an edit takes it past
     // them.
@@ -304,4 +309,36 @@ fn is_fixed_record(after: State, key: ConcertKey, existed: Bool, exists: Bool) -
   player = after.players.get((hall_id, member)) else return not exists
   hall = after.halls.get(hall_id) else return false
   not existed and player.first_night <= night <= hall.week.concerts_begun
+}
+
+fn guard_rehearsals(before: State, after: State, edit tx: Tx) {
+  rehearsals_stay = all_diary_edits(before, after, (_, _, was, diary) => diary.keeps(was))
+  kept_rehearsals =
+    tx.keeps_rule("a rehearsal never changes, and stays while its player does", rehearsals_stay)
+  proved require kept_rehearsals
+
+  within_allowance = all_diary_edits(before, after, (hall, member, was, diary) => {
+    diary.is_allowed_after(was, hall.week.open_night(tx.now), hall.brief)
+      and (member == tx.user_id or diary.rehearsals.size <= was.rehearsals.size)
+  })
+
+  kept_allowance =
+    tx.keeps_rule("only a player uses their rehearsals, and no more than allowed", within_allowance)
+  proved require kept_allowance
+}
+
+// Tests each diary that changed, as it was and as it is. One whose player has gone may only go too.
+fn all_diary_edits(
+  before: State,
+  after: State,
+  rule: fn(Hall, Text, Diary, Diary) -> Bool,
+) -> Bool {
+  after.diaries.all_changes(before.diaries, ((hall_id, member), was, now) => {
+    if not after.players.has((hall_id, member)) { return now is none }
+    hall = after.halls.get(hall_id) else return false
+    reader = private_rows.read_as(member)
+    diary = now?.read(reader) else return false
+    stored = was else return rule(hall, member, Diary {}, diary)
+    stored.read(reader) is some(old_diary) and rule(hall, member, old_diary, diary)
+  })
 }

@@ -1,6 +1,7 @@
 // These tests break each rule in `State.rules` on purpose. The routes never do, so nothing else
 // would notice if a rule were weakened or removed.
 import ./brief { Name }
+import ./diary { Rehearsal }
 import ./layout { Layout, Panel }
 import ./samples { reflector, small_brief }
 
@@ -8,7 +9,7 @@ fn mias_hall() -> Hall {
   Hall {
     mentor: "mia",
     invitation: "come",
-    brief: small_brief(),
+    brief: Brief { ..small_brief(), rehearsals_per_day: 2 },
     week: Week { first_concert: Moment.epoch() + 1h },
   }
 }
@@ -195,6 +196,39 @@ test "a concert is scored once it has begun, and the score stays" {
   expect is_allowed_from(before, "", state => state.scores.put(("h", "ann", night), good))
     == (night == 2)
   expect not is_allowed_from(before, "ann", state => state.scores.remove(("h", "ann", 1)))
+}
+
+fn asked_on(day: Night) -> Rehearsal {
+  Rehearsal { day, night: 7, layout: Layout {}, moves_needed: 0 }
+}
+
+fn State.write_diary(edit self, name: Str, rehearsals: [Rehearsal]) {
+  @diaries.put(("h", name), Private(name, Diary { rehearsals: copy rehearsals }))
+}
+
+test "only a player uses their rehearsals, and no more than allowed" {
+  (one, tomorrows) = (asked_on(1), asked_on(2))
+  expect is_allowed("ann", state => state.write_diary("ann", [one, one]))
+  expect not is_allowed("ann", state => state.write_diary("ann", [one, one, one]))
+  expect not is_allowed("ann", state => state.write_diary("ann", [one, tomorrows]))
+  expect not is_allowed(each("mia", "bo", ""), state => state.write_diary("ann", [one]))
+  expect not is_allowed("bo", state => state.write_diary("bo", [one]))
+}
+
+test "a rehearsal never changes, and stays while its player does" {
+  waiting = asked_on(1)
+  played = Rehearsal { ..waiting, score: Score { contented_seats: 0, complaints: 2 } }
+  var before = sample_state()
+  before.write_diary("ann", [played, waiting])
+  expect is_allowed_from(before, "", state => state.write_diary("ann", [played, played]))
+  for other in [waiting, Rehearsal { ..played, night: 6 }] {
+    expect not is_allowed_from(before, "ann", state => state.write_diary("ann", [other, waiting]))
+  }
+
+  expect not is_allowed_from(before, "ann", state => state.write_diary("ann", [played]))
+  expect not is_allowed_from(before, "ann", state => state.diaries.remove(("h", "ann")))
+  before.drop_hall()
+  expect is_allowed_from(before, "", state => state.diaries.remove(("h", "ann")))
 }
 
 test "a removed mentor's halls are deleted, and nobody else's are" {

@@ -1,0 +1,93 @@
+// The routes by which a player tries panels out before a concert.
+import error
+import json { Json }
+import server/http { Request, Response, SignedIn }
+import server/private_rows { Private }
+import server/saved_state { Tx }
+import server/verbs { Verbs }
+import ./access { Whose }
+import ./audience { Score }
+import ./brief { Brief, Name }
+import ./diary { Rehearsal }
+import ./layout { Panel, trial_layout }
+import ./plan { Plan }
+import ./refusals
+import ./state { State, database }
+import ./week { Night }
+
+pub fn add_routes(edit router: http.Router<Text>) {
+  router.write("POST /halls/:id/rehearsals", ask)
+  router.read("GET /halls/:id/rehearsals", list)
+}
+
+// A panel is put up by its path, so no other name could be used in a concert.
+type TrialPanels = Map<Name, Panel>
+  where it.all((name, _) => fits_in_a_path(name)),
+    "a panel's name can't have a slash, or be . or .."
+
+fn fits_in_a_path(name: Str) -> Bool { not name.has('/') and name != "." and name != ".." }
+
+data Trial is Json { night: Night?, panels: TrialPanels? }
+
+data Booking is Json { number: Int, night: Night, moves_needed: Int, rehearsals_left: Int }
+
+fn ask(caller: SignedIn<Text>, request: Request, id: Str, trial: http.Later<Trial>) -> Response {
+  database.write(
+    request,
+    caller,
+    (state, tx) => http.json_of(201, book(edit state, edit tx, id, trial)),
+  )
+}
+
+fn book(edit state: State, edit tx: Tx, id: Str, trial: http.Later<Trial>) -> Booking {
+  work = access.own_work(state, tx.user_id, id)
+  (brief, today) = (work.hall.brief, work.hall.open_night(tx.now))
+  rehearsal = rehearsal_for(trial.read(), today, work.plan(), brief)
+  var diary = work.diary(state)
+  number = diary.add(rehearsal, brief)
+  state.diaries.put(work.key, Private(tx.user_id, diary))
+  Booking {
+    number,
+    night: rehearsal.night,
+    moves_needed: rehearsal.moves_needed,
+    rehearsals_left: diary.rehearsals_left(today, brief),
+  }
+}
+
+fn rehearsal_for(trial: Trial, today: Night, plan: Plan, brief: Brief) -> Rehearsal {
+  night = trial.night else today
+  if night < today {
+    fail error.conflict("that night's concert has begun", code: "night_over")
+  }
+
+  layout = match trial.panels {
+    some(panels) => trial_layout(panels, brief) catch refusal { fail refusals.error_for(refusal) }
+    none => plan.on(today)
+  }
+
+  Rehearsal { day: today, night, layout, moves_needed: layout.moves_since(plan.before(today)) }
+}
+
+pub data Summary { number: Int, night: Night, moves_needed: Int, score: Score? }
+pub Summary is Json { writes_null = true }
+
+pub data DiaryView is Json { rehearsals_left: Int, rehearsals: List<Summary> }
+
+fn list(caller: SignedIn<Text>, request: Request, id: Str, whose: Whose) -> DiaryView {
+  claim before access.work(_, member_id, _, _) { member_id == caller.id }
+
+  now = Clock.now()
+  database.read(request, state => list_for(state, caller.id, id, whose, now))
+}
+
+pub fn list_for(state: State, member_id: Str, id: Str, whose: Whose, now: Moment) -> DiaryView {
+  work = access.work(state, member_id, id, whose)
+  diary = work.diary(state)
+  DiaryView {
+    rehearsals_left: diary.rehearsals_left(work.hall.week.open_night(now), work.hall.brief),
+    rehearsals: List.filled_by(diary.rehearsals.size, i => {
+      Rehearsal { night, moves_needed, score, .. } = diary.rehearsals[i]
+      Summary { number: i + 1, night, moves_needed, score }
+    }),
+  }
+}
