@@ -5,7 +5,7 @@ import sha256
 import server/http
 import server/private_rows { Reader }
 import ./audience { Report }
-import ./diary { Diary }
+import ./diary { Diary, Rehearsal }
 import ./plan { Plan }
 import ./state { Hall, Player, PlayerKey, State }
 import ./week { Night }
@@ -176,4 +176,11 @@ pub fn Work.report(self, state: State, night: Night) -> Report {
 pub fn Work.diary(self, state: State) -> Diary {
   stored = state.diaries.get(@key) else return Diary {}
   stored.read(@reader) else panic("a player owns their diary")
+}
+
+pub fn Work.played_rehearsal(self, state: State, number: Int) -> (Rehearsal, Report) {
+  rehearsal = error.found(@diary(state).numbered(number))
+  stored = state.rehearsal_reports.get((@key.0, @key.1, number))
+    else fail error.new(404, "that rehearsal hasn't been played yet", code: "not_yet")
+  (rehearsal, stored.read(@reader) else panic("a player owns their reports"))
 }

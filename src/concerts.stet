@@ -33,7 +33,7 @@ Performances is jobs.Queue {
   Value = Performance
 }
 
-const options = jobs.Options {
+pub const options = jobs.Options {
   give_up: :not_ever,
   try_timeout: 10m,
   limits: tasks.Limits { cpu: :total(1m) },
@@ -98,7 +98,9 @@ fn save(edit state: State, edit _tx: Tx, performance: Performance, heard: Report
 
 pub data SeatView { seat: Name, says: Text, complaints: List<Complaint>, heard: List<Heard>? }
 
+// Only a rehearsal has a number.
 pub data ConcertView is Json {
+  number: Int? = none,
   night: Night,
   score: Score,
   panels: Map<Name, Panel>,
@@ -140,7 +142,7 @@ pub fn view_for(
   view_of(work.report(state, night), work.plan().on(night), night, work.hall.brief, focus)
 }
 
-fn view_of(
+pub fn view_of(
   report: Report,
   layout: Layout,
   night: Night,

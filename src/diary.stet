@@ -18,6 +18,10 @@ pub data Rehearsal {
 // A rehearsal's number is its position, counting from 1.
 pub data Diary { rehearsals: List<Rehearsal> = [] }
 
+pub fn Diary.numbered(self, number: Int) -> Rehearsal? {
+  if 1 <= number <= @rehearsals.size { @rehearsals[number - 1] } else { none }
+}
+
 // `today` is none once the week is over.
 pub fn Diary.rehearsals_left(self, today: Night?, brief: Brief) -> Int {
   day = today else return 0

@@ -27,12 +27,19 @@ pub fn add_worker(edit router: http.Router<Text>) {
   router.background(() => Erasures {}.run_calls(database, :one_peer, erase, options))
 }
 
+// A week's rehearsals can be too large for one change too, so they go a few at a time.
 fn erase(job: jobs.Job<Leaver>) {
-  database.change(rules.no_caller(), (state, _) => {
-    key = (job.value.hall, job.value.member)
-    if state.players.has(key) { panic("a player who has gone never comes back") }
+  loop {
+    is_done = database.change(rules.no_caller(), (state, _) => {
+      key = (job.value.hall, job.value.member)
+      if state.players.has(key) { panic("a player who has gone never comes back") }
 
-    _ = state.reports.remove_range(:under(key))
-    state.diaries.remove(key)
-  })
+      if not state.rehearsal_reports.remove_range(:under(key), limit: 5).is_empty() { return false }
+      _ = state.reports.remove_range(:under(key))
+      state.diaries.remove(key)
+      true
+    })
+
+    if is_done { return }
+  }
 }

@@ -38,6 +38,9 @@ claim never uses access.work except [
   concerts.perform,
   rehearsals.ask,
   rehearsals.list,
+  rehearsals.show,
+  rehearsals.perform,
+  rehearsals.save,
   pictures.coming_concert,
   pictures.past_concert,
 ]

@@ -616,6 +616,77 @@ test "rehearsals that are asked for at once can't beat the allowance" with scena
   })
 }
 
+test "a rehearsal says what its concert does, in whatever order the panels come" with scenarios {
+  with_server(() => {
+    Game { mia, ann, bo, hall } = rehearsal_game()
+    panels: List<(Text, Panel)> = [
+      ("a", absorber(2100, 490, 2100, 510)),
+      ("b", absorber(2000, 490, 2000, 510)),
+    ]
+
+    expect rehearse(ann, hall, trial_of(panels.reversed(), night: 3)).status() == 201
+    for (name, panel) in panels { _ = put_up(ann, hall, name, panel) }
+    wait(3 * day + 1m)
+    for query in ["", "?seat=near", "?seat=far"] {
+      (rehearsed, played) = (diary_of(ann, hall, "/1{query}"), concert(ann, hall, 3, query))
+      for field in ["night", "score", "panels.a", "panels.b", "seats"] {
+        expect rehearsed.json_at(field) == played.json_at(field)
+      }
+
+      expect rehearsed.int_at("number") == 1 and not played.contains(`"number"`)
+    }
+
+    expect diary_of(mia, hall, "/1?player=ann").body == diary_of(ann, hall, "/1").body
+    expect diary_of(bo, hall, "/1").status() == 404
+    for number in [0, 2, Int.min_value()] {
+      expect is_refused(diary_of(ann, hall, "/{number}"), 404, "not_found")
+    }
+  })
+}
+
+test "whatever fails, an accepted rehearsal is played, within the allowance" with scenarios {
+  set_time_limit(5m)
+  with_server(() => {
+    Game { ann, hall, .. } = rehearsal_game()
+    var replies = List<Reply>()
+    simulate(() => {
+      replies = tasks.map_index(3, i => rehearse(ann, hall, trial_of([], night: i + 1)))
+      wait(1s)
+    })
+
+    expect becomes_true(15m, () => not diary_of(ann, hall).contains("null"))
+    diary = diary_of(ann, hall)
+    expect diary.int_at("rehearsals.size") + diary.int_at("rehearsals_left") == 2
+    expect replies.count(it => it.end is :status(201)) <= diary.int_at("rehearsals.size") <= 2
+    for i, reply in replies {
+      if reply.end is not :status(201) { continue }
+      played = diary_of(ann, hall, "/{reply.int_at("number")}")
+      expect mentions(played) == ["soloist {i + 1}"]
+      expect played.json_at("score")
+        == diary.json_at("rehearsals.{reply.int_at("number") - 1}.score")
+    }
+  })
+}
+
+test "rehearsals are erased when their player's reports are" with scenarios {
+  with_server(() => {
+    Game { mia, ann, hall, .. } = new_game(Brief { ..small_brief(), rehearsals_per_day: 10 })
+    trial = trial_of([("telltale", absorber(700, 0, 700, 1000))])
+    for _ in 0..10 { _ = rehearse(ann, hall, trial) }
+    wait(1m)
+    expect diary_of(ann, hall, "/10").text_at("seats.0.complaints.0.blocked_by.name") == "telltale"
+    gone = match each("player", "hall", "account") {
+      "player" => remove(mia, hall, "ann")
+      "hall" => mia.delete(path_of(hall))
+      else => ann.delete("/me")
+    }
+
+    expect gone.status() == 204 and scenarios.count_files_containing("telltale") > 0
+    wait(2 * day)
+    expect scenarios.count_files_containing("telltale") == 0
+  })
+}
+
 test "a player may leave as a concert begins, and no report outlasts its hall" with scenarios {
   with_server(() => {
     Game { mia, ann, bo, hall } = new_game()

@@ -1,13 +1,17 @@
-// The routes by which a player tries panels out before a concert.
+// Lets a player try panels out before a concert, and serves what the audience said.
+import cores
 import error
 import json { Json }
 import server/http { Request, Response, SignedIn }
+import server/jobs
 import server/private_rows { Private }
 import server/saved_state { Tx }
+import server/store
 import server/verbs { Verbs }
 import ./access { Whose }
-import ./audience { Score }
+import ./audience { Report, Score }
 import ./brief { Brief, Name }
+import ./concerts { ConcertView, Focus }
 import ./diary { Rehearsal }
 import ./layout { Panel, trial_layout }
 import ./plan { Plan }
@@ -18,7 +22,23 @@ import ./week { Night }
 pub fn add_routes(edit router: http.Router<Text>) {
   router.write("POST /halls/:id/rehearsals", ask)
   router.read("GET /halls/:id/rehearsals", list)
+  router.read("GET /halls/:id/rehearsals/:number", show)
+  router.background(() => Sessions {}.run(database, :one_peer, perform, save, options))
 }
+
+// A rehearsal that's waiting to be traced.
+data Session { hall: Text, member: Text, number: Int }
+Session is Json { is_saved = true }
+
+// These have a queue of their own and take one core, so that a concert never waits behind them.
+data Sessions {}
+
+Sessions is jobs.Queue {
+  name = "rehearsals"
+  Value = Session
+}
+
+const options = jobs.Options { ..concerts.options, max_concurrent: 1 }
 
 // A panel is put up by its path, so no other name could be used in a concert.
 type TrialPanels = Map<Name, Panel>
@@ -46,6 +66,7 @@ fn book(edit state: State, edit tx: Tx, id: Str, trial: http.Later<Trial>) -> Bo
   var diary = work.diary(state)
   number = diary.add(rehearsal, brief)
   state.diaries.put(work.key, Private(tx.user_id, diary))
+  Sessions {}.add(edit tx, work.hall.mentor, Session { hall: id, member: tx.user_id, number })
   Booking {
     number,
     night: rehearsal.night,
@@ -66,6 +87,33 @@ fn rehearsal_for(trial: Trial, today: Night, plan: Plan, brief: Brief) -> Rehear
   }
 
   Rehearsal { day: today, night, layout, moves_needed: layout.moves_since(plan.before(today)) }
+}
+
+fn perform(job: jobs.Job<Session>) -> Report? {
+  (brief, rehearsal) =
+    try store.read_state(database.state(), state => setting_for(state, job.value))
+  report = cores.compute(() => audience.listen(brief, rehearsal.layout, rehearsal.night))
+  report else fail error.new(503, "tracing was canceled")
+}
+
+// Returns none if the player or the hall has gone.
+fn setting_for(state: State, session: Session) -> (Brief, Rehearsal)? {
+  Session { hall, member, number } = session
+  if not state.players.has((hall, member)) { return none }
+  work = access.own_work(state, member, hall)
+  (work.hall.brief, work.diary(state).numbered(number) else panic("only `book` queues a session"))
+}
+
+fn save(edit state: State, edit _tx: Tx, session: Session, heard: Report?) {
+  Session { hall, member, number } = session
+  report = heard else return
+  if not state.players.has((hall, member)) { return }
+  var diary = access.own_work(state, member, hall).diary(state)
+  edit rehearsal = diary.rehearsals[number - 1]
+  if rehearsal.score is not none { panic("a rehearsal is played once") }
+  rehearsal.score = report.score()
+  state.diaries.put((hall, member), Private(member, diary))
+  state.rehearsal_reports.insert((hall, member, number), Private(member, report))
 }
 
 pub data Summary { number: Int, night: Night, moves_needed: Int, score: Score? }
@@ -90,4 +138,31 @@ pub fn list_for(state: State, member_id: Str, id: Str, whose: Whose, now: Moment
       Summary { number: i + 1, night, moves_needed, score }
     }),
   }
+}
+
+fn show(
+  caller: SignedIn<Text>,
+  request: Request,
+  id: Str,
+  number: Int,
+  whose: Whose,
+  focus: Focus,
+) -> ConcertView {
+  claim before access.work(_, member_id, _, _) { member_id == caller.id }
+
+  database.read(request, state => view_for(state, caller.id, id, number, whose, focus))
+}
+
+pub fn view_for(
+  state: State,
+  member_id: Str,
+  id: Str,
+  number: Int,
+  whose: Whose,
+  focus: Focus,
+) -> ConcertView {
+  work = access.work(state, member_id, id, whose)
+  (rehearsal, report) = work.played_rehearsal(state, number)
+  view = concerts.view_of(report, rehearsal.layout, rehearsal.night, work.hall.brief, focus)
+  ConcertView { ..view, number }
 }

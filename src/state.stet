@@ -47,6 +47,9 @@ pub PlayerIndexes is store.Indexes<PlayerKey, Player> {
 // A hall's id, a member's and a night.
 pub type ConcertKey = (Text, Text, Night)
 
+// A hall's id, a member's and a rehearsal's number.
+pub type RehearsalKey = (Text, Text, Int)
+
 pub type State {
   pub halls: store.Table<Text, Hall, store.InMemory, HallIndexes> = store.Table(),
   pub players: store.Table<PlayerKey, Player, store.InMemory, PlayerIndexes> = store.Table(),
@@ -58,6 +61,7 @@ pub type State {
 
   // A player who hasn't rehearsed has no diary.
   pub diaries: store.Table<PlayerKey, Private<Diary>, store.OnDisk> = store.Table(),
+  pub rehearsal_reports: store.Table<RehearsalKey, Private<Report>, store.OnDisk> = store.Table(),
 }
 
 pub State is store.Tables
@@ -69,7 +73,16 @@ pub fn State.remove_hall(edit self, edit tx: Tx, id: Str) {
   claim if (old self).is_valid() { @is_valid() }
 
   // A new table has to be listed here.
-  State { halls: _, players: _, reports: _, scores: _, removals: _, diaries: _ } = self
+  State {
+    halls: _,
+    players: _,
+    reports: _,
+    scores: _,
+    removals: _,
+    diaries: _,
+    rehearsal_reports: _,
+  } = self
+
   for key in @players.all().under(id).keys() {
     invariant no_player_is_edited(old self, self) and scores_go_with_players(old self, self)
 
@@ -143,7 +156,16 @@ pub State is saved_state.Stored {
 
   fn rules(before: State, after: State, edit tx: Tx) {
     // A new table has to be listed here.
-    State { halls: _, players: _, reports: _, scores: _, removals: _, diaries: _ } = after
+    State {
+      halls: _,
+      players: _,
+      reports: _,
+      scores: _,
+      removals: _,
+      diaries: _,
+      rehearsal_reports: _,
+    } = after
+
     guard_halls(before, after, edit tx)
     guard_players(before, after, edit tx)
     guard_removals(before, after, edit tx)
@@ -325,6 +347,13 @@ fn guard_rehearsals(before: State, after: State, edit tx: Tx) {
   kept_allowance =
     tx.keeps_rule("only a player uses their rehearsals, and no more than allowed", within_allowance)
   proved require kept_allowance
+
+  reports_stay = after.rehearsal_reports.all_changes(before.rehearsal_reports, (key, was, now) => {
+    if after.players.has((key.0, key.1)) { was is none } else { now is none }
+  })
+
+  kept_reports = tx.keeps_rule("a rehearsal's report stays while its player does", reports_stay)
+  proved require kept_reports
 }
 
 // Tests each diary that changed, as it was and as it is. One whose player has gone may only go too.

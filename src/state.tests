@@ -231,6 +231,32 @@ test "a rehearsal never changes, and stays while its player does" {
   expect is_allowed_from(before, "", state => state.diaries.remove(("h", "ann")))
 }
 
+test "a rehearsal's report stays while its player does" {
+  report = Private("ann", Report { seats: [] })
+  other = Private("ann", Report { seats: [audience.SeatReport { seat: "near", complaints: [] }] })
+  var before = sample_state()
+  before.rehearsal_reports.insert(("h", "ann", 1), report)
+
+  expect is_allowed_from(before, "", state => state.rehearsal_reports.put(("h", "ann", 2), report))
+  expect not is_allowed_from(
+    before,
+    "",
+    state => state.rehearsal_reports.put(("h", "bo", 1), report),
+  )
+  expect not is_allowed_from(
+    before,
+    "",
+    state => state.rehearsal_reports.put(("h", "ann", 1), other),
+  )
+  expect not is_allowed_from(
+    before,
+    "ann",
+    state => state.rehearsal_reports.remove(("h", "ann", 1)),
+  )
+  before.drop_hall()
+  expect is_allowed_from(before, "", state => state.rehearsal_reports.remove(("h", "ann", 1)))
+}
+
 test "a removed mentor's halls are deleted, and nobody else's are" {
   var state = sample_state(), tx = saved_state.fake_tx("mia", Moment.epoch())
   state.halls.insert("other", Hall { ..mias_hall(), mentor: "max", invitation: "other" })
