@@ -46,7 +46,19 @@ fn meters_around(centimeters: [Int]) -> (Int, Int) {
 }
 
 // `reports` is empty before the concert. Only the paths to the seats in it are drawn.
-pub fn floor_plan(brief: Brief, layout: Layout, night: Night, reports: [SeatReport]) -> Html {
+pub fn floor_plan(
+  brief: Brief,
+  layout: Layout,
+  night: Night,
+  reports: [SeatReport],
+  rehearsal: Int? = none,
+) -> Html {
+  occasion = if rehearsal is some(number) {
+    "rehearsal {number} for night {night}"
+  } else {
+    "night {night}"
+  }
+
   frame = frame_around(brief, layout)
   dot = frame.dot
   (x, y) = (frame.page_left(), frame.top * 100 - 16 * dot)
@@ -77,7 +89,7 @@ pub fn floor_plan(brief: Brief, layout: Layout, night: Night, reports: [SeatRepo
   """
     <svg xmlns="http://www.w3.org/2000/svg" viewBox="{x} {y} {width} {height}" font-family="sans-serif" font-size="{3 * dot}" fill="#3a3632">
     <rect x="{x}" y="{y}" width="{width}" height="{height}" fill="#fbf8f1"/>
-    <text x="{frame.left * 100}" y="{y + 7 * dot}" font-size="{5 * dot}">{brief.title}, night {night}</text>
+    <text x="{frame.left * 100}" y="{y + 7 * dot}" font-size="{5 * dot}">{brief.title}, {occasion}</text>
     {marks}{legend(frame)}
     </svg>
     """

@@ -43,6 +43,7 @@ claim never uses access.work except [
   rehearsals.save,
   pictures.coming_concert,
   pictures.past_concert,
+  pictures.past_rehearsal,
 ]
 
 // Every sign-up with a password goes through this, so no other route gets around the join code.

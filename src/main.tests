@@ -644,6 +644,28 @@ test "a rehearsal says what its concert does, in whatever order the panels come"
   })
 }
 
+test "a rehearsal is drawn like its concert, under its own title" with scenarios {
+  with_server(() => {
+    Game { mia, ann, bo, hall } = rehearsal_game()
+    shell = reflector(100, 450, 100, 550)
+    _ = rehearse(ann, hall)
+    _ = rehearse(ann, hall, trial_of([("shell", shell)], night: 3))
+    _ = put_up(ann, hall, "shell", shell)
+    wait(3 * day + 1m)
+    _ = ann.delete("{path_of(hall)}/panels/shell")
+    for page in ["/plan.svg", "/plan.svg?seat=near"] {
+      drawn = concert(ann, hall, 3, page).body
+      expect drawn.contains(">The Corridor, night 3<") and drawn.contains(">shell</text>")
+      expect diary_of(ann, hall, "/2{page}").body
+        == drawn.replace("night 3", "rehearsal 2 for night 3")
+    }
+
+    expect diary_of(mia, hall, "/2/plan.svg?player=ann").contains("shell")
+    expect diary_of(bo, hall, "/2/plan.svg?player=ann").status() == 403
+    expect diary_of(ann, hall, "/2/plan.svg?seat=nowhere").status() == 404
+  })
+}
+
 test "whatever fails, an accepted rehearsal is played, within the allowance" with scenarios {
   set_time_limit(5m)
   with_server(() => {

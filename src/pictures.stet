@@ -5,6 +5,7 @@ import ./access { Whose }
 import ./audience { SeatReport }
 import ./brief { Brief, nights_in_week }
 import ./concerts { Focus }
+import ./diary { Rehearsal }
 import ./drawing
 import ./layout { Layout }
 import ./state { State, database }
@@ -13,10 +14,17 @@ import ./week { Night }
 pub fn add_routes(edit router: http.Router<Text>) {
   router.read("GET /halls/:id/plan.svg", coming_concert)
   router.read("GET /halls/:id/concerts/:night/plan.svg", past_concert)
+  router.read("GET /halls/:id/rehearsals/:number/plan.svg", past_rehearsal)
 }
 
-// All that goes into a picture. `reports` is empty before the concert.
-pub data Scene { brief: Brief, layout: Layout, night: Night, reports: List<SeatReport> }
+// All that goes into a picture. `reports` is empty before the concert, and `rehearsal` is a number.
+pub data Scene {
+  brief: Brief,
+  layout: Layout,
+  night: Night,
+  reports: List<SeatReport>,
+  rehearsal: Int? = none,
+}
 
 fn coming_concert(caller: SignedIn<Text>, request: Request, id: Str, whose: Whose) -> Response {
   claim before access.work(_, member_id, _, _) { member_id == caller.id }
@@ -74,7 +82,29 @@ pub fn past_scene(state: State, member_id: Str, id: Str, night: Night, whose: Wh
   Scene { brief: work.hall.brief, layout: work.plan().on(night), night, reports }
 }
 
+fn past_rehearsal(
+  caller: SignedIn<Text>,
+  request: Request,
+  id: Str,
+  number: Int,
+  whose: Whose,
+  focus: Focus,
+) -> Response {
+  claim before access.work(_, member_id, _, _) { member_id == caller.id }
+
+  database.read(request, state => {
+    svg(rehearsal_scene(state, caller.id, id, number, whose).narrowed(focus))
+  })
+}
+
+pub fn rehearsal_scene(state: State, member_id: Str, id: Str, number: Int, whose: Whose) -> Scene {
+  work = access.work(state, member_id, id, whose)
+  (Rehearsal { layout, night, .. }, report) = work.played_rehearsal(state, number)
+  Scene { brief: work.hall.brief, layout, night, reports: report.seats, rehearsal: number }
+}
+
 fn svg(scene: Scene) -> Response {
-  picture = drawing.floor_plan(scene.brief, scene.layout, scene.night, scene.reports)
+  Scene { brief, layout, night, reports, rehearsal } = scene
+  picture = drawing.floor_plan(brief, layout, night, reports, rehearsal)
   http.bytes(200, "image/svg+xml", picture.xml().into_bytes())
 }
