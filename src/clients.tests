@@ -37,3 +37,19 @@ pub fn trial_of(panels: [(Text, Panel)], night: Int? = none) -> Text {
 }
 
 data Trial is json.Json { night: Int?, panels: Map<Text, Panel> }
+
+pub fn put_up(player: TestClient, hall: Reply, name: Str, panel: Panel) -> Reply {
+  player.put("{path_of(hall)}/panels/{name}", json.encode(panel))
+}
+
+pub fn concert(member: TestClient, hall: Reply, night: Int, rest: Str = "") -> Reply {
+  member.get("{path_of(hall)}/concerts/{night}{rest}")
+}
+
+pub fn diary_of(member: TestClient, hall: Reply, rest: Str = "") -> Reply {
+  member.get("{path_of(hall)}/rehearsals{rest}")
+}
+
+pub fn is_refused(reply: Reply, status: Int, code: Str) -> Bool {
+  reply.status() == status and reply.text_at("error") == code
+}

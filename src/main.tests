@@ -10,15 +10,14 @@ import server/scenarios {
 import server/two_worlds
 import ./audience_model
 import ./brief { Brief, Name }
-import ./clients { enter, log_in, path_of, rehearse, remove, set_hall, sign_up, trial_of }
+import ./clients {
+  concert, diary_of, enter, is_refused, log_in, path_of, put_up, rehearse, remove, set_hall,
+  sign_up, trial_of,
+}
 import ./layout { Layout, Panel }
 import ./samples { absorber, reflector, small_brief, touring_brief }
 
 fn with_server(scenario: fn()) { scenarios.run(main, scenario) }
-
-fn put_up(player: TestClient, hall: Reply, name: Str, panel: Panel) -> Reply {
-  player.put("{path_of(hall)}/panels/{name}", json.encode(panel))
-}
 
 // Ann and Bo play in Mia's hall, whose first concert is a day away.
 data Game { mia: TestClient, ann: TestClient, bo: TestClient, hall: Reply }
@@ -194,10 +193,6 @@ test "a mentor sees a player's panels, and a rival doesn't" with scenarios {
     expect bo.delete("{path_of(hall)}/panels/secret?player=ann").json_at("panels") == "\{}"
     expect ann.get("{path_of(hall)}/panels").contains("secret")
   })
-}
-
-fn concert(member: TestClient, hall: Reply, night: Int, rest: Str = "") -> Reply {
-  member.get("{path_of(hall)}/concerts/{night}{rest}")
 }
 
 fn put_up_curtain(player: TestClient, hall: Reply) -> Reply {
@@ -542,10 +537,6 @@ test "the example hall can be played, and a drape in its south apse helps" with 
 
 fn rehearsal_game() -> Game { new_game(Brief { ..touring_brief(), rehearsals_per_day: 2 }) }
 
-fn diary_of(member: TestClient, hall: Reply, rest: Str = "") -> Reply {
-  member.get("{path_of(hall)}/rehearsals{rest}")
-}
-
 test "rehearsals are renewed as each concert begins, until the last" with scenarios {
   with_server(() => {
     Game { ann, hall, .. } = rehearsal_game()
@@ -770,10 +761,6 @@ test "a mentor removes a player, who never gets back in" with scenarios {
     move_clock(7 * day)
     expect is_refused(enter(bo, hall), 403, "removed") and remove(mia, hall, "ann").status() == 204
   })
-}
-
-fn is_refused(reply: Reply, status: Int, code: Str) -> Bool {
-  reply.status() == status and reply.text_at("error") == code
 }
 
 fn replace_invitation(mentor: TestClient, hall: Reply) -> Reply {
