@@ -1,6 +1,6 @@
-// Plays a concert on the built server in the largest hall that it takes: 64 walls, 24 panels, 300
-// seats and 4 performers, all with the longest names. The hall is round, so that it has many paths,
-// and its limits make every seat complain twice of every performer.
+// Plays a concert and a day's rehearsals on the built server in the largest hall that it takes: 64
+// walls, 24 panels, 300 seats and 4 performers, all with the longest names. The hall is round, so
+// that it has many paths, and its limits make every seat complain twice of every performer.
 import exec
 import json { Json }
 import math { tau }
@@ -37,6 +37,7 @@ fn largest_brief() -> Brief {
     budget: 1_000_000_000,
     price_per_meter: Prices { reflector: 1, absorber: 1 },
     moves_per_day: 24,
+    rehearsals_per_day: 10,
     limits: Limits { weak_below_db: 140, echo_after_ms: 0, echo_above_db: 0 },
   }
 }
@@ -52,7 +53,9 @@ fn start_server() -> exec.Child {
 data Session is Json { token: Text }
 data Hall is Json { id: Text, invitation: Text = "" }
 data Score { contented_seats: Int, complaints: Int }
-data Concert is Json { score: Score }
+data Concert is Json { score: Score, seats: json.RawJson }
+data Booking is Json { number: Int }
+data Trial is Json { night: Int, panels: Map<Name, Panel> }
 
 fn sign_up(name: Str) -> web.Client {
   url = settings.url("URL") else panic("URL isn't set")
@@ -62,6 +65,13 @@ fn sign_up(name: Str) -> web.Client {
   web.Client { ..client, auth: web.bearer_from_secret(copy token, url) }
 }
 
+fn wait_for(path: Url, player: web.Client, deadline: Moment) {
+  while player.send(path, web.Request {}).status() != 200 {
+    if Clock.now() > deadline { panic("it wasn't played in time") }
+    _ = tasks.sleep(100ms)
+  }
+}
+
 fn main() {
   var server = start_server()
   (mentor, player) = (sign_up("mia"), sign_up("ann"))
@@ -69,6 +79,7 @@ fn main() {
   new_hall = json.object().put("brief", largest_brief()).put("first_concert", first_concert)
   hall = mentor.post_json<Hall>("/halls", new_hall.finish())
   _ = player.post_json<Hall>("/entries", json.object().put("invitation", hall.invitation).finish())
+  var trial = Trial { night: 2, panels: Map() }
   for i in 0..24 {
     panel = Panel {
       kind: :reflector,
@@ -78,19 +89,36 @@ fn main() {
 
     put = web.Request { method: "PUT", body: :json(json.encode(panel)) }
     _ = player.request("/halls/{hall.id}/panels/{long_name(i)}", put)
+    trial.panels[long_name(i)] = panel
   }
 
-  while player.send("/halls/{hall.id}/concerts/1", web.Request {}).status() != 200 {
-    if Clock.now() > first_concert + 1m { panic("the concert wasn't played") }
-    _ = tasks.sleep(100ms)
-  }
-
+  wait_for("/halls/{hall.id}/concerts/1", player, first_concert + 1m)
   Console.print("The concert took {Clock.now() - first_concert}.")
+
+  // The server is killed while most of these are waiting.
+  for _ in 0..10 {
+    _ = player.post_json<Booking>("/halls/{hall.id}/rehearsals", json.encode(trial))
+  }
+
   _ = exec.stop(server, :kill, 0s)
   server = start_server()
   score = player.get_json<Concert>("/halls/{hall.id}/concerts/1").score
   if score != (Score { contented_seats: 0, complaints: 2_400 }) { panic("the score is {score}") }
 
+  for number in 1..=10 {
+    wait_for("/halls/{hall.id}/rehearsals/{number}", player, Clock.now() + 1m)
+  }
+
+  // An empty name asks for every seat.
+  seats: List<Text> = ["", long_name(299)]
+  for seat in seats {
+    played = player.get_json<Concert>("/halls/{hall.id}/concerts/1?seat={seat}")
+    rehearsed = player.get_json<Concert>("/halls/{hall.id}/rehearsals/10?seat={seat}")
+    if rehearsed != played { panic("the rehearsal differs from the concert") }
+  }
+
+  _ = player.get("/halls/{hall.id}/rehearsals")
+  _ = player.get("/halls/{hall.id}/rehearsals/10/plan.svg")
   _ = player.get("/halls")
   _ = player.get("/halls/{hall.id}")
   _ = player.get("/halls/{hall.id}/panels")
