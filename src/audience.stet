@@ -130,12 +130,36 @@ pub data Heard { performer: Name, early_db: Decibels?, sounds: List<Sound> }
 pub Heard is Json { writes_null = true }
 
 pub fn heard_at(seat: Seat, brief: Brief, layout: Layout, night: Night) -> List<Heard> {
+  // It's made from the same sounds as the complaints in `listen` are.
+  claim result == brief.program[night - 1].performers.map(performer => {
+    heard_from(performer.name, Room(brief, layout).hear(performer, seat), brief.limits)
+  })
+
   room = Room(brief, layout)
   performers = brief.program[night - 1].performers
   performers.map(it => heard_from(it.name, room.hear(it, seat), brief.limits))
 }
 
 fn heard_from(performer: Name, hearing: Hearing, limits: Limits) -> Heard {
+  claim result.performer == performer and result.sounds.size == hearing.arrivals.size
+  claim every arrival in hearing.arrivals { result.sounds.any(it => it.is_of(arrival, limits)) }
+
+  claim every it in result.sounds { hearing.arrivals.any(arrival => it.is_of(arrival, limits)) }
+  claim every i in 1..result.sounds.size {
+    result.sounds[i - 1].delay_ms < result.sounds[i].delay_ms
+      or (result.sounds[i - 1].delay_ms == result.sounds[i].delay_ms
+        and result.sounds[i - 1].level_db >= result.sounds[i].level_db)
+  }
+
+  claim result.sounds.count(it => it.kind is :echo)
+    == hearing.arrivals.count(it => is_echo(it, limits))
+  spec judged = hearing.arrivals.filter(it => it.delay_ms <= limits.echo_after_ms)
+  claim if judged.is_empty() {
+    result.early_db is none
+  } else {
+    result.early_db == sound.combined_level(judged)
+  }
+
   early = early_arrivals(hearing, limits)
   sounds = hearing.arrivals.map(it => Sound {
     delay_ms: it.delay_ms,
@@ -177,4 +201,43 @@ spec fn is_loudest_echo(echo: Echo, arrivals: [Arrival], limits: Limits) -> Bool
         or it.level_db < echo.level_db
         or (it.level_db == echo.level_db and it.delay_ms >= echo.delay_ms)
     })
+}
+
+spec fn Sound.is_of(self, arrival: Arrival, limits: Limits) -> Bool {
+  @delay_ms == arrival.delay_ms
+    and @level_db == arrival.level_db
+    and @path == arrival.path
+    and (@kind is :early) == (arrival.delay_ms <= limits.echo_after_ms)
+    and (@kind is :echo) == is_echo(arrival, limits)
+}
+
+// Going only by what a player is shown, each complaint is borne out by `heard`, and `heard` has no
+// fault that brought no complaint. Nothing calls this.
+pub fn heard_agrees(performer: Name, hearing: Hearing, limits: Limits) -> ProofOnly<Bool> {
+  claim result
+
+  (heard, made) = (heard_from(performer, hearing, limits), complaints(hearing, limits))
+  proof_only(heard.agrees_with(made, limits))
+}
+
+spec fn Heard.agrees_with(self, made: [Complaint], limits: Limits) -> Bool {
+  made.any(it => it is :silence(_)) == @sounds.is_empty()
+    and made.any(it => it is :weak(_))
+      == (@early_db is some(level) and level < limits.weak_below_db)
+    and made.any(it => it is :echo(_)) == @sounds.any(it => it.kind is :echo)
+    and every complaint in made { @bears_out(complaint) }
+}
+
+spec fn Heard.bears_out(self, complaint: Complaint) -> Bool {
+  match complaint {
+    :silence(_) => @early_db is none
+    :weak(weak) =>
+      @early_db == weak.level_db and @sounds.any(it => it.kind is :early and it.path == weak.path)
+    :echo(echo) => echo.count == @sounds.count(it => it.kind is :echo) and @sounds.any(it => {
+      it.kind is :echo
+        and it.delay_ms == echo.delay_ms
+        and it.level_db == echo.level_db
+        and it.path == echo.path
+    })
+  }
 }

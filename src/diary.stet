@@ -30,12 +30,29 @@ pub fn Diary.rehearsals_left(self, today: Night?, brief: Brief) -> Int {
 
 // Returns the rehearsal's number.
 pub fn Diary.add(edit self, take rehearsal: Rehearsal, brief: Brief) -> Int {
+  spec used = (old @rehearsals).count(it => it.day == (old rehearsal).day)
+  claim succeeds == (used < brief.rehearsals_per_day)
+  claim if succeeds {
+    identical(@rehearsals, old @rehearsals + [old rehearsal]) and result == @rehearsals.size
+  }
+
+  claim @keeps(old self) and @is_allowed_after(old self, (old rehearsal).day, brief)
+
   if @rehearsals_left(rehearsal.day, brief) <= 0 {
     fail error.conflict("you have no rehearsals left today", code: "out_of_rehearsals")
   }
 
   @rehearsals.push(rehearsal)
   @rehearsals.size
+}
+
+pub fn Diary.set_score(edit self, number: Int, score: Score) {
+  claim @keeps(old self) and @rehearsals.size == (old @rehearsals).size
+  claim @rehearsals[number - 1].score == score
+
+  edit rehearsal = @rehearsals[number - 1]
+  if rehearsal.score is not none { panic("a rehearsal is played once") }
+  rehearsal.score = score
 }
 
 // Whether it still has all the earlier diary's rehearsals, with no change but a first score.

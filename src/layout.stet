@@ -31,9 +31,20 @@ pub const max_panels = 24
 pub data Layout { panels: Map<Name, Panel> = Map() }
 
 pub fn Layout.by_name(self) -> List<MapEntry<Name, Panel>> {
-  claim is_permutation(result, @panels.entry_list())
+  claim is_permutation(result, @panels.entry_list()) and result.sorted((a, b) => a.key < b.key)
 
   @panels.entry_list().sorted_by(it => it.key[..])
+}
+
+pub proof fn order_is_ignored(one: Layout, other: Layout) {
+  require one.panels == other.panels
+  claim identical(one.by_name(), other.by_name())
+
+  (a, b) = (one.by_name(), other.by_name())
+  permutation_of_equal_maps(one.panels, other.panels)
+  permutation_distinct(b, other.panels.entry_list(), it => it.key)
+  prove is_permutation(a, b)
+  permutation_sorted(a, b, (x, y) => x.key < y.key)
 }
 
 pub fn Layout.cost(self, prices: Prices) -> Int {
@@ -86,7 +97,10 @@ pub fn Layout.with_panel(
 
   var next = copy self
   _ = next.panels.swap_remove(name)
-  if panel is some(placed) { next.add_panel(name, placed, brief) }
+  if panel is some(placed) {
+    @check_room(name, placed.segment(), brief)
+    next.panels[name] = placed
+  }
 
   proof moves_after_one_change(self, next, name, yesterday)
   cost = next.cost(brief.price_per_meter)
@@ -97,27 +111,34 @@ pub fn Layout.with_panel(
 
 // Returns a layout with just these panels, however many moves it would take.
 pub fn trial_layout(panels: Map<Name, Panel>, brief: Brief) -> Layout {
-  var layout = Layout {}
-  for name, panel in panels { layout.add_panel(name, panel, brief) }
+  claim if succeeds { result.panels == panels }
+  claim succeeds == can_stand(Layout { panels }, brief)
+
+  layout = Layout { panels }
+  for name, panel in panels { layout.check_room(name, panel.segment(), brief) }
   cost = layout.cost(brief.price_per_meter)
   if cost > brief.budget { fail Refusal.over_budget(cost) }
   layout
 }
 
-fn Layout.add_panel(edit self, name: Name, panel: Panel, brief: Brief) {
+// Fails unless the panel can stand among those that have other names.
+fn Layout.check_room(self, name: Name, panel: Segment, brief: Brief) {
+  claim succeeds == has_room_for(self, name, panel, brief)
+  claim never fails Refusal.over_budget(_)
+
   if panel.from == panel.to { fail Refusal.no_length }
-  if @obstacle_to(panel.segment(), brief) is some(it) { fail Refusal.in_the_way(name, it) }
-  if @panels.size >= max_panels { fail Refusal.too_many_panels }
-  @panels[name] = panel
+  if @obstacle_to(name, panel, brief) is some(it) { fail Refusal.in_the_way(name, it) }
+  others = if @panels.has(name) { @panels.size - 1 } else { @panels.size }
+  if others >= max_panels { fail Refusal.too_many_panels }
 }
 
-fn Layout.obstacle_to(self, panel: Segment, brief: Brief) -> Obstacle? {
+fn Layout.obstacle_to(self, name: Name, panel: Segment, brief: Brief) -> Obstacle? {
   if brief.walls.first_where(it => segments_touch(panel, it.segment())) is some(wall) {
     return :wall(wall.name)
   }
 
-  for name, other in @panels {
-    if segments_touch(panel, other.segment()) { return :panel(name) }
+  for other, it in @panels {
+    if other != name and segments_touch(panel, it.segment()) { return :panel(other) }
   }
 
   if brief.seats.first_where(it => panel.crowds(it.at)) is some(seat) { return :seat(seat.name) }

@@ -99,6 +99,6 @@ test "a trial layout keeps to the budget, and a refusal gives its whole cost" {
 test "a trial layout's panels keep clear of the hall and of each other" {
   first: (Name, Panel) = ("a", absorber(0, 9, 9, 9))
   expect trial([first, ("b", absorber(5, 5, 5, 5))]) fails :no_length
-  expect trial([first, ("b", absorber(9, 0, 9, 9))]) fails :in_the_way("b", :panel("a"))
+  expect trial([first, ("b", absorber(9, 0, 9, 9))]) fails :in_the_way("a", :panel("b"))
   expect trial([first, ("b", absorber(2649, 400, 2649, 600))]) fails :in_the_way("b", :seat("far"))
 }

@@ -41,6 +41,12 @@ pub spec fn Layout.can_take(
     and moves_after(self, name, panel, yesterday) <= brief.moves_per_day
 }
 
+// Each panel has room beside the others, and together they're within the budget.
+spec fn can_stand(layout: Layout, brief: Brief) -> Bool {
+  total_price(layout, brief.price_per_meter) <= brief.budget
+    and every name, panel in layout.panels { has_room_for(layout, name, panel.segment(), brief) }
+}
+
 spec fn has_room_for(layout: Layout, name: Name, panel: Segment, brief: Brief) -> Bool {
   panel.from != panel.to
     and (layout.panels.size < 24 or (layout.panels.size == 24 and layout.panels.has(name)))

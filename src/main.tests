@@ -957,6 +957,24 @@ test "a rival can't tell what a player's audience said, beyond the score" with s
   })
 }
 
+test "a rival can't tell whether a player has rehearsed" with scenarios {
+  set_time_limit(5m)
+  two_worlds.run(with_server, worlds => {
+    Game { ann, bo, hall, .. } = rehearsal_game()
+    _ = worlds.secretly(owner: ann, outsiders: [bo], () => {
+      rehearse(ann, hall, trial_of([("secret", reflector(0, 0, 1000, 0))]))
+    })
+
+    wait(1m)
+    _ = rehearse(bo, hall)
+    wait(1m)
+    pages = ["?", "/1?", "/2?", "/1?seat=near&", "/1/plan.svg?"].map(
+      it => "{path_of(hall)}/rehearsals{it}"
+    )
+    worlds.also_get(pages.flat_map(it => ["{it}player=", "{it}player=ann"]))
+  })
+}
+
 // A customer is a mentor with a hall and its player.
 fn set_up_customer(name: Str) -> Customer {
   (mentor, spare, player) = (sign_up(name), log_in(name), sign_up("{name}player"))

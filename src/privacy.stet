@@ -1,14 +1,16 @@
-// Proves that the replies which show panels or complaints give away nothing of a rival's. Nothing
-// calls this code.
+// Proves that the replies which show panels, complaints or rehearsals give away nothing of a
+// rival's. Nothing calls this code.
 import error
 import server/private_rows { Private }
 import ./access { Whose }
 import ./audience { Report }
 import ./concerts { ConcertView, Focus }
+import ./diary { Diary }
 import ./panels { PanelsView }
 import ./pictures { Scene }
 import ./plan { Plan }
-import ./state { ConcertKey, PlayerKey, State }
+import ./rehearsals { DiaryView }
+import ./state { ConcertKey, PlayerKey, RehearsalKey, State }
 import ./week { Night }
 
 // Each GET that opens a player's work. A claim in main.stet lists their handlers.
@@ -17,10 +19,18 @@ pub type Page =
   | coming_plan(now: Moment)
   | concert(Night, Focus)
   | past_plan(Night)
+  | diary(now: Moment)
+  | rehearsal(number: Int, focus: Focus)
+  | rehearsal_plan(number: Int)
 
 pub data Get { member_id: Text, hall_id: Text, whose: Whose, page: Page }
 
-type Outcome = panels(PanelsView) | concert(ConcertView) | picture(Scene) | refused(error.Error)
+type Outcome =
+  | panels(PanelsView)
+  | concert(ConcertView)
+  | diary(DiaryView)
+  | picture(Scene)
+  | refused(error.Error)
 
 fn reply_to(state: State, get: Get) -> Outcome {
   Get { member_id, hall_id, whose, page } = get
@@ -30,6 +40,11 @@ fn reply_to(state: State, get: Get) -> Outcome {
     :concert(night, focus) =>
       :concert(concerts.view_for(state, member_id, hall_id, night, whose, focus))
     :past_plan(night) => :picture(pictures.past_scene(state, member_id, hall_id, night, whose))
+    :diary(now) => :diary(rehearsals.list_for(state, member_id, hall_id, whose, now))
+    :rehearsal(number, focus) =>
+      :concert(rehearsals.view_for(state, member_id, hall_id, number, whose, focus))
+    :rehearsal_plan(number) =>
+      :picture(pictures.rehearsal_scene(state, member_id, hall_id, number, whose))
   }
 }
 
@@ -79,6 +94,27 @@ pub fn complaints_are_hidden(
   if is_entitled(state, get.member_id, (key.0, key.1)) { return proof_only(true) }
   before = outcome_of(state, get)
   state.reports.put(key, Private(key.1, other))
+  after = outcome_of(state, get)
+  proof_only(identical(before, after))
+}
+
+// Nor does any change to their rehearsals, or to what was said at one.
+pub fn rehearsals_are_hidden(
+  edit state: State,
+  get: Get,
+  key: RehearsalKey,
+  diary: Diary,
+  report: Report?,
+) -> ProofOnly<Bool> fails nothing {
+  claim result by {
+    cases get.page
+    cases get.whose.player
+  }
+
+  if is_entitled(state, get.member_id, (key.0, key.1)) { return proof_only(true) }
+  before = outcome_of(state, get)
+  state.diaries.put((key.0, key.1), Private(key.1, diary))
+  if report is some(it) { state.rehearsal_reports.put(key, Private(key.1, it)) }
   after = outcome_of(state, get)
   proof_only(identical(before, after))
 }

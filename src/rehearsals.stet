@@ -52,30 +52,32 @@ data Trial is Json { night: Night?, panels: TrialPanels? }
 data Booking is Json { number: Int, night: Night, moves_needed: Int, rehearsals_left: Int }
 
 fn ask(caller: SignedIn<Text>, request: Request, id: Str, trial: http.Later<Trial>) -> Response {
-  database.write(
-    request,
-    caller,
-    (state, tx) => http.json_of(201, book(edit state, edit tx, id, trial)),
-  )
-}
-
-fn book(edit state: State, edit tx: Tx, id: Str, trial: http.Later<Trial>) -> Booking {
-  work = access.own_work(state, tx.user_id, id)
-  (brief, today) = (work.hall.brief, work.hall.open_night(tx.now))
-  rehearsal = rehearsal_for(trial.read(), today, work.plan(), brief)
-  var diary = work.diary(state)
-  number = diary.add(rehearsal, brief)
-  state.diaries.put(work.key, Private(tx.user_id, diary))
-  Sessions {}.add(edit tx, work.hall.mentor, Session { hall: id, member: tx.user_id, number })
-  Booking {
-    number,
-    night: rehearsal.night,
-    moves_needed: rehearsal.moves_needed,
-    rehearsals_left: diary.rehearsals_left(today, brief),
-  }
+  database.write(request, caller, (state, tx) => {
+    work = access.own_work(state, tx.user_id, id)
+    (brief, today) = (work.hall.brief, work.hall.open_night(tx.now))
+    rehearsal = rehearsal_for(trial.read(), today, work.plan(), brief)
+    var diary = work.diary(state)
+    number = diary.add(rehearsal, brief)
+    state.diaries.put(work.key, Private(tx.user_id, diary))
+    Sessions {}.add(edit tx, work.hall.mentor, Session { hall: id, member: tx.user_id, number })
+    http.json_of(201, Booking {
+      number,
+      night: rehearsal.night,
+      moves_needed: rehearsal.moves_needed,
+      rehearsals_left: diary.rehearsals_left(today, brief),
+    })
+  })
 }
 
 fn rehearsal_for(trial: Trial, today: Night, plan: Plan, brief: Brief) -> Rehearsal {
+  claim if succeeds {
+    result.day == today and result.night == (trial.night else today) >= today
+  }
+
+  claim if succeeds {
+    result.layout.panels == (trial.panels else plan.layouts[today - 1].panels)
+  }
+
   night = trial.night else today
   if night < today {
     fail error.conflict("that night's concert has begun", code: "night_over")
@@ -101,17 +103,20 @@ fn setting_for(state: State, session: Session) -> (Brief, Rehearsal)? {
   Session { hall, member, number } = session
   if not state.players.has((hall, member)) { return none }
   work = access.own_work(state, member, hall)
-  (work.hall.brief, work.diary(state).numbered(number) else panic("only `book` queues a session"))
+  (work.hall.brief, work.diary(state).numbered(number) else panic("only `ask` queues a session"))
 }
 
 fn save(edit state: State, edit _tx: Tx, session: Session, heard: Report?) {
+  spec key = (session.hall, session.member, session.number)
+  claim if succeeds and heard is some(report) and state.players.has((key.0, key.1)) {
+    state.has_rehearsal_report(key, report)
+  }
+
   Session { hall, member, number } = session
   report = heard else return
   if not state.players.has((hall, member)) { return }
   var diary = access.own_work(state, member, hall).diary(state)
-  edit rehearsal = diary.rehearsals[number - 1]
-  if rehearsal.score is not none { panic("a rehearsal is played once") }
-  rehearsal.score = report.score()
+  diary.set_score(number, report.score())
   state.diaries.put((hall, member), Private(member, diary))
   state.rehearsal_reports.insert((hall, member, number), Private(member, report))
 }

@@ -137,6 +137,15 @@ pub spec fn State.has_report(self, key: ConcertKey, report: Report) -> Bool {
     and @scores.row(key) == report.score()
 }
 
+// Whether this rehearsal's report is stored as its player's own, with its score in their diary.
+pub spec fn State.has_rehearsal_report(self, key: RehearsalKey, report: Report) -> Bool {
+  reader = private_rows.read_as(key.1)
+  @rehearsal_reports.row(key) is some(stored)
+    and stored.read(reader) == report
+    and @diaries.row((key.0, key.1)) is some(diary)
+    and diary.read(reader)?.rehearsals.get(key.2 - 1)?.score == report.score()
+}
+
 spec fn no_player_is_edited(before: State, after: State) -> Bool {
   every key: PlayerKey {
     after.players.row(key) is none or identical(after.players.row(key), before.players.row(key))
@@ -347,6 +356,15 @@ fn guard_rehearsals(before: State, after: State, edit tx: Tx) {
   kept_allowance =
     tx.keeps_rule("only a player uses their rehearsals, and no more than allowed", within_allowance)
   proved require kept_allowance
+
+  is_rehearsing = not after.diaries.all_changes(before.diaries, (_, _, now) => now is none)
+  game_is_untouched = after.halls.all_changes(before.halls, (_, _, _) => false)
+    and after.players.all_changes(before.players, (_, _, _) => false)
+    and after.reports.all_changes(before.reports, (_, _, _) => false)
+    and after.scores.all_changes(before.scores, (_, _, _) => false)
+  kept_game =
+    tx.keeps_rule("rehearsing changes nothing else", not is_rehearsing or game_is_untouched)
+  proved require kept_game
 
   reports_stay = after.rehearsal_reports.all_changes(before.rehearsal_reports, (key, was, now) => {
     if after.players.has((key.0, key.1)) { was is none } else { now is none }

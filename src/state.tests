@@ -231,6 +231,22 @@ test "a rehearsal never changes, and stays while its player does" {
   expect is_allowed_from(before, "", state => state.diaries.remove(("h", "ann")))
 }
 
+test "rehearsing changes nothing else" {
+  var before = sample_state()
+  _ = before.halls.update("h", it => it.week.concerts_begun = 1)
+  (table_name, rehearses) = (each("players", "reports", "scores"), each(false, true))
+  expect is_allowed_from(before, "ann", state => {
+    if rehearses { state.write_diary("ann", [asked_on(2)]) }
+    match table_name {
+      "players" => _ = state.players.update(("h", "ann"), it => it.name = "anne")
+      "reports" => state.reports.put(("h", "ann", 1), Private("ann", Report { seats: [] }))
+      else => state.scores.put(("h", "ann", 1), Score { contented_seats: 2, complaints: 0 })
+    }
+  }) != rehearses
+
+  expect is_allowed_from(before, "ann", state => state.write_diary("ann", [asked_on(2)]))
+}
+
 test "a rehearsal's report stays while its player does" {
   report = Private("ann", Report { seats: [] })
   other = Private("ann", Report { seats: [audience.SeatReport { seat: "near", complaints: [] }] })

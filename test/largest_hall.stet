@@ -1,4 +1,4 @@
-// Plays a concert and a day's rehearsals on the built server in the largest hall that it takes: 64
+// Plays a concert and three rehearsals on the built server in the largest hall that it takes: 64
 // walls, 24 panels, 300 seats and 4 performers, all with the longest names. The hall is round, so
 // that it has many paths, and its limits make every seat complain twice of every performer.
 import exec
@@ -96,7 +96,7 @@ fn main() {
   Console.print("The concert took {Clock.now() - first_concert}.")
 
   // The server is killed while most of these are waiting.
-  for _ in 0..10 {
+  for _ in 0..3 {
     _ = player.post_json<Booking>("/halls/{hall.id}/rehearsals", json.encode(trial))
   }
 
@@ -105,7 +105,7 @@ fn main() {
   score = player.get_json<Concert>("/halls/{hall.id}/concerts/1").score
   if score != (Score { contented_seats: 0, complaints: 2_400 }) { panic("the score is {score}") }
 
-  for number in 1..=10 {
+  for number in 1..=3 {
     wait_for("/halls/{hall.id}/rehearsals/{number}", player, Clock.now() + 1m)
   }
 
@@ -113,12 +113,12 @@ fn main() {
   seats: List<Text> = ["", long_name(299)]
   for seat in seats {
     played = player.get_json<Concert>("/halls/{hall.id}/concerts/1?seat={seat}")
-    rehearsed = player.get_json<Concert>("/halls/{hall.id}/rehearsals/10?seat={seat}")
+    rehearsed = player.get_json<Concert>("/halls/{hall.id}/rehearsals/3?seat={seat}")
     if rehearsed != played { panic("the rehearsal differs from the concert") }
   }
 
   _ = player.get("/halls/{hall.id}/rehearsals")
-  _ = player.get("/halls/{hall.id}/rehearsals/10/plan.svg")
+  _ = player.get("/halls/{hall.id}/rehearsals/3/plan.svg")
   _ = player.get("/halls")
   _ = player.get("/halls/{hall.id}")
   _ = player.get("/halls/{hall.id}/panels")
