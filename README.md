@@ -3,7 +3,8 @@
 An HTTP service for a weekly design game. A mentor sets a hall's walls, seats, budget and seven
 evenings of performers. Each day, players move a few reflecting or absorbing panels. Each night, the
 service traces the concert through up to two bounces, and every seat that heard weak sound or a late
-echo says so, with the path that caused it. The most contented seats over the week win.
+echo says so, with the path that caused it. The most contented seats over the week win. If the mentor
+allows it, players can rehearse a layout a few times a day before they build it.
 
 ## Running it
 
@@ -25,9 +26,16 @@ ann=$(call "" POST /join '{"name":"ann","password":"another password"}' | jq -r 
 hall=$(call $mia POST /halls "$(jq '.first_concert = (now + 10 | todate)' examples/hall.json)")
 at=/halls/$(echo "$hall" | jq -r .id)
 
-# Ann enters with Mia's invitation, and hangs a drape.
+# Ann enters with Mia's invitation, rehearses with a drape, and listens from one seat.
 call $ann POST /entries "$(echo "$hall" | jq '{invitation}')" | jq .concerts
-call $ann PUT $at/panels/drape '{"kind":"absorber","from":{"x":3000,"y":2350},"to":{"x":3450,"y":1720}}'
+drape='{"kind":"absorber","from":{"x":3000,"y":2350},"to":{"x":3450,"y":1720}}'
+call $ann POST $at/rehearsals "{\"night\":1,\"panels\":{\"drape\":$drape}}"
+sleep 1
+call $ann GET $at/rehearsals
+call $ann GET "$at/rehearsals/1?seat=D3" | jq -c '.seats[0].heard[].sounds[] | [.kind, .delay_ms, .level_db]'
+
+# She hangs it for the concert.
+call $ann PUT $at/panels/drape "$drape"
 
 sleep 12
 call $ann GET $at/concerts/1 | jq -r '.seats[] | "\(.seat): \(.says)"'
@@ -45,12 +53,15 @@ call $ann GET $at/standings
 | `GET /halls`, `/halls/:id` | Your halls, and one's brief and concert times |
 | `PUT`, `DELETE /halls/:id/panels/:name` | Puts up, moves or takes down a `reflector` or an `absorber` |
 | `GET /halls/:id/panels`, `/halls/:id/plan.svg` | Your panels for the coming concert, with the budget and moves left, or drawn |
-| `GET /halls/:id/concerts/:night` | What each seat said on night 1 to 7, with levels, delays and paths |
+| `GET /halls/:id/concerts/:night` | What each seat said on night 1 to 7, with levels, delays and paths. `?seat=D3` shows one seat, with every sound that it `heard` |
 | `GET /halls/:id/concerts/:night/plan.svg` | The same, drawn. `?seat=D3` shows one seat's paths |
+| `POST /halls/:id/rehearsals` | Tries a whole layout of `panels` with a `night`'s performers. Left out, those are your own panels and the coming night. The brief's `rehearsals_per_day` says how often |
+| `GET /halls/:id/rehearsals` | Your rehearsals and their scores, and how many are left today |
+| `GET /halls/:id/rehearsals/:number`, and `/plan.svg` under it | A rehearsal, shown or drawn like a concert, also with `?seat=` |
 | `GET /halls/:id/standings` | Every player's scores and rank |
 
-A mentor adds `?player=ann` to read a player's panels or concerts. Positions are whole centimeters,
-from 0 to 10,000. NOTES.md has the finer rules of the game.
+A mentor adds `?player=ann` to read a player's panels, concerts or rehearsals. Positions are whole
+centimeters, from 0 to 10,000. NOTES.md has the finer rules of the game.
 
 A straight wall may be drawn in pieces, as for doors and window bays. A joint reflects only where
 exactly two walls share an end and continue in exactly one straight line. A ray that strikes a free
@@ -116,11 +127,11 @@ sign-in on trust, and say nothing of a request that panics. The store also check
 
 **6. Privacy**
 
-- Proved: apart from the store's rules, one function opens stored panels and reports, and it admits
-  only that player and the hall's mentor. It's used only to move a panel, to play a concert, and by
-  the four GETs that show panels or complaints. Those GETs ask as their signed-in caller, and to a
-  rival or a stranger their answer or refusal is the same whatever a player's panels and reports
-  are.
+- Proved: apart from the store's rules, one function opens stored panels, reports and rehearsals,
+  and it admits only that player and the hall's mentor. It's used only to move a panel, to ask for a
+  rehearsal, to play a concert or a rehearsal, and by the seven GETs that show those. The GETs ask
+  as their signed-in caller, and to a rival or a stranger their answer or refusal is the same
+  whatever a player's panels, reports and rehearsals are. That includes what a seat `heard`.
 - Proved: no route or job changes another player's entry, except to remove it, with its hall or as
   that hall's mentor.
 - Only tested: that no other reply gives anything away, including those to writes, by playing the
@@ -146,5 +157,30 @@ sign-in on trust, and say nothing of a request that panics. The store also check
   reports are erased and their waiting concerts dropped. So is that a new invitation differs from
   the old, that entering goes through that function, and that `JOIN_CODE` is the code which is
   looked for, in `join-code`.
+
+**10. Rehearsals match concerts, and `heard` matches complaints**
+
+- Proved: the same panels reach the tracer in the same order, however they were put up or sent. A
+  rehearsal has the night and the panels that were asked for, or else the coming night and its
+  panels. A trial layout passes just when each of its panels could stand beside the others, and they
+  fit the budget. A rehearsal's report is saved under its job's player and number, with its score.
+- Proved: `heard` has each sound that a seat's complaints are judged from, with the right kind, in
+  order of delay and then loudness. There's a complaint of silence, weak sound or an echo just when
+  `heard` shows one, and its level, delay, count and bounces are found there. That's of complaints
+  as they're traced today. Older saved ones may differ, as NOTES.md says.
+- Only tested: that a rehearsal is traced with its stored night and panels, and that the replies to
+  it and its concert agree. `heard` is also compared with the slow model's, in random halls.
+- Only tested: that every accepted rehearsal is played, through crashes and disk faults, that
+  waiting ones don't hold up a concert, and that they're erased after their player goes.
+
+**11 and 12. Rehearsing is harmless, and rationed**
+
+- Proved: no write that adds or scores a rehearsal changes a hall, anyone's panels, or a concert's
+  report or score. Privacy is under 6.
+- Proved: no route or job adds a rehearsal except as its player, counted against the current day and
+  within that day's allowance. While the player is in the hall, none removes a rehearsal or changes
+  it or its report, except to give it its score. The function that adds one refuses just when the
+  day's allowance is used up.
+- Only tested: the statuses and their order, `moves_needed`, and the `rehearsals_left` that's shown.
 
 The quotas on halls and players are checked at every write, and aren't proved.
