@@ -43,7 +43,6 @@ pub proof fn order_is_ignored(one: Layout, other: Layout) {
   (a, b) = (one.by_name(), other.by_name())
   permutation_of_equal_maps(one.panels, other.panels)
   permutation_distinct(b, other.panels.entry_list(), it => it.key)
-  prove is_permutation(a, b)
   permutation_sorted(a, b, (x, y) => x.key < y.key)
 }
 

@@ -106,10 +106,7 @@ pub fn rehearsals_are_hidden(
   diary: Diary,
   report: Report?,
 ) -> ProofOnly<Bool> fails nothing {
-  claim result by {
-    cases get.page
-    cases get.whose.player
-  }
+  claim result
 
   if is_entitled(state, get.member_id, (key.0, key.1)) { return proof_only(true) }
   before = outcome_of(state, get)
