@@ -181,6 +181,8 @@ sign-in on trust, and say nothing of a request that panics. The store also check
   within that day's allowance. While the player is in the hall, none removes a rehearsal or changes
   it or its report, except to give it its score. The function that adds one refuses just when the
   day's allowance is used up.
+- Checked at run time: the job panics, and saves nothing, if its rehearsal was already played. The
+  proofs rely on that check.
 - Only tested: the statuses and their order, `moves_needed`, and the `rehearsals_left` that's shown.
 
 The quotas on halls and players are checked at every write, and aren't proved.
