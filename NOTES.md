@@ -2,7 +2,10 @@
 
 ## Open questions
 
-None.
+- Should building a rehearsal be held to the day's moves? Its ticket lets any rehearsal be built and
+  lists no such refusal, but a rehearsal may take any number of moves, and rule 4 limits them. Rule
+  4 is kept, so a build that takes too many gets 409 `out_of_moves`, even one that would leave the
+  hall bare. Otherwise a player could get around `moves_per_day` by rehearsing first.
 
 ## Rules that must always hold
 
@@ -25,6 +28,9 @@ None.
 11. Rehearsing changes nobody's panels, moves, concerts or standings, and no rival can see my
     rehearsals or what my seats heard.
 12. Nobody gets more rehearsals between two concerts than the mentor allows.
+13. When I'm told that a rehearsal is built, my panels are exactly that rehearsal's. When I'm
+    refused, they're as they were. A crash never leaves a mixture.
+14. Building changes no rehearsal, and nothing of another player's.
 
 ## Other rules
 
@@ -108,6 +114,18 @@ Rehearsals
 - An accepted rehearsal is always played, even after a crash or once its night has passed.
   Rehearsals are traced one at a time, with mentors taking turns, and concerts don't wait for them.
 - Rehearsals never change, and go when the player's reports do.
+
+Building a rehearsal
+
+- A build replaces all of a player's panels at once, from the coming concert on. They're then
+  ordinary panels.
+- A player may build any of their own rehearsals in that hall, for any night, from any day, traced
+  or not, and as often as they like. It uses no rehearsal, and works when there are none left.
+- Its moves are counted from the last concert's panels when it's built. So the day's earlier changes
+  don't count against it, and a `moves_needed` from an earlier day may no longer apply.
+- A request gets the first of these that applies: 404 for a stranger, 403 `wrong_role` for the
+  mentor, 409 `week_over`, 404 for a number that isn't one of the player's rehearsals, and 409
+  `out_of_moves`.
 
 Mentors
 
