@@ -102,10 +102,14 @@ pub fn Layout.with_panel(
   }
 
   proof moves_after_one_change(self, next, name, yesterday)
-  cost = next.cost(brief.price_per_meter)
-  if cost > brief.budget { fail Refusal.over_budget(cost) }
-  if next.moves_since(yesterday) > brief.moves_per_day { fail Refusal.out_of_moves }
+  next.check_budget_and_moves(brief, yesterday)
   next
+}
+
+pub fn Layout.check_budget_and_moves(self, brief: Brief, yesterday: Layout) {
+  cost = @cost(brief.price_per_meter)
+  if cost > brief.budget { fail Refusal.over_budget(cost) }
+  if @moves_since(yesterday) > brief.moves_per_day { fail Refusal.out_of_moves }
 }
 
 // Returns a layout with just these panels, however many moves it would take.

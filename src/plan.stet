@@ -44,6 +44,12 @@ pub fn Plan.set_panel(edit self, night: Night, name: Name, panel: Panel?, brief:
   for index in night - 1..nights_in_week { @layouts[index] = layout }
 }
 
+// Replaces all the panels from this night on, with ones that are known to have room in the hall.
+pub fn Plan.set_layout(edit self, night: Night, layout: Layout, brief: Brief) {
+  layout.check_budget_and_moves(brief, @before(night))
+  for index in night - 1..nights_in_week { @layouts[index] = layout }
+}
+
 pub fn Plan.is_within_budget(self, brief: Brief) -> Bool {
   @layouts.all(layout => layout.cost(brief.price_per_meter) <= brief.budget)
 }
