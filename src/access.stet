@@ -178,8 +178,12 @@ pub fn Work.diary(self, state: State) -> Diary {
   stored.read(@reader) else panic("a player owns their diary")
 }
 
+pub fn Work.rehearsal(self, state: State, number: Int) -> Rehearsal {
+  error.found(@diary(state).numbered(number))
+}
+
 pub fn Work.played_rehearsal(self, state: State, number: Int) -> (Rehearsal, Report) {
-  rehearsal = error.found(@diary(state).numbered(number))
+  rehearsal = @rehearsal(state, number)
   stored = state.rehearsal_reports.get((@key.0, @key.1, number))
     else fail error.new(404, "that rehearsal hasn't been played yet", code: "not_yet")
   (rehearsal, stored.read(@reader) else panic("a player owns their reports"))

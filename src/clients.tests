@@ -42,6 +42,18 @@ pub fn put_up(player: TestClient, hall: Reply, name: Str, panel: Panel) -> Reply
   player.put("{path_of(hall)}/panels/{name}", json.encode(panel))
 }
 
+pub fn build(player: TestClient, hall: Reply, number: Int, query: Str = "") -> Reply {
+  player.post("{path_of(hall)}/rehearsals/{number}/build{query}", "")
+}
+
+pub fn panels_of(player: TestClient, hall: Reply) -> Reply { player.get("{path_of(hall)}/panels") }
+
+// Whether the reply has just these panels, in any order.
+pub fn shows(reply: Reply, panels: [(Text, Panel)]) -> Bool {
+  reply.status() == 200
+    and json.decode<Map<Text, Panel>>(reply.json_at("panels")) == Map.of_pairs(panels)
+}
+
 pub fn concert(member: TestClient, hall: Reply, night: Int, rest: Str = "") -> Reply {
   member.get("{path_of(hall)}/concerts/{night}{rest}")
 }

@@ -34,6 +34,7 @@ claim never uses private_rows.read_as except [access.work, state.State.rules]
 claim never uses access.work except [
   panels.show,
   panels.set_panel,
+  panels.build,
   concerts.show,
   concerts.perform,
   rehearsals.ask,

@@ -11,7 +11,7 @@ import server/two_worlds
 import ./audience_model
 import ./brief { Brief, Name }
 import ./clients {
-  concert, diary_of, enter, is_refused, log_in, path_of, put_up, rehearse, remove, set_hall,
+  build, concert, diary_of, enter, is_refused, log_in, path_of, put_up, rehearse, remove, set_hall,
   sign_up, trial_of,
 }
 import ./layout { Layout, Panel }
@@ -984,8 +984,12 @@ fn set_up_customer(name: Str) -> Customer {
   expect enter(player, hall).status() == 201
   expect put_up(player, hall, "{name}panel", reflector(0, 0, 100, 0)).status() == 200
   expect mentor.get("{path_of(hall)}/panels?player={name}player").status() == 200
-  trial = trial_of([("{name}trial", reflector(0, 0, 9, 0)), ("{name}spare", absorber(0, 9, 9, 9))])
+
+  // The rehearsal keeps that panel, so that a build doesn't take it away from the other routes.
+  trial =
+    trial_of([("{name}panel", reflector(0, 0, 100, 0)), ("{name}trial", absorber(0, 9, 9, 9))])
   expect rehearse(player, hall, trial).status() == 201
+  expect build(player, hall, 1).status() == 200
   expect enter(sign_up("{name}guest"), hall).status() == 201
   expect remove(mentor, hall, "{name}guest").status() == 204
   wait(2m)

@@ -15,6 +15,7 @@ pub fn add_routes(edit router: http.Router<Text>) {
   router.read("GET /halls/:id/panels", show)
   router.write("PUT /halls/:id/panels/:name", put_up)
   router.write("DELETE /halls/:id/panels/:name", take_down)
+  router.write("POST /halls/:id/rehearsals/:number/build", build)
 }
 
 pub data PanelsView is Json {
@@ -78,4 +79,25 @@ fn set_panel(
     _ = state.players.update(work.key, player => player.plan = Private(tx.user_id, plan))
     http.json_of(200, view_of(plan, night, work.hall.brief))
   })
+}
+
+fn build(caller: SignedIn<Text>, request: Request, id: Str, number: Int) -> Response {
+  database.write(request, caller, (state, tx) => {
+    http.json_of(200, build_for(edit state, tx.user_id, id, number, tx.now))
+  })
+}
+
+// A rehearsal's panels had room when it was accepted, and a brief never changes. But a rehearsal
+// may take any number of moves, so it can still be refused here.
+fn build_for(edit state: State, member_id: Str, id: Str, number: Int, now: Moment) -> PanelsView {
+  work = access.own_work(state, member_id, id)
+  night = work.hall.open_night(now)
+  rehearsal = work.rehearsal(state, number)
+  var plan = work.plan()
+  plan.set_layout(night, rehearsal.layout, work.hall.brief) catch refusal {
+    fail refusals.error_for(refusal)
+  }
+
+  _ = state.players.update(work.key, player => player.plan = Private(member_id, plan))
+  view_of(plan, night, work.hall.brief)
 }
