@@ -11,8 +11,8 @@ import server/two_worlds
 import ./audience_model
 import ./brief { Brief, Name }
 import ./clients {
-  build, concert, diary_of, enter, is_refused, log_in, path_of, put_up, rehearse, remove, set_hall,
-  sign_up, trial_of,
+  build, concert, diary_of, enter, is_refused, log_in, panels_of, path_of, put_up, rehearse, remove,
+  set_hall, shows, sign_up, trial_of,
 }
 import ./layout { Layout, Panel }
 import ./samples { absorber, reflector, small_brief, touring_brief }
@@ -405,8 +405,33 @@ fn Piece.panel(self) -> Panel {
 type Rival = ann | bo
 type Hook = hook_a | hook_b | hook_c
 
+// Each player rehearses all of these before the week begins.
+type Design = bare | single | pair | exchanged | full
+
+fn Design.pieces(self) -> Map<Hook, Piece> {
+  pieces: List<Piece> = match self {
+    :bare => []
+    :single => [:side]
+    :pair => [:curtain, :shell]
+    :exchanged => [:shell, :curtain]
+    :full => [:curtain, :shell, :screen]
+  }
+
+  Map.of_pairs(List.filled_by(pieces.size, i => (Hook.all[i], pieces[i])))
+}
+
+fn panels_for(pieces: Map<Hook, Piece>) -> List<(Text, Panel)> {
+  pieces.map((hook, piece) => (copy hook.name, piece.panel()))
+}
+
 // A player takes a panel down by hanging nothing.
-type Action = hang(Rival, Hook, Piece?) | play_a_night | sleep_through_a_night | lose_power
+type Action =
+  | hang(Rival, Hook, Piece?)
+  | build(Rival, Design)
+  | play_a_night
+  | sleep_through_a_night
+  | lose_power
+
 type Actions = List<Action> where it.size <= 24
 
 // What NOTES.md says of one player, who has a budget of 100 and two moves a day.
@@ -422,6 +447,11 @@ fn ModelPlayer.hang(edit self, hook: Hook, piece: Piece?) -> Text? {
     next[hook] = it
   }
 
+  @change_to(next)
+}
+
+fn ModelPlayer.change_to(edit self, next: Map<Hook, Piece>) -> Text? {
+  if @played.size == 7 { return "week_over" }
   if next.values().sum(it => it.price) > 100 { return "over_budget" }
   if Hook.all.count(it => next.get(it) != @played.last()?.get(it)) > 2 { return "out_of_moves" }
   @standing = next
@@ -451,11 +481,20 @@ fn expect_concert(player: TestClient, hall: Reply, night: Int, pieces: Map<Hook,
   seats.count(it => it.complaints.is_empty())
 }
 
+fn refusal_in(reply: Reply) -> Text? {
+  if reply.status() == 200 { none } else { reply.text_at("error") }
+}
+
 test "a week on the server goes as it does in a plain model" (actions: Actions) with scenarios {
   set_time_limit(5m)
   with_server(() => {
-    Game { ann, bo, hall, .. } = new_game(touring_brief())
+    Game { ann, bo, hall, .. } = new_game(Brief { ..touring_brief(), rehearsals_per_day: 5 })
     var clients = [ann, bo], models = [ModelPlayer {}, ModelPlayer {}]
+    for design in Design.all {
+      trial = trial_of(panels_for(design.pieces()))
+      for player in clients { expect rehearse(player, hall, trial).status() == 201 }
+    }
+
     wait(1h)
     for action in actions {
       match action {
@@ -465,8 +504,13 @@ test "a week on the server goes as it does in a plain model" (actions: Actions) 
             none => clients[Int(rival)].delete("{path_of(hall)}/panels/{hook}")
           }
 
-          refusal = if reply.status() == 200 { none } else { some(reply.text_at("error")) }
-          expect refusal == models[Int(rival)].hang(hook, piece)
+          expect refusal_in(reply) == models[Int(rival)].hang(hook, piece)
+        }
+        :build(rival, design) => {
+          edit model = models[Int(rival)]
+          reply = build(clients[Int(rival)], hall, Int(design) + 1)
+          expect refusal_in(reply) == model.change_to(design.pieces())
+          expect shows(panels_of(clients[Int(rival)], hall), panels_for(model.standing))
         }
         :play_a_night | :sleep_through_a_night => {
           if action is :sleep_through_a_night { kill() }
@@ -678,6 +722,82 @@ test "whatever fails, an accepted rehearsal is played, within the allowance" wit
       expect played.json_at("score")
         == diary.json_at("rehearsals.{reply.int_at("number") - 1}.score")
     }
+  })
+}
+
+test "a build gets the first refusal that applies, and stays in its hall" with scenarios {
+  with_server(() => {
+    Game { mia, ann, bo, hall } = rehearsal_game()
+    (cy, other_hall) = (sign_up("cy"), set_hall(mia))
+    expect enter(ann, other_hall).status() == 201 and rehearse(ann, hall).status() == 201
+    expect build(ann, other_hall, 1).status() == 404
+    expect build(bo, hall, 1, "?player=ann").status() == 404
+    for number in [-1, Int.min_value(), Int.max_value()] {
+      expect is_refused(build(ann, hall, number), 404, "not_found")
+    }
+
+    move_clock(7 * day - 1m)
+    expect build(ann, hall, 1).int_at("night") == 7
+    wait(1m)
+    for number in [0, 1, 2] {
+      expect is_refused(build(cy, hall, number), 404, "not_found")
+      expect is_refused(build(mia, hall, number), 403, "wrong_role")
+      expect is_refused(build(ann, hall, number), 409, "week_over")
+    }
+  })
+}
+
+// Two panels that share neither a name nor a place with another row's.
+fn row(y: Int) -> List<(Text, Panel)> {
+  [("left{y}", reflector(0, y, 9, y)), ("right{y}", absorber(20, y, 29, y))]
+}
+
+// Ann has row 0 up, and has rehearsed rows 1 and 2. Bo has rehearsed rows 3 and 4.
+fn building_game() -> Game {
+  game = new_game(Brief { ..small_brief(), moves_per_day: 4, rehearsals_per_day: 2 })
+  Game { ann, bo, hall, .. } = game
+  for (name, panel) in row(0) { expect put_up(ann, hall, name, panel).status() == 200 }
+  for y in 1..=4 {
+    expect rehearse(if y <= 2 { ann } else { bo }, hall, trial_of(row(y))).status() == 201
+  }
+
+  game
+}
+
+test "builds that are sent at once leave each player one whole rehearsal of theirs" with scenarios {
+  with_server(() => {
+    Game { ann, bo, hall, .. } = building_game()
+    replies = tasks.map_index(4, i => build(if i < 2 { ann } else { bo }, hall, i % 2 + 1))
+    for i, reply in replies { expect shows(reply, row(i + 1)) }
+    expect [1, 2].any(y => shows(panels_of(ann, hall), row(y)))
+    expect [3, 4].any(y => shows(panels_of(bo, hall), row(y)))
+  })
+}
+
+test "whatever fails as a concert begins, a build is done whole or not at all" with scenarios {
+  set_time_limit(5m)
+  with_server(() => {
+    Game { ann, bo, hall, .. } = building_game()
+    move_clock(day - 3s)
+    wait(2s)
+    var replies = List<Reply>()
+    simulate(() => {
+      replies.push(build(ann, hall, 1))
+      wait(2s)
+    })
+
+    expect becomes_true(15m, () => concert(ann, hall, 1).status() == 200)
+    (reply, standing, played) = (replies[0], panels_of(ann, hall), concert(ann, hall, 1))
+    for it in [standing, played] { expect shows(it, row(0)) or shows(it, row(1)) }
+
+    // Any reply says which it was, except `unsure`, which says that it may have been done.
+    if reply.end is :status(200) {
+      expect shows(standing, row(1)) and shows(played, row(1)) == (reply.int_at("night") == 1)
+    } else if reply.end is :status(_) and not is_refused(reply, 500, "unsure") {
+      expect shows(standing, row(0)) and shows(played, row(0))
+    }
+
+    expect shows(diary_of(ann, hall, "/1"), row(1)) and shows(panels_of(bo, hall), [])
   })
 }
 
@@ -966,7 +1086,9 @@ test "a rival can't tell whether a player has rehearsed" with scenarios {
     })
 
     wait(1m)
+    _ = build(bo, hall, 1, "?player=ann")
     _ = rehearse(bo, hall)
+    _ = build(bo, hall, 1)
     wait(1m)
     pages = ["?", "/1?", "/2?", "/1?seat=near&", "/1/plan.svg?"].map(
       it => "{path_of(hall)}/rehearsals{it}"
