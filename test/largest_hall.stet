@@ -126,6 +126,13 @@ fn main() {
   _ = player.get("/halls/{hall.id}/concerts/1/plan.svg")
   _ = player.get("/halls/{hall.id}/standings")
   _ = player.request("/halls/{hall.id}/panels/{long_name(0)}", web.Request { method: "DELETE" })
+
+  // A build puts that panel back, and outlasts a kill.
+  _ = player.request("/halls/{hall.id}/rehearsals/3/build", web.Request { method: "POST" })
+  _ = exec.stop(server, :kill, 0s)
+  server = start_server()
+  if player.get_json<Trial>("/halls/{hall.id}/panels") != trial { panic("it wasn't built") }
+
   _ = mentor.request("/halls/{hall.id}/invitation", web.Request { method: "POST" })
   _ = mentor.request("/halls/{hall.id}/players/ann", web.Request { method: "DELETE" })
   _ = mentor.request("/halls/{hall.id}", web.Request { method: "DELETE" })
