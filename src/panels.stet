@@ -90,6 +90,19 @@ fn build(caller: SignedIn<Text>, request: Request, id: Str, number: Int) -> Resp
 // A rehearsal's panels had room when it was accepted, and a brief never changes. But a rehearsal
 // may take any number of moves, so it can still be refused here.
 fn build_for(edit state: State, member_id: Str, id: Str, number: Int, now: Moment) -> PanelsView {
+  spec key = (id, member_id)
+  claim if succeeds { state.halls.row(id)?.week.open_night(now) == result.night }
+  claim if succeeds {
+    state.rehearsed_layout(key, number) is some(rehearsed)
+      and result.panels == rehearsed.panels
+      and every later in result.night..=nights_in_week { state.has_layout(key, later, rehearsed) }
+  }
+
+  // A refusal changes nothing, and a build changes nothing but the player's own entry.
+  claim if fails { identical(state, old state) }
+  claim identical(state, State { ..old state, players: state.players })
+  claim state.players.differs_only_at((old state).players, key)
+
   work = access.own_work(state, member_id, id)
   night = work.hall.open_night(now)
   rehearsal = work.rehearsal(state, number)

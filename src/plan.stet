@@ -46,6 +46,19 @@ pub fn Plan.set_panel(edit self, night: Night, name: Name, panel: Panel?, brief:
 
 // Replaces all the panels from this night on, with ones that are known to have room in the hall.
 pub fn Plan.set_layout(edit self, night: Night, layout: Layout, brief: Brief) {
+  claim if (old self).is_within_budget(brief) { @is_within_budget(brief) }
+  claim if (old self).is_within_moves(brief) { @is_within_moves(brief) }
+  claim if (old self).is_fair(brief) { @is_fair(brief) }
+  claim @agrees_before(old self, night)
+  claim if fails { identical(self, old self) }
+  claim if succeeds {
+    every later in @layouts[night - 1..] { identical(later, layout) }
+  }
+
+  claim succeeds
+    == (total_price(layout, brief.price_per_meter) <= brief.budget
+      and changed_names(layout, (old self).before(night)).size <= brief.moves_per_day)
+
   layout.check_budget_and_moves(brief, @before(night))
   for index in night - 1..nights_in_week { @layouts[index] = layout }
 }

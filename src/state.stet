@@ -137,6 +137,12 @@ pub spec fn State.has_report(self, key: ConcertKey, report: Report) -> Bool {
     and @scores.row(key) == report.score()
 }
 
+// The layout of that player's stored rehearsal, if they have one with this number.
+pub spec fn State.rehearsed_layout(self, key: PlayerKey, number: Int) -> Layout? {
+  diary = try @diaries.row(key)
+  diary.read(private_rows.read_as(key.1))?.rehearsals.get(number - 1)?.layout
+}
+
 // Whether this rehearsal's report is stored as its player's own, with its score in their diary.
 pub spec fn State.has_rehearsal_report(self, key: RehearsalKey, report: Report) -> Bool {
   reader = private_rows.read_as(key.1)
