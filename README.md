@@ -34,8 +34,8 @@ sleep 1
 call $ann GET $at/rehearsals
 call $ann GET "$at/rehearsals/1?seat=D3" | jq -c '.seats[0].heard[].sounds[] | [.kind, .delay_ms, .level_db]'
 
-# She hangs it for the concert.
-call $ann PUT $at/panels/drape "$drape"
+# She builds that rehearsal for the concert.
+call $ann POST $at/rehearsals/1/build
 
 sleep 12
 call $ann GET $at/concerts/1 | jq -r '.seats[] | "\(.seat): \(.says)"'
@@ -58,6 +58,7 @@ call $ann GET $at/standings
 | `POST /halls/:id/rehearsals` | Tries a whole layout of `panels` with a `night`'s performers. Left out, those are your own panels and the coming night. The brief's `rehearsals_per_day` says how often |
 | `GET /halls/:id/rehearsals` | Your rehearsals and their scores, and how many are left today |
 | `GET /halls/:id/rehearsals/:number`, and `/plan.svg` under it | A rehearsal, shown or drawn like a concert, also with `?seat=` |
+| `POST /halls/:id/rehearsals/:number/build` | Replaces all your panels with that rehearsal's, for the coming concert, if the day's moves allow it. It takes no body, and answers as `GET /halls/:id/panels` does |
 | `GET /halls/:id/standings` | Every player's scores and rank |
 
 A mentor adds `?player=ann` to read a player's panels, concerts or rehearsals. Positions are whole
@@ -76,7 +77,7 @@ sign-in on trust, and say nothing of a request that panics. The store also check
 **1. Budget**
 
 - Proved: on a server that starts empty, no route or job leaves any player's panels over the budget
-  on any night, at the price of each started meter. The function that changes a plan accepts a
+  on any night, at the price of each started meter. The function that changes a panel accepts a
   change just when the panel can stand there and it fits the budget and the moves.
 - Only tested: that the routes hand it the panel that was sent, and the amounts that they show.
 
@@ -106,8 +107,8 @@ sign-in on trust, and say nothing of a request that panics. The store also check
 **4. Moves**
 
 - Proved: the count of moves is the number of names whose panel differs from the last concert's. On
-  a server that starts empty, no route or job leaves it over the limit on any night. A change alters
-  just the named panel, from its night on. "Touches a wall or a panel" means just that the two have
+  a server that starts empty, no route or job leaves it over the limit on any night. Changing a panel
+  alters just that one, from its night on. "Touches a wall or a panel" means just that the two have
   a point in common.
 - Only tested: measuring the 50 cm around seats and performers, and the checks on a mentor's hall.
 
@@ -128,10 +129,10 @@ sign-in on trust, and say nothing of a request that panics. The store also check
 **6. Privacy**
 
 - Proved: apart from the store's rules, one function opens stored panels, reports and rehearsals,
-  and it admits only that player and the hall's mentor. It's used only to move a panel, to ask for a
-  rehearsal, to play a concert or a rehearsal, and by the seven GETs that show those. The GETs ask
-  as their signed-in caller, and to a rival or a stranger their answer or refusal is the same
-  whatever a player's panels, reports and rehearsals are. That includes what a seat `heard`.
+  and it admits only that player and the hall's mentor. It's used only to move a panel, to ask for or
+  build a rehearsal, to play a concert or a rehearsal, and by the seven GETs that show those. The
+  GETs ask as their signed-in caller, and to a rival or a stranger their answer or refusal is the
+  same whatever a player's panels, reports and rehearsals are. That includes what a seat `heard`.
 - Proved: no route or job changes another player's entry, except to remove it, with its hall or as
   that hall's mentor.
 - Only tested: that no other reply gives anything away, including those to writes, by playing the
@@ -184,5 +185,17 @@ sign-in on trust, and say nothing of a request that panics. The store also check
 - Checked at run time: the job panics, and saves nothing, if its rehearsal was already played. The
   proofs rely on that check.
 - Only tested: the statuses and their order, `moves_needed`, and the `rehearsals_left` that's shown.
+
+**13 and 14. Building a rehearsal**
+
+- Proved: when the function that builds a rehearsal succeeds, the player's stored panels are exactly
+  those of their rehearsal with that number, from the coming night on, and it answers with that
+  night and those panels. When it refuses, it changes nothing. It never changes anything but that
+  player's entry in that hall, so no rehearsal and nothing of another player's.
+- Proved: the function that replaces a plan's panels refuses just when the new ones are over the
+  budget or the moves. What's proved of every route under 1, 4 and 5 covers this one too.
+- Only tested: that the route builds the number in its path for its caller, that nothing else is
+  wrongly refused, and the statuses and their order. So is that a build is saved whole or not at
+  all, through crashes and disk faults. After no reply, or 500 `unsure`, it may be either.
 
 The quotas on halls and players are checked at every write, and aren't proved.
