@@ -1,5 +1,58 @@
 # Reviews
 
+## 2027-01-07: second review, after rehearsals and building
+
+### Bug found, not fixed
+
+1. **A build can put up a panel that can't be moved or taken down.** It takes an unusual name.
+   - Input: in the hall of the building ticket's cases, with `rehearsals_per_day` 1, ann rehearses
+     `{"panels": {".\\screen": {"kind": "absorber", "from": {"x": 2300, "y": 50}, "to": {"x": 2300, "y": 950}}}}`
+     and builds it. Then she sends `DELETE /halls/:id/panels/.%5Cscreen`, or a `PUT` there.
+   - Right answer: 200, since the ticket says that built panels "can be moved or taken down one by
+     one", and NOTES.md allows the name. Or else 400 for the rehearsal, as for `.` and `..`.
+   - What it did: the rehearsal got 201 and the build 200, but `DELETE` and `PUT` got 400 `odd_path`,
+     however the name was escaped. The panel held 90 of her 120, so sail got `over_budget`, and night
+     1 was played with it. Only building another rehearsal gets rid of it, and she had none left.
+   - The names `left\.`, `a\..\b`, `..;`, `.;1` and `a;..` do the same. So does U+FFFD alone, with 404.
+
+### For the owner to decide
+
+I saw each of these. They follow NOTES.md, but could hurt a player.
+
+- **A build can be refused for moves,** which is the open question in NOTES.md. With 1 move a day, a
+  rehearsal of two panels is accepted and uses the allowance, and its build gets 409 `out_of_moves`.
+  The message is "you've made your moves for this concert", though she has made none. Likewise, a
+  player with no panels who rehearses 25 is told "you have 24 panels".
+- **A new account gets a new allowance.** Ann used her day's rehearsal, deleted her account, joined
+  as "ann" again, entered by the same invitation and rehearsed again. Before night 1 that costs her
+  nothing, and the standings look the same.
+- **A class's rehearsals can wait behind another mentor's.** Turns are by rehearsal, however long
+  each takes. 20 in the example hall took 0.02 s alone. With another mentor's 100 waiting, in halls
+  of 64 long walls, 40 took 32 s.
+- **One centimeter at a joint can lose an echo, or double it.** The flute at (200, 500) echoes at
+  (1200, 500) off a back wall at x = 3000, drawn in two halves. With their joint at (2999, 500), the
+  seat says "Clear as a bell", and at (3001, 500) it counts two echoes. A mentor who cuts a slanting
+  wall often has to round like that, and gets no warning. The echo is also lost if a wall outside
+  the hall ends on that point.
+- **A concert from before joints reflected can contradict itself.** After an upgrade, one reply had
+  a seat say "Clear as a bell", with no complaint, beside a `heard` that showed an `echo` at 105 ms.
+- **A short join code is no protection.** The code `1234` was found by counting up, in 0.12 s.
+
+### Tried, with nothing found
+
+- `heard` and the kinds of complaint in 159 halls on a coarse grid, against an exact tracer that was
+  written from NOTES.md. All 3,252 sounds agreed in delay, level and bounces, with 211 bounces at
+  joints. Each hall's rehearsal was built, and matched its concert.
+- A week of 24 callers who rehearsed, built and moved panels at once as 8 players, through 9 kills,
+  on a build whose nights were 4 s apart. The builds, moves, concerts and standings all agreed.
+- On that build, 100 halls of 50 players who each built 24 long-named panels. Deleting their mentor
+  after the seventh night took 0.3 s.
+- Odd names for players and seats, markup in the pictures, odd rehearsal numbers and bodies, a
+  repeated build, `?player=` as a player and as the mentor, and README.md's example.
+- Ten rehearsals of 64 walls and 300 seats with `STET_MEMORY=64M`, and 50 callers at once reading
+  seats that each heard about 2,500 sounds.
+- Data from before joints and rehearsals, opened by today's server.
+
 ## 2027-01-07: independent review
 
 ### Bugs found, both fixed
