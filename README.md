@@ -72,24 +72,30 @@ end, a panel's end, a corner or a point that a third wall touches is blocked, an
 
 The numbers are those of the rules in NOTES.md. The proofs take the server library's store and
 sign-in on trust, and say nothing of a request that panics. The store also checks the rules in
-`State.rules` at every write.
+`State.rules` at every write. These gaps apply throughout:
+
+- Some proofs are about one function. It's only tested that the route calls that function with the
+  right input, and saves or shows its answer. The statuses, and which refusal comes first, are only
+  tested too.
+- A player is an account. Someone who makes a new one and has the invitation can enter again, with a
+  fresh allowance of rehearsals, even after being removed.
+- Some proofs rely on a job's own check at run time. It panics, and saves nothing, if it's asked to
+  play a concert too early, to play a rehearsal twice, or to erase a player who is still there.
 
 **1. Budget**
 
 - Proved: on a server that starts empty, no route or job leaves any player's panels over the budget
   on any night, at the price of each started meter. The function that changes a panel accepts a
   change just when the panel can stand there and it fits the budget and the moves.
-- Only tested: that the routes hand it the panel that was sent, and the amounts that they show.
+- Only tested: the amounts that a player is shown.
 
 **2. Reflections**
 
-- Proved: the tracer finds every real path of up to two bounces, each once, and nothing else. A real
-  path bounces at equal angles off a panel or wall that reflects, either between its ends or at the
-  joint of two walls in a straight line. At a joint, that's the wall that reflects more, or the
-  first of two that are alike, and no path is found off both. No leg touches anything but what it
-  bounces off and that joint's other wall. That covers every point with rational coordinates, and
-  the fractions can't overflow. The tracer is handed the hall's walls, each with its own
-  `reflects_percent`, and the layout's panels.
+- Proved: among the hall's walls and the player's panels, the tracer finds every real path of up to
+  two bounces, each once, and nothing else. It works in exact fractions, which can't overflow.
+- A real path bounces at equal angles off a panel or wall that reflects, and touches nothing else on
+  its way. It may bounce at the joint of two walls in a straight line. That counts once, for the
+  wall with the higher `reflects_percent`, or the first of two that are alike.
 - Only tested: the coordinates that are shown for a bounce, which are rounded.
 
 **3. Complaints**
@@ -107,9 +113,9 @@ sign-in on trust, and say nothing of a request that panics. The store also check
 **4. Moves**
 
 - Proved: the count of moves is the number of names whose panel differs from the last concert's. On
-  a server that starts empty, no route or job leaves it over the limit on any night. Changing a panel
-  alters just that one, from its night on. "Touches a wall or a panel" means just that the two have
-  a point in common.
+  a server that starts empty, no route or job leaves it over the limit on any night. The function
+  that changes a panel alters just that one, from its night on. "Touches a wall or a panel" means
+  just that the two have a point in common.
 - Only tested: measuring the 50 cm around seats and performers, and the checks on a mentor's hall.
 
 **5. Fixed concerts**
@@ -119,8 +125,6 @@ sign-in on trust, and say nothing of a request that panics. The store also check
   concert is traced with its own night's stored panels and performers, and the same panels are
   fetched for its picture. A report is saved under its job's player and night, along with its score.
   No queue is set to give up on a job that keeps failing.
-- Checked at run time: the jobs panic, and save nothing, if they're run for a concert that isn't due
-  or hasn't begun, or to erase a player who is still there. The proofs rely on those checks.
 - Only tested: that the concerts begin 24 hours apart, that the report which is saved is the one
   that was traced, and that a reply shows it. Generated weeks are played beside a plain model.
 - Only tested: that every concert is played for every player, through crashes, downtime, a full disk
@@ -131,13 +135,15 @@ sign-in on trust, and say nothing of a request that panics. The store also check
 - Proved: apart from the store's rules, one function opens stored panels, reports and rehearsals,
   and it admits only that player and the hall's mentor. It's used only to move a panel, to ask for or
   build a rehearsal, to play a concert or a rehearsal, and by the seven GETs that show those. The
-  GETs ask as their signed-in caller, and to a rival or a stranger their answer or refusal is the
-  same whatever a player's panels, reports and rehearsals are. That includes what a seat `heard`.
+  GETs ask as their signed-in caller.
+- Proved: the function that fetches each of those GETs' contents gives a rival or a stranger the
+  same answer or refusal, whatever a player's panels, reports and rehearsals are. That includes what
+  a seat `heard`.
 - Proved: no route or job changes another player's entry, except to remove it, with its hall or as
   that hall's mentor.
-- Only tested: that no other reply gives anything away, including those to writes, by playing the
-  same game with and without the secret. Scores are public, and how long a reply takes isn't
-  covered.
+- Only tested: that nothing else in any reply gives a secret away, including replies to writes. The
+  same game is played with and without the secret. Everyone in a hall sees its concerts' scores, and
+  how long a reply takes isn't covered.
 
 **7. Walls in pieces**
 
@@ -147,30 +153,30 @@ sign-in on trust, and say nothing of a request that panics. The store also check
 **8 and 9. Keeping strangers out**
 
 - Proved: no route or job removes another player from a hall that stays, except as its mentor, and
-  then the removal is recorded. That record lasts as long as the hall, and nobody who has one is
-  added to the hall again. Removing a player takes away their entry and scores, and nobody else's.
-  The others' reports stay, as under 5.
+  that account is then never added to the hall again. The function that removes a player takes away
+  their entry and scores, and nobody else's. The others' reports stay, as under 5.
 - Proved: no route or job changes a hall's invitation, except as its mentor. The function that finds
   a hall by an invitation accepts only its current one.
 - Proved: only `POST /join` signs anyone up by password. Given a join code, it does so only after
   finding exactly that code in a header.
-- Only tested: the statuses, that the player who is removed is the one in the path, and that their
-  reports are erased and their waiting concerts dropped. So is that a new invitation differs from
-  the old, that entering goes through that function, and that `JOIN_CODE` is the code which is
-  looked for, in `join-code`.
+- Only tested: that a removed player's reports are erased and their waiting concerts dropped, that a
+  new invitation differs from the old, and that the code which is looked for is `JOIN_CODE`, in the
+  header `join-code`.
 
 **10. Rehearsals match concerts, and `heard` matches complaints**
 
 - Proved: the same panels reach the tracer in the same order, however they were put up or sent. A
-  rehearsal has the night and the panels that were asked for, or else the coming night and its
-  panels. A trial layout passes just when each of its panels could stand beside the others, and they
-  fit the budget. A rehearsal's report is saved under its job's player and number, with its score.
-- Proved: `heard` has each sound that a seat's complaints are judged from, with the right kind, in
-  order of delay and then loudness. There's a complaint of silence, weak sound or an echo just when
-  `heard` shows one, and its level, delay, count and bounces are found there. That's of complaints
-  as they're traced today. Older saved ones may differ, as NOTES.md says.
-- Only tested: that a rehearsal is traced with its stored night and panels, and that the replies to
-  it and its concert agree. `heard` is also compared with the slow model's, in random halls.
+  rehearsal's report is saved under its job's player and number, with its score.
+- Proved: the function that makes a rehearsal gives it the night and the panels that were asked for,
+  or else the coming night and its panels. The function that checks a rehearsal's panels passes them
+  just when each could stand beside the others, and they fit the budget.
+- Proved: the function that works out `heard` lists each sound that a seat's complaints are judged
+  from, with the right kind, in order of delay and then loudness. With the same seat, night and
+  panels, there's a complaint of silence, weak sound or an echo just when `heard` shows one, and its
+  level, delay, count and bounces are found there. Complaints that were saved before joints
+  reflected may differ from `heard`.
+- Only tested: that a rehearsal says what its concert would, since it isn't proved to be traced with
+  its stored night and panels. `heard` is also compared with the slow model's, in random halls.
 - Only tested: that every accepted rehearsal is played, through crashes and disk faults, that
   waiting ones don't hold up a concert, and that they're erased after their player goes.
 
@@ -182,9 +188,7 @@ sign-in on trust, and say nothing of a request that panics. The store also check
   within that day's allowance. While the player is in the hall, none removes a rehearsal or changes
   it or its report, except to give it its score. The function that adds one refuses just when the
   day's allowance is used up.
-- Checked at run time: the job panics, and saves nothing, if its rehearsal was already played. The
-  proofs rely on that check.
-- Only tested: the statuses and their order, `moves_needed`, and the `rehearsals_left` that's shown.
+- Only tested: the `moves_needed` and `rehearsals_left` that are shown.
 
 **13 and 14. Building a rehearsal**
 
@@ -192,10 +196,12 @@ sign-in on trust, and say nothing of a request that panics. The store also check
   those of their rehearsal with that number, from the coming night on, and it answers with that
   night and those panels. When it refuses, it changes nothing. It never changes anything but that
   player's entry in that hall, so no rehearsal and nothing of another player's.
-- Proved: the function that replaces a plan's panels refuses just when the new ones are over the
-  budget or the moves. What's proved of every route under 1, 4 and 5 covers this one too.
-- Only tested: that the route builds the number in its path for its caller, that nothing else is
-  wrongly refused, and the statuses and their order. So is that a build is saved whole or not at
-  all, through crashes and disk faults. After no reply, or 500 `unsure`, it may be either.
+- Proved: a build keeps to the budget and the moves, and leaves past nights alone, as every route
+  does. The function that swaps in the new panels refuses them just when they're over the budget or
+  the moves.
+- Only tested: that built panels keep clear of walls, people and each other, and number at most 24.
+  A build doesn't check that again, and it isn't proved that every rehearsal was checked.
+- Only tested: that no build is wrongly refused, and that one is saved whole or not at all, through
+  crashes and disk faults. After no reply, or 500 `unsure`, read your panels to see whether it was.
 
 The quotas on halls and players are checked at every write, and aren't proved.
