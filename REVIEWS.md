@@ -1,5 +1,57 @@
 # Reviews
 
+## 2027-01-08: third review, where the second didn't look
+
+No new bug was found. The second review's is still there: a built panel named `.\screen` can't be
+taken down.
+
+### For the owner to decide
+
+I saw each of these. An owner could have wanted them, but they could hurt a player.
+
+- **A copy of the hall gets around the allowance of rehearsals (rule 12).** In the example hall with
+  `rehearsals_per_day` 0, ann read the brief, and a second account set ten copies of it that allowed
+  10 a day. She entered those, and had 100 rehearsals in 0.4 s. Her real concert's seats then said
+  exactly what the copy's had. Her mentor sees none of this. A classmate could set the copies, so a
+  join code wouldn't stop it.
+- **One request by a mentor can erase a class's week.** Just after joining, mia sent `DELETE /me`
+  with no password, and got 204. A second later, ann's first concert was gone, with six nights still
+  to play. No password is needed in the first ten minutes after a login, which neither README.md nor
+  NOTES.md says. Nor is there a route to change a password that has got out.
+- **A token can end before the 30 days that NOTES.md promises.** After bob logged in 20 more times,
+  as a script might, his first token got 401. An account keeps only 20.
+- **A journal that's cut short after a crash is taken as it is.** With half of it cut off after a
+  kill, the server started without the accounts that it had saved, and only its log said that
+  anything was amiss. After a clean stop, it refuses to start. README.md doesn't mention backups.
+- **A repeated build can describe panels that are down (rule 13).** Ann built sail under an
+  `idempotency-key`, took it down, and sent the build again under that key. She got the first reply,
+  200 with sail, and had no panels. That's how such keys usually work.
+- **A floor plan can be misread.** With rows 90 cm apart in the example hall, the name A1 starts 26
+  cm short of B1's mark, in letters 42 cm high, so it runs onto that seat. A title of 107 characters
+  pushes "rehearsal 1 for night 1" off the page. I read both from the SVG's numbers, with no
+  renderer.
+
+### Tried, with nothing found
+
+- The checks that README.md says are only tested, against an exact model: 2,500 briefs and 26,960
+  `PUT`s, on coarse grids at both corners of the floor. Every refusal, cost and count agreed.
+- A week in 18 halls, on a build whose nights were 4 s apart, while players were removed, deleted
+  their accounts and entered again, and a hall and a mentor were deleted. It had three kills, a
+  SIGTERM, a pause and an outage of two nights. No removed account got back in, no report changed,
+  the 643 concerts agreed with the standings, and all 1,873 rehearsals were played.
+- Each data file removed, cut short or with a bit changed, after a kill and after a clean stop. But
+  for the case above, the server refused to start, or gave the same answers to what I asked. Also a
+  second server on the same folder, a folder reached by a link, and one replaced while in use.
+- A server whose memory was full. Panels still came down, players, halls and accounts were removed,
+  and a concert was played for all 48 players. Logins worked with `STET_MEMORY=200M`. With 100M they
+  got 503, as the log warns.
+- Twelve players reading the largest reports while they were removed and their hall was deleted.
+- The output of `stet release` beside that of `stet build`, for every seat and night of the example
+  hall. They were the same, and each picture's paths and words were those of its report.
+- Misspelled, doubled and null fields, odd decimals, the largest brief escaped and indented, odd
+  join codes, and repeats under an `idempotency-key` across a kill. Each oddly named player who
+  could join could also be removed, and each picture with odd names was well-formed XML.
+
 ## 2027-01-07: second review, after rehearsals and building
 
 ### Bug found, not fixed
