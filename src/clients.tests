@@ -14,6 +14,10 @@ pub fn log_in(name: Str) -> TestClient {
     .with_login(anonymous().post("/login", "name={name}&password={name}+password", :form))
 }
 
+pub fn leave(member: TestClient, password: Str) -> Reply {
+  member.call("DELETE", "/me", json.object().put("password", password).finish())
+}
+
 pub fn set_hall(mentor: TestClient, brief: Brief = small_brief()) -> Reply {
   mentor.post("/halls", json.object().put("brief", brief).finish())
 }

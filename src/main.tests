@@ -11,11 +11,11 @@ import server/two_worlds
 import ./audience_model
 import ./brief { Brief, Name }
 import ./clients {
-  build, concert, diary_of, enter, is_refused, log_in, panels_of, path_of, put_up, rehearse, remove,
-  set_hall, shows, sign_up, trial_of,
+  build, concert, diary_of, enter, is_refused, leave, log_in, panels_of, path_of, put_up, rehearse,
+  remove, set_hall, shows, sign_up, trial_of,
 }
 import ./layout { Layout, Panel }
-import ./samples { absorber, reflector, small_brief, touring_brief }
+import ./samples { absorber, reflector, small_brief, studio_brief, touring_brief }
 
 fn with_server(scenario: fn()) { scenarios.run(main, scenario) }
 
@@ -1035,6 +1035,63 @@ test "an old session needs the password to delete the account" with scenarios {
     wait(day)
     expect ann.delete("/me").status() == 403
     expect ann.call("DELETE", "/me", `{"password":"ann password"}`).status() == 204
+  })
+}
+
+test "a new session needs the password to delete the account too" with scenarios {
+  with_server(() => {
+    ann = sign_up("ann")
+    expect ann.delete("/me").status() == 403
+    for body in [`{}`, `{"password":null}`, `{"password":""}`, `{"password":"a wrong one"}`] {
+      expect ann.call("DELETE", "/me", body).status() == 403
+    }
+
+    expect leave(ann, "ann password").status() == 204 and ann.get("/halls").status() == 401
+  })
+}
+
+// Returns Mia, Ann and a hall of Mia's, where Ann is the only player.
+fn solo_game(brief: Brief = studio_brief()) -> (TestClient, TestClient, Reply) {
+  (mia, ann) = (sign_up("mia"), sign_up("ann"))
+  hall = set_hall(mia, brief)
+  expect enter(ann, hall).status() == 201
+  (mia, ann, hall)
+}
+
+test "a mentor can't leave while a hall of theirs has a player" with scenarios {
+  with_server(() => {
+    (mia, ann, hall) = solo_game()
+    empty_hall = set_hall(mia)
+    refused = leave(mia, "mia password")
+    expect is_refused(refused, 409, "has_players") and refused.contains("delete those halls first")
+    expect mia.delete("/me").status() == 403 and leave(mia, "ann password").status() == 403
+    wait(day + 1m)
+    expect mia.get("/halls").int_at("halls.size") == 2 and concert(ann, hall, 1).status() == 200
+
+    move_clock(6 * day)
+    expect becomes_true(15m, () => concert(ann, hall, 7).status() == 200)
+    expect is_refused(leave(mia, "mia password"), 409, "has_players")
+    expect mia.delete(path_of(hall)).status() == 204 and leave(mia, "mia password").status() == 204
+    expect enter(ann, empty_hall).status() == 404
+  })
+}
+
+test "of a mentor who leaves and a player who enters at once, just one succeeds" with scenarios {
+  with_server(() => {
+    (mia, ann, hall) = solo_game()
+    bob = sign_up("bob")
+    expect leave(ann, "ann password").status() == 204
+    expect becomes_true(1m, () => mia.get("{path_of(hall)}/standings").int_at("players.size") == 0)
+
+    // The disk is slow, so that one request can arrive while the other is being saved.
+    set_disk_fault(:slow(100ms))
+    delays = each([0s, 0s], [50ms, 0s], [0s, 50ms], [0s, 150ms])
+    statuses = tasks.map_index(2, i => {
+      wait(delays[i])
+      (if i == 0 { leave(mia, "mia password") } else { enter(bob, hall) }).status()
+    })
+
+    expect statuses == [409, 201] or statuses == [204, 404]
   })
 }
 

@@ -7,14 +7,14 @@ import server/saved_state
 import server/saved_state_disk
 import server/scenarios { Reply, TestClient, day, kill, move_clock, power_loss, start, wait }
 import ./accounts
-import ./brief { Evening, Limits, Performer, Prices, Seat, Wall }
+import ./brief { Evening, Performer }
 import ./clients {
   build, concert, diary_of, enter, is_refused, panels_of, path_of, put_up, rehearse, remove,
   set_hall, shows, sign_up, trial_of,
 }
 import ./halls
 import ./panels
-import ./samples { absorber, point, reflector, small_brief }
+import ./samples { absorber, point, reflector, small_brief, studio_brief }
 import ./standings
 
 fn perform_slowly(job: jobs.Job<Session>) -> Report? {
@@ -55,24 +55,10 @@ fn serve() {
 }
 
 fn duet_brief() -> Brief {
-  flute = Performer { name: "flute", at: point(200, 500) }
   horn = Performer { name: "horn", at: point(400, 800), level_db: 93 }
-  Brief {
-    title: "The Studio",
-    walls: [
-      Wall { name: "side", from: point(0, 0), to: point(3000, 0) },
-      Wall { name: "back", from: point(3000, 0), to: point(3000, 1000) },
-    ],
-    seats: [Seat { name: "A1", at: point(1200, 500) }, Seat { name: "B1", at: point(2400, 500) }],
-    program: List.filled_by(7, i => Evening {
-      performers: if i == 1 { [horn, flute] } else { [flute] },
-    }),
-    budget: 120,
-    price_per_meter: Prices { reflector: 15, absorber: 10 },
-    moves_per_day: 1,
-    rehearsals_per_day: 3,
-    limits: Limits { weak_below_db: 68, echo_after_ms: 50, echo_above_db: 55 },
-  }
+  var brief = Brief { ..studio_brief(), budget: 120, moves_per_day: 1, rehearsals_per_day: 3 }
+  brief.program[1] = Evening { performers: [horn, brief.program[1].performers[0]] }
+  brief
 }
 
 const drape: (Text, Panel) = ("drape", absorber(2990, 400, 2990, 700))

@@ -50,6 +50,25 @@ pub fn touring_brief() -> Brief {
   Brief { ..small_brief(), program }
 }
 
+// A flute plays towards two seats, in the corner of two walls.
+pub fn studio_brief() -> Brief {
+  flute = Performer { name: "flute", at: point(200, 500) }
+  Brief {
+    title: "The Studio",
+    walls: [
+      Wall { name: "side", from: point(0, 0), to: point(3000, 0) },
+      Wall { name: "back", from: point(3000, 0), to: point(3000, 1000) },
+    ],
+    seats: [Seat { name: "A1", at: point(1200, 500) }, Seat { name: "B1", at: point(2400, 500) }],
+    program: List.filled(7, Evening { performers: [flute] }),
+    budget: 300,
+    price_per_meter: Prices { reflector: 15, absorber: 10 },
+    moves_per_day: 3,
+    rehearsals_per_day: 10,
+    limits: Limits { weak_below_db: 68, echo_after_ms: 50, echo_above_db: 55 },
+  }
+}
+
 // A roughly square room with a slanted wall inside, and three panels. Its walls all reflect
 // differently, and no two of its evenings are alike.
 pub fn random_hall(seed: u64) -> (Brief, Layout) {
