@@ -40,6 +40,10 @@ fn log_out(caller: SignedIn<Text>, request: Request) -> Response {
 
 // Ten minutes after logging in, a member has to send their password to do this.
 fn leave(caller: SignedIn<Text>, request: Request) -> Response {
+  claim before members.remove_account(_, _, _, _) {
+    any members.confirm_password(_, by, _, _) returned _ { by.id == caller.id }
+  }
+
   password = account.password_if_sent(request)
   members.delete_account(request, caller, password, database, password_grace: 600s)
 }

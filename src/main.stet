@@ -50,6 +50,12 @@ claim never uses access.work except [
 // Every sign-up with a password goes through this, so no other route gets around the join code.
 claim never uses account.sign_up_with_rules except [accounts.join]
 
+// Every account that's deleted goes through this, which needs its password.
+claim never uses members.remove_account except [accounts.leave]
+
+// A hall only goes when its mentor deletes it by name, or by the function that spares its players.
+claim never uses state.State.remove_hall except [halls.delete, state.State.remove_member]
+
 fn add_routes(edit router: http.Router<Text>) {
   // A job is the only record that its work is owed, so no queue ever gives one up.
   claim before jobs.Queue.run(_, _, _, _, _, options) { options.give_up is :not_ever }

@@ -117,6 +117,13 @@ pub fn State.remove_member(edit self, edit tx: Tx, _member_id: Str) {
   claim no_player_is_edited(old self, self) and scores_go_with_players(old self, self)
   claim if (old self).is_valid() { @is_valid() }
 
+  // Every other player keeps their entry and its hall, and so by `rules` the rest of their work.
+  claim every key: PlayerKey {
+    if key.1 != (old tx).user_id and (old self).players.has(key) {
+      @players.has(key) and @halls.row(key.0) == (old self).halls.row(key.0)
+    }
+  }
+
   for id in @halls.all_with_key(it => it.mentor, tx.user_id).keys() { @remove_hall(edit tx, id) }
   for key in @players.all_with_key(it => it.member, tx.user_id).keys() {
     @remove_player(edit tx, key)
