@@ -31,6 +31,7 @@
 13. When I'm told that a rehearsal is built, my panels are exactly that rehearsal's. When I'm
     refused, they're as they were. A crash never leaves a mixture.
 14. Building changes no rehearsal, and nothing of another player's.
+15. Deleting my account needs my password, and never deletes another member's work.
 
 ## Other rules
 
@@ -94,8 +95,7 @@ The week
   for the nights that they missed.
 - A seat is contented if it has no complaint. Players with equal totals share a rank. Everyone in a
   hall sees its players' names and scores.
-- Halls don't expire. Deleting a hall deletes its players' work. Deleting an account deletes its
-  halls and its entries.
+- Halls don't expire. Deleting a hall deletes its players' work.
 
 Rehearsals
 
@@ -147,6 +147,9 @@ Accounts
 - If `JOIN_CODE` isn't empty, joining needs exactly that code in the header `join-code`, or it gets
   403 `wrong_code`. Logging in needs no code. With no `JOIN_CODE`, anyone may join.
 - The code is checked before the name and password, and wrong guesses aren't limited.
+- `DELETE /me` gets 403 `bad_password` without the account's `password`. With it, a member who
+  mentors a hall that has any player gets 409 `has_players`, even after its week.
+- An account's entries and empty halls go at the moment that it does, so their invitations get 404.
 - A token lasts for 30 days from its login.
 
 Quotas

@@ -45,7 +45,8 @@ call $ann GET $at/standings
 
 | Route | What it does |
 |-|-|
-| `POST /join`, `/login`, `/logout`; `DELETE /me` | Accounts. Send the token as a bearer |
+| `POST /join`, `/login`, `/logout` | Accounts. Send the token as a bearer |
+| `DELETE /me` | Deletes your account, given its `password`. A mentor first has to delete any hall that has players |
 | `POST /halls`; `DELETE /halls/:id` | A mentor sets a hall, as in examples/hall.json, or deletes it |
 | `POST /entries` | A player enters a hall by its invitation |
 | `POST /halls/:id/invitation` | The mentor replaces the invitation. Those who have entered stay |
@@ -203,5 +204,15 @@ sign-in on trust, and say nothing of a request that panics. The store also check
   A build doesn't check that again, and it isn't proved that every rehearsal was checked.
 - Only tested: that no build is wrongly refused, and that one is saved whole or not at all, through
   crashes and disk faults. After no reply, or 500 `unsure`, read your panels to see whether it was.
+
+**15. Deleting an account**
+
+- Proved: only `DELETE /me` deletes an account, and only after that account's password has been
+  confirmed in the same request.
+- Proved: the function that deletes what a member leaves behind keeps every other player's entry and
+  its hall, so their reports and rehearsals stay too. It and `DELETE /halls/:id` are the only callers
+  of the function that deletes a hall.
+- Only tested: that a mentor who has players is refused, even as one is entering, and that a
+  member's empty halls go with them.
 
 The quotas on halls and players are checked at every write, and aren't proved.

@@ -1,4 +1,5 @@
 // Signing up, logging in and leaving.
+import error
 import settings
 import server/account
 import server/http { Anyone, NoLimit, Request, Response, SignedIn }
@@ -38,12 +39,27 @@ fn log_out(caller: SignedIn<Text>, request: Request) -> Response {
   members.log_out(request, caller, database)
 }
 
-// Ten minutes after logging in, a member has to send their password to do this.
 fn leave(caller: SignedIn<Text>, request: Request) -> Response {
-  claim before members.remove_account(_, _, _, _) {
-    any members.confirm_password(_, by, _, _) returned _ { by.id == caller.id }
+  claim before members.remove_account(_, removed, _, _) {
+    any members.confirm_password(_, by, _, _) returned _ { by.id == removed }
   }
 
   password = account.password_if_sent(request)
-  members.delete_account(request, caller, password, database, password_grace: 600s)
+    else fail error.forbidden("deleting an account needs its password", code: "bad_password")
+  members.confirm_password(request, caller, password, database)
+
+  // This is all one change, so that nobody can enter a hall that's about to go.
+  database.write(request, caller, (state, tx) => {
+    if state.mentored_by(tx.user_id).any(id => state.has_players(id)) {
+      fail error.conflict(
+        "you mentor halls that have players, so delete those halls first",
+        code: "has_players",
+      )
+    }
+
+    state.remove_member(edit tx, caller.id)
+    members.remove_account(edit tx, caller.id, members.as_self(), database)
+    tx.allow_when_full()
+    http.empty(204)
+  })
 }

@@ -73,7 +73,7 @@ data HallList is Json { halls: List<HallSummary> }
 // The quotas in `State.rules` keep this list short enough to send whole.
 fn list(caller: SignedIn<Text>, request: Request) -> HallList {
   database.read(request, state => {
-    mentored = state.halls.all_with_key(it => it.mentor, caller.id).keys()
+    mentored = state.mentored_by(caller.id)
     entered = state.players.all_with_key(it => it.member, caller.id).keys().map(((id, _)) => id)
     halls = (mentored + entered).sorted().map(id => {
       who = access.participant(state, caller.id, id)

@@ -811,7 +811,7 @@ test "rehearsals are erased when their player's reports are" with scenarios {
     gone = match each("player", "hall", "account") {
       "player" => remove(mia, hall, "ann")
       "hall" => mia.delete(path_of(hall))
-      else => ann.delete("/me")
+      else => leave(ann, "ann password")
     }
 
     expect gone.status() == 204 and scenarios.count_files_containing("telltale") > 0
@@ -1169,8 +1169,13 @@ fn set_up_customer(name: Str) -> Customer {
     trial_of([("{name}panel", reflector(0, 0, 100, 0)), ("{name}trial", absorber(0, 9, 9, 9))])
   expect rehearse(player, hall, trial).status() == 201
   expect build(player, hall, 1).status() == 200
-  expect enter(sign_up("{name}guest"), hall).status() == 201
+
+  // The guest has the player's password, so that a copy of their request deletes that account too.
+  login = "name={name}guest&password={name}player+password"
+  guest = as_user("{name}guest").with_login(anonymous().post("/join", login, :form))
+  expect enter(guest, hall).status() == 201
   expect remove(mentor, hall, "{name}guest").status() == 204
+  expect leave(guest, "{name}player password").status() == 204
   wait(2m)
   expect concert(mentor, hall, 1, "?player={name}player").status() == 200
   Customer {

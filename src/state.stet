@@ -71,6 +71,8 @@ pub const database = saved_state.Database<State>.new()
 pub fn State.remove_hall(edit self, edit tx: Tx, id: Str) {
   claim no_player_is_edited(old self, self) and scores_go_with_players(old self, self)
   claim if (old self).is_valid() { @is_valid() }
+  claim @halls.differs_only_at(old @halls, id)
+  claim every key: PlayerKey { key.0 == id or @players.has(key) == (old @players).has(key) }
 
   // A new table has to be listed here.
   State {
@@ -112,20 +114,27 @@ fn State.remove_player(edit self, edit tx: Tx, key: PlayerKey) {
   erasing.queue(edit tx, key)
 }
 
-// Deletes what a removed member leaves behind. The library calls it as that member.
+pub fn State.mentored_by(self, member_id: Str) -> List<Text> {
+  @halls.all_with_key(it => it.mentor, member_id).keys()
+}
+
+pub fn State.has_players(self, hall_id: Str) -> Bool { @players.count_under(hall_id) > 0 }
+
+// Deletes a member's entries, and their halls that have no players. It's called as that member.
 pub fn State.remove_member(edit self, edit tx: Tx, _member_id: Str) {
   claim no_player_is_edited(old self, self) and scores_go_with_players(old self, self)
   claim if (old self).is_valid() { @is_valid() }
+  claim others_keep_their_work(old self, self, (old tx).user_id)
 
-  // Every other player keeps their entry and its hall, and so by `rules` the rest of their work.
-  claim every key: PlayerKey {
-    if key.1 != (old tx).user_id and (old self).players.has(key) {
-      @players.has(key) and @halls.row(key.0) == (old self).halls.row(key.0)
-    }
+  for id in @mentored_by(tx.user_id) {
+    invariant others_keep_their_work(old self, self, tx.user_id)
+
+    if not @has_players(id) { @remove_hall(edit tx, id) }
   }
 
-  for id in @halls.all_with_key(it => it.mentor, tx.user_id).keys() { @remove_hall(edit tx, id) }
   for key in @players.all_with_key(it => it.member, tx.user_id).keys() {
+    invariant others_keep_their_work(old self, self, tx.user_id)
+
     @remove_player(edit tx, key)
   }
 }
@@ -169,6 +178,15 @@ spec fn scores_go_with_players(before: State, after: State) -> Bool {
   every key: ConcertKey {
     after.scores.row(key) == before.scores.row(key)
       or (after.scores.row(key) is none and after.players.row((key.0, key.1)) is none)
+  }
+}
+
+// Each keeps their entry and its hall. By `State.rules`, the rest of their work then stays too.
+spec fn others_keep_their_work(before: State, after: State, member_id: Str) -> Bool {
+  every key: PlayerKey {
+    if key.1 != member_id and before.players.has(key) {
+      after.players.has(key) and identical(after.halls.row(key.0), before.halls.row(key.0))
+    }
   }
 }
 

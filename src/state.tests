@@ -273,9 +273,11 @@ test "a rehearsal's report stays while its player does" {
   expect is_allowed_from(before, "", state => state.rehearsal_reports.remove(("h", "ann", 1)))
 }
 
-test "a removed mentor's halls are deleted, and nobody else's are" {
+test "a removed mentor's empty halls are deleted, and no others are" {
   var state = sample_state(), tx = saved_state.fake_tx("mia", Moment.epoch())
+  state.halls.insert("empty", Hall { ..mias_hall(), invitation: "empty" })
   state.halls.insert("other", Hall { ..mias_hall(), mentor: "max", invitation: "other" })
+  add_player(edit state, "other", "mia")
   state.remove_member(edit tx, "mia")
-  expect state.halls.all().keys() == ["other"] and state.players.size() == 0
+  expect state.halls.all().keys() == ["h", "other"] and state.players.all().keys() == [("h", "ann")]
 }
