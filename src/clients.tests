@@ -3,7 +3,7 @@ import json
 import server/scenarios { Reply, TestClient, anonymous, as_user }
 import ./brief { Brief }
 import ./layout { Panel }
-import ./samples { small_brief }
+import ./samples { small_brief, studio_brief }
 
 pub fn sign_up(name: Str) -> TestClient {
   as_user(name).with_login(anonymous().post("/join", "name={name}&password={name}+password", :form))
@@ -26,6 +26,14 @@ pub fn enter(player: TestClient, hall: Reply) -> Reply {
   player.post("/entries", json.object().put("invitation", hall.text_at("invitation")).finish())
 }
 
+// Returns Mia, Ann and a hall of Mia's, where Ann is the only player.
+pub fn solo_game(brief: Brief = studio_brief()) -> (TestClient, TestClient, Reply) {
+  (mia, ann) = (sign_up("mia"), sign_up("ann"))
+  hall = set_hall(mia, brief)
+  expect enter(ann, hall).status() == 201
+  (mia, ann, hall)
+}
+
 pub fn remove(mentor: TestClient, hall: Reply, name: Str) -> Reply {
   mentor.delete("{path_of(hall)}/players/{name.percent_encode()}")
 }
@@ -44,6 +52,10 @@ data Trial is json.Json { night: Int?, panels: Map<Text, Panel> }
 
 pub fn put_up(player: TestClient, hall: Reply, name: Str, panel: Panel) -> Reply {
   player.put("{path_of(hall)}/panels/{name}", json.encode(panel))
+}
+
+pub fn take_down(player: TestClient, hall: Reply, name: Str) -> Reply {
+  player.delete("{path_of(hall)}/panels/{name}")
 }
 
 pub fn build(player: TestClient, hall: Reply, number: Int, query: Str = "") -> Reply {

@@ -12,7 +12,7 @@ import ./audience_model
 import ./brief { Brief, Name }
 import ./clients {
   build, concert, diary_of, enter, is_refused, leave, log_in, panels_of, path_of, put_up, rehearse,
-  remove, set_hall, shows, sign_up, trial_of,
+  remove, set_hall, shows, sign_up, solo_game, trial_of,
 }
 import ./layout { Layout, Panel }
 import ./samples { absorber, reflector, small_brief, studio_brief, touring_brief }
@@ -1048,14 +1048,6 @@ test "a new session needs the password to delete the account too" with scenarios
 
     expect leave(ann, "ann password").status() == 204 and ann.get("/halls").status() == 401
   })
-}
-
-// Returns Mia, Ann and a hall of Mia's, where Ann is the only player.
-fn solo_game(brief: Brief = studio_brief()) -> (TestClient, TestClient, Reply) {
-  (mia, ann) = (sign_up("mia"), sign_up("ann"))
-  hall = set_hall(mia, brief)
-  expect enter(ann, hall).status() == 201
-  (mia, ann, hall)
 }
 
 test "a mentor can't leave while a hall of theirs has a player" with scenarios {

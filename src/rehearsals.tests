@@ -10,7 +10,7 @@ import ./accounts
 import ./brief { Evening, Performer }
 import ./clients {
   build, concert, diary_of, enter, is_refused, panels_of, path_of, put_up, rehearse, remove,
-  set_hall, shows, sign_up, trial_of,
+  set_hall, shows, sign_up, solo_game, take_down, trial_of,
 }
 import ./halls
 import ./panels
@@ -335,6 +335,28 @@ test "a build is held to the day's moves, as they're counted when it's built" wi
     move_clock(day)
     expect is_refused(build(ann, hall, 3), 409, "out_of_moves")
     expect shows(panels_of(ann, hall), [drape, sail])
+  })
+}
+
+test "a rehearsal refuses a name that no path can reach" with scenarios {
+  with_server(() => {
+    (_, ann, hall) = solo_game()
+    for name in [`.\screen`, `left\.`, `a\..\b`, "..;", ".;1", "a;..", "\u{FFFD}"] {
+      expect rehearse(ann, hall, trial_of([(name, screen.1)])).status() == 400
+    }
+
+    expect diary_of(ann, hall).int_at("rehearsals_left") == 10
+  })
+}
+
+test "other odd names can be rehearsed, built and taken down" with scenarios {
+  with_server(() => {
+    (_, ann, hall) = solo_game()
+    for i, name in [`a\b`, "a;b", "...", "50% #1?", "%2e", "écran 1.5"] {
+      expect rehearse(ann, hall, trial_of([(name, screen.1)])).status() == 201
+      expect build(ann, hall, i + 1).int_at("cost") == 90
+      expect take_down(ann, hall, name.percent_encode()).int_at("cost") == 0
+    }
   })
 }
 
