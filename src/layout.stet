@@ -30,6 +30,11 @@ pub const max_panels = 24
 
 pub data Layout { panels: Map<Name, Panel> = Map() }
 
+pub fn fits_in_a_path(name: Str) -> Bool { not name.has('/') and name != "." and name != ".." }
+
+// A panel is moved and taken down by a path that has its name.
+pub fn Layout.has_usable_names(self) -> Bool { @panels.all((name, _) => fits_in_a_path(name)) }
+
 pub fn Layout.by_name(self) -> List<MapEntry<Name, Panel>> {
   claim is_permutation(result, @panels.entry_list()) and result.sorted((a, b) => a.key < b.key)
 

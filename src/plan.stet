@@ -71,6 +71,8 @@ pub fn Plan.is_within_moves(self, brief: Brief) -> Bool {
   every night in 1..=nights_in_week { @moves_for(night) <= brief.moves_per_day }
 }
 
+pub fn Plan.has_usable_names(self) -> Bool { @layouts.all(layout => layout.has_usable_names()) }
+
 // Whether the two have the same panels before the open night, or all week if there's none.
 pub fn Plan.agrees_before(self, other: Plan, open_night: Night?) -> Bool {
   claim result

@@ -13,7 +13,7 @@ import ./audience { Report, Score }
 import ./brief { Brief, Name }
 import ./concerts { ConcertView, Focus }
 import ./diary { Rehearsal }
-import ./layout { Panel, trial_layout }
+import ./layout { Panel, fits_in_a_path, trial_layout }
 import ./plan { Plan }
 import ./refusals
 import ./state { State, database }
@@ -44,8 +44,6 @@ const options = jobs.Options { ..concerts.options, max_concurrent: 1 }
 type TrialPanels = Map<Name, Panel>
   where it.all((name, _) => fits_in_a_path(name)),
     "a panel's name can't have a slash, or be . or .."
-
-fn fits_in_a_path(name: Str) -> Bool { not name.has('/') and name != "." and name != ".." }
 
 data Trial is Json { night: Night?, panels: TrialPanels? }
 

@@ -22,6 +22,9 @@ fn perform_slowly(job: jobs.Job<Session>) -> Report? {
   perform(job)
 }
 
+// Shows what a handler gets of a name in its path.
+fn echo(_: http.Anyone, name: Str) -> Response { http.text(200, name) }
+
 fn with_server(scene: fn()) {
   scenarios.run(() => {
     serve() catch e { panic("the server didn't start: {e}") }
@@ -47,6 +50,7 @@ fn serve() {
         router.write("POST /halls/:id/rehearsals", ask)
         router.read("GET /halls/:id/rehearsals", list)
         router.read("GET /halls/:id/rehearsals/:number", show)
+        router.read("GET /echo/:name", echo)
         router.background(() => Sessions {}.run(database, :one_peer, perform_slowly, save, options))
       },
       store: database.upkeep(),
@@ -358,6 +362,52 @@ test "other odd names can be rehearsed, built and taken down" with scenarios {
       expect take_down(ann, hall, name.percent_encode()).int_at("cost") == 0
     }
   })
+}
+
+// What a path may treat specially, and a letter.
+table NamePart | text: Str {
+  dot          | "."
+  backslash    | `\`
+  semicolon    | ";"
+  slash        | "/"
+  space        | " "
+  question     | "?"
+  hash         | "#"
+  escaped_dot  | "%2e"
+  replacement  | "\u{FFFD}"
+  letter       | "a"
+}
+
+// Every name of up to that many parts.
+fn names_of(parts: Int) -> List<Text> {
+  if parts == 0 { return [] }
+  endings: List<Text> = [""] + names_of(parts - 1)
+  NamePart.all.flat_map(first => endings.map(ending => "{first.text}{ending}"))
+}
+
+test "a rehearsal takes just the names that a path can carry, and they can be used again"
+    with scenarios {
+  set_time_limit(5m)
+  with_server(() => {
+    (mia, ann) = (sign_up("mia"), sign_up("ann"))
+    for names in names_of(3).filter(it => not it.is_blank()).chunks(10) {
+      hall = set_hall(mia, studio_brief())
+      _ = enter(ann, hall)
+      for name in names { try_name(ann, hall, name) }
+      _ = mia.delete(path_of(hall))
+    }
+  })
+}
+
+fn try_name(player: TestClient, hall: Reply, name: Str) {
+  is_carried = player.get("/echo/{name.percent_encode()}").body == name
+  booked = rehearse(player, hall, trial_of([(name, screen.1)]))
+  expect (name, booked.status()) == (name, if is_carried { 201 } else { 400 })
+  if is_carried {
+    expect shows(build(player, hall, booked.int_at("number")), [(name, screen.1)])
+    expect shows(put_up(player, hall, name.percent_encode(), sail.1), [(name, sail.1)])
+    expect shows(take_down(player, hall, name.percent_encode()), [])
+  }
 }
 
 test "a hall with no allowance has no rehearsals, but shows what a seat heard" with scenarios {

@@ -238,6 +238,11 @@ pub State is saved_state.Stored {
 
     if not tx.skips_proof {
       proved require if before.is_valid() { after.is_valid() }
+
+      // No change gives a player a panel that they can't move or take down.
+      proved require all_plan_edits(before, after, reader, (_, old_plan, plan) => {
+        plan.has_usable_names() or not old_plan.has_usable_names()
+      })
     }
   }
 }
