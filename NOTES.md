@@ -2,10 +2,9 @@
 
 ## Open questions
 
-- Should building a rehearsal be held to the day's moves? Its ticket lets any rehearsal be built and
-  lists no such refusal, but a rehearsal may take any number of moves, and rule 4 limits them. Rule
-  4 is kept, so a build that takes too many gets 409 `out_of_moves`, even one that would leave the
-  hall bare. Otherwise a player could get around `moves_per_day` by rehearsing first.
+- In older saved data, a player may have more panels with unusable names than a day's moves. A build
+  has to take them all down at once, so rule 4 refuses it, and they stay for the week. Should such a
+  build be let through? Rule 4 is kept.
 
 ## Rules that must always hold
 
@@ -32,6 +31,7 @@
     refused, they're as they were. A crash never leaves a mixture.
 14. Building changes no rehearsal, and nothing of another player's.
 15. Deleting my account needs my password, and never deletes another member's work.
+16. Any panel that I can put up, by any route, I can move and take down by its name.
 
 ## Other rules
 
@@ -68,8 +68,11 @@ Sound
 
 Panels
 
-- A panel's name has 1 to 40 characters. It's part of a path, so it has no slash, and isn't `.` or
-  `..`. Such a name gets 400 in a rehearsal too.
+- A panel's name has 1 to 40 characters. It's part of a path, so it has no slash, and isn't U+FFFD
+  alone. Cut at each `\` and `;`, it has no part that's `.` or `..`. A rehearsal that's sent any
+  other name gets 400.
+- Older saved data may have other names. Those panels are still shown, played and paid for, and come
+  down when a rehearsal without them is built.
 - A panel costs its kind's price for each started meter.
 - The budget pays for what is standing, so taking a panel down gives its cost back. Every player of
   a hall has the same budget.
@@ -121,11 +124,12 @@ Building a rehearsal
   ordinary panels.
 - A player may build any of their own rehearsals in that hall, for any night, from any day, traced
   or not, and as often as they like. It uses no rehearsal, and works when there are none left.
-- Its moves are counted from the last concert's panels when it's built. So the day's earlier changes
-  don't count against it, and a `moves_needed` from an earlier day may no longer apply.
+- A build is held to the day's moves, which are counted from the last concert's panels when it's
+  built. So the day's earlier changes don't count against it, and a `moves_needed` from an earlier
+  day may no longer apply.
 - A request gets the first of these that applies: 404 for a stranger, 403 `wrong_role` for the
-  mentor, 409 `week_over`, 404 for a number that isn't one of the player's rehearsals, and 409
-  `out_of_moves`.
+  mentor, 409 `week_over`, 404 for a number that isn't one of the player's rehearsals, 409
+  `bad_name` if a panel's name is one that no path can reach, and 409 `out_of_moves`.
 
 Mentors
 

@@ -199,7 +199,7 @@ sign-in on trust, and say nothing of a request that panics. The store also check
   player's entry in that hall, so no rehearsal and nothing of another player's.
 - Proved: a build keeps to the budget and the moves, and leaves past nights alone, as every route
   does. The function that swaps in the new panels refuses them just when they're over the budget or
-  the moves.
+  the moves, or one has a name that doesn't fit in a path.
 - Only tested: that built panels keep clear of walls, people and each other, and number at most 24.
   A build doesn't check that again, and it isn't proved that every rehearsal was checked.
 - Only tested: that no build is wrongly refused, and that one is saved whole or not at all, through
@@ -214,5 +214,12 @@ sign-in on trust, and say nothing of a request that panics. The store also check
   of the function that deletes a hall.
 - Only tested: that a mentor who has players is refused, even as one is entering, and that a
   member's empty halls go with them.
+
+**16. Panels' names**
+
+- Proved: if all of a player's panels have names that pass the test for fitting in a path, no route
+  or job gives them one that doesn't.
+- Only tested: that this test passes just the names that a path really can carry, on over 1,000 odd
+  ones, that a rehearsal refuses the others, and that saved data which has one still opens.
 
 The quotas on halls and players are checked at every write, and aren't proved.

@@ -28,11 +28,22 @@ pub fn Panel.cost(self, prices: Prices) -> Int {
 
 pub const max_panels = 24
 
+// A panel is moved and taken down by a path that has its name.
+pub type PanelName = Name where fits_in_a_path(it)
+
+// The router refuses a path that another program might read as leading to another folder. It also
+// takes a lone U+FFFD for a name that it couldn't decode.
+pub fn fits_in_a_path(name: Name) -> Bool {
+  claim never panics
+  claim terminates
+
+  parts = ";{name};".replace(`\`, ";")
+  not (name.has('/') or name == "\u{FFFD}" or parts.contains(";.;") or parts.contains(";..;"))
+}
+
+// Its keys aren't PanelNames, because older saved data may have others.
 pub data Layout { panels: Map<Name, Panel> = Map() }
 
-pub fn fits_in_a_path(name: Str) -> Bool { not name.has('/') and name != "." and name != ".." }
-
-// A panel is moved and taken down by a path that has its name.
 pub fn Layout.has_usable_names(self) -> Bool { @panels.all((name, _) => fits_in_a_path(name)) }
 
 pub fn Layout.by_name(self) -> List<MapEntry<Name, Panel>> {
@@ -73,13 +84,14 @@ pub type Refusal =
   | in_the_way(panel: Name, obstacle: Obstacle)
   | too_many_panels
   | over_budget(cost: Int)
+  | bad_name
   | out_of_moves
 
 // Returns the layout with this panel under this name, or without the name if the panel is none.
 // `yesterday` is the layout that the last concert was played in.
 pub fn Layout.with_panel(
   self,
-  name: Name,
+  name: PanelName,
   panel: Panel?,
   brief: Brief,
   yesterday: Layout,
@@ -93,6 +105,7 @@ pub fn Layout.with_panel(
   }
 
   claim succeeds == @can_take(name, panel, brief, yesterday)
+  claim if succeeds and @has_usable_names() { result.has_usable_names() }
 
   // Taking a panel down never costs anything.
   claim if panel is none and total_price(self, brief.price_per_meter) <= brief.budget {

@@ -5,7 +5,7 @@ import server/private_rows { Private }
 import server/verbs { Verbs }
 import ./access { Whose }
 import ./brief { Brief, Name, nights_in_week }
-import ./layout { Panel }
+import ./layout { Panel, PanelName }
 import ./plan { Plan }
 import ./refusals
 import ./state { State, database }
@@ -52,12 +52,18 @@ pub fn view_for(state: State, member_id: Str, id: Str, whose: Whose, now: Moment
   }
 }
 
-fn put_up(caller: SignedIn<Text>, request: Request, id: Str, name: Name, panel: Panel) -> Response {
+fn put_up(
+  caller: SignedIn<Text>,
+  request: Request,
+  id: Str,
+  name: PanelName,
+  panel: Panel,
+) -> Response {
   set_panel(caller, request, id, name, panel)
 }
 
 // Taking down a panel that isn't up changes nothing.
-fn take_down(caller: SignedIn<Text>, request: Request, id: Str, name: Name) -> Response {
+fn take_down(caller: SignedIn<Text>, request: Request, id: Str, name: PanelName) -> Response {
   set_panel(caller, request, id, name, none)
 }
 
@@ -65,7 +71,7 @@ fn set_panel(
   caller: SignedIn<Text>,
   request: Request,
   id: Str,
-  name: Name,
+  name: PanelName,
   panel: Panel?,
 ) -> Response {
   database.write(request, caller, (state, tx) => {
@@ -88,7 +94,7 @@ fn build(caller: SignedIn<Text>, request: Request, id: Str, number: Int) -> Resp
 }
 
 // A rehearsal's panels had room when it was accepted, and a brief never changes. But a rehearsal
-// may take any number of moves, so it can still be refused here.
+// may take any number of moves, and an older one may have any names, so it can still be refused.
 fn build_for(edit state: State, member_id: Str, id: Str, number: Int, now: Moment) -> PanelsView {
   spec key = (id, member_id)
   claim if succeeds { state.halls.row(id)?.week.open_night(now) == result.night }

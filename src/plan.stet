@@ -1,6 +1,6 @@
 // Where one player's panels stand on each night of the week.
 import ./brief { Brief, Name, nights_in_week }
-import ./layout { Layout, Panel, changed_names, total_price }
+import ./layout { Layout, Panel, PanelName, Refusal, changed_names, total_price }
 import ./week { Night }
 
 // Panels stay up, so the nights still to come all have the latest layout. A concert that's traced
@@ -23,10 +23,11 @@ pub fn Plan.moves_for(self, night: Night) -> Int {
 }
 
 // Puts the panel up from this night on, or takes it down if it's none.
-pub fn Plan.set_panel(edit self, night: Night, name: Name, panel: Panel?, brief: Brief) {
+pub fn Plan.set_panel(edit self, night: Night, name: PanelName, panel: Panel?, brief: Brief) {
   claim if (old self).is_within_budget(brief) { @is_within_budget(brief) }
   claim if (old self).is_within_moves(brief) { @is_within_moves(brief) }
   claim if (old self).is_fair(brief) { @is_fair(brief) }
+  claim if (old self).has_usable_names() { @has_usable_names() }
   claim @agrees_before(old self, night)
   claim if fails { identical(self, old self) }
   claim if succeeds {
@@ -49,6 +50,7 @@ pub fn Plan.set_layout(edit self, night: Night, layout: Layout, brief: Brief) {
   claim if (old self).is_within_budget(brief) { @is_within_budget(brief) }
   claim if (old self).is_within_moves(brief) { @is_within_moves(brief) }
   claim if (old self).is_fair(brief) { @is_fair(brief) }
+  claim if (old self).has_usable_names() { @has_usable_names() }
   claim @agrees_before(old self, night)
   claim if fails { identical(self, old self) }
   claim if succeeds {
@@ -56,9 +58,11 @@ pub fn Plan.set_layout(edit self, night: Night, layout: Layout, brief: Brief) {
   }
 
   claim succeeds
-    == (total_price(layout, brief.price_per_meter) <= brief.budget
+    == (layout.has_usable_names()
+      and total_price(layout, brief.price_per_meter) <= brief.budget
       and changed_names(layout, (old self).before(night)).size <= brief.moves_per_day)
 
+  if not layout.has_usable_names() { fail Refusal.bad_name }
   layout.check_budget_and_moves(brief, @before(night))
   for index in night - 1..nights_in_week { @layouts[index] = layout }
 }
@@ -71,7 +75,10 @@ pub fn Plan.is_within_moves(self, brief: Brief) -> Bool {
   every night in 1..=nights_in_week { @moves_for(night) <= brief.moves_per_day }
 }
 
-pub fn Plan.has_usable_names(self) -> Bool { @layouts.all(layout => layout.has_usable_names()) }
+pub spec fn Plan.has_usable_names(self) -> Bool {
+  opaque
+  every layout in @layouts { layout.has_usable_names() }
+}
 
 // Whether the two have the same panels before the open night, or all week if there's none.
 pub fn Plan.agrees_before(self, other: Plan, open_night: Night?) -> Bool {

@@ -39,3 +39,8 @@ test "a whole layout keeps to the budget, and to the moves since the last concer
   expect plan.set_layout(2, dear, small_brief()) fails :over_budget(110)
   expect plan == before
 }
+
+test "a whole layout is refused for a name before its moves are counted" {
+  var plan = Plan {}
+  expect plan.set_layout(1, row_of(["a", "b", "c;.."]), small_brief()) fails :bad_name
+}

@@ -11,6 +11,7 @@ pub fn error_for(refusal: Refusal) -> error.Error {
     :in_the_way(panel, obstacle) => in_the_way(panel, obstacle)
     :too_many_panels => error.conflict("you have 24 panels", code: "too_many_panels")
     :over_budget(cost) => error.conflict("your panels would cost {cost}", code: "over_budget")
+    :bad_name => error.conflict("a panel's name can't be used in a path", code: "bad_name")
     :out_of_moves => error.conflict("you've made your moves for this concert", code: "out_of_moves")
   }
 }

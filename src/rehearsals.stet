@@ -43,7 +43,7 @@ const options = jobs.Options { ..concerts.options, max_concurrent: 1 }
 // A panel is put up by its path, so no other name could be used in a concert.
 type TrialPanels = Map<Name, Panel>
   where it.all((name, _) => fits_in_a_path(name)),
-    "a panel's name can't have a slash, or be . or .."
+    "a panel's name can't have a slash, be U+FFFD, or have . or .. alone or set off by \\ or ;"
 
 data Trial is Json { night: Night?, panels: TrialPanels? }
 

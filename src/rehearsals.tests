@@ -3,6 +3,7 @@
 import settings
 import tasks
 import server/members
+import server/rules
 import server/saved_state
 import server/saved_state_disk
 import server/scenarios { Reply, TestClient, day, kill, move_clock, power_loss, start, wait }
@@ -12,9 +13,10 @@ import ./clients {
   build, concert, diary_of, enter, is_refused, panels_of, path_of, put_up, rehearse, remove,
   set_hall, shows, sign_up, solo_game, take_down, trial_of,
 }
+import ./diary { Diary }
 import ./halls
 import ./panels
-import ./samples { absorber, point, reflector, small_brief, studio_brief }
+import ./samples { absorber, layout_of, point, reflector, small_brief, studio_brief }
 import ./standings
 
 fn perform_slowly(job: jobs.Job<Session>) -> Report? {
@@ -24,6 +26,23 @@ fn perform_slowly(job: jobs.Job<Session>) -> Report? {
 
 // Shows what a handler gets of a name in its path.
 fn echo(_: http.Anyone, name: Str) -> Response { http.text(200, name) }
+
+// Saves a rehearsal of the screen under a name that's no longer allowed, as if it had been built.
+fn save_older_data(caller: SignedIn<Text>, request: Request, id: Str) -> Response {
+  layout = layout_of([(`.\screen`, screen.1)])
+  database.change(rules.caller(caller), (state, tx) => {
+    diary = Diary { rehearsals: [Rehearsal { day: 1, night: 1, layout, moves_needed: 1 }] }
+    state.diaries.put((id, tx.user_id), Private(tx.user_id, diary))
+    Sessions {}.add(edit tx, id, Session { hall: id, member: tx.user_id, number: 1 })
+  })
+
+  database.write(request, caller, (state, tx) => {
+    plan = Plan { layouts: List.filled(7, layout) }
+    _ = state.players.update((id, tx.user_id), player => player.plan = Private(tx.user_id, plan))
+    tx.skip_proof()
+    http.empty(204)
+  })
+}
 
 fn with_server(scene: fn()) {
   scenarios.run(() => {
@@ -51,6 +70,7 @@ fn serve() {
         router.read("GET /halls/:id/rehearsals", list)
         router.read("GET /halls/:id/rehearsals/:number", show)
         router.read("GET /echo/:name", echo)
+        router.write("POST /halls/:id/older-data", save_older_data)
         router.background(() => Sessions {}.run(database, :one_peer, perform_slowly, save, options))
       },
       store: database.upkeep(),
@@ -361,6 +381,24 @@ test "other odd names can be rehearsed, built and taken down" with scenarios {
       expect build(ann, hall, i + 1).int_at("cost") == 90
       expect take_down(ann, hall, name.percent_encode()).int_at("cost") == 0
     }
+  })
+}
+
+test "an older name that no path can reach is still shown, and a build takes it down"
+    with scenarios {
+  with_server(() => {
+    (_, ann, hall) = solo_game()
+    expect ann.post("{path_of(hall)}/older-data", "").status() == 204
+    kill()
+    start([])
+    stuck: (Text, Panel) = (`.\screen`, screen.1)
+    expect shows(panels_of(ann, hall), [stuck]) and shows(traced(ann, hall, "/1"), [stuck])
+    expect is_refused(build(ann, hall, 1), 409, "bad_name")
+
+    // Meanwhile she can move other panels, and rehearse the ones that she has.
+    expect shows(put_up(ann, hall, sail.0, sail.1), [stuck, sail])
+    expect rehearse(ann, hall).status() == 201 and is_refused(build(ann, hall, 2), 409, "bad_name")
+    expect rehearse(ann, hall, `{"panels": {}}`).status() == 201 and shows(build(ann, hall, 3), [])
   })
 }
 

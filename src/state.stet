@@ -238,11 +238,7 @@ pub State is saved_state.Stored {
 
     if not tx.skips_proof {
       proved require if before.is_valid() { after.is_valid() }
-
-      // No change gives a player a panel that they can't move or take down.
-      proved require all_plan_edits(before, after, reader, (_, old_plan, plan) => {
-        plan.has_usable_names() or not old_plan.has_usable_names()
-      })
+      proved require names_stay_usable(before, after)
     }
   }
 }
@@ -259,6 +255,19 @@ spec fn State.is_valid(self) -> Bool {
 }
 
 pub proof fn new_state_is_valid() { claim State {}.is_valid() }
+
+// No player is given a panel that they can't move or take down.
+spec fn names_stay_usable(before: State, after: State) -> Bool {
+  every key: PlayerKey {
+    before.has_unusable_name(key) or not after.has_unusable_name(key)
+  }
+}
+
+spec fn State.has_unusable_name(self, key: PlayerKey) -> Bool {
+  @players.row(key) is some(player)
+    and player.plan.read(private_rows.read_as(key.1)) is some(plan)
+    and not plan.has_usable_names()
+}
 
 fn guard_halls(before: State, after: State, edit tx: Tx) {
   halls_are_fixed = after.halls.all_changes(before.halls, (_, was, now) => match (was, now) {
