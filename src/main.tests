@@ -9,13 +9,14 @@ import server/scenarios {
 }
 import server/two_worlds
 import ./audience_model
-import ./brief { Brief, Name }
+import ./brief { Brief, Name, Seat, Title }
 import ./clients {
   build, concert, diary_of, enter, is_refused, leave, log_in, panels_of, path_of, put_up, rehearse,
   remove, set_hall, shows, sign_up, solo_game, trial_of,
 }
 import ./layout { Layout, Panel }
-import ./samples { absorber, reflector, small_brief, studio_brief, touring_brief }
+import ./samples { absorber, point, reflector, small_brief, studio_brief, touring_brief }
+import ./shapes { first_overlap, prints, seat_marks_in, seat_names_in }
 
 fn with_server(scenario: fn()) { scenarios.run(main, scenario) }
 
@@ -576,6 +577,60 @@ test "the example hall can be played, and a drape in its south apse helps" with 
     wait(day + 1m)
     bare = concert(bo, hall, 1).int_at("score.contented_seats")
     expect 0 < bare < concert(ann, hall, 1).int_at("score.contented_seats")
+  })
+}
+
+fn example_brief() -> Brief { json.parse(example_hall).at("brief").decode<Brief>() }
+
+// Returns Ann, and the paths of her plans of the coming concert, a concert and a rehearsal.
+fn plans_of(brief: Brief) -> (TestClient, List<Text>) {
+  (_, ann, hall) = solo_game(brief)
+  expect rehearse(ann, hall).status() == 201
+  wait(day + 1m)
+  (ann, ["", "/concerts/1", "/rehearsals/1"].map(it => "{path_of(hall)}{it}/plan.svg"))
+}
+
+test "ordinary seating has every name printed, clear of the other seats" with scenarios {
+  with_server(() => {
+    var brief = example_brief()
+    if each(false, true) {
+      brief.seats = List.filled_by(200, i => Seat {
+        name: Name("{Char("ABCDEFGHIJ"[i / 20])}{i % 20 + 1}"),
+        at: point(2000 + 90 * (i / 20), 700 + 55 * (i % 20)),
+      })
+    }
+
+    (ann, plans) = plans_of(brief)
+    for svg in plans.map(it => ann.get(it).body) {
+      (names, marks) = (seat_names_in(svg, brief.seats), seat_marks_in(svg))
+      expect names.size == brief.seats.size and marks.size == brief.seats.size
+      expect first_overlap(names + marks, names + marks) is none
+    }
+  })
+}
+
+test "the longest title is on the page, with the night" with scenarios {
+  with_server(() => {
+    title = Title("Great Hall".repeat(12))
+    (ann, plans) = plans_of(Brief { ..each(example_brief(), studio_brief()), title })
+    expect prints(ann.get(plans[2]).body, "{title}, rehearsal 1 for night 1")
+  })
+}
+
+test "a name that can't fit is left out, unless its seat is asked for" with scenarios {
+  with_server(() => {
+    crowd = List.filled_by(20, i => Seat { name: Name(i.zero_pad(40)), at: point(1500 + i, 500) })
+    brief = Brief { ..studio_brief(), seats: studio_brief().seats + crowd }
+    (ann, plans) = plans_of(brief)
+    for plan in plans[1..] {
+      for seat in brief.seats {
+        // A1 and B1 have room, so they needn't be asked for.
+        svg = ann.get(if crowd.has(seat) { "{plan}?seat={seat.name}" } else { plan }).body
+        (names, marks) = (seat_names_in(svg, brief.seats), seat_marks_in(svg))
+        expect prints(svg, seat.name) and first_overlap(names, names + marks) is none
+        expect brief.seats.all(it => marks.any(mark => mark.text == it.name))
+      }
+    }
   })
 }
 
