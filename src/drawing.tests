@@ -1,5 +1,7 @@
-import ./brief { Name }
-import ./samples { absorber, layout_of, reflector, small_brief }
+import random
+import ./brief { Evening, Name, Title }
+import ./samples { absorber, layout_of, point, reflector, small_brief }
+import ./shapes { first_overlap, prints, seat_marks_in, seat_names_in, texts_in }
 
 // Where a name is printed, and which of its ends is there.
 fn place_of(name: Str, picture: Html) -> (Int, Int, Text) {
@@ -31,4 +33,52 @@ test "a long name by the right edge is printed to the left" {
   name = Name("w".repeat(40))
   picture = floor_plan(small_brief(), layout_of([(name, absorber(2990, 400, 2990, 600))]), 1, [])
   expect place_of(name, picture) == (2962, 514, "end")
+}
+
+// A hall of any size, whose seats are anything from heaped up to far apart.
+fn random_seating(edit rng: random.Rng) -> Brief {
+  (size, longest) = ([800, 3_000, 10_000][rng.below(3)], [2, 8, 40][rng.below(3)])
+  (width, depth) = (size >> rng.below(7), size >> rng.below(7))
+  (left, top) = (rng.below(size - width + 1), rng.below(size - depth + 1))
+  performer = Performer { name: "violin", at: point(rng.below(size), rng.below(size)) }
+  Brief {
+    ..small_brief(),
+    title: Title("t".repeat(1 + rng.below(120))),
+    walls: [],
+    seats: List.filled_by(1 + rng.below(30), i => Seat {
+      name: Name("s{i}".pad_end(1 + rng.below(longest), 'x')),
+      at: point(left + rng.below(width + 1), top + rng.below(depth + 1)),
+    }),
+    program: List.filled(7, Evening { performers: [performer] }),
+  }
+}
+
+test "seats' names are on the page and clear of other seats, and printed if there's room" (
+  seed: u64,
+) {
+  var rng = random.new(seed)
+  brief = random_seating(edit rng)
+  svg = floor_plan(brief, Layout {}, 1, []).xml()
+  (names, marks) = (seat_names_in(svg, brief.seats), seat_marks_in(svg))
+  expect marks.size == brief.seats.size and first_overlap(names, names + marks) is none
+  expect names.all(it => it.is_on_page(svg) and it.bottom - it.top >= 50)
+  for i, seat in brief.seats {
+    others = brief.seats.filter(it => it != seat).map(it => it.at)
+    if others.all(it => (it.y - seat.at.y).abs() > 32 or (it.x - seat.at.x).abs() > 510) {
+      expect names.any(it => it.text == seat.name)
+    }
+
+    if others.all(it => it.squared_distance_to(seat.at) > 25 * 25) {
+      expect first_overlap([marks[i]], marks) is none
+    }
+  }
+}
+
+test "the title and the night are on the page, above everything else" (seed: u64) {
+  var rng = random.new(seed)
+  brief = random_seating(edit rng)
+  svg = floor_plan(brief, Layout {}, 7, [], rehearsal: 70).xml()
+  expect prints(svg, "{brief.title}, rehearsal 70 for night 7")
+  all = texts_in(svg) + seat_marks_in(svg)
+  expect all[1..].all(it => all[0].bottom < it.top)
 }
