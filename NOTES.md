@@ -82,9 +82,16 @@ Panels
 - A panel can't touch a wall or another panel, or come within 50 cm of a seat or of any of the
   week's performers. To line a wall, stand the panel a centimeter off it.
 - An `in_the_way` refusal names the panel, and the wall, panel, seat or performer in its way.
-- A floor plan prints each seat's and panel's name beside it.
 - A mentor's seats and performers keep 50 cm from the walls, and performers 50 cm from the seats.
   Walls may meet and cross, but not overlap.
+
+Floor plans
+
+- A plan prints each panel's name beside it, and each seat's that has room. Text is reckoned as 0.6
+  of its font size wide for each character, and its font size high.
+- No seat's name overlaps another seat's name or mark. But if the seat that `?seat=` asks for has no
+  room, its name is printed a line higher, and may cross other seats' marks.
+- The title and the night are on one line above the hall, which shrinks to fit the page.
 
 The week
 

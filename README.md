@@ -69,6 +69,11 @@ A straight wall may be drawn in pieces, as for doors and window bays. A joint re
 exactly two walls share an end and continue in exactly one straight line. A ray that strikes a free
 end, a panel's end, a corner or a point that a third wall touches is blocked, and isn't reflected.
 
+On a floor plan, the marks and names of seats that are close shrink until they're clear of each
+other. The smallest letters are 10 cm high at the hall's scale, or 7 cm on a plan that spans under
+16 m, and 5 cm under 12 m. A name that still doesn't fit is left out, and shows on hovering over its
+seat. The seat that `?seat=` asks for is always named.
+
 ## What's proved, and what isn't
 
 The numbers are those of the rules in NOTES.md. The proofs take the server library's store and

@@ -5,6 +5,7 @@ import ./brief { Brief, Performer, Seat }
 import ./geometry { Point, Segment }
 import ./layout { Layout }
 import ./remarks
+import ./seating { Page, Side, Spot, letter_height }
 import ./week { Night }
 
 table Ink   | color: Str | label: Str {
@@ -40,18 +41,29 @@ fn frame_around(brief: Brief, layout: Layout) -> Frame {
 fn Frame.page_left(self) -> Int { @left * 100 - 10 * @dot }
 fn Frame.page_width(self) -> Int { max((@right - @left) * 100, 145 * @dot) + 20 * @dot }
 
+fn Frame.page(self) -> Page {
+  Page { left: @page_left(), right: @page_left() + @page_width(), dot: @dot }
+}
+
+// A long heading shrinks to fit between the margins, with each letter 0.6 of its height wide.
+fn Frame.heading_size(self, heading: Str) -> Int {
+  min(5 * @dot, (@page_width() - 20 * @dot) * 10 / (6 * heading.char_count()))
+}
+
 fn meters_around(centimeters: [Int]) -> (Int, Int) {
   (some(low), some(high)) = (centimeters.min(), centimeters.max()) else panic("a hall has seats")
   (low / 100, high.ceil_div(100))
 }
 
-// `reports` is empty before the concert. Only the paths to the seats in it are drawn.
+// `reports` is empty before the concert. Only the paths to the seats in it are drawn. `focus` is
+// the position of a seat that has to be named.
 pub fn floor_plan(
   brief: Brief,
   layout: Layout,
   night: Night,
   reports: [SeatReport],
   rehearsal: Int? = none,
+  focus: Size? = none,
 ) -> Html {
   occasion = if rehearsal is some(number) {
     "rehearsal {number} for night {night}"
@@ -59,6 +71,7 @@ pub fn floor_plan(
     "night {night}"
   }
 
+  heading = "{brief.title}, {occasion}"
   frame = frame_around(brief, layout)
   dot = frame.dot
   (x, y) = (frame.page_left(), frame.top * 100 - 16 * dot)
@@ -75,21 +88,25 @@ pub fn floor_plan(
     marks.push(bar(panel.segment(), ink.color, dot, name))
   }
 
+  spots = seating.arrange(brief.seats, frame.page(), focus)
   for i, seat in brief.seats {
     report = reports.first_where(it => it.seat == seat.name)
     says = report.map(it => remarks.remark(it.complaints, brief.limits, i + night))
-    marks.push(seat_mark(seat, report, says, dot))
+    marks.push(seat_mark(seat, report, says, spots[i].dot))
   }
 
   marks.extend(brief.program[night - 1].performers.map(it => performer_mark(it, dot)))
 
   // The names come last, so that nothing covers them.
-  marks.extend(brief.seats.map(it => label(it.name, Segment { from: it.at, to: it.at }, frame)))
-  marks.extend(layout.panels.map((name, panel) => label(name, panel.segment(), frame)))
+  for i, seat in brief.seats {
+    if seat_label(seat.name, spots[i]) is some(it) { marks.push(it) }
+  }
+
+  marks.extend(layout.panels.map((name, panel) => panel_label(name, panel.segment(), frame)))
   """
     <svg xmlns="http://www.w3.org/2000/svg" viewBox="{x} {y} {width} {height}" font-family="sans-serif" font-size="{3 * dot}" fill="#3a3632">
     <rect x="{x}" y="{y}" width="{width}" height="{height}" fill="#fbf8f1"/>
-    <text x="{frame.left * 100}" y="{y + 7 * dot}" font-size="{5 * dot}">{brief.title}, {occasion}</text>
+    <text x="{frame.left * 100}" y="{y + 7 * dot}" font-size="{frame.heading_size(heading)}">{heading}</text>
     {marks}{legend(frame)}
     </svg>
     """
@@ -155,19 +172,27 @@ fn performer_mark(performer: Performer, dot: Int) -> Html {
     """
 }
 
-// Prints a name to the right of a thing's middle, or to the left if it might run off the page.
-fn label(name: Str, thing: Segment, frame: Frame) -> Html {
-  (Segment { from, to }, dot) = (thing, frame.dot)
-  (x, y, size) = ((from.x + to.x) / 2, (from.y + to.y) / 2, 5 * dot / 2)
-  room = frame.page_left() + frame.page_width() - x
-  is_left = room < min(2 * dot + name.char_count() * size, frame.page_width() / 2)
-  (side, anchor) = if is_left { (-1, "end") } else { (1, "start") }
+fn seat_label(name: Str, spot: Spot) -> Html? {
+  Spot { at, dot, .. } = spot
+  place = try spot.place
+  label(name, at.x, at.y + if place.is_raised { -3 * dot } else { dot }, place.side, dot)
+}
+
+fn panel_label(name: Str, panel: Segment, frame: Frame) -> Html {
+  (Segment { from, to }, dot) = (panel, frame.dot)
+  (x, y) = ((from.x + to.x) / 2, (from.y + to.y) / 2)
+  side = frame.page().usual_side(x, name.char_count())
 
   // It goes above a panel that's level or slopes down on that side, and otherwise below.
-  slope = side * (to.x - from.x) * (to.y - from.y)
+  slope = side.sign * (to.x - from.x) * (to.y - from.y)
   drop = if from.x == to.x { dot } else if slope >= 0 { -3 * dot / 2 } else { 3 * dot }
+  label(name, x, y + drop, side, dot)
+}
+
+// Prints a name to one side of x, standing on y.
+fn label(name: Str, x: Int, y: Int, side: Side, dot: Int) -> Html {
   """
-    <text x="{x + side * 2 * dot}" y="{y + drop}" font-size="{size}" text-anchor="{anchor}">{name}</text>
+    <text x="{x + side.sign * 2 * dot}" y="{y}" font-size="{letter_height(dot)}" text-anchor="{side.anchor}">{name}</text>
     """
 }
 

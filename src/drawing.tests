@@ -74,6 +74,29 @@ test "seats' names are on the page and clear of other seats, and printed if ther
   }
 }
 
+test "the seat that's asked for is always named, clear of other names" (seed: u64) {
+  var rng = random.new(seed)
+  brief = random_seating(edit rng)
+  focus = rng.below(brief.seats.size)
+  svg = floor_plan(brief, Layout {}, 1, [], focus: focus).xml()
+  names = seat_names_in(svg, brief.seats)
+  expect prints(svg, brief.seats[focus].name) and first_overlap(names, names) is none
+  others = names.filter(it => it.text != brief.seats[focus].name)
+  expect first_overlap(others, seat_marks_in(svg)) is none
+}
+
+test "only seats that are close shrink, and their letters stay at least 10 cm high" {
+  var brief = small_brief()
+  for i in 0..3 {
+    brief.seats.push(Seat { name: Name("a{i}"), at: point(1800, 100 + 16 * i) })
+    brief.seats.push(Seat { name: Name("b{i}"), at: point(1800, 800 + 15 * i) })
+  }
+
+  names = seat_names_in(floor_plan(brief, Layout {}, 1, []).xml(), brief.seats)
+  expect names.map(it => "{it.text} {it.bottom - it.top}")
+    == ["near 350", "far 350", "a0 100", "a1 100", "a2 100"]
+}
+
 test "the title and the night are on the page, above everything else" (seed: u64) {
   var rng = random.new(seed)
   brief = random_seating(edit rng)

@@ -17,13 +17,15 @@ pub fn add_routes(edit router: http.Router<Text>) {
   router.read("GET /halls/:id/rehearsals/:number/plan.svg", past_rehearsal)
 }
 
-// All that goes into a picture. `reports` is empty before the concert, and `rehearsal` is a number.
+// All that goes into a picture. `reports` is empty before the concert, `rehearsal` is a number,
+// and `focus` is the position of the seat that was asked for.
 pub data Scene {
   brief: Brief,
   layout: Layout,
   night: Night,
   reports: List<SeatReport>,
   rehearsal: Int? = none,
+  focus: Size? = none,
 }
 
 fn coming_concert(caller: SignedIn<Text>, request: Request, id: Str, whose: Whose) -> Response {
@@ -66,7 +68,7 @@ fn past_concert(
 // Leaves just the paths to one seat, if one is named.
 fn Scene.narrowed(take self, focus: Focus) -> Scene {
   index = focus.index_in(@brief) else return self
-  Scene { ..self, reports: [@reports[index]] }
+  Scene { ..self, reports: [@reports[index]], focus: index }
 }
 
 pub fn past_scene(state: State, member_id: Str, id: Str, night: Night, whose: Whose) -> Scene {
@@ -104,7 +106,7 @@ pub fn rehearsal_scene(state: State, member_id: Str, id: Str, number: Int, whose
 }
 
 fn svg(scene: Scene) -> Response {
-  Scene { brief, layout, night, reports, rehearsal } = scene
-  picture = drawing.floor_plan(brief, layout, night, reports, rehearsal)
+  Scene { brief, layout, night, reports, rehearsal, focus } = scene
+  picture = drawing.floor_plan(brief, layout, night, reports, rehearsal, focus)
   http.bytes(200, "image/svg+xml", picture.xml().into_bytes())
 }
