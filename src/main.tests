@@ -12,7 +12,7 @@ import ./audience_model
 import ./brief { Brief, Name, Seat, Title }
 import ./clients {
   build, concert, diary_of, enter, is_refused, leave, log_in, panels_of, path_of, put_up, rehearse,
-  remove, set_hall, shows, sign_up, solo_game, trial_of,
+  remove, set_hall, shows, sign_up, solo_game, take_down, trial_of,
 }
 import ./layout { Layout, Panel }
 import ./samples { absorber, point, reflector, small_brief, studio_brief, touring_brief }
@@ -799,6 +799,43 @@ test "a build gets the first refusal that applies, and stays in its hall" with s
       expect is_refused(build(mia, hall, number), 403, "wrong_role")
       expect is_refused(build(ann, hall, number), 409, "week_over")
     }
+  })
+}
+
+// A line of small absorbers, from t1 on.
+fn tiles(count: Int) -> List<(Text, Panel)> {
+  List.filled_by(count, i => ("t{i + 1}", absorber(100 * i + 100, 1100, 100 * i + 150, 1100)))
+}
+
+fn told(reply: Reply) -> Text {
+  "{reply.status()} {reply.text_at("error")}: {reply.text_at("message")}"
+}
+
+test "a refusal for moves or panels gives the number asked for, and the limit" with scenarios {
+  with_server(() => {
+    (_, ann, hall) = solo_game()
+    four_moves = "409 out_of_moves: that would make 4 moves for this concert, and the limit is 3"
+    expect rehearse(ann, hall, trial_of(tiles(4))).status() == 201
+    expect told(build(ann, hall, 1)) == four_moves
+    replies = tiles(4).map(((name, panel)) => put_up(ann, hall, name, panel))
+    expect shows(replies[2], tiles(3)) and told(replies[3]) == four_moves
+    for count in [25, 28] {
+      expect told(rehearse(ann, hall, trial_of(tiles(count))))
+        == "409 too_many_panels: that would make {count} panels, and the limit is 24"
+    }
+  })
+}
+
+test "a name that's too long for a panel is refused with the limit" with scenarios {
+  with_server(() => {
+    (_, ann, hall) = solo_game()
+    (name, panel) = ("x".repeat(41), tiles(1)[0].1)
+    for reply in [put_up(ann, hall, name, panel), take_down(ann, hall, name)] {
+      expect reply.status() == 400 and reply.text_at("message").contains("1 to 40")
+    }
+
+    expect put_up(sign_up("cy"), hall, name, panel).status() == 404
+    expect put_up(ann, hall, name[..40], panel).status() == 200
   })
 }
 
