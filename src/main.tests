@@ -9,7 +9,7 @@ import server/scenarios {
 }
 import server/two_worlds
 import ./audience_model
-import ./brief { Brief, Name, Seat, Title }
+import ./brief { Brief, MoveCount, Name, Seat, Title }
 import ./clients {
   build, concert, diary_of, enter, is_refused, leave, log_in, panels_of, path_of, put_up, rehearse,
   remove, set_hall, shows, sign_up, solo_game, take_down, trial_of,
@@ -438,7 +438,7 @@ type Actions = List<Action> where it.size <= 24
 // What NOTES.md says of one player, who has a budget of 100 and two moves a day.
 data ModelPlayer { standing: Map<Hook, Piece> = Map(), played: List<Map<Hook, Piece>> = [] }
 
-// Returns the code of the refusal, if there's one.
+// Returns the refusal, if there's one, as `refusal_in` gives it.
 fn ModelPlayer.hang(edit self, hook: Hook, piece: Piece?) -> Text? {
   if @played.size == 7 { return "week_over" }
   var next = copy @standing
@@ -453,8 +453,13 @@ fn ModelPlayer.hang(edit self, hook: Hook, piece: Piece?) -> Text? {
 
 fn ModelPlayer.change_to(edit self, next: Map<Hook, Piece>) -> Text? {
   if @played.size == 7 { return "week_over" }
-  if next.values().sum(it => it.price) > 100 { return "over_budget" }
-  if Hook.all.count(it => next.get(it) != @played.last()?.get(it)) > 2 { return "out_of_moves" }
+  cost = next.values().sum(it => it.price)
+  if cost > 100 { return "over_budget: your panels would cost {cost}" }
+  moves = Hook.all.count(it => next.get(it) != @played.last()?.get(it))
+  if moves > 2 {
+    return "out_of_moves: that would make {moves} moves for this concert, and the limit is 2"
+  }
+
   @standing = next
   none
 }
@@ -482,8 +487,11 @@ fn expect_concert(player: TestClient, hall: Reply, night: Int, pieces: Map<Hook,
   seats.count(it => it.complaints.is_empty())
 }
 
+// The refusal's code, along with its message if that has a number in it.
 fn refusal_in(reply: Reply) -> Text? {
-  if reply.status() == 200 { none } else { reply.text_at("error") }
+  if reply.status() == 200 { return none }
+  (code, message) = (reply.text_at("error"), reply.text_at("message"))
+  if message.bytes.any(it => it.is_digit()) { "{code}: {message}" } else { code }
 }
 
 test "a week on the server goes as it does in a plain model" (actions: Actions) with scenarios {
@@ -822,6 +830,30 @@ test "a refusal for moves or panels gives the number asked for, and the limit" w
     for count in [25, 28] {
       expect told(rehearse(ann, hall, trial_of(tiles(count))))
         == "409 too_many_panels: that would make {count} panels, and the limit is 24"
+    }
+  })
+}
+
+type TileCount = Int where 0 <= it <= 40
+
+test "a refusal counts what was asked for, whatever was up at the last concert" (
+  limit: MoveCount,
+  asked: TileCount,
+) with scenarios {
+  with_server(() => {
+    (_, ann, hall) = solo_game(Brief { ..studio_brief(), moves_per_day: limit })
+    _ = rehearse(ann, hall, trial_of(tiles(limit)))
+    expect build(ann, hall, 1).status() == 200
+    move_clock(day)
+    (booked, moves) = (rehearse(ann, hall, trial_of(tiles(asked))), asked - limit)
+    if asked > 24 {
+      expect told(booked)
+        == "409 too_many_panels: that would make {asked} panels, and the limit is 24"
+    } else if moves > limit {
+      expect build(ann, hall, 2).text_at("message")
+        == "that would make {moves} moves for this concert, and the limit is {limit}"
+    } else {
+      expect shows(build(ann, hall, 2), tiles(asked))
     }
   })
 }

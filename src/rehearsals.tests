@@ -445,6 +445,9 @@ fn try_name(player: TestClient, hall: Reply, name: Str) {
     expect shows(build(player, hall, booked.int_at("number")), [(name, screen.1)])
     expect shows(put_up(player, hall, name.percent_encode(), sail.1), [(name, sail.1)])
     expect shows(take_down(player, hall, name.percent_encode()), [])
+  } else {
+    expect put_up(player, hall, name.percent_encode(), sail.1).status() == 400
+    expect take_down(player, hall, name.percent_encode()).status() == 400
   }
 }
 
