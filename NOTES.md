@@ -32,6 +32,7 @@
 14. Building changes no rehearsal, and nothing of another player's.
 15. Deleting my account needs my password, and never deletes another member's work.
 16. Any panel that I can put up, by any route, I can move and take down by its name.
+17. The numbers in a refusal are true of what I asked for.
 
 ## Other rules
 
@@ -69,8 +70,8 @@ Sound
 Panels
 
 - A panel's name has 1 to 40 characters. It's part of a path, so it has no slash, and isn't U+FFFD
-  alone. Cut at each `\` and `;`, it has no part that's `.` or `..`. A rehearsal that's sent any
-  other name gets 400.
+  alone. Cut at each `\` and `;`, it has no part that's `.` or `..`. A rehearsal, `PUT` or `DELETE`
+  that's sent any other name gets 400.
 - Older saved data may have other names. Those panels are still shown, played and paid for, and come
   down when a rehearsal without them is built.
 - A panel costs its kind's price for each started meter.
@@ -82,6 +83,7 @@ Panels
 - A panel can't touch a wall or another panel, or come within 50 cm of a seat or of any of the
   week's performers. To line a wall, stand the panel a centimeter off it.
 - An `in_the_way` refusal names the panel, and the wall, panel, seat or performer in its way.
+- `out_of_moves` and `too_many_panels` give the number that the request would make, and the limit.
 - A mentor's seats and performers keep 50 cm from the walls, and performers 50 cm from the seats.
   Walls may meet and cross, but not overlap.
 

@@ -227,4 +227,11 @@ sign-in on trust, and say nothing of a request that panics. The store also check
 - Only tested: that this test passes just the names that a path really can carry, on over 1,000 odd
   ones, that a rehearsal refuses the others, and that saved data which has one still opens.
 
+**17. The numbers in a refusal**
+
+- Proved: when the functions that change a panel, check a rehearsal's panels or swap in a build's
+  refuse for the cost, the moves or the number of panels, they give what the request would have come
+  to, and that is over the limit. A refusal for moves gives the brief's own limit.
+- Only tested: the messages that show those numbers, and the numbers in other refusals.
+
 The quotas on halls and players are checked at every write, and aren't proved.

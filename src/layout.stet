@@ -82,10 +82,10 @@ pub type Obstacle = wall(Name) | panel(Name) | seat(Name) | performer(Name, nigh
 pub type Refusal =
   | no_length
   | in_the_way(panel: Name, obstacle: Obstacle)
-  | too_many_panels
+  | too_many_panels(count: Int)
   | over_budget(cost: Int)
   | bad_name
-  | out_of_moves
+  | out_of_moves(moves: Int, limit: Int)
 
 // Returns the layout with this panel under this name, or without the name if the panel is none.
 // `yesterday` is the layout that the last concert was played in.
@@ -107,6 +107,19 @@ pub fn Layout.with_panel(
   claim succeeds == @can_take(name, panel, brief, yesterday)
   claim if succeeds and @has_usable_names() { result.has_usable_names() }
 
+  // A refusal's numbers are what the change would have come to.
+  claim if fails Refusal.too_many_panels(count) {
+    count == @panels.count((other, _) => other != name) + 1 > 24
+  }
+
+  claim if fails Refusal.over_budget(cost) {
+    cost == price_after(self, name, panel, brief.price_per_meter) > brief.budget
+  }
+
+  claim if fails Refusal.out_of_moves(moves, limit) {
+    moves == moves_after(self, name, panel, yesterday) > limit and limit == brief.moves_per_day
+  }
+
   // Taking a panel down never costs anything.
   claim if panel is none and total_price(self, brief.price_per_meter) <= brief.budget {
     never fails Refusal.over_budget(_)
@@ -127,13 +140,18 @@ pub fn Layout.with_panel(
 pub fn Layout.check_budget_and_moves(self, brief: Brief, yesterday: Layout) {
   cost = @cost(brief.price_per_meter)
   if cost > brief.budget { fail Refusal.over_budget(cost) }
-  if @moves_since(yesterday) > brief.moves_per_day { fail Refusal.out_of_moves }
+  moves = @moves_since(yesterday)
+  if moves > brief.moves_per_day { fail Refusal.out_of_moves(moves, brief.moves_per_day) }
 }
 
 // Returns a layout with just these panels, however many moves it would take.
 pub fn trial_layout(panels: Map<Name, Panel>, brief: Brief) -> Layout {
   claim if succeeds { result.panels == panels }
   claim succeeds == can_stand(Layout { panels }, brief)
+  claim if fails Refusal.too_many_panels(count) { count == panels.size > 24 }
+  claim if fails Refusal.over_budget(cost) {
+    cost == total_price(Layout { panels }, brief.price_per_meter) > brief.budget
+  }
 
   layout = Layout { panels }
   for name, panel in panels { layout.check_room(name, panel.segment(), brief) }
@@ -149,8 +167,8 @@ fn Layout.check_room(self, name: Name, panel: Segment, brief: Brief) {
 
   if panel.from == panel.to { fail Refusal.no_length }
   if @obstacle_to(name, panel, brief) is some(it) { fail Refusal.in_the_way(name, it) }
-  others = if @panels.has(name) { @panels.size - 1 } else { @panels.size }
-  if others >= max_panels { fail Refusal.too_many_panels }
+  count = if @panels.has(name) { @panels.size } else { @panels.size + 1 }
+  if count > max_panels { fail Refusal.too_many_panels(count) }
 }
 
 fn Layout.obstacle_to(self, name: Name, panel: Segment, brief: Brief) -> Obstacle? {

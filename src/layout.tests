@@ -46,8 +46,8 @@ test "with no moves left, a player can still rethink the ones they made" {
     .with_panel("a", absorber(0, 10, 9, 10), brief, yesterday)
     .with_panel("b", absorber(0, 20, 9, 20), brief, yesterday)
   third = absorber(0, 30, 9, 30)
-  expect today.with_panel("c", third, brief, yesterday) fails :out_of_moves
-  expect today.with_panel("old", none, brief, yesterday) fails :out_of_moves
+  expect today.with_panel("c", third, brief, yesterday) fails :out_of_moves(3, 2)
+  expect today.with_panel("old", none, brief, yesterday) fails :out_of_moves(3, 2)
   expect today.with_panel("b", third, brief, yesterday).moves_since(yesterday) == 2
   undone = today.with_panel("a", none, brief, yesterday)
   expect undone.with_panel("c", third, brief, yesterday).panels.keys() == ["old", "b", "c"]
@@ -75,7 +75,7 @@ test "a panel keeps clear of walls, panels and people" {
 test "a player has at most 24 panels" {
   brief = Brief { ..small_brief(), budget: 1_000 }
   full = layout_of(List.filled_by(24, i => (Name("{i}"), absorber(0, i, 9, i))))
-  expect full.with_panel("more", absorber(0, 30, 9, 30), brief, full) fails :too_many_panels
+  expect full.with_panel("more", absorber(0, 30, 9, 30), brief, full) fails :too_many_panels(25)
   expect full.with_panel("0", absorber(0, 30, 9, 30), brief, full).panels.size == 24
 }
 
@@ -87,7 +87,7 @@ test "a trial layout has up to 24 panels, whatever the limit on moves" {
   brief = Brief { ..small_brief(), budget: 1_000 }
   panels = List.filled_by(25, i => (Name("{i}"), absorber(0, i, 9, i)))
   expect trial([]) == Layout {} and trial(panels[..24], brief) == layout_of(panels[..24])
-  expect trial(panels, brief) fails :too_many_panels
+  expect trial(panels, brief) fails :too_many_panels(25)
 }
 
 test "a trial layout keeps to the budget, and a refusal gives its whole cost" {

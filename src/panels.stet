@@ -1,6 +1,7 @@
 // The routes by which a player sees and moves their panels.
+import error
 import json { Json }
-import server/http { Request, Response, SignedIn }
+import server/http { Later, Request, Response, SignedIn }
 import server/private_rows { Private }
 import server/verbs { Verbs }
 import ./access { Whose }
@@ -56,14 +57,19 @@ fn put_up(
   caller: SignedIn<Text>,
   request: Request,
   id: Str,
-  name: PanelName,
+  name: Later<PanelName>,
   panel: Panel,
 ) -> Response {
   set_panel(caller, request, id, name, panel)
 }
 
 // Taking down a panel that isn't up changes nothing.
-fn take_down(caller: SignedIn<Text>, request: Request, id: Str, name: PanelName) -> Response {
+fn take_down(
+  caller: SignedIn<Text>,
+  request: Request,
+  id: Str,
+  name: Later<PanelName>,
+) -> Response {
   set_panel(caller, request, id, name, none)
 }
 
@@ -71,20 +77,29 @@ fn set_panel(
   caller: SignedIn<Text>,
   request: Request,
   id: Str,
-  name: PanelName,
+  name: Later<PanelName>,
   panel: Panel?,
 ) -> Response {
   database.write(request, caller, (state, tx) => {
     work = access.own_work(state, tx.user_id, id)
     night = work.hall.open_night(tx.now)
+    panel_name = read_name(name)
     var plan = work.plan()
-    plan.set_panel(night, name, panel, work.hall.brief) catch refusal {
+    plan.set_panel(night, panel_name, panel, work.hall.brief) catch refusal {
       fail refusals.error_for(refusal)
     }
 
     _ = state.players.update(work.key, player => player.plan = Private(tx.user_id, plan))
     http.json_of(200, view_of(plan, night, work.hall.brief))
   })
+}
+
+// Left to itself, the library would answer a bad name in a path with 404.
+fn read_name(name: Later<PanelName>) -> PanelName {
+  name.read() catch error.Error { status: 404, .. } {
+    refusal = error.bad_request("must be 1 to 40 printable characters that a path can carry")
+    fail error.with_field(refusal, "name")
+  }
 }
 
 fn build(caller: SignedIn<Text>, request: Request, id: Str, number: Int) -> Response {

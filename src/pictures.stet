@@ -17,15 +17,13 @@ pub fn add_routes(edit router: http.Router<Text>) {
   router.read("GET /halls/:id/rehearsals/:number/plan.svg", past_rehearsal)
 }
 
-// All that goes into a picture. `reports` is empty before the concert, `rehearsal` is a number,
-// and `focus` is the position of the seat that was asked for.
+// All that goes into a picture. `reports` is empty before the concert, and `rehearsal` is a number.
 pub data Scene {
   brief: Brief,
   layout: Layout,
   night: Night,
   reports: List<SeatReport>,
   rehearsal: Int? = none,
-  focus: Size? = none,
 }
 
 fn coming_concert(caller: SignedIn<Text>, request: Request, id: Str, whose: Whose) -> Response {
@@ -59,16 +57,7 @@ fn past_concert(
 ) -> Response {
   claim before access.work(_, member_id, _, _) { member_id == caller.id }
 
-  database.read(
-    request,
-    state => svg(past_scene(state, caller.id, id, night, whose).narrowed(focus)),
-  )
-}
-
-// Leaves just the paths to one seat, if one is named.
-fn Scene.narrowed(take self, focus: Focus) -> Scene {
-  index = focus.index_in(@brief) else return self
-  Scene { ..self, reports: [@reports[index]], focus: index }
+  database.read(request, state => svg(past_scene(state, caller.id, id, night, whose), focus))
 }
 
 pub fn past_scene(state: State, member_id: Str, id: Str, night: Night, whose: Whose) -> Scene {
@@ -95,7 +84,7 @@ fn past_rehearsal(
   claim before access.work(_, member_id, _, _) { member_id == caller.id }
 
   database.read(request, state => {
-    svg(rehearsal_scene(state, caller.id, id, number, whose).narrowed(focus))
+    svg(rehearsal_scene(state, caller.id, id, number, whose), focus)
   })
 }
 
@@ -105,8 +94,11 @@ pub fn rehearsal_scene(state: State, member_id: Str, id: Str, number: Int, whose
   Scene { brief: work.hall.brief, layout, night, reports: report.seats, rehearsal: number }
 }
 
-fn svg(scene: Scene) -> Response {
-  Scene { brief, layout, night, reports, rehearsal, focus } = scene
-  picture = drawing.floor_plan(brief, layout, night, reports, rehearsal, focus)
+// If a seat is asked for, just its paths are drawn, and it's always named.
+fn svg(scene: Scene, focus: Focus = Focus { seat: none }) -> Response {
+  Scene { brief, layout, night, reports, rehearsal } = scene
+  seat = focus.index_in(brief)
+  shown = if seat is some(i) { reports[i..i + 1] } else { reports[..] }
+  picture = drawing.floor_plan(brief, layout, night, shown, rehearsal, seat)
   http.bytes(200, "image/svg+xml", picture.xml().into_bytes())
 }

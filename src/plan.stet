@@ -62,6 +62,15 @@ pub fn Plan.set_layout(edit self, night: Night, layout: Layout, brief: Brief) {
       and total_price(layout, brief.price_per_meter) <= brief.budget
       and changed_names(layout, (old self).before(night)).size <= brief.moves_per_day)
 
+  claim if fails Refusal.over_budget(cost) {
+    cost == total_price(layout, brief.price_per_meter) > brief.budget
+  }
+
+  claim if fails Refusal.out_of_moves(moves, limit) {
+    moves == changed_names(layout, (old self).before(night)).size > limit
+      and limit == brief.moves_per_day
+  }
+
   if not layout.has_usable_names() { fail Refusal.bad_name }
   layout.check_budget_and_moves(brief, @before(night))
   for index in night - 1..nights_in_week { @layouts[index] = layout }

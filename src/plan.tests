@@ -12,7 +12,7 @@ test "moves that weren't used aren't saved up" {
   var plan = Plan {}
   plan.set_panel(6, "a", reflector(0, 0, 9, 0), small_brief())
   plan.set_panel(6, "b", reflector(0, 9, 9, 9), small_brief())
-  expect plan.set_panel(6, "c", reflector(0, 19, 9, 19), small_brief()) fails :out_of_moves
+  expect plan.set_panel(6, "c", reflector(0, 19, 9, 19), small_brief()) fails :out_of_moves(3, 2)
   expect plan.moves_for(6) == 2 and plan.moves_for(7) == 0
 }
 
@@ -34,7 +34,7 @@ test "a whole layout keeps to the budget, and to the moves since the last concer
   plan.set_layout(1, row_of(["c", "d"]), small_brief())
   plan.set_layout(1, row_of(["a", "b"]), small_brief())
   before = plan
-  expect plan.set_layout(2, row_of(["c"]), small_brief()) fails :out_of_moves
+  expect plan.set_layout(2, row_of(["c"]), small_brief()) fails :out_of_moves(3, 2)
   dear = layout_of([("a", reflector(0, 0, 1001, 0))])
   expect plan.set_layout(2, dear, small_brief()) fails :over_budget(110)
   expect plan == before

@@ -3,16 +3,22 @@ import error
 import json
 import server/http { Request, Response }
 import ./brief { Name }
-import ./layout { Obstacle, Refusal }
+import ./layout { Obstacle, Refusal, max_panels }
 
 pub fn error_for(refusal: Refusal) -> error.Error {
   match refusal {
     :no_length => error.bad_request("the panel has no length")
     :in_the_way(panel, obstacle) => in_the_way(panel, obstacle)
-    :too_many_panels => error.conflict("you have 24 panels", code: "too_many_panels")
+    :too_many_panels(count) => error.conflict(
+      "that would make {count} panels, and the limit is {max_panels}",
+      code: "too_many_panels",
+    )
     :over_budget(cost) => error.conflict("your panels would cost {cost}", code: "over_budget")
     :bad_name => error.conflict("a panel's name can't be used in a path", code: "bad_name")
-    :out_of_moves => error.conflict("you've made your moves for this concert", code: "out_of_moves")
+    :out_of_moves(moves, limit) => error.conflict(
+      "that would make {moves} moves for this concert, and the limit is {limit}",
+      code: "out_of_moves",
+    )
   }
 }
 
