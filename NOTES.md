@@ -163,7 +163,8 @@ Accounts
 - `DELETE /me` gets 403 `bad_password` without the account's `password`. With it, a member who
   mentors a hall that has any player gets 409 `has_players`, even after its week.
 - An account's entries and empty halls go at the moment that it does, so their invitations get 404.
-- A token lasts for 30 days from its login.
+- A token lasts for at most 30 days from its login. An account keeps 20 tokens, and a further login
+  ends the one least recently used. A use in the last minute or two before a crash may not count.
 
 Quotas
 

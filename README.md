@@ -62,6 +62,9 @@ call $ann GET $at/standings
 | `POST /halls/:id/rehearsals/:number/build` | Replaces all your panels with that rehearsal's, for the coming concert, if the day's moves allow it. It takes no body, and answers as `GET /halls/:id/panels` does |
 | `GET /halls/:id/standings` | Every player's scores and rank |
 
+A token lasts for at most 30 days from its login. An account keeps 20 tokens, and a further login
+ends the one least recently used.
+
 A mentor adds `?player=ann` to read a player's panels, concerts or rehearsals. Positions are whole
 centimeters, from 0 to 10,000. NOTES.md has the finer rules of the game.
 

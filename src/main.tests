@@ -1153,6 +1153,33 @@ test "with no join code or an empty one, anyone may join" with scenarios {
   })
 }
 
+test "an account keeps 20 tokens, and a further login ends the one least recently used"
+    with scenarios {
+  with_server(() => {
+    var tokens: List<TestClient> = [sign_up("bob")]
+    uses_first = each(false, true)
+    for login in 1..=20 {
+      if uses_first and login == 20 { expect tokens[0].get("/halls").status() == 200 }
+      tokens.push(log_in("bob"))
+    }
+
+    ended = if uses_first { 1 } else { 0 }
+    for i, token in tokens {
+      expect token.get("/halls").status() == if i == ended { 401 } else { 200 }
+    }
+  })
+}
+
+test "a token lasts for 30 days from its login" with scenarios {
+  with_server(() => {
+    bob = sign_up("bob")
+    move_clock(30 * day - 1m)
+    expect bob.get("/halls").status() == 200
+    wait(2m)
+    expect bob.get("/halls").status() == 401
+  })
+}
+
 test "an old session needs the password to delete the account" with scenarios {
   with_server(() => {
     ann = sign_up("ann")
