@@ -2,8 +2,9 @@
 
 ## 2027-01-08: third review, where the second didn't look
 
-No new bug was found. The second review's is still there: a built panel named `.\screen` can't be
-taken down.
+No new bug was found. The second review's was still there: a built panel named `.\screen` couldn't
+be taken down. That has since been fixed. The owner has also decided both reviews' questions, and
+NOTES.md has the rules.
 
 ### For the owner to decide
 
@@ -54,7 +55,7 @@ I saw each of these. An owner could have wanted them, but they could hurt a play
 
 ## 2027-01-07: second review, after rehearsals and building
 
-### Bug found, not fixed
+### Bug found, and since fixed
 
 1. **A build can put up a panel that can't be moved or taken down.** It takes an unusual name.
    - Input: in the hall of the building ticket's cases, with `rehearsals_per_day` 1, ann rehearses
