@@ -1,11 +1,5 @@
 # Notes
 
-## Open questions
-
-- In older saved data, a player may have more panels with unusable names than a day's moves. A build
-  has to take them all down at once, so rule 4 refuses it, and they stay for the week. Should such a
-  build be let through? Rule 4 is kept.
-
 ## Rules that must always hold
 
 1. My panels never cost more than my budget.
@@ -73,7 +67,7 @@ Panels
   alone. Cut at each `\` and `;`, it has no part that's `.` or `..`. A rehearsal, `PUT` or `DELETE`
   that's sent any other name gets 400.
 - Older saved data may have other names. Those panels are still shown, played and paid for, and come
-  down when a rehearsal without them is built.
+  down when a rehearsal without them is built. That build is held to the day's moves, like any other.
 - A panel costs its kind's price for each started meter.
 - The budget pays for what is standing, so taking a panel down gives its cost back. Every player of
   a hall has the same budget.
