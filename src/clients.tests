@@ -1,4 +1,4 @@
-// The calls that most scenes begin with.
+// The calls that scenes make, and what they ask of the replies.
 import json
 import server/scenarios { Reply, TestClient, anonymous, as_user }
 import ./brief { Brief }
@@ -62,7 +62,21 @@ pub fn build(player: TestClient, hall: Reply, number: Int, query: Str = "") -> R
   player.post("{path_of(hall)}/rehearsals/{number}/build{query}", "")
 }
 
-pub fn panels_of(player: TestClient, hall: Reply) -> Reply { player.get("{path_of(hall)}/panels") }
+pub fn panels_of(member: TestClient, hall: Reply, query: Str = "") -> Reply {
+  member.get("{path_of(hall)}/panels{query}")
+}
+
+pub fn plan_of(member: TestClient, hall: Reply, query: Str = "") -> Reply {
+  member.get("{path_of(hall)}/plan.svg{query}")
+}
+
+pub fn standings_of(member: TestClient, hall: Reply) -> Reply {
+  member.get("{path_of(hall)}/standings")
+}
+
+pub fn is_final(member: TestClient, hall: Reply) -> Bool {
+  standings_of(member, hall).json_at("is_final") == "true"
+}
 
 // Whether the reply has just these panels, in any order.
 pub fn shows(reply: Reply, panels: [(Text, Panel)]) -> Bool {
@@ -78,6 +92,8 @@ pub fn diary_of(member: TestClient, hall: Reply, rest: Str = "") -> Reply {
   member.get("{path_of(hall)}/rehearsals{rest}")
 }
 
-pub fn is_refused(reply: Reply, status: Int, code: Str) -> Bool {
-  reply.status() == status and reply.text_at("error") == code
+pub fn is_refused(reply: Reply, status: Int, code: Str, message: Str? = none) -> Bool {
+  reply.status() == status
+    and reply.text_at("error") == code
+    and (message is none or message == reply.text_at("message"))
 }

@@ -6,7 +6,7 @@ import server/saved_state
 import server/saved_state_disk
 import server/scenarios { Reply, TestClient, day, move_clock, wait }
 import ./accounts
-import ./clients { enter, path_of, remove, set_hall, sign_up }
+import ./clients { enter, is_final, path_of, remove, set_hall, sign_up, standings_of }
 import ./halls
 import ./standings
 
@@ -53,10 +53,6 @@ fn serve(trouble: Trouble) {
   }
 }
 
-fn is_final(mentor: TestClient, hall: Reply) -> Bool {
-  mentor.get("{path_of(hall)}/standings").json_at("is_final") == "true"
-}
-
 test "a concert that can't be traced for days is played in the end" with scenarios {
   with_server(:fails_for(4 * day), () => {
     mia = sign_up("mia")
@@ -94,7 +90,7 @@ test "a player's concerts are dropped if they're removed while those wait or are
     wait(each(2s, 7s))
     expect not is_final(mia, hall) and remove(mia, hall, "bo").status() == 204
     wait(1m)
-    expect is_final(mia, hall) and mia.get("{path_of(hall)}/standings").int_at("players.size") == 1
+    expect is_final(mia, hall) and standings_of(mia, hall).int_at("players.size") == 1
   })
 }
 

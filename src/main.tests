@@ -11,8 +11,8 @@ import server/two_worlds
 import ./audience_model
 import ./brief { Brief, MoveCount, Name, Seat, Title }
 import ./clients {
-  build, concert, diary_of, enter, is_refused, leave, log_in, panels_of, path_of, put_up, rehearse,
-  remove, set_hall, shows, sign_up, solo_game, take_down, trial_of,
+  build, concert, diary_of, enter, is_final, is_refused, leave, log_in, panels_of, path_of, plan_of,
+  put_up, rehearse, remove, set_hall, shows, sign_up, solo_game, standings_of, take_down, trial_of,
 }
 import ./layout { Layout, Panel }
 import ./samples { absorber, point, reflector, small_brief, studio_brief, touring_brief }
@@ -97,7 +97,7 @@ test "a player may enter until the last concert begins" with scenarios {
     wait(7 * day - 1m)
     expect enter(ann, hall).status() == 201
     wait(1m)
-    expect enter(bo, hall).text_at("error") == "week_over" and enter(ann, hall).status() == 200
+    expect is_refused(enter(bo, hall), 409, "week_over") and enter(ann, hall).status() == 200
   })
 }
 
@@ -134,18 +134,18 @@ test "a player spends their budget and their moves" with scenarios {
     Game { ann, hall, .. } = new_game()
     first = put_up(ann, hall, "a", reflector(0, 0, 800, 0))
     expect first.int_at("budget_left") == 20 and first.int_at("moves_left") == 1
-    expect put_up(ann, hall, "b", reflector(0, 9, 201, 9)).text_at("error") == "over_budget"
-    expect put_up(ann, hall, "b", absorber(9, 0, 9, 9)).text_at("error") == "in_the_way"
+    expect is_refused(put_up(ann, hall, "b", reflector(0, 9, 201, 9)), 409, "over_budget")
+    expect is_refused(put_up(ann, hall, "b", absorber(9, 0, 9, 9)), 409, "in_the_way")
     expect put_up(ann, hall, "b", absorber(0, 9, 9, 9)).int_at("cost") == 85
-    expect put_up(ann, hall, "c", absorber(0, 19, 9, 19)).text_at("error") == "out_of_moves"
+    expect is_refused(put_up(ann, hall, "c", absorber(0, 19, 9, 19)), 409, "out_of_moves")
 
     wait(day)
-    expect ann.delete("{path_of(hall)}/panels/a").int_at("cost") == 5
+    expect take_down(ann, hall, "a").int_at("cost") == 5
     expect put_up(ann, hall, "c", absorber(0, 19, 9, 19)).int_at("night") == 2
 
     wait(6 * day)
-    expect ann.delete("{path_of(hall)}/panels/b").text_at("error") == "week_over"
-    last = ann.get("{path_of(hall)}/panels")
+    expect is_refused(take_down(ann, hall, "b"), 409, "week_over")
+    last = panels_of(ann, hall)
     expect last.int_at("panels.c.to.y") == 19 and last.int_at("moves_left") == 0
   })
 }
@@ -162,8 +162,7 @@ test "a refusal names the panel and what's in its way, and the log doesn't" with
       (absorber(700, 0, 700, 460), "is within 50 cm of the performer 'soloist 3' on night 3"),
     ] {
       reply = put_up(ann, hall, `"{baffle}"`.percent_encode(), panel)
-      expect is_refused(reply, 409, "in_the_way")
-      expect reply.text_at("message") == "the panel '\"\{baffle}\"' {problem}"
+      expect is_refused(reply, 409, "in_the_way", "the panel '\"\{baffle}\"' {problem}")
     }
 
     expect not since.was_logged("baffle")
@@ -178,7 +177,7 @@ test "panels that are sent at once can't beat the budget or the moves" with scen
       tasks.map_index(5, i => put_up(ann, hall, "p{i}", reflector(0, i, length, i)).status())
     expect statuses.count(it => it == 200) == fitting
       and statuses.count(it => it == 409) == 5 - fitting
-    expect ann.get("{path_of(hall)}/panels").int_at("cost") == fitting * length / 10
+    expect panels_of(ann, hall).int_at("cost") == fitting * length / 10
   })
 }
 
@@ -186,13 +185,13 @@ test "a mentor sees a player's panels, and a rival doesn't" with scenarios {
   with_server(() => {
     Game { mia, ann, bo, hall } = new_game()
     _ = put_up(ann, hall, "secret", reflector(0, 0, 800, 0))
-    expect mia.get("{path_of(hall)}/panels?player=ann").contains("secret")
-    expect mia.get("{path_of(hall)}/panels?player=cy").status() == 404
+    expect panels_of(mia, hall, "?player=ann").contains("secret")
+    expect panels_of(mia, hall, "?player=cy").status() == 404
     expect put_up(mia, hall, "a", reflector(0, 9, 9, 9)).status() == 403
 
-    expect bo.get("{path_of(hall)}/panels?player=ann").status() == 403
-    expect bo.delete("{path_of(hall)}/panels/secret?player=ann").json_at("panels") == "\{}"
-    expect ann.get("{path_of(hall)}/panels").contains("secret")
+    expect panels_of(bo, hall, "?player=ann").status() == 403
+    expect take_down(bo, hall, "secret?player=ann").json_at("panels") == "\{}"
+    expect panels_of(ann, hall).contains("secret")
   })
 }
 
@@ -207,7 +206,7 @@ test "each player hears from the audience after the concert" with scenarios {
     Game { mia, ann, bo, hall } = new_game()
     _ = put_up_curtain(ann, hall)
     wait(day - 1m)
-    expect concert(ann, hall, 1).text_at("error") == "not_yet"
+    expect is_refused(concert(ann, hall, 1), 404, "not_yet")
 
     wait(2m)
     expect not hears_an_echo(concert(ann, hall, 1))
@@ -229,7 +228,7 @@ test "one seat of a concert shows all that it heard, with that night's panels" w
     Game { mia, ann, bo, hall } = new_game()
     _ = put_up(ann, hall, "screen", absorber(2000, 0, 2000, 1000))
     wait(day + 1m)
-    _ = ann.delete("{path_of(hall)}/panels/screen")
+    _ = take_down(ann, hall, "screen")
     (whole, far) = (concert(ann, hall, 1), concert(ann, hall, 1, "?seat=far"))
     expect far.int_at("seats.size") == 1 and not whole.contains(`"heard"`)
     expect far.json_at("seats.0.heard") == `[{"performer":"violin","early_db":null,"sounds":[]}]`
@@ -261,13 +260,13 @@ test "concerts that the server slept through are played as the panels stood" wit
     kill()
     wait(3 * day + 1h)
     start([])
-    expect ann.delete("{path_of(hall)}/panels/curtain").int_at("night") == 4
+    expect take_down(ann, hall, "curtain").int_at("night") == 4
     expect enter(cy, hall).status() == 201
 
     wait(day)
     expect [1, 2, 3, 4].map(night => hears_an_echo(concert(ann, hall, night)))
       == [false, false, false, true]
-    expect concert(cy, hall, 3).text_at("error") == "missed" and hears_an_echo(concert(cy, hall, 4))
+    expect is_refused(concert(cy, hall, 3), 404, "missed") and hears_an_echo(concert(cy, hall, 4))
     expect mia.delete(path_of(hall)).status() == 204 and concert(ann, hall, 1).status() == 404
   })
 }
@@ -323,11 +322,11 @@ test "the most contented seats over the week win, and a tie is shared" with scen
     _ = put_up(cy, hall, "shell", reflector(100, 450, 100, 550))
     move_clock(day)
     wait(1m)
-    expect cy.get("{path_of(hall)}/standings").json_at("is_final") == "false"
+    expect standings_of(cy, hall).json_at("is_final") == "false"
 
     move_clock(day)
     wait(1m)
-    standings = cy.get("{path_of(hall)}/standings")
+    standings = standings_of(cy, hall)
     expect standings.json_at("is_final") == "true"
     rows = [0, 1, 2].map(i => {
       ["rank", "player", "contented_seats"]
@@ -345,13 +344,11 @@ test "a floor plan shows the panels, and after the concert the paths" with scena
   with_server(() => {
     Game { mia, ann, bo, hall } = new_game(Brief { ..small_brief(), title: "<b> & co" })
     _ = put_up(ann, hall, "shell", reflector(100, 450, 100, 550))
-    plan = ann.get("{path_of(hall)}/plan.svg")
+    plan = plan_of(ann, hall)
     expect plan.body.contains("<title>shell</title>") and plan.body.contains("&lt;b&gt; &amp; co")
-    for other in [mia, bo] {
-      expect not other.get("{path_of(hall)}/plan.svg").body.contains("shell")
-    }
+    for other in [mia, bo] { expect not plan_of(other, hall).body.contains("shell") }
 
-    expect bo.get("{path_of(hall)}/plan.svg?player=ann").status() == 403
+    expect plan_of(bo, hall, "?player=ann").status() == 403
 
     wait(day + 1m)
     expect concert(ann, hall, 1, "/plan.svg").body.count("<polyline") == 2
@@ -367,17 +364,17 @@ test "each night keeps its own performers and panels, in its report and its pict
     Game { ann, hall, .. } = new_game(touring_brief())
     _ = put_up(ann, hall, "early", reflector(0, 0, 9, 0))
     wait(day + 1m)
-    _ = ann.delete("{path_of(hall)}/panels/early")
+    _ = take_down(ann, hall, "early")
     _ = put_up(ann, hall, "later", reflector(0, 0, 9, 0))
     wait(day)
-    _ = ann.delete("{path_of(hall)}/panels/later")
+    _ = take_down(ann, hall, "later")
     for rest in ["", "/plan.svg"] {
       (first, second) = (concert(ann, hall, 1, rest), concert(ann, hall, 2, rest))
       expect mentions(first) == ["soloist 1", "early"]
         and mentions(second) == ["soloist 2", "later"]
     }
 
-    expect mentions(ann.get("{path_of(hall)}/plan.svg")) == ["soloist 3"]
+    expect mentions(plan_of(ann, hall)) == ["soloist 3"]
   })
 }
 
@@ -438,30 +435,48 @@ type Actions = List<Action> where it.size <= 24
 // What NOTES.md says of one player, who has a budget of 100 and two moves a day.
 data ModelPlayer { standing: Map<Hook, Piece> = Map(), played: List<Map<Hook, Piece>> = [] }
 
-// Returns the refusal, if there's one, as `refusal_in` gives it.
-fn ModelPlayer.hang(edit self, hook: Hook, piece: Piece?) -> Text? {
-  if @played.size == 7 { return "week_over" }
+// A change is either accepted, or gets 409 with this code and message.
+type Answer = accepted | refused(code: Text, message: Text)
+
+const week_over: Answer = :refused("week_over", "the last concert has begun")
+
+fn Answer.is_given_by(self, reply: Reply) -> Bool {
+  match self {
+    :accepted => reply.status() == 200
+    :refused(code, message) => is_refused(reply, 409, code, message)
+  }
+}
+
+fn ModelPlayer.hang(edit self, hook: Hook, piece: Piece?) -> Answer {
+  if @played.size == 7 { return week_over }
   var next = copy @standing
   _ = next.swap_remove(hook)
   if piece is some(it) {
-    if next.values().has(it) { return "in_the_way" }
+    if Hook.all.first_where(other => next.get(other) == it) is some(other) {
+      return :refused("in_the_way", "the panel '{hook}' touches the panel '{other}'")
+    }
+
     next[hook] = it
   }
 
   @change_to(next)
 }
 
-fn ModelPlayer.change_to(edit self, next: Map<Hook, Piece>) -> Text? {
-  if @played.size == 7 { return "week_over" }
+fn ModelPlayer.change_to(edit self, next: Map<Hook, Piece>) -> Answer {
+  if @played.size == 7 { return week_over }
   cost = next.values().sum(it => it.price)
-  if cost > 100 { return "over_budget: your panels would cost {cost}" }
+  if cost > 100 {
+    return :refused("over_budget", "your panels would cost {cost}")
+  }
+
   moves = Hook.all.count(it => next.get(it) != @played.last()?.get(it))
   if moves > 2 {
-    return "out_of_moves: that would make {moves} moves for this concert, and the limit is 2"
+    message = "that would make {moves} moves for this concert, and the limit is 2"
+    return :refused("out_of_moves", message)
   }
 
   @standing = next
-  none
+  :accepted
 }
 
 fn ModelPlayer.close_night(edit self) {
@@ -487,13 +502,6 @@ fn expect_concert(player: TestClient, hall: Reply, night: Int, pieces: Map<Hook,
   seats.count(it => it.complaints.is_empty())
 }
 
-// The refusal's code, along with its message if that has a number in it.
-fn refusal_in(reply: Reply) -> Text? {
-  if reply.status() == 200 { return none }
-  (code, message) = (reply.text_at("error"), reply.text_at("message"))
-  if message.bytes.any(it => it.is_digit()) { "{code}: {message}" } else { code }
-}
-
 test "a week on the server goes as it does in a plain model" (actions: Actions) with scenarios {
   set_time_limit(5m)
   with_server(() => {
@@ -510,15 +518,15 @@ test "a week on the server goes as it does in a plain model" (actions: Actions) 
         :hang(rival, hook, piece) => {
           reply = match piece {
             some(it) => put_up(clients[Int(rival)], hall, hook.name, it.panel())
-            none => clients[Int(rival)].delete("{path_of(hall)}/panels/{hook}")
+            none => take_down(clients[Int(rival)], hall, hook.name)
           }
 
-          expect refusal_in(reply) == models[Int(rival)].hang(hook, piece)
+          expect models[Int(rival)].hang(hook, piece).is_given_by(reply)
         }
         :build(rival, design) => {
           edit model = models[Int(rival)]
           reply = build(clients[Int(rival)], hall, Int(design) + 1)
-          expect refusal_in(reply) == model.change_to(design.pieces())
+          expect model.change_to(design.pieces()).is_given_by(reply)
           expect shows(panels_of(clients[Int(rival)], hall), panels_for(model.standing))
         }
         :play_a_night | :sleep_through_a_night => {
@@ -536,10 +544,7 @@ test "a week on the server goes as it does in a plain model" (actions: Actions) 
 
     move_clock(7 * day)
     clients = [log_in("ann"), log_in("bo")]  // A session only lasts for 30 days.
-    expect becomes_true(
-      15m,
-      () => clients[0].get("{path_of(hall)}/standings").json_at("is_final") == "true",
-    )
+    expect becomes_true(15m, () => is_final(clients[0], hall))
     var totals = List<(Int, Text)>()
     for rival in Rival.all {
       edit model = models[Int(rival)]
@@ -549,7 +554,7 @@ test "a week on the server goes as it does in a plain model" (actions: Actions) 
       totals.push((-scores.sum(), rival.name))
     }
 
-    standings = clients[0].get("{path_of(hall)}/standings")
+    standings = standings_of(clients[0], hall)
     for i, (minus_total, name) in totals.sorted() {
       expect standings.text_at("players.{i}.player") == name
       expect standings.int_at("players.{i}.contented_seats") == -minus_total
@@ -750,7 +755,7 @@ test "a rehearsal is drawn like its concert, under its own title" with scenarios
     _ = rehearse(ann, hall, trial_of([("shell", shell)], night: 3))
     _ = put_up(ann, hall, "shell", shell)
     wait(3 * day + 1m)
-    _ = ann.delete("{path_of(hall)}/panels/shell")
+    _ = take_down(ann, hall, "shell")
     for page in ["/plan.svg", "/plan.svg?seat=near"] {
       drawn = concert(ann, hall, 3, page).body
       expect drawn.contains(">The Corridor, night 3<") and drawn.contains(">shell</text>")
@@ -815,21 +820,22 @@ fn tiles(count: Int) -> List<(Text, Panel)> {
   List.filled_by(count, i => ("t{i + 1}", absorber(100 * i + 100, 1100, 100 * i + 150, 1100)))
 }
 
-fn told(reply: Reply) -> Text {
-  "{reply.status()} {reply.text_at("error")}: {reply.text_at("message")}"
-}
-
 test "a refusal for moves or panels gives the number asked for, and the limit" with scenarios {
   with_server(() => {
     (_, ann, hall) = solo_game()
-    four_moves = "409 out_of_moves: that would make 4 moves for this concert, and the limit is 3"
+    four_moves = "that would make 4 moves for this concert, and the limit is 3"
     expect rehearse(ann, hall, trial_of(tiles(4))).status() == 201
-    expect told(build(ann, hall, 1)) == four_moves
+    expect is_refused(build(ann, hall, 1), 409, "out_of_moves", four_moves)
     replies = tiles(4).map(((name, panel)) => put_up(ann, hall, name, panel))
-    expect shows(replies[2], tiles(3)) and told(replies[3]) == four_moves
+    expect shows(replies[2], tiles(3)) and is_refused(replies[3], 409, "out_of_moves", four_moves)
     for count in [25, 28] {
-      expect told(rehearse(ann, hall, trial_of(tiles(count))))
-        == "409 too_many_panels: that would make {count} panels, and the limit is 24"
+      message = "that would make {count} panels, and the limit is 24"
+      expect is_refused(
+        rehearse(ann, hall, trial_of(tiles(count))),
+        409,
+        "too_many_panels",
+        message,
+      )
     }
   })
 }
@@ -847,11 +853,11 @@ test "a refusal counts what was asked for, whatever was up at the last concert" 
     move_clock(day)
     (booked, moves) = (rehearse(ann, hall, trial_of(tiles(asked))), asked - limit)
     if asked > 24 {
-      expect told(booked)
-        == "409 too_many_panels: that would make {asked} panels, and the limit is 24"
+      message = "that would make {asked} panels, and the limit is 24"
+      expect is_refused(booked, 409, "too_many_panels", message)
     } else if moves > limit {
-      expect build(ann, hall, 2).text_at("message")
-        == "that would make {moves} moves for this concert, and the limit is {limit}"
+      message = "that would make {moves} moves for this concert, and the limit is {limit}"
+      expect is_refused(build(ann, hall, 2), 409, "out_of_moves", message)
     } else {
       expect shows(build(ann, hall, 2), tiles(asked))
     }
@@ -949,10 +955,10 @@ test "a player may leave as a concert begins, and no report outlasts its hall" w
     Game { mia, ann, bo, hall } = new_game()
     move_clock(2 * day - 1m)
     wait(1m + each(-1s, 0s, 1s))
-    expect ann.call("DELETE", "/me", `{"password":"ann password"}`).status() == 204
+    expect leave(ann, "ann password").status() == 204
     wait(1m)
     expect concert(bo, hall, 2).contains("back wall")
-    expect mia.get("{path_of(hall)}/standings").int_at("players.size") == 1
+    expect standings_of(mia, hall).int_at("players.size") == 1
 
     expect mia.delete(path_of(hall)).status() == 204
     expect scenarios.count_files_containing("back wall") > 0
@@ -964,15 +970,14 @@ test "a player may leave as a concert begins, and no report outlasts its hall" w
 test "a mentor removes a player, who never gets back in" with scenarios {
   with_server(() => {
     Game { mia, ann, bo, hall } = new_game()
-    (stranger, standings) = (sign_up("cy"), "{path_of(hall)}/standings")
-    other_hall = set_hall(mia)
+    (stranger, other_hall) = (sign_up("cy"), set_hall(mia))
     _ = enter(bo, other_hall)
     _ = put_up(ann, hall, "spare", absorber(0, 0, 9, 0))
     for it in [hall, other_hall] { _ = put_up_curtain(bo, it) }
     wait(day + 1m)
-    before = ann.get(standings)
+    before = standings_of(ann, hall)
     expect before.text_at("players.0.player") == "bo" and before.int_at("players.1.rank") == 2
-    (report, panels) = (concert(ann, hall, 1).body, ann.get("{path_of(hall)}/panels").body)
+    (report, panels) = (concert(ann, hall, 1).body, panels_of(ann, hall).body)
     other_report = concert(bo, other_hall, 1).body
 
     for player in [ann, bo] {
@@ -985,10 +990,10 @@ test "a mentor removes a player, who never gets back in" with scenarios {
     expect remove(mia, hall, "bo").status() == 204 and remove(mia, hall, "bo").status() == 404
 
     wait(1m)
-    after = ann.get(standings)
+    after = standings_of(ann, hall)
     expect after.int_at("players.size") == 1 and after.int_at("players.0.rank") == 1
     expect after.json_at("players.0.nights") == before.json_at("players.1.nights")
-    expect concert(ann, hall, 1).body == report and ann.get("{path_of(hall)}/panels").body == panels
+    expect concert(ann, hall, 1).body == report and panels_of(ann, hall).body == panels
     expect concert(mia, hall, 1, "?player=bo").status() == 404
     for page in ["", "/panels", "/plan.svg", "/concerts/1", "/standings"] {
       expect bo.get("{path_of(hall)}{page}").status() == 404
@@ -1034,7 +1039,7 @@ test "a mentor replaces the invitation, and those who have entered stay" with sc
     }
 
     expect enter(cy, replaced).status() == 201 and is_refused(enter(bo, replaced), 403, "removed")
-    expect ann.get("{path_of(hall)}/panels").body == panels
+    expect panels_of(ann, hall).body == panels
 
     move_clock(7 * day)
     expect replace_invitation(mia, hall).status() == 200 and enter(cy, replaced).status() == 404
@@ -1099,7 +1104,7 @@ test "no name keeps a player from being removed" with scenarios {
       joined = anonymous().post("/join", body)
       if joined.status() == 400 { continue }
       expect enter(as_user("odd").with_login(joined), hall).status() == 201
-      listed = mia.get("{path_of(hall)}/standings").text_at("players.0.player")
+      listed = standings_of(mia, hall).text_at("players.0.player")
       expect remove(mia, hall, listed).status() == 204
     }
   })
@@ -1121,7 +1126,7 @@ test "a player who acts while they're being removed ends up out" with scenarios 
     again = remove(mia, hall, "bo").status()
     expect again == 404 or (again == 204 and replies[1].end is not :status(204))
     expect is_refused(enter(bo, hall), 403, "removed")
-    expect mia.get("{path_of(hall)}/standings").int_at("players.size") == 1
+    expect standings_of(mia, hall).int_at("players.size") == 1
   })
 }
 
@@ -1185,7 +1190,7 @@ test "an old session needs the password to delete the account" with scenarios {
     ann = sign_up("ann")
     wait(day)
     expect ann.delete("/me").status() == 403
-    expect ann.call("DELETE", "/me", `{"password":"ann password"}`).status() == 204
+    expect leave(ann, "ann password").status() == 204
   })
 }
 
@@ -1224,7 +1229,7 @@ test "of a mentor who leaves and a player who enters at once, just one succeeds"
     (mia, ann, hall) = solo_game()
     bob = sign_up("bob")
     expect leave(ann, "ann password").status() == 204
-    expect becomes_true(1m, () => mia.get("{path_of(hall)}/standings").int_at("players.size") == 0)
+    expect becomes_true(1m, () => standings_of(mia, hall).int_at("players.size") == 0)
 
     // The disk is slow, so that one request can arrive while the other is being saved.
     set_disk_fault(:slow(100ms))
@@ -1305,7 +1310,7 @@ fn set_up_customer(name: Str) -> Customer {
   hall = mentor.post("/halls", body)
   expect enter(player, hall).status() == 201
   expect put_up(player, hall, "{name}panel", reflector(0, 0, 100, 0)).status() == 200
-  expect mentor.get("{path_of(hall)}/panels?player={name}player").status() == 200
+  expect panels_of(mentor, hall, "?player={name}player").status() == 200
 
   // The rehearsal keeps that panel, so that a build doesn't take it away from the other routes.
   trial =

@@ -11,7 +11,7 @@ import ./accounts
 import ./brief { Evening, Performer }
 import ./clients {
   build, concert, diary_of, enter, is_refused, panels_of, path_of, put_up, rehearse, remove,
-  set_hall, shows, sign_up, solo_game, take_down, trial_of,
+  set_hall, shows, sign_up, solo_game, standings_of, take_down, trial_of,
 }
 import ./diary { Diary }
 import ./halls
@@ -165,8 +165,12 @@ fn be_refused(ann: TestClient, hall: Reply) {
     rehearse(ann, hall, trial_of([drape, baffle])),
     put_up(ann, hall, baffle.0, baffle.1),
   ] {
-    expect is_refused(reply, 409, "in_the_way")
-    expect reply.text_at("message") == "the panel 'baffle' is within 50 cm of the seat 'A1'"
+    expect is_refused(
+      reply,
+      409,
+      "in_the_way",
+      "the panel 'baffle' is within 50 cm of the seat 'A1'",
+    )
   }
 
   expect rehearse(ann, hall, `{"night":8}`).status() == 400
@@ -185,7 +189,7 @@ fn rehearse_for_the_duet(ann: TestClient, hall: Reply) {
     it => played.json_at("seats.1.complaints.0.{it}")
   ) == [`"weak"`, `"flute"`, "67.6"]
 
-  standing = ann.get("{path_of(hall)}/panels")
+  standing = panels_of(ann, hall)
   expect standing.json_at("panels") == `{}` and standing.int_at("moves_left") == 1
 }
 
@@ -209,12 +213,12 @@ fn pry(mia: TestClient, bob: TestClient, hall: Reply) {
   expect is_refused(diary_of(bob, hall, "/1?player=ann"), 403, "wrong_role")
   expect diary_of(mia, hall, "?player=ann").int_at("rehearsals.size") == 3
   expect is_refused(rehearse(mia, hall), 403, "wrong_role")
-  expect not mia.get("{path_of(hall)}/standings").contains("complaints")
+  expect not standings_of(mia, hall).contains("complaints")
 }
 
 fn rehearse_and_play(bob: TestClient, hall: Reply) {
   expect put_up(bob, hall, sail.0, sail.1).status() == 200 and rehearse(bob, hall).status() == 201
-  expect bob.delete("{path_of(hall)}/panels/sail").status() == 200
+  expect take_down(bob, hall, "sail").status() == 200
   expect is_refused(diary_of(bob, hall, "/1"), 404, "not_yet")
   seat = traced(bob, hall, "/1?seat=B1")
   expect score(seat) == (1, 1) and seat.json_at("seats.0.heard.0.early_db") == "68.1"
@@ -331,7 +335,7 @@ fn play_what_was_built(ann: TestClient, bob: TestClient, hall: Reply) {
 fn build_until_the_week_is_over(ann: TestClient, hall: Reply) {
   built = build(ann, hall, 1)
   expect shows(built, [sail]) and spending(built) == [3, 60, 60, 1]
-  expect shows(ann.delete("{path_of(hall)}/panels/sail"), [])
+  expect shows(take_down(ann, hall, "sail"), [])
   expect shows(diary_of(ann, hall, "/1"), [sail])
 
   move_clock(5 * day)
