@@ -3,7 +3,7 @@ import json
 import server/scenarios { Reply, TestClient, anonymous, as_user }
 import ./brief { Brief }
 import ./layout { Panel }
-import ./samples { small_brief, studio_brief }
+import ./samples { small_brief }
 
 pub fn sign_up(name: Str) -> TestClient {
   as_user(name).with_login(anonymous().post("/join", "name={name}&password={name}+password", :form))
@@ -24,14 +24,6 @@ pub fn set_hall(mentor: TestClient, brief: Brief = small_brief()) -> Reply {
 
 pub fn enter(player: TestClient, hall: Reply) -> Reply {
   player.post("/entries", json.object().put("invitation", hall.text_at("invitation")).finish())
-}
-
-// Returns Mia, Ann and a hall of Mia's, where Ann is the only player.
-pub fn solo_game(brief: Brief = studio_brief()) -> (TestClient, TestClient, Reply) {
-  (mia, ann) = (sign_up("mia"), sign_up("ann"))
-  hall = set_hall(mia, brief)
-  expect enter(ann, hall).status() == 201
-  (mia, ann, hall)
 }
 
 pub fn remove(mentor: TestClient, hall: Reply, name: Str) -> Reply {

@@ -7,6 +7,7 @@ import server/saved_state_disk
 import server/scenarios { Reply, TestClient, day, move_clock, wait }
 import ./accounts
 import ./clients { enter, is_final, path_of, remove, set_hall, sign_up, standings_of }
+import ./games { Game, new_game, set_class }
 import ./halls
 import ./standings
 
@@ -56,8 +57,7 @@ fn serve(trouble: Trouble) {
 test "a concert that can't be traced for days is played in the end" with scenarios {
   with_server(:fails_for(4 * day), () => {
     mia = sign_up("mia")
-    hall = set_hall(mia)
-    _ = enter(sign_up("ann"), hall)
+    hall = set_class(mia, [sign_up("ann")])
     move_clock(7 * day)
     wait(1m)
     move_clock(4 * day - 1h)
@@ -72,9 +72,8 @@ test "a concert that can't be traced for days is played in the end" with scenari
 test "one mentor's many halls don't keep another's players waiting" with scenarios {
   with_server(:takes(5s), () => {
     (max, mia, ann) = (sign_up("max"), sign_up("mia"), sign_up("ann"))
-    for _ in 0..40 { _ = enter(ann, set_hall(max)) }
-    hall = set_hall(mia)
-    _ = enter(ann, hall)
+    for _ in 0..40 { _ = set_class(max, [ann]) }
+    hall = set_class(mia, [ann])
     move_clock(7 * day)
     wait(30s)
     expect is_final(mia, hall)
@@ -84,8 +83,7 @@ test "one mentor's many halls don't keep another's players waiting" with scenari
 test "a player's concerts are dropped if they're removed while those wait or are traced"
     with scenarios {
   with_server(:takes(5s), () => {
-    (mia, ann, bo) = (sign_up("mia"), sign_up("ann"), sign_up("bo"))
-    hall = set_class(mia, [ann, bo])
+    Game { mia, hall, .. } = new_game()
     move_clock(7 * day)
     wait(each(2s, 7s))
     expect not is_final(mia, hall) and remove(mia, hall, "bo").status() == 204
@@ -115,10 +113,4 @@ test "a class waits for its own concerts, however much another mentor has queued
     wait(5s * ((7 * size).ceil_div(3) + 2))
     expect is_final(mia, hall)
   })
-}
-
-fn set_class(mentor: TestClient, players: [TestClient]) -> Reply {
-  hall = set_hall(mentor)
-  for player in players { expect enter(player, hall).status() == 201 }
-  hall
 }

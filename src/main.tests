@@ -12,23 +12,14 @@ import ./audience_model
 import ./brief { Brief, MoveCount, Name, Seat, Title }
 import ./clients {
   build, concert, diary_of, enter, is_final, is_refused, leave, log_in, panels_of, path_of, plan_of,
-  put_up, rehearse, remove, set_hall, shows, sign_up, solo_game, standings_of, take_down, trial_of,
+  put_up, rehearse, remove, set_hall, shows, sign_up, standings_of, take_down, trial_of,
 }
+import ./games { Game, new_game, set_class }
 import ./layout { Layout, Panel }
 import ./samples { absorber, point, reflector, small_brief, studio_brief, touring_brief }
 import ./shapes { first_overlap, prints, seat_marks_in, seat_names_in }
 
 fn with_server(scenario: fn()) { scenarios.run(main, scenario) }
-
-// Ann and Bo play in Mia's hall, whose first concert is a day away.
-data Game { mia: TestClient, ann: TestClient, bo: TestClient, hall: Reply }
-
-fn new_game(brief: Brief = small_brief()) -> Game {
-  (mia, ann, bo) = (sign_up("mia"), sign_up("ann"), sign_up("bo"))
-  hall = set_hall(mia, brief)
-  expect enter(ann, hall).status() == 201 and enter(bo, hall).status() == 201
-  Game { mia, ann, bo, hall }
-}
 
 test "a mentor sets a hall, and it outlasts a crash" with scenarios {
   with_server(() => {
@@ -120,9 +111,7 @@ test "a player enters by invitation, and isn't shown it" with scenarios {
 
 test "only its mentor deletes a hall" with scenarios {
   with_server(() => {
-    (mia, ann) = (sign_up("mia"), sign_up("ann"))
-    hall = set_hall(mia)
-    _ = enter(ann, hall)
+    Game { mia, ann, hall, .. } = new_game()
     expect ann.delete(path_of(hall)).status() == 403
     expect mia.delete(path_of(hall)).status() == 204
     expect ann.get("/halls").int_at("halls.size") == 0 and enter(ann, hall).status() == 404
@@ -597,7 +586,7 @@ fn example_brief() -> Brief { json.parse(example_hall).at("brief").decode<Brief>
 
 // Returns Ann, and the paths of her plans of the coming concert, a concert and a rehearsal.
 fn plans_of(brief: Brief) -> (TestClient, List<Text>) {
-  (_, ann, hall) = solo_game(brief)
+  Game { ann, hall, .. } = new_game(brief)
   expect rehearse(ann, hall).status() == 201
   wait(day + 1m)
   (ann, ["", "/concerts/1", "/rehearsals/1"].map(it => "{path_of(hall)}{it}/plan.svg"))
@@ -796,8 +785,8 @@ test "whatever fails, an accepted rehearsal is played, within the allowance" wit
 test "a build gets the first refusal that applies, and stays in its hall" with scenarios {
   with_server(() => {
     Game { mia, ann, bo, hall } = rehearsal_game()
-    (cy, other_hall) = (sign_up("cy"), set_hall(mia))
-    expect enter(ann, other_hall).status() == 201 and rehearse(ann, hall).status() == 201
+    (cy, other_hall) = (sign_up("cy"), set_class(mia, [ann]))
+    expect rehearse(ann, hall).status() == 201
     expect build(ann, other_hall, 1).status() == 404
     expect build(bo, hall, 1, "?player=ann").status() == 404
     for number in [-1, Int.min_value(), Int.max_value()] {
@@ -822,7 +811,7 @@ fn tiles(count: Int) -> List<(Text, Panel)> {
 
 test "a refusal for moves or panels gives the number asked for, and the limit" with scenarios {
   with_server(() => {
-    (_, ann, hall) = solo_game()
+    Game { ann, hall, .. } = new_game(studio_brief())
     four_moves = "that would make 4 moves for this concert, and the limit is 3"
     expect rehearse(ann, hall, trial_of(tiles(4))).status() == 201
     expect is_refused(build(ann, hall, 1), 409, "out_of_moves", four_moves)
@@ -847,7 +836,7 @@ test "a refusal counts what was asked for, whatever was up at the last concert" 
   asked: TileCount,
 ) with scenarios {
   with_server(() => {
-    (_, ann, hall) = solo_game(Brief { ..studio_brief(), moves_per_day: limit })
+    Game { ann, hall, .. } = new_game(Brief { ..studio_brief(), moves_per_day: limit })
     _ = rehearse(ann, hall, trial_of(tiles(limit)))
     expect build(ann, hall, 1).status() == 200
     move_clock(day)
@@ -866,7 +855,7 @@ test "a refusal counts what was asked for, whatever was up at the last concert" 
 
 test "a name that's too long for a panel is refused with the limit" with scenarios {
   with_server(() => {
-    (_, ann, hall) = solo_game()
+    Game { ann, hall, .. } = new_game(studio_brief())
     (name, panel) = ("x".repeat(41), tiles(1)[0].1)
     for reply in [put_up(ann, hall, name, panel), take_down(ann, hall, name)] {
       expect reply.status() == 400 and reply.text_at("message").contains("1 to 40")
@@ -970,8 +959,7 @@ test "a player may leave as a concert begins, and no report outlasts its hall" w
 test "a mentor removes a player, who never gets back in" with scenarios {
   with_server(() => {
     Game { mia, ann, bo, hall } = new_game()
-    (stranger, other_hall) = (sign_up("cy"), set_hall(mia))
-    _ = enter(bo, other_hall)
+    (stranger, other_hall) = (sign_up("cy"), set_class(mia, [bo]))
     _ = put_up(ann, hall, "spare", absorber(0, 0, 9, 0))
     for it in [hall, other_hall] { _ = put_up_curtain(bo, it) }
     wait(day + 1m)
@@ -1087,8 +1075,8 @@ test "a player can't see the hall again by repeating a write from before their r
     with scenarios {
   with_server(() => {
     (mia, ann) = (sign_up("mia"), sign_up("ann").with_header("idempotency-key", "entry"))
-    hall = set_hall(mia)
-    expect enter(ann, hall).status() == 201 and remove(mia, hall, "ann").status() == 204
+    hall = set_class(mia, [ann])
+    expect remove(mia, hall, "ann").status() == 204
     expect is_refused(enter(ann, hall), 409, "already_done")
   })
 }
@@ -1208,8 +1196,8 @@ test "a new session needs the password to delete the account too" with scenarios
 
 test "a mentor can't leave while a hall of theirs has a player" with scenarios {
   with_server(() => {
-    (mia, ann, hall) = solo_game()
-    empty_hall = set_hall(mia)
+    (mia, ann) = (sign_up("mia"), sign_up("ann"))
+    (hall, empty_hall) = (set_class(mia, [ann], studio_brief()), set_hall(mia))
     refused = leave(mia, "mia password")
     expect is_refused(refused, 409, "has_players") and refused.contains("delete those halls first")
     expect mia.delete("/me").status() == 403 and leave(mia, "ann password").status() == 403
@@ -1226,8 +1214,8 @@ test "a mentor can't leave while a hall of theirs has a player" with scenarios {
 
 test "of a mentor who leaves and a player who enters at once, just one succeeds" with scenarios {
   with_server(() => {
-    (mia, ann, hall) = solo_game()
-    bob = sign_up("bob")
+    (mia, ann, bob) = (sign_up("mia"), sign_up("ann"), sign_up("bob"))
+    hall = set_class(mia, [ann], studio_brief())
     expect leave(ann, "ann password").status() == 204
     expect becomes_true(1m, () => standings_of(mia, hall).int_at("players.size") == 0)
 
@@ -1264,7 +1252,7 @@ test "a rival can't tell what a player's audience said, beyond the score" with s
   two_worlds.run(with_server, worlds => {
     Game { ann, bo, hall, .. } = new_game(Brief { ..small_brief(), rehearsals_per_day: 2 })
     max = sign_up("max")
-    _ = enter(ann, set_hall(max))  // Max is Ann's mentor, but in another hall.
+    _ = set_class(max, [ann])  // Max is Ann's mentor, but in another hall.
     _ = worlds.secretly_either(
       owner: ann,
       outsiders: [bo, max],

@@ -11,9 +11,10 @@ import ./accounts
 import ./brief { Evening, Performer }
 import ./clients {
   build, concert, diary_of, enter, is_refused, panels_of, path_of, put_up, rehearse, remove,
-  set_hall, shows, sign_up, solo_game, standings_of, take_down, trial_of,
+  set_hall, shows, sign_up, standings_of, take_down, trial_of,
 }
 import ./diary { Diary }
+import ./games { Game, new_game, set_class }
 import ./halls
 import ./panels
 import ./samples { absorber, layout_of, point, reflector, small_brief, studio_brief }
@@ -123,16 +124,14 @@ fn traced(player: TestClient, hall: Reply, rest: Str) -> Reply {
 
 test "two players rehearse for two days" with scenarios {
   with_server(() => {
-    (mia, ann, bob) = (sign_up("mia"), sign_up("ann"), sign_up("bob"))
-    hall = set_hall(mia, duet_brief())
-    for player in [ann, bob] { expect enter(player, hall).status() == 201 }
+    Game { mia, ann, bo, hall } = new_game(duet_brief())
     rehearse_bare(ann, hall)
     be_refused(ann, hall)
     rehearse_for_the_duet(ann, hall)
-    use_the_last(ann, bob, hall)
-    pry(mia, bob, hall)
-    rehearse_and_play(bob, hall)
-    start_the_next_day(mia, ann, bob, hall)
+    use_the_last(ann, bo, hall)
+    pry(mia, bo, hall)
+    rehearse_and_play(bo, hall)
+    start_the_next_day(mia, ann, bo, hall)
   })
 }
 
@@ -193,7 +192,7 @@ fn rehearse_for_the_duet(ann: TestClient, hall: Reply) {
   expect standing.json_at("panels") == `{}` and standing.int_at("moves_left") == 1
 }
 
-fn use_the_last(ann: TestClient, bob: TestClient, hall: Reply) {
+fn use_the_last(ann: TestClient, bo: TestClient, hall: Reply) {
   expect booking(rehearse(ann, hall, trial_of([screen], night: 2))) == [3, 2, 1, 0]
   seat = traced(ann, hall, "/3?seat=B1")
   expect score(seat) == (1, 2) and seat.json_at("seats.0.heard.0.early_db") == "60.3"
@@ -204,59 +203,57 @@ fn use_the_last(ann: TestClient, bob: TestClient, hall: Reply) {
   kill()
   start([])
   expect is_refused(rehearse(ann, hall), 409, "out_of_rehearsals")
-  expect diary_of(bob, hall).int_at("rehearsals_left") == 3
+  expect diary_of(bo, hall).int_at("rehearsals_left") == 3
 }
 
-fn pry(mia: TestClient, bob: TestClient, hall: Reply) {
-  expect diary_of(bob, hall).json_at("rehearsals") == "[]"
-  expect diary_of(bob, hall, "/1").status() == 404
-  expect is_refused(diary_of(bob, hall, "/1?player=ann"), 403, "wrong_role")
+fn pry(mia: TestClient, bo: TestClient, hall: Reply) {
+  expect diary_of(bo, hall).json_at("rehearsals") == "[]"
+  expect diary_of(bo, hall, "/1").status() == 404
+  expect is_refused(diary_of(bo, hall, "/1?player=ann"), 403, "wrong_role")
   expect diary_of(mia, hall, "?player=ann").int_at("rehearsals.size") == 3
   expect is_refused(rehearse(mia, hall), 403, "wrong_role")
   expect not standings_of(mia, hall).contains("complaints")
 }
 
-fn rehearse_and_play(bob: TestClient, hall: Reply) {
-  expect put_up(bob, hall, sail.0, sail.1).status() == 200 and rehearse(bob, hall).status() == 201
-  expect take_down(bob, hall, "sail").status() == 200
-  expect is_refused(diary_of(bob, hall, "/1"), 404, "not_yet")
-  seat = traced(bob, hall, "/1?seat=B1")
+fn rehearse_and_play(bo: TestClient, hall: Reply) {
+  expect put_up(bo, hall, sail.0, sail.1).status() == 200 and rehearse(bo, hall).status() == 201
+  expect take_down(bo, hall, "sail").status() == 200
+  expect is_refused(diary_of(bo, hall, "/1"), 404, "not_yet")
+  seat = traced(bo, hall, "/1?seat=B1")
   expect score(seat) == (1, 1) and seat.json_at("seats.0.heard.0.early_db") == "68.1"
 
-  expect put_up(bob, hall, sail.0, sail.1).status() == 200
+  expect put_up(bo, hall, sail.0, sail.1).status() == 200
   wait(day)
   for query in ["", "?seat=B1"] {
-    expect diary_of(bob, hall, "/1{query}").body.replace(`"number":1,`, "")
-      == concert(bob, hall, 1, query).body
+    expect diary_of(bo, hall, "/1{query}").body.replace(`"number":1,`, "")
+      == concert(bo, hall, 1, query).body
   }
 }
 
-fn start_the_next_day(mia: TestClient, ann: TestClient, bob: TestClient, hall: Reply) {
-  for player in [ann, bob] { expect diary_of(player, hall).int_at("rehearsals_left") == 3 }
+fn start_the_next_day(mia: TestClient, ann: TestClient, bo: TestClient, hall: Reply) {
+  for player in [ann, bo] { expect diary_of(player, hall).int_at("rehearsals_left") == 3 }
   expect is_refused(rehearse(ann, hall, `{"night":1}`), 409, "night_over")
   expect booking(rehearse(ann, hall)) == [4, 2, 0, 2] and score(traced(ann, hall, "/4")) == (0, 3)
   pages = ["", "/1", "/2", "/3", "/4"]
   before = pages.map(it => diary_of(ann, hall, it).body)
 
-  expect booking(rehearse(bob, hall, trial_of([drape]))) == [2, 2, 2, 2]
+  expect booking(rehearse(bo, hall, trial_of([drape]))) == [2, 2, 2, 2]
   wait(2s)
-  expect is_refused(diary_of(bob, hall, "/2"), 404, "not_yet")
-  expect remove(mia, hall, "bob").status() == 204
-  expect traced(mia, hall, "?player=bob").status() == 404
+  expect is_refused(diary_of(bo, hall, "/2"), 404, "not_yet")
+  expect remove(mia, hall, "bo").status() == 204
+  expect traced(mia, hall, "?player=bo").status() == 404
   expect pages.map(it => diary_of(ann, hall, it).body) == before
 }
 
 test "two players build their rehearsals through a week" with scenarios {
   with_server(() => {
-    (mia, ann, bob) = (sign_up("mia"), sign_up("ann"), sign_up("bob"))
-    hall = set_hall(mia, Brief { ..duet_brief(), moves_per_day: 4 })
-    for player in [ann, bob] { expect enter(player, hall).status() == 201 }
-    build_the_first(ann, bob, hall)
+    Game { mia, ann, bo, hall } = new_game(Brief { ..duet_brief(), moves_per_day: 4 })
+    build_the_first(ann, bo, hall)
     build_what_a_put_cannot_afford(ann, hall)
-    build_with_names_exchanged(bob, hall)
+    build_with_names_exchanged(bo, hall)
     build_with_no_rehearsals_left(ann, hall)
-    be_refused_a_build(mia, ann, bob, hall)
-    play_what_was_built(ann, bob, hall)
+    be_refused_a_build(mia, ann, bo, hall)
+    play_what_was_built(ann, bo, hall)
     build_until_the_week_is_over(ann, hall)
   })
 }
@@ -266,13 +263,13 @@ fn spending(reply: Reply) -> List<Int> {
   ["night", "cost", "budget_left", "moves_left"].map(it => reply.int_at(it))
 }
 
-fn build_the_first(ann: TestClient, bob: TestClient, hall: Reply) {
+fn build_the_first(ann: TestClient, bo: TestClient, hall: Reply) {
   expect rehearse(ann, hall, trial_of([sail], night: 1)).int_at("number") == 1
   expect rehearse(ann, hall, trial_of([drape, screen], night: 2)).int_at("number") == 2
   built = build(ann, hall, 1)
   expect shows(built, [sail]) and spending(built) == [1, 60, 60, 3]
   expect panels_of(ann, hall).body == built.body
-  expect diary_of(ann, hall).int_at("rehearsals_left") == 1 and shows(panels_of(bob, hall), [])
+  expect diary_of(ann, hall).int_at("rehearsals_left") == 1 and shows(panels_of(bo, hall), [])
 }
 
 fn build_what_a_put_cannot_afford(ann: TestClient, hall: Reply) {
@@ -282,15 +279,15 @@ fn build_what_a_put_cannot_afford(ann: TestClient, hall: Reply) {
   expect build(ann, hall, 2).body == built.body
 }
 
-fn build_with_names_exchanged(bob: TestClient, hall: Reply) {
-  for (name, panel) in [sail, drape] { expect put_up(bob, hall, name, panel).status() == 200 }
+fn build_with_names_exchanged(bo: TestClient, hall: Reply) {
+  for (name, panel) in [sail, drape] { expect put_up(bo, hall, name, panel).status() == 200 }
   exchanged = [(sail.0, drape.1), (drape.0, sail.1)]
-  expect rehearse(bob, hall, trial_of(exchanged)).status() == 201
-  built = build(bob, hall, 1)
+  expect rehearse(bo, hall, trial_of(exchanged)).status() == 201
+  built = build(bo, hall, 1)
   expect shows(built, exchanged) and built.int_at("cost") == 90
-  expect is_refused(diary_of(bob, hall, "/1"), 404, "not_yet")
+  expect is_refused(diary_of(bo, hall, "/1"), 404, "not_yet")
   wait(10s)  // Ann's two are traced first.
-  expect score(traced(bob, hall, "/1")) == (1, 1)
+  expect score(traced(bo, hall, "/1")) == (1, 1)
 }
 
 fn build_with_no_rehearsals_left(ann: TestClient, hall: Reply) {
@@ -307,9 +304,9 @@ fn build_with_no_rehearsals_left(ann: TestClient, hall: Reply) {
   expect pages.map(it => diary_of(ann, hall, it).body) == before
 }
 
-fn be_refused_a_build(mia: TestClient, ann: TestClient, bob: TestClient, hall: Reply) {
-  before = [ann, bob].map(it => panels_of(it, hall).body)
-  for (member, number) in [(ann, 0), (ann, 4), (bob, 2), (sign_up("cy"), 1)] {
+fn be_refused_a_build(mia: TestClient, ann: TestClient, bo: TestClient, hall: Reply) {
+  before = [ann, bo].map(it => panels_of(it, hall).body)
+  for (member, number) in [(ann, 0), (ann, 4), (bo, 2), (sign_up("cy"), 1)] {
     expect is_refused(build(member, hall, number), 404, "not_found")
   }
 
@@ -317,10 +314,10 @@ fn be_refused_a_build(mia: TestClient, ann: TestClient, bob: TestClient, hall: R
     expect is_refused(build(mia, hall, 1, query), 403, "wrong_role")
   }
 
-  expect [ann, bob].map(it => panels_of(it, hall).body) == before
+  expect [ann, bo].map(it => panels_of(it, hall).body) == before
 }
 
-fn play_what_was_built(ann: TestClient, bob: TestClient, hall: Reply) {
+fn play_what_was_built(ann: TestClient, bo: TestClient, hall: Reply) {
   wait(day)
   expect concert(ann, hall, 1).body == diary_of(ann, hall, "/1").body.replace(`"number":1,`, "")
   built = build(ann, hall, 2)
@@ -329,7 +326,7 @@ fn play_what_was_built(ann: TestClient, bob: TestClient, hall: Reply) {
 
   wait(day)
   expect concert(ann, hall, 2).body == diary_of(ann, hall, "/2").body.replace(`"number":2,`, "")
-  expect score(concert(ann, hall, 2)) == (1, 2) and score(concert(bob, hall, 2)) == (0, 2)
+  expect score(concert(ann, hall, 2)) == (1, 2) and score(concert(bo, hall, 2)) == (0, 2)
 }
 
 fn build_until_the_week_is_over(ann: TestClient, hall: Reply) {
@@ -344,9 +341,7 @@ fn build_until_the_week_is_over(ann: TestClient, hall: Reply) {
 
 test "a build is held to the day's moves, as they're counted when it's built" with scenarios {
   with_server(() => {
-    (mia, ann) = (sign_up("mia"), sign_up("ann"))
-    hall = set_hall(mia, duet_brief())
-    _ = enter(ann, hall)
+    Game { ann, hall, .. } = new_game(duet_brief())
     expect rehearse(ann, hall, trial_of([drape, sail])).int_at("moves_needed") == 2
     expect rehearse(ann, hall, trial_of([sail])).int_at("moves_needed") == 1
     expect rehearse(ann, hall, trial_of([])).int_at("moves_needed") == 0
@@ -368,7 +363,7 @@ test "a build is held to the day's moves, as they're counted when it's built" wi
 
 test "a rehearsal refuses a name that no path can reach" with scenarios {
   with_server(() => {
-    (_, ann, hall) = solo_game()
+    Game { ann, hall, .. } = new_game(studio_brief())
     for name in [`.\screen`, `left\.`, `a\..\b`, "..;", ".;1", "a;..", "\u{FFFD}"] {
       expect rehearse(ann, hall, trial_of([(name, screen.1)])).status() == 400
     }
@@ -379,7 +374,7 @@ test "a rehearsal refuses a name that no path can reach" with scenarios {
 
 test "other odd names can be rehearsed, built and taken down" with scenarios {
   with_server(() => {
-    (_, ann, hall) = solo_game()
+    Game { ann, hall, .. } = new_game(studio_brief())
     for i, name in [`a\b`, "a;b", "...", "50% #1?", "%2e", "écran 1.5"] {
       expect rehearse(ann, hall, trial_of([(name, screen.1)])).status() == 201
       expect build(ann, hall, i + 1).int_at("cost") == 90
@@ -391,7 +386,7 @@ test "other odd names can be rehearsed, built and taken down" with scenarios {
 test "an older name that no path can reach is still shown, and a build takes it down"
     with scenarios {
   with_server(() => {
-    (_, ann, hall) = solo_game()
+    Game { ann, hall, .. } = new_game(studio_brief())
     expect ann.post("{path_of(hall)}/older-data", "").status() == 204
     kill()
     start([])
@@ -433,8 +428,7 @@ test "a rehearsal takes just the names that a path can carry, and they can be us
   with_server(() => {
     (mia, ann) = (sign_up("mia"), sign_up("ann"))
     for names in names_of(3).filter(it => not it.is_blank()).chunks(10) {
-      hall = set_hall(mia, studio_brief())
-      _ = enter(ann, hall)
+      hall = set_class(mia, [ann], studio_brief())
       for name in names { try_name(ann, hall, name) }
       _ = mia.delete(path_of(hall))
     }
@@ -471,8 +465,7 @@ test "a hall with no allowance has no rehearsals, but shows what a seat heard" w
 // The player asks for ten rehearsals in each hall.
 fn backlog(mentor: TestClient, player: TestClient, halls: Int) -> List<Reply> {
   List.filled_by(halls, _ => {
-    hall = set_hall(mentor, Brief { ..small_brief(), rehearsals_per_day: 10 })
-    _ = enter(player, hall)
+    hall = set_class(mentor, [player], Brief { ..small_brief(), rehearsals_per_day: 10 })
     for _ in 0..10 { expect rehearse(player, hall).status() == 201 }
     hall
   })
@@ -501,8 +494,7 @@ test "one mentor's rehearsals don't keep another's players waiting" with scenari
   with_server(() => {
     (max, mia, ann) = (sign_up("max"), sign_up("mia"), sign_up("ann"))
     _ = backlog(max, ann, 4)
-    hall = set_hall(mia, duet_brief())
-    _ = enter(ann, hall)
+    hall = set_class(mia, [ann], duet_brief())
     _ = rehearse(ann, hall)
     wait(20s)
     expect count_waiting(ann, [hall]) == 0
