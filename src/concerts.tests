@@ -1,61 +1,25 @@
-// In a scene, tracing takes no time and never runs out of memory. So these tests serve the real
-// queue of performances with a tracer that's given such troubles.
-import settings
-import server/members
-import server/saved_state
-import server/saved_state_disk
-import server/scenarios { Reply, TestClient, day, move_clock, wait }
-import ./accounts
-import ./clients { enter, is_final, path_of, remove, set_hall, sign_up, standings_of }
+// What the test server needs from inside concerts.stet.
+import server/scenarios { day, move_clock, wait }
+import ./clients { is_final, remove, sign_up, standings_of }
 import ./games { Game, new_game, set_class }
-import ./halls
-import ./standings
+import ./servers { Trouble, with_test_server }
 
-type Trouble = takes(Duration) | fails_for(Duration)
+// The real routes and queue, with a tracer that has this trouble.
+pub fn add_troubled_routes(edit router: http.Router<Text>, trouble: Trouble) {
+  router.read("GET /halls/:id/concerts/:night", show)
+  router.background(() => jobs.when_due(database, s => s.halls.times(it => it.next_concert), begin))
+  router.background(() => {
+    Performances {}.run(database, :one_peer, job => perform_with(trouble, job), save, options)
+  })
+}
 
 fn perform_with(trouble: Trouble, job: jobs.Job<Performance>) -> Report? {
-  match trouble {
-    :takes(time) => _ = tasks.sleep(time)
-    :fails_for(time) => if Clock.now() < job.added_at + time { fail error.other("out of memory") }
-  }
-
+  trouble.hinder(job.added_at)
   perform(job)
 }
 
-fn with_server(trouble: Trouble, scene: fn()) {
-  scenarios.run(() => {
-    serve(trouble) catch e { panic("the server didn't start: {e}") }
-    0
-  }, scene)
-}
-
-fn serve(trouble: Trouble) {
-  with saved_state.Store = saved_state_disk.open(database),
-      settings.Given = settings.give(access.Door { join_code: none }) {
-    http.serve(
-      "127.0.0.1",
-      scenarios.port,
-      http.Config {},
-      request => members.identify_caller(request, database.members()),
-      http.coded_errors,
-      router => {
-        accounts.add_routes(edit router)
-        halls.add_routes(edit router)
-        standings.add_routes(edit router)
-        router.background(
-          () => jobs.when_due(database, s => s.halls.times(it => it.next_concert), begin)
-        )
-        router.background(() => {
-          Performances {}.run(database, :one_peer, job => perform_with(trouble, job), save, options)
-        })
-      },
-      store: database.upkeep(),
-    )
-  }
-}
-
 test "a concert that can't be traced for days is played in the end" with scenarios {
-  with_server(:fails_for(4 * day), () => {
+  with_test_server(each_concert: :fails_for(4 * day), () => {
     mia = sign_up("mia")
     hall = set_class(mia, [sign_up("ann")])
     move_clock(7 * day)
@@ -70,7 +34,7 @@ test "a concert that can't be traced for days is played in the end" with scenari
 }
 
 test "one mentor's many halls don't keep another's players waiting" with scenarios {
-  with_server(:takes(5s), () => {
+  with_test_server(each_concert: :takes(5s), () => {
     (max, mia, ann) = (sign_up("max"), sign_up("mia"), sign_up("ann"))
     for _ in 0..40 { _ = set_class(max, [ann]) }
     hall = set_class(mia, [ann])
@@ -82,7 +46,7 @@ test "one mentor's many halls don't keep another's players waiting" with scenari
 
 test "a player's concerts are dropped if they're removed while those wait or are traced"
     with scenarios {
-  with_server(:takes(5s), () => {
+  with_test_server(each_concert: :takes(5s), () => {
     Game { mia, hall, .. } = new_game()
     move_clock(7 * day)
     wait(each(2s, 7s))
@@ -102,7 +66,7 @@ test "a class waits for its own concerts, however much another mentor has queued
   size: ClassSize,
 ) with scenarios {
   set_time_limit(5m)
-  with_server(:takes(5s), () => {
+  with_test_server(each_concert: :takes(5s), () => {
     (max, mia) = (sign_up("max"), sign_up("mia"))
     players = List.filled_by(4, i => sign_up("player{i}"))
     for _ in 0..other_halls { _ = set_class(max, players[..other_size]) }

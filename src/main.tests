@@ -17,9 +17,8 @@ import ./clients {
 import ./games { Game, new_game, set_class }
 import ./layout { Layout, Panel }
 import ./samples { absorber, point, reflector, small_brief, studio_brief, touring_brief }
+import ./servers { with_server }
 import ./shapes { first_overlap, prints, seat_marks_in, seat_names_in }
-
-fn with_server(scenario: fn()) { scenarios.run(main, scenario) }
 
 test "a mentor sets a hall, and it outlasts a crash" with scenarios {
   with_server(() => {

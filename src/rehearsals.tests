@@ -1,35 +1,33 @@
-// In a scene, tracing takes no time. So these tests serve the real routes and queues, with a
-// tracer that takes five seconds over each rehearsal.
-import settings
-import tasks
-import server/members
+// What the test server needs from inside rehearsals.stet.
 import server/rules
-import server/saved_state
-import server/saved_state_disk
 import server/scenarios { Reply, TestClient, day, kill, move_clock, power_loss, start, wait }
-import ./accounts
 import ./brief { Evening, Performer }
 import ./clients {
-  build, concert, diary_of, enter, is_refused, panels_of, path_of, put_up, rehearse, remove,
-  set_hall, shows, sign_up, standings_of, take_down, trial_of,
+  build, concert, diary_of, enter, is_refused, panels_of, path_of, put_up, rehearse, remove, shows,
+  sign_up, standings_of, take_down, trial_of,
 }
 import ./diary { Diary }
 import ./games { Game, new_game, set_class }
-import ./halls
-import ./panels
 import ./samples { absorber, layout_of, point, reflector, small_brief, studio_brief }
-import ./standings
+import ./servers { Trouble, with_test_server }
 
-fn perform_slowly(job: jobs.Job<Session>) -> Report? {
-  _ = tasks.sleep(5s)
+// The real routes and queue, with a tracer that has this trouble.
+pub fn add_troubled_routes(edit router: http.Router<Text>, trouble: Trouble) {
+  router.write("POST /halls/:id/rehearsals", ask)
+  router.read("GET /halls/:id/rehearsals", list)
+  router.read("GET /halls/:id/rehearsals/:number", show)
+  router.background(() => {
+    Sessions {}.run(database, :one_peer, job => perform_with(trouble, job), save, options)
+  })
+}
+
+fn perform_with(trouble: Trouble, job: jobs.Job<Session>) -> Report? {
+  trouble.hinder(job.added_at)
   perform(job)
 }
 
-// Shows what a handler gets of a name in its path.
-fn echo(_: http.Anyone, name: Str) -> Response { http.text(200, name) }
-
 // Saves a rehearsal of the screen under a name that's no longer allowed, as if it had been built.
-fn save_older_data(caller: SignedIn<Text>, request: Request, id: Str) -> Response {
+pub fn save_older_data(caller: SignedIn<Text>, request: Request, id: Str) -> Response {
   layout = layout_of([(`.\screen`, screen.1)])
   database.change(rules.caller(caller), (state, tx) => {
     diary = Diary { rehearsals: [Rehearsal { day: 1, night: 1, layout, moves_needed: 1 }] }
@@ -43,40 +41,6 @@ fn save_older_data(caller: SignedIn<Text>, request: Request, id: Str) -> Respons
     tx.skip_proof()
     http.empty(204)
   })
-}
-
-fn with_server(scene: fn()) {
-  scenarios.run(() => {
-    serve() catch e { panic("the server didn't start: {e}") }
-    0
-  }, scene)
-}
-
-fn serve() {
-  with saved_state.Store = saved_state_disk.open(database),
-      settings.Given = settings.give(access.Door { join_code: none }) {
-    http.serve(
-      "127.0.0.1",
-      scenarios.port,
-      http.Config {},
-      request => members.identify_caller(request, database.members()),
-      refusals.reply_to,
-      router => {
-        accounts.add_routes(edit router)
-        halls.add_routes(edit router)
-        panels.add_routes(edit router)
-        concerts.add_routes(edit router)
-        standings.add_routes(edit router)
-        router.write("POST /halls/:id/rehearsals", ask)
-        router.read("GET /halls/:id/rehearsals", list)
-        router.read("GET /halls/:id/rehearsals/:number", show)
-        router.read("GET /echo/:name", echo)
-        router.write("POST /halls/:id/older-data", save_older_data)
-        router.background(() => Sessions {}.run(database, :one_peer, perform_slowly, save, options))
-      },
-      store: database.upkeep(),
-    )
-  }
 }
 
 fn duet_brief() -> Brief {
@@ -123,7 +87,7 @@ fn traced(player: TestClient, hall: Reply, rest: Str) -> Reply {
 }
 
 test "two players rehearse for two days" with scenarios {
-  with_server(() => {
+  with_test_server(each_rehearsal: :takes(5s), () => {
     Game { mia, ann, bo, hall } = new_game(duet_brief())
     rehearse_bare(ann, hall)
     be_refused(ann, hall)
@@ -246,7 +210,7 @@ fn start_the_next_day(mia: TestClient, ann: TestClient, bo: TestClient, hall: Re
 }
 
 test "two players build their rehearsals through a week" with scenarios {
-  with_server(() => {
+  with_test_server(each_rehearsal: :takes(5s), () => {
     Game { mia, ann, bo, hall } = new_game(Brief { ..duet_brief(), moves_per_day: 4 })
     build_the_first(ann, bo, hall)
     build_what_a_put_cannot_afford(ann, hall)
@@ -340,7 +304,7 @@ fn build_until_the_week_is_over(ann: TestClient, hall: Reply) {
 }
 
 test "a build is held to the day's moves, as they're counted when it's built" with scenarios {
-  with_server(() => {
+  with_test_server(each_rehearsal: :takes(5s), () => {
     Game { ann, hall, .. } = new_game(duet_brief())
     expect rehearse(ann, hall, trial_of([drape, sail])).int_at("moves_needed") == 2
     expect rehearse(ann, hall, trial_of([sail])).int_at("moves_needed") == 1
@@ -362,7 +326,7 @@ test "a build is held to the day's moves, as they're counted when it's built" wi
 }
 
 test "a rehearsal refuses a name that no path can reach" with scenarios {
-  with_server(() => {
+  with_test_server(each_rehearsal: :takes(5s), () => {
     Game { ann, hall, .. } = new_game(studio_brief())
     for name in [`.\screen`, `left\.`, `a\..\b`, "..;", ".;1", "a;..", "\u{FFFD}"] {
       expect rehearse(ann, hall, trial_of([(name, screen.1)])).status() == 400
@@ -373,7 +337,7 @@ test "a rehearsal refuses a name that no path can reach" with scenarios {
 }
 
 test "other odd names can be rehearsed, built and taken down" with scenarios {
-  with_server(() => {
+  with_test_server(each_rehearsal: :takes(5s), () => {
     Game { ann, hall, .. } = new_game(studio_brief())
     for i, name in [`a\b`, "a;b", "...", "50% #1?", "%2e", "écran 1.5"] {
       expect rehearse(ann, hall, trial_of([(name, screen.1)])).status() == 201
@@ -385,7 +349,7 @@ test "other odd names can be rehearsed, built and taken down" with scenarios {
 
 test "an older name that no path can reach is still shown, and a build takes it down"
     with scenarios {
-  with_server(() => {
+  with_test_server(each_rehearsal: :takes(5s), () => {
     Game { ann, hall, .. } = new_game(studio_brief())
     expect ann.post("{path_of(hall)}/older-data", "").status() == 204
     kill()
@@ -425,7 +389,7 @@ fn names_of(parts: Int) -> List<Text> {
 test "a rehearsal takes just the names that a path can carry, and they can be used again"
     with scenarios {
   set_time_limit(5m)
-  with_server(() => {
+  with_test_server(each_rehearsal: :takes(5s), () => {
     (mia, ann) = (sign_up("mia"), sign_up("ann"))
     for names in names_of(3).filter(it => not it.is_blank()).chunks(10) {
       hall = set_class(mia, [ann], studio_brief())
@@ -450,7 +414,7 @@ fn try_name(player: TestClient, hall: Reply, name: Str) {
 }
 
 test "a hall with no allowance has no rehearsals, but shows what a seat heard" with scenarios {
-  with_server(() => {
+  with_test_server(each_rehearsal: :takes(5s), () => {
     (mia, ann) = (sign_up("mia"), sign_up("ann"))
     body = json.object().put("brief", small_brief()).finish()
     hall = mia.post("/halls", body.replace(`"rehearsals_per_day":0,`, ""))
@@ -476,7 +440,7 @@ fn count_waiting(player: TestClient, all: [Reply]) -> Int {
 }
 
 test "waiting rehearsals hold up no concert, and are played after it and a crash" with scenarios {
-  with_server(() => {
+  with_test_server(each_rehearsal: :takes(5s), () => {
     (mia, ann) = (sign_up("mia"), sign_up("ann"))
     all = backlog(mia, ann, 4)
     move_clock(day)
@@ -491,7 +455,7 @@ test "waiting rehearsals hold up no concert, and are played after it and a crash
 }
 
 test "one mentor's rehearsals don't keep another's players waiting" with scenarios {
-  with_server(() => {
+  with_test_server(each_rehearsal: :takes(5s), () => {
     (max, mia, ann) = (sign_up("max"), sign_up("mia"), sign_up("ann"))
     _ = backlog(max, ann, 4)
     hall = set_class(mia, [ann], duet_brief())
