@@ -1,8 +1,8 @@
 // What the test server needs from inside concerts.stet.
 import server/scenarios { day, move_clock, wait }
-import ./clients { is_final, remove, sign_up, standings_of }
-import ./games { Game, new_game, set_class }
-import ./servers { Trouble, with_test_server }
+import ./scenes/clients { is_final, remove, sign_up, standings_of }
+import ./scenes/games { Game, new_game, set_class }
+import ./scenes/servers { Trouble, with_test_server }
 
 // The real routes and queue, with a tracer that has this trouble.
 pub fn add_troubled_routes(edit router: http.Router<Text>, trouble: Trouble) {

@@ -10,15 +10,19 @@ import server/scenarios {
 import server/two_worlds
 import ./audience_model
 import ./brief { Brief, MoveCount, Name, Seat, Title }
-import ./clients {
-  build, concert, diary_of, enter, is_final, is_refused, leave, log_in, panels_of, path_of, plan_of,
-  put_up, rehearse, remove, set_hall, shows, sign_up, standings_of, take_down, trial_of,
-}
-import ./games { Game, new_game, set_class }
 import ./layout { Layout, Panel }
-import ./samples { absorber, point, reflector, small_brief, studio_brief, touring_brief }
-import ./servers { with_server }
+import ./samples {
+  absorber, example_brief, example_hall, point, reflector, small_brief, studio_brief, tiles,
+  touring_brief,
+}
 import ./shapes { first_overlap, prints, seat_marks_in, seat_names_in }
+import ./scenes/clients {
+  build, concert, diary_of, enter, is_final, is_refused, leave, log_in, mentions, panels_of,
+  path_of, plan_of, put_up, put_up_curtain, rehearse, remove, set_hall, shows, sign_up,
+  standings_of, take_down, trial_of,
+}
+import ./scenes/games { Game, new_game, rehearsal_game, set_class }
+import ./scenes/servers { with_server }
 
 test "a mentor sets a hall, and it outlasts a crash" with scenarios {
   with_server(() => {
@@ -181,10 +185,6 @@ test "a mentor sees a player's panels, and a rival doesn't" with scenarios {
     expect take_down(bo, hall, "secret?player=ann").json_at("panels") == "\{}"
     expect panels_of(ann, hall).contains("secret")
   })
-}
-
-fn put_up_curtain(player: TestClient, hall: Reply) -> Reply {
-  put_up(player, hall, "curtain", absorber(2900, 450, 2900, 550))
 }
 
 fn hears_an_echo(reply: Reply) -> Bool { reply.int_at("seats.0.complaints.size") > 0 }
@@ -364,11 +364,6 @@ test "each night keeps its own performers and panels, in its report and its pict
 
     expect mentions(plan_of(ann, hall)) == ["soloist 3"]
   })
-}
-
-fn mentions(reply: Reply) -> List<Text> {
-  words: List<Text> = ["soloist 1", "soloist 2", "soloist 3", "early", "later"]
-  words.filter(word => reply.body.contains(word))
 }
 
 // Panels that touch nothing but a copy of themselves.
@@ -567,8 +562,6 @@ test "concerts are played once a disk that was full for days has room" with scen
   })
 }
 
-const example_hall: [u8] = embed "../examples/hall.json"
-
 test "the example hall can be played, and a drape in its south apse helps" with scenarios {
   with_server(() => {
     (mia, ann, bo) = (sign_up("mia"), sign_up("ann"), sign_up("bo"))
@@ -580,8 +573,6 @@ test "the example hall can be played, and a drape in its south apse helps" with 
     expect 0 < bare < concert(ann, hall, 1).int_at("score.contented_seats")
   })
 }
-
-fn example_brief() -> Brief { json.parse(example_hall).at("brief").decode<Brief>() }
 
 // Returns Ann, and the paths of her plans of the coming concert, a concert and a rehearsal.
 fn plans_of(brief: Brief) -> (TestClient, List<Text>) {
@@ -634,8 +625,6 @@ test "a name that can't fit is left out, unless its seat is asked for" with scen
     }
   })
 }
-
-fn rehearsal_game() -> Game { new_game(Brief { ..touring_brief(), rehearsals_per_day: 2 }) }
 
 test "rehearsals are renewed as each concert begins, until the last" with scenarios {
   with_server(() => {
@@ -801,11 +790,6 @@ test "a build gets the first refusal that applies, and stays in its hall" with s
       expect is_refused(build(ann, hall, number), 409, "week_over")
     }
   })
-}
-
-// A line of small absorbers, from t1 on.
-fn tiles(count: Int) -> List<(Text, Panel)> {
-  List.filled_by(count, i => ("t{i + 1}", absorber(100 * i + 100, 1100, 100 * i + 150, 1100)))
 }
 
 test "a refusal for moves or panels gives the number asked for, and the limit" with scenarios {

@@ -1,15 +1,14 @@
 // What the test server needs from inside rehearsals.stet.
 import server/rules
 import server/scenarios { Reply, TestClient, day, kill, move_clock, power_loss, start, wait }
-import ./brief { Evening, Performer }
-import ./clients {
+import ./scenes/clients {
   build, concert, diary_of, enter, is_refused, panels_of, path_of, put_up, rehearse, remove, shows,
-  sign_up, standings_of, take_down, trial_of,
+  sign_up, standings_of, score, take_down, traced, trial_of,
 }
 import ./diary { Diary }
-import ./games { Game, new_game, set_class }
-import ./samples { absorber, layout_of, point, reflector, small_brief, studio_brief }
-import ./servers { Trouble, with_test_server }
+import ./scenes/games { Game, new_game, set_class }
+import ./samples { absorber, drape, duet_brief, layout_of, sail, screen, small_brief, studio_brief }
+import ./scenes/servers { Trouble, with_test_server }
 
 // The real routes and queue, with a tracer that has this trouble.
 pub fn add_troubled_routes(edit router: http.Router<Text>, trouble: Trouble) {
@@ -43,26 +42,12 @@ pub fn save_older_data(caller: SignedIn<Text>, request: Request, id: Str) -> Res
   })
 }
 
-fn duet_brief() -> Brief {
-  horn = Performer { name: "horn", at: point(400, 800), level_db: 93 }
-  var brief = Brief { ..studio_brief(), budget: 120, moves_per_day: 1, rehearsals_per_day: 3 }
-  brief.program[1] = Evening { performers: [horn, brief.program[1].performers[0]] }
-  brief
-}
-
-const drape: (Text, Panel) = ("drape", absorber(2990, 400, 2990, 700))
-const sail: (Text, Panel) = ("sail", reflector(1100, 900, 1500, 900))
-const screen: (Text, Panel) = ("screen", absorber(2300, 50, 2300, 950))
 const baffle: (Text, Panel) = ("baffle", absorber(1200, 460, 1300, 460))
 
 // Its number, its night, the moves needed and the rehearsals left.
 fn booking(reply: Reply) -> List<Int> {
   expect reply.status() == 201
   ["number", "night", "moves_needed", "rehearsals_left"].map(it => reply.int_at(it))
-}
-
-fn score(reply: Reply) -> (Int, Int) {
-  (reply.int_at("score.contented_seats"), reply.int_at("score.complaints"))
 }
 
 // The delay, level and bounces of a sound or an echo.
@@ -79,11 +64,6 @@ fn sounds(reply: Reply, performer: Int) -> List<Text> {
   List.filled_by(reply.int_at("{at}.size"), i => {
     "{reply.text_at("{at}.{i}.kind")}: {described(reply, "{at}.{i}")}"
   })
-}
-
-fn traced(player: TestClient, hall: Reply, rest: Str) -> Reply {
-  wait(10s)
-  diary_of(player, hall, rest)
 }
 
 test "two players rehearse for two days" with scenarios {

@@ -1,4 +1,5 @@
 // Halls for tests: a small one whose paths can be worked out by hand, and random ones.
+import json
 import random
 import ./brief {
   Brief, Decibels, Evening, Limits, Milliseconds, Name, Performer, Prices, Seat, Wall,
@@ -68,6 +69,28 @@ pub fn studio_brief() -> Brief {
     limits: Limits { weak_below_db: 68, echo_after_ms: 50, echo_above_db: 55 },
   }
 }
+
+// The studio, where a horn joins the flute on night 2.
+pub fn duet_brief() -> Brief {
+  horn = Performer { name: "horn", at: point(400, 800), level_db: 93 }
+  var brief = Brief { ..studio_brief(), budget: 120, moves_per_day: 1, rehearsals_per_day: 3 }
+  brief.program[1] = Evening { performers: [horn, brief.program[1].performers[0]] }
+  brief
+}
+
+// Panels that can stand in the studio.
+pub const drape: (Text, Panel) = ("drape", absorber(2990, 400, 2990, 700))
+pub const sail: (Text, Panel) = ("sail", reflector(1100, 900, 1500, 900))
+pub const screen: (Text, Panel) = ("screen", absorber(2300, 50, 2300, 950))
+
+// A line of small absorbers, from t1 on.
+pub fn tiles(count: Int) -> List<(Text, Panel)> {
+  List.filled_by(count, i => ("t{i + 1}", absorber(100 * i + 100, 1100, 100 * i + 150, 1100)))
+}
+
+pub const example_hall: [u8] = embed "../examples/hall.json"
+
+pub fn example_brief() -> Brief { json.parse(example_hall).at("brief").decode<Brief>() }
 
 // A roughly square room with a slanted wall inside, and three panels. Its walls all reflect
 // differently, and no two of its evenings are alike.

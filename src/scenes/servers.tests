@@ -8,16 +8,16 @@ import server/saved_state
 import server/saved_state_disk
 import server/scenarios
 import server/verbs { Verbs }
-import ./access { Door }
-import ./accounts
-import ./concerts
-import ./halls
-import ./main
-import ./panels
-import ./refusals
-import ./rehearsals
-import ./standings
-import ./state { database }
+import ../access { Door }
+import ../accounts
+import ../concerts
+import ../halls
+import ../main
+import ../panels
+import ../refusals
+import ../rehearsals
+import ../standings
+import ../state { database }
 
 pub fn with_server(scene: fn()) { scenarios.run(main.main, scene) }
 

@@ -1,9 +1,9 @@
 // The calls that scenes make, and what they ask of the replies.
 import json
-import server/scenarios { Reply, TestClient, anonymous, as_user }
-import ./brief { Brief }
-import ./layout { Panel }
-import ./samples { small_brief }
+import server/scenarios { Reply, TestClient, anonymous, as_user, wait }
+import ../brief { Brief }
+import ../layout { Panel }
+import ../samples { absorber, small_brief }
 
 pub fn sign_up(name: Str) -> TestClient {
   as_user(name).with_login(anonymous().post("/join", "name={name}&password={name}+password", :form))
@@ -46,6 +46,11 @@ pub fn put_up(player: TestClient, hall: Reply, name: Str, panel: Panel) -> Reply
   player.put("{path_of(hall)}/panels/{name}", json.encode(panel))
 }
 
+// It stops the echo in the small hall.
+pub fn put_up_curtain(player: TestClient, hall: Reply) -> Reply {
+  put_up(player, hall, "curtain", absorber(2900, 450, 2900, 550))
+}
+
 pub fn take_down(player: TestClient, hall: Reply, name: Str) -> Reply {
   player.delete("{path_of(hall)}/panels/{name}")
 }
@@ -82,6 +87,23 @@ pub fn concert(member: TestClient, hall: Reply, night: Int, rest: Str = "") -> R
 
 pub fn diary_of(member: TestClient, hall: Reply, rest: Str = "") -> Reply {
   member.get("{path_of(hall)}/rehearsals{rest}")
+}
+
+// Gives a slow tracer time to play a rehearsal or two, and then reads the diary.
+pub fn traced(player: TestClient, hall: Reply, rest: Str) -> Reply {
+  wait(10s)
+  diary_of(player, hall, rest)
+}
+
+// The contented seats and the complaints.
+pub fn score(reply: Reply) -> (Int, Int) {
+  (reply.int_at("score.contented_seats"), reply.int_at("score.complaints"))
+}
+
+// Which of the touring hall's first soloists it names, and which of two panels.
+pub fn mentions(reply: Reply) -> List<Text> {
+  words: List<Text> = ["soloist 1", "soloist 2", "soloist 3", "early", "later"]
+  words.filter(word => reply.body.contains(word))
 }
 
 pub fn is_refused(reply: Reply, status: Int, code: Str, message: Str? = none) -> Bool {

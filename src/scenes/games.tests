@@ -1,8 +1,8 @@
 // Sets up the games that scenes begin with.
 import server/scenarios { Reply, TestClient }
-import ./brief { Brief }
+import ../brief { Brief }
 import ./clients { enter, set_hall, sign_up }
-import ./samples { small_brief }
+import ../samples { small_brief, touring_brief }
 
 // Returns a new hall that just these players have entered. Its first concert is a day away.
 pub fn set_class(mentor: TestClient, players: [TestClient], brief: Brief = small_brief()) -> Reply {
@@ -18,3 +18,5 @@ pub fn new_game(brief: Brief = small_brief()) -> Game {
   (mia, ann, bo) = (sign_up("mia"), sign_up("ann"), sign_up("bo"))
   Game { mia, ann, bo, hall: set_class(mia, [ann, bo], brief) }
 }
+
+pub fn rehearsal_game() -> Game { new_game(Brief { ..touring_brief(), rehearsals_per_day: 2 }) }
