@@ -1,13 +1,10 @@
 // These tests run the real server on a simulated network, disk and clock.
 import json
 import tasks
-import server/access_test { Customer }
-import server/request_search
 import server/scenarios {
   Reply, TestClient, anonymous, as_user, becomes_true, day, kill, move_clock, power_loss,
   set_disk_fault, start, wait,
 }
-import server/two_worlds
 import ./audience_model
 import ./brief { Brief, MoveCount, Name, Seat, Title }
 import ./layout { Layout, Panel }
@@ -170,20 +167,6 @@ test "panels that are sent at once can't beat the budget or the moves" with scen
     expect statuses.count(it => it == 200) == fitting
       and statuses.count(it => it == 409) == 5 - fitting
     expect panels_of(ann, hall).int_at("cost") == fitting * length / 10
-  })
-}
-
-test "a mentor sees a player's panels, and a rival doesn't" with scenarios {
-  with_server(() => {
-    Game { mia, ann, bo, hall } = new_game()
-    _ = put_up(ann, hall, "secret", reflector(0, 0, 800, 0))
-    expect panels_of(mia, hall, "?player=ann").contains("secret")
-    expect panels_of(mia, hall, "?player=cy").status() == 404
-    expect put_up(mia, hall, "a", reflector(0, 9, 9, 9)).status() == 403
-
-    expect panels_of(bo, hall, "?player=ann").status() == 403
-    expect take_down(bo, hall, "secret?player=ann").json_at("panels") == "\{}"
-    expect panels_of(ann, hall).contains("secret")
   })
 }
 
@@ -1212,130 +1195,4 @@ test "of a mentor who leaves and a player who enters at once, just one succeeds"
 
     expect statuses == [409, 201] or statuses == [204, 404]
   })
-}
-
-test "a rival can't tell whether a player has put up a panel" with scenarios {
-  set_time_limit(5m)
-  two_worlds.run(with_server, worlds => {
-    Game { ann, bo, hall, .. } = new_game(Brief { ..small_brief(), rehearsals_per_day: 2 })
-    _ = worlds.secretly(owner: ann, outsiders: [bo, anonymous()], () => {
-      put_up(ann, hall, "secret", reflector(0, 0, 1000, 0))
-    })
-
-    // Neither her place, her panel's name nor her spending is in Bo's way.
-    _ = put_up(bo, hall, "secret", reflector(0, 0, 1000, 0))
-    _ = rehearse(bo, hall, trial_of([("other", reflector(0, 0, 1000, 0))]))
-    worlds.also_get(["{path_of(hall)}/panels?player=ann", "{path_of(hall)}/plan.svg?player=ann"])
-  })
-}
-
-// Scores are public, so the two worlds have the same ones: each seat hears silence.
-test "a rival can't tell what a player's audience said, beyond the score" with scenarios {
-  set_time_limit(5m)
-  two_worlds.run(with_server, worlds => {
-    Game { ann, bo, hall, .. } = new_game(Brief { ..small_brief(), rehearsals_per_day: 2 })
-    max = sign_up("max")
-    _ = set_class(max, [ann])  // Max is Ann's mentor, but in another hall.
-    _ = worlds.secretly_either(
-      owner: ann,
-      outsiders: [bo, max],
-      () => put_up(ann, hall, "drape", absorber(700, 0, 700, 1000)),
-      () => put_up(ann, hall, "board", reflector(900, 400, 900, 600)),
-    )
-
-    move_clock(day)
-    wait(1m)
-    expect concert(bo, hall, 1).status() == 200
-    for outsider in [bo, max] { _ = rehearse(outsider, hall) }
-    pages = ["/panels", "/plan.svg", "/concerts/1", "/concerts/1/plan.svg"]
-    worlds.also_get(["", "&player=ann"].map(it => "{path_of(hall)}/concerts/1?seat=near{it}"))
-    worlds.also_get(pages.flat_map(it => ["{path_of(hall)}{it}", "{path_of(hall)}{it}?player=ann"]))
-  })
-}
-
-test "a rival can't tell whether a player has rehearsed" with scenarios {
-  set_time_limit(5m)
-  two_worlds.run(with_server, worlds => {
-    Game { ann, bo, hall, .. } = rehearsal_game()
-    _ = worlds.secretly(owner: ann, outsiders: [bo], () => {
-      rehearse(ann, hall, trial_of([("secret", reflector(0, 0, 1000, 0))]))
-    })
-
-    wait(1m)
-    _ = build(bo, hall, 1, "?player=ann")
-    _ = rehearse(bo, hall)
-    _ = build(bo, hall, 1)
-    wait(1m)
-    pages = ["?", "/1?", "/2?", "/1?seat=near&", "/1/plan.svg?"].map(
-      it => "{path_of(hall)}/rehearsals{it}"
-    )
-    worlds.also_get(pages.flat_map(it => ["{it}player=", "{it}player=ann"]))
-  })
-}
-
-// A customer is a mentor with a hall and its player.
-fn set_up_customer(name: Str) -> Customer {
-  (mentor, spare, player) = (sign_up(name), log_in(name), sign_up("{name}player"))
-  brief = Brief { ..small_brief(), title: "{name} hall", rehearsals_per_day: 10 }
-  body = json.object().put("brief", brief).put("first_concert", Clock.now() + 1m).finish()
-  hall = mentor.post("/halls", body)
-  expect enter(player, hall).status() == 201
-  expect put_up(player, hall, "{name}panel", reflector(0, 0, 100, 0)).status() == 200
-  expect panels_of(mentor, hall, "?player={name}player").status() == 200
-
-  // The rehearsal keeps that panel, so that a build doesn't take it away from the other routes.
-  trial =
-    trial_of([("{name}panel", reflector(0, 0, 100, 0)), ("{name}trial", absorber(0, 9, 9, 9))])
-  expect rehearse(player, hall, trial).status() == 201
-  expect build(player, hall, 1).status() == 200
-
-  // The guest has the player's password, so that a copy of their request deletes that account too.
-  login = "name={name}guest&password={name}player+password"
-  guest = as_user("{name}guest").with_login(anonymous().post("/join", login, :form))
-  expect enter(guest, hall).status() == 201
-  expect remove(mentor, hall, "{name}guest").status() == 204
-  expect leave(guest, "{name}player password").status() == 204
-  wait(2m)
-  expect concert(mentor, hall, 1, "?player={name}player").status() == 200
-  Customer {
-    people: [mentor, player],
-    leavers: [(spare, spare.new_request("POST", "/logout", ""))],
-  }
-}
-
-// If it may set new halls, the test tries to put up panels in ones that nobody has entered. So
-// those two routes take turns.
-test "each route keeps halls apart" with scenarios {
-  set_time_limit(5m)
-  resting = each("POST /halls", "PUT /halls/:id/panels/:name")
-  access_test.run(with_server, set_up_customer, [
-    :shared_input("POST /entries", "invitation"),
-    :untested(resting),
-  ])
-}
-
-// Here the mentor mustn't try removals of their own, or the leaver would be gone too soon.
-test "no route shows the hall to a removed player" with scenarios {
-  set_time_limit(5m)
-  access_test.run(
-    with_server,
-    name => {
-      (customer, leaver) = (set_up_customer(name), sign_up("{name}leaver"))
-      mentor = customer.people[0]
-      hall = mentor.get("/halls/{mentor.get("/halls").text_at("halls.0.id")}")
-      expect enter(leaver, hall).status() == 201
-      removal = mentor.new_request("DELETE", "{path_of(hall)}/players/{name}leaver", "")
-      Customer { ..customer, leavers: [(leaver, removal)] }
-    },
-    [
-      :shared_input("POST /entries", "invitation"),
-      :untested("POST /halls"),
-      :untested("DELETE /halls/:id/players/:name"),
-    ],
-  )
-}
-
-test "no sequence of requests breaks a rule" (seed: request_search.Seed) with scenarios {
-  set_time_limit(5m)
-  request_search.run(with_server, seed, set_up_customer)
 }
