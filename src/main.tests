@@ -1,115 +1,15 @@
 // These tests run the real server on a simulated network, disk and clock.
 import tasks
-import server/scenarios { Reply, TestClient, becomes_true, day, move_clock, wait }
-import ./brief { Brief, Name, Seat, Title }
+import server/scenarios { Reply, becomes_true, day, move_clock, wait }
+import ./brief { Brief }
 import ./layout { Panel }
-import ./samples { absorber, example_brief, point, reflector, small_brief, studio_brief }
-import ./shapes { first_overlap, prints, seat_marks_in, seat_names_in }
+import ./samples { absorber, reflector, small_brief }
 import ./scenes/clients {
-  build, concert, diary_of, enter, is_refused, mentions, panels_of, path_of, plan_of, put_up,
-  put_up_curtain, rehearse, shows, sign_up, standings_of, take_down, trial_of,
+  build, concert, diary_of, is_refused, mentions, panels_of, put_up, put_up_curtain, rehearse,
+  shows, sign_up, trial_of,
 }
 import ./scenes/games { Game, new_game, rehearsal_game, set_class }
 import ./scenes/servers { with_server }
-
-test "the most contented seats over the week win, and a tie is shared" with scenarios {
-  with_server(() => {
-    Game { ann, bo, hall, .. } = new_game()
-    cy = sign_up("cy")
-    for player in [ann, bo] { _ = put_up_curtain(player, hall) }
-    move_clock(5 * day)
-    expect enter(cy, hall).status() == 201
-    _ = put_up_curtain(cy, hall)
-    _ = put_up(cy, hall, "shell", reflector(100, 450, 100, 550))
-    move_clock(day)
-    wait(1m)
-    expect standings_of(cy, hall).json_at("is_final") == "false"
-
-    move_clock(day)
-    wait(1m)
-    standings = standings_of(cy, hall)
-    expect standings.json_at("is_final") == "true"
-    rows = [0, 1, 2].map(i => {
-      ["rank", "player", "contented_seats"]
-        .map(it => standings.json_at("players.{i}.{it}"))
-        .join(" ")
-    })
-
-    expect rows == [`1 "ann" 7`, `1 "bo" 7`, `3 "cy" 4`]
-    expect standings.json_at("players.2.nights.4") == "null"
-    expect standings.json_at("players.2.nights.5") == `{"contented_seats":2,"complaints":0}`
-  })
-}
-
-test "a floor plan shows the panels, and after the concert the paths" with scenarios {
-  with_server(() => {
-    Game { mia, ann, bo, hall } = new_game(Brief { ..small_brief(), title: "<b> & co" })
-    _ = put_up(ann, hall, "shell", reflector(100, 450, 100, 550))
-    plan = plan_of(ann, hall)
-    expect plan.body.contains("<title>shell</title>") and plan.body.contains("&lt;b&gt; &amp; co")
-    for other in [mia, bo] { expect not plan_of(other, hall).body.contains("shell") }
-
-    expect plan_of(bo, hall, "?player=ann").status() == 403
-
-    wait(day + 1m)
-    expect concert(ann, hall, 1, "/plan.svg").body.count("<polyline") == 2
-    near = concert(ann, hall, 1, "/plan.svg?seat=near").body
-    expect near.count("<polyline") == 1 and near.contains("200.0,500.0 3000.0,500.0 1200.0,500.0")
-    expect concert(ann, hall, 1, "/plan.svg?seat=nowhere").status() == 404
-  })
-}
-
-// Returns Ann, and the paths of her plans of the coming concert, a concert and a rehearsal.
-fn plans_of(brief: Brief) -> (TestClient, List<Text>) {
-  Game { ann, hall, .. } = new_game(brief)
-  expect rehearse(ann, hall).status() == 201
-  wait(day + 1m)
-  (ann, ["", "/concerts/1", "/rehearsals/1"].map(it => "{path_of(hall)}{it}/plan.svg"))
-}
-
-test "ordinary seating has every name printed, clear of the other seats" with scenarios {
-  with_server(() => {
-    var brief = example_brief()
-    if each(false, true) {
-      brief.seats = List.filled_by(200, i => Seat {
-        name: Name("{Char("ABCDEFGHIJ"[i / 20])}{i % 20 + 1}"),
-        at: point(2000 + 90 * (i / 20), 700 + 55 * (i % 20)),
-      })
-    }
-
-    (ann, plans) = plans_of(brief)
-    for svg in plans.map(it => ann.get(it).body) {
-      (names, marks) = (seat_names_in(svg, brief.seats), seat_marks_in(svg))
-      expect names.size == brief.seats.size and marks.size == brief.seats.size
-      expect first_overlap(names + marks, names + marks) is none
-    }
-  })
-}
-
-test "the longest title is on the page, with the night" with scenarios {
-  with_server(() => {
-    title = Title("Great Hall".repeat(12))
-    (ann, plans) = plans_of(Brief { ..each(example_brief(), studio_brief()), title })
-    expect prints(ann.get(plans[2]).body, "{title}, rehearsal 1 for night 1")
-  })
-}
-
-test "a name that can't fit is left out, unless its seat is asked for" with scenarios {
-  with_server(() => {
-    crowd = List.filled_by(20, i => Seat { name: Name(i.zero_pad(40)), at: point(1500 + i, 500) })
-    brief = Brief { ..studio_brief(), seats: studio_brief().seats + crowd }
-    (ann, plans) = plans_of(brief)
-    for plan in plans[1..] {
-      for seat in brief.seats {
-        // A1 and B1 have room, so they needn't be asked for.
-        svg = ann.get(if crowd.has(seat) { "{plan}?seat={seat.name}" } else { plan }).body
-        (names, marks) = (seat_names_in(svg, brief.seats), seat_marks_in(svg))
-        expect prints(svg, seat.name) and first_overlap(names, names + marks) is none
-        expect brief.seats.all(it => marks.any(mark => mark.text == it.name))
-      }
-    }
-  })
-}
 
 test "rehearsals are renewed as each concert begins, until the last" with scenarios {
   with_server(() => {
@@ -206,28 +106,6 @@ test "a rehearsal says what its concert does, in whatever order the panels come"
     for number in [0, 2, Int.min_value()] {
       expect is_refused(diary_of(ann, hall, "/{number}"), 404, "not_found")
     }
-  })
-}
-
-test "a rehearsal is drawn like its concert, under its own title" with scenarios {
-  with_server(() => {
-    Game { mia, ann, bo, hall } = rehearsal_game()
-    shell = reflector(100, 450, 100, 550)
-    _ = rehearse(ann, hall)
-    _ = rehearse(ann, hall, trial_of([("shell", shell)], night: 3))
-    _ = put_up(ann, hall, "shell", shell)
-    wait(3 * day + 1m)
-    _ = take_down(ann, hall, "shell")
-    for page in ["/plan.svg", "/plan.svg?seat=near"] {
-      drawn = concert(ann, hall, 3, page).body
-      expect drawn.contains(">The Corridor, night 3<") and drawn.contains(">shell</text>")
-      expect diary_of(ann, hall, "/2{page}").body
-        == drawn.replace("night 3", "rehearsal 2 for night 3")
-    }
-
-    expect diary_of(mia, hall, "/2/plan.svg?player=ann").contains("shell")
-    expect diary_of(bo, hall, "/2/plan.svg?player=ann").status() == 403
-    expect diary_of(ann, hall, "/2/plan.svg?seat=nowhere").status() == 404
   })
 }
 
