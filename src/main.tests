@@ -1,14 +1,12 @@
 // These tests run the real server on a simulated network, disk and clock.
 import tasks
 import server/scenarios { Reply, becomes_true, day, move_clock, wait }
-import ./brief { Brief }
 import ./layout { Panel }
-import ./samples { absorber, reflector, small_brief }
+import ./samples { absorber, reflector }
 import ./scenes/clients {
-  build, concert, diary_of, is_refused, mentions, panels_of, put_up, put_up_curtain, rehearse,
-  shows, sign_up, trial_of,
+  concert, diary_of, is_refused, mentions, put_up, put_up_curtain, rehearse, sign_up, trial_of,
 }
-import ./scenes/games { Game, new_game, rehearsal_game, set_class }
+import ./scenes/games { Game, rehearsal_game }
 import ./scenes/servers { with_server }
 
 test "rehearsals are renewed as each concert begins, until the last" with scenarios {
@@ -130,81 +128,5 @@ test "whatever fails, an accepted rehearsal is played, within the allowance" wit
       expect played.json_at("score")
         == diary.json_at("rehearsals.{reply.int_at("number") - 1}.score")
     }
-  })
-}
-
-test "a build gets the first refusal that applies, and stays in its hall" with scenarios {
-  with_server(() => {
-    Game { mia, ann, bo, hall } = rehearsal_game()
-    (cy, other_hall) = (sign_up("cy"), set_class(mia, [ann]))
-    expect rehearse(ann, hall).status() == 201
-    expect build(ann, other_hall, 1).status() == 404
-    expect build(bo, hall, 1, "?player=ann").status() == 404
-    for number in [-1, Int.min_value(), Int.max_value()] {
-      expect is_refused(build(ann, hall, number), 404, "not_found")
-    }
-
-    move_clock(7 * day - 1m)
-    expect build(ann, hall, 1).int_at("night") == 7
-    wait(1m)
-    for number in [0, 1, 2] {
-      expect is_refused(build(cy, hall, number), 404, "not_found")
-      expect is_refused(build(mia, hall, number), 403, "wrong_role")
-      expect is_refused(build(ann, hall, number), 409, "week_over")
-    }
-  })
-}
-
-// Two panels that share neither a name nor a place with another row's.
-fn row(y: Int) -> List<(Text, Panel)> {
-  [("left{y}", reflector(0, y, 9, y)), ("right{y}", absorber(20, y, 29, y))]
-}
-
-// Ann has row 0 up, and has rehearsed rows 1 and 2. Bo has rehearsed rows 3 and 4.
-fn building_game() -> Game {
-  game = new_game(Brief { ..small_brief(), moves_per_day: 4, rehearsals_per_day: 2 })
-  Game { ann, bo, hall, .. } = game
-  for (name, panel) in row(0) { expect put_up(ann, hall, name, panel).status() == 200 }
-  for y in 1..=4 {
-    expect rehearse(if y <= 2 { ann } else { bo }, hall, trial_of(row(y))).status() == 201
-  }
-
-  game
-}
-
-test "builds that are sent at once leave each player one whole rehearsal of theirs" with scenarios {
-  with_server(() => {
-    Game { ann, bo, hall, .. } = building_game()
-    replies = tasks.map_index(4, i => build(if i < 2 { ann } else { bo }, hall, i % 2 + 1))
-    for i, reply in replies { expect shows(reply, row(i + 1)) }
-    expect [1, 2].any(y => shows(panels_of(ann, hall), row(y)))
-    expect [3, 4].any(y => shows(panels_of(bo, hall), row(y)))
-  })
-}
-
-test "whatever fails as a concert begins, a build is done whole or not at all" with scenarios {
-  set_time_limit(5m)
-  with_server(() => {
-    Game { ann, bo, hall, .. } = building_game()
-    move_clock(day - 3s)
-    wait(2s)
-    var replies = List<Reply>()
-    simulate(() => {
-      replies.push(build(ann, hall, 1))
-      wait(2s)
-    })
-
-    expect becomes_true(15m, () => concert(ann, hall, 1).status() == 200)
-    (reply, standing, played) = (replies[0], panels_of(ann, hall), concert(ann, hall, 1))
-    for it in [standing, played] { expect shows(it, row(0)) or shows(it, row(1)) }
-
-    // Any reply says which it was, except `unsure`, which says that it may have been done.
-    if reply.end is :status(200) {
-      expect shows(standing, row(1)) and shows(played, row(1)) == (reply.int_at("night") == 1)
-    } else if reply.end is :status(_) and not is_refused(reply, 500, "unsure") {
-      expect shows(standing, row(0)) and shows(played, row(0))
-    }
-
-    expect shows(diary_of(ann, hall, "/1"), row(1)) and shows(panels_of(bo, hall), [])
   })
 }

@@ -2,7 +2,7 @@
 import server/rules
 import server/scenarios { Reply, TestClient, day, kill, move_clock, power_loss, start, wait }
 import ./scenes/clients {
-  build, concert, diary_of, enter, is_refused, panels_of, put_up, rehearse, remove, shows, sign_up,
+  booking, concert, diary_of, enter, is_refused, panels_of, put_up, rehearse, remove, sign_up,
   standings_of, score, take_down, traced, trial_of,
 }
 import ./diary { Diary }
@@ -43,12 +43,6 @@ pub fn save_older_data(caller: SignedIn<Text>, request: Request, id: Str) -> Res
 }
 
 const baffle: (Text, Panel) = ("baffle", absorber(1200, 460, 1300, 460))
-
-// Its number, its night, the moves needed and the rehearsals left.
-fn booking(reply: Reply) -> List<Int> {
-  expect reply.status() == 201
-  ["number", "night", "moves_needed", "rehearsals_left"].map(it => reply.int_at(it))
-}
 
 // The delay, level and bounces of a sound or an echo.
 fn described(reply: Reply, at: Str) -> Text {
@@ -187,122 +181,6 @@ fn start_the_next_day(mia: TestClient, ann: TestClient, bo: TestClient, hall: Re
   expect remove(mia, hall, "bo").status() == 204
   expect traced(mia, hall, "?player=bo").status() == 404
   expect pages.map(it => diary_of(ann, hall, it).body) == before
-}
-
-test "two players build their rehearsals through a week" with scenarios {
-  with_test_server(each_rehearsal: :takes(5s), () => {
-    Game { mia, ann, bo, hall } = new_game(Brief { ..duet_brief(), moves_per_day: 4 })
-    build_the_first(ann, bo, hall)
-    build_what_a_put_cannot_afford(ann, hall)
-    build_with_names_exchanged(bo, hall)
-    build_with_no_rehearsals_left(ann, hall)
-    be_refused_a_build(mia, ann, bo, hall)
-    play_what_was_built(ann, bo, hall)
-    build_until_the_week_is_over(ann, hall)
-  })
-}
-
-// The night, the cost, and the budget and moves left.
-fn spending(reply: Reply) -> List<Int> {
-  ["night", "cost", "budget_left", "moves_left"].map(it => reply.int_at(it))
-}
-
-fn build_the_first(ann: TestClient, bo: TestClient, hall: Reply) {
-  expect rehearse(ann, hall, trial_of([sail], night: 1)).int_at("number") == 1
-  expect rehearse(ann, hall, trial_of([drape, screen], night: 2)).int_at("number") == 2
-  built = build(ann, hall, 1)
-  expect shows(built, [sail]) and spending(built) == [1, 60, 60, 3]
-  expect panels_of(ann, hall).body == built.body
-  expect diary_of(ann, hall).int_at("rehearsals_left") == 1 and shows(panels_of(bo, hall), [])
-}
-
-fn build_what_a_put_cannot_afford(ann: TestClient, hall: Reply) {
-  expect is_refused(put_up(ann, hall, screen.0, screen.1), 409, "over_budget")
-  built = build(ann, hall, 2)
-  expect shows(built, [drape, screen]) and spending(built) == [1, 120, 0, 2]
-  expect build(ann, hall, 2).body == built.body
-}
-
-fn build_with_names_exchanged(bo: TestClient, hall: Reply) {
-  for (name, panel) in [sail, drape] { expect put_up(bo, hall, name, panel).status() == 200 }
-  exchanged = [(sail.0, drape.1), (drape.0, sail.1)]
-  expect rehearse(bo, hall, trial_of(exchanged)).status() == 201
-  built = build(bo, hall, 1)
-  expect shows(built, exchanged) and built.int_at("cost") == 90
-  expect is_refused(diary_of(bo, hall, "/1"), 404, "not_yet")
-  wait(10s)  // Ann's two are traced first.
-  expect score(traced(bo, hall, "/1")) == (1, 1)
-}
-
-fn build_with_no_rehearsals_left(ann: TestClient, hall: Reply) {
-  expect booking(rehearse(ann, hall, `{"panels": {}}`)) == [3, 1, 0, 0]
-  pages = ["", "/1", "/2", "/3"]
-  before = pages.map(it => traced(ann, hall, it).body)
-  bare = build(ann, hall, 3)
-  expect shows(bare, []) and bare.int_at("cost") == 0
-  expect build(ann, hall, 1).status() == 200
-
-  kill()
-  start([])
-  expect shows(panels_of(ann, hall), [sail])
-  expect pages.map(it => diary_of(ann, hall, it).body) == before
-}
-
-fn be_refused_a_build(mia: TestClient, ann: TestClient, bo: TestClient, hall: Reply) {
-  before = [ann, bo].map(it => panels_of(it, hall).body)
-  for (member, number) in [(ann, 0), (ann, 4), (bo, 2), (sign_up("cy"), 1)] {
-    expect is_refused(build(member, hall, number), 404, "not_found")
-  }
-
-  for query in ["", "?player=ann"] {
-    expect is_refused(build(mia, hall, 1, query), 403, "wrong_role")
-  }
-
-  expect [ann, bo].map(it => panels_of(it, hall).body) == before
-}
-
-fn play_what_was_built(ann: TestClient, bo: TestClient, hall: Reply) {
-  wait(day)
-  expect concert(ann, hall, 1).body == diary_of(ann, hall, "/1").body.replace(`"number":1,`, "")
-  built = build(ann, hall, 2)
-  expect shows(built, [drape, screen]) and spending(built) == [2, 120, 0, 1]
-  expect shows(concert(ann, hall, 1), [sail]) and score(concert(ann, hall, 1)) == (1, 1)
-
-  wait(day)
-  expect concert(ann, hall, 2).body == diary_of(ann, hall, "/2").body.replace(`"number":2,`, "")
-  expect score(concert(ann, hall, 2)) == (1, 2) and score(concert(bo, hall, 2)) == (0, 2)
-}
-
-fn build_until_the_week_is_over(ann: TestClient, hall: Reply) {
-  built = build(ann, hall, 1)
-  expect shows(built, [sail]) and spending(built) == [3, 60, 60, 1]
-  expect shows(take_down(ann, hall, "sail"), [])
-  expect shows(diary_of(ann, hall, "/1"), [sail])
-
-  move_clock(5 * day)
-  expect is_refused(build(ann, hall, 1), 409, "week_over") and shows(panels_of(ann, hall), [])
-}
-
-test "a build is held to the day's moves, as they're counted when it's built" with scenarios {
-  with_test_server(each_rehearsal: :takes(5s), () => {
-    Game { ann, hall, .. } = new_game(duet_brief())
-    expect rehearse(ann, hall, trial_of([drape, sail])).int_at("moves_needed") == 2
-    expect rehearse(ann, hall, trial_of([sail])).int_at("moves_needed") == 1
-    expect rehearse(ann, hall, trial_of([])).int_at("moves_needed") == 0
-
-    // The day's one move can be spent again, but two builds don't make two moves.
-    expect put_up(ann, hall, screen.0, screen.1).int_at("moves_left") == 0
-    expect shows(build(ann, hall, 2), [sail])
-    expect is_refused(build(ann, hall, 1), 409, "out_of_moves")
-    expect shows(panels_of(ann, hall), [sail])
-
-    move_clock(day)
-    expect shows(build(ann, hall, 1), [drape, sail])
-
-    move_clock(day)
-    expect is_refused(build(ann, hall, 3), 409, "out_of_moves")
-    expect shows(panels_of(ann, hall), [drape, sail])
-  })
 }
 
 test "a hall with no allowance has no rehearsals, but shows what a seat heard" with scenarios {

@@ -89,6 +89,12 @@ pub fn diary_of(member: TestClient, hall: Reply, rest: Str = "") -> Reply {
   member.get("{path_of(hall)}/rehearsals{rest}")
 }
 
+// Its number, its night, the moves needed and the rehearsals left.
+pub fn booking(reply: Reply) -> List<Int> {
+  expect reply.status() == 201
+  ["number", "night", "moves_needed", "rehearsals_left"].map(it => reply.int_at(it))
+}
+
 // Gives a slow tracer time to play a rehearsal or two, and then reads the diary.
 pub fn traced(player: TestClient, hall: Reply, rest: Str) -> Reply {
   wait(10s)
