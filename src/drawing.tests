@@ -1,16 +1,7 @@
 import random
 import ./brief { Evening, Name, Title }
 import ./samples { absorber, layout_of, point, reflector, small_brief }
-import ./shapes { first_overlap, prints, seat_marks_in, seat_names_in, texts_in }
-
-// Where a name is printed, and which of its ends is there.
-fn place_of(name: Str, picture: Html) -> (Int, Int, Text) {
-  line = picture.xml().lines().first_where(it => it.contains(">{name}</text>"))
-    else panic("the name isn't printed")
-  tag = line.cut_text(">{name}</text>").0.cut_last('<').1 else panic("it's in a tag")
-  [_, x, _, y, _, _, _, anchor, _] = tag.split('"').list() else panic("it has four attributes")
-  (x.to_int() else panic("x is whole"), y.to_int() else panic("y is whole"), anchor)
-}
+import ./shapes { first_overlap, prints, seat_marks_in, seat_names_in, text_in, texts_in }
 
 test "each seat's and panel's name is printed beside it" {
   layout = layout_of([
@@ -20,19 +11,25 @@ test "each seat's and panel's name is printed beside it" {
     ("<b>", reflector(600, 900, 400, 700)),
   ])
 
-  picture = floor_plan(small_brief(), layout, 1, [])
-  expect place_of("near", picture) == (1228, 514, "start")
-  expect place_of("far", picture) == (2628, 514, "start")
-  expect place_of("upright", picture) == (2028, 314, "start")
-  expect place_of("level", picture) == (1228, 879, "start")
-  expect place_of("rising", picture) == (528, 242, "start")
-  expect place_of("&lt;b&gt;", picture) == (528, 779, "start")
+  svg = floor_plan(small_brief(), layout, 1, []).xml()
+  for (name, left, bottom) in [
+    ("near", 12_280, 5_140),
+    ("far", 26_280, 5_140),
+    ("upright", 20_280, 3_140),
+    ("level", 12_280, 8_790),
+    ("rising", 5_280, 2_420),
+    ("&lt;b&gt;", 5_280, 7_790),
+  ] {
+    printed = text_in(svg, name)
+    expect (name, printed.left, printed.bottom) == (name, left, bottom)
+  }
 }
 
 test "a long name by the right edge is printed to the left" {
   name = Name("w".repeat(40))
   picture = floor_plan(small_brief(), layout_of([(name, absorber(2990, 400, 2990, 600))]), 1, [])
-  expect place_of(name, picture) == (2962, 514, "end")
+  printed = text_in(picture.xml(), name)
+  expect (printed.right, printed.bottom) == (29_620, 5_140)
 }
 
 // A hall of any size, whose seats are anything from heaped up to far apart.

@@ -1,6 +1,5 @@
 // What the test server needs from inside rehearsals.stet.
 import server/rules
-import server/scenarios { day }
 import ./diary { Diary }
 import ./samples { layout_of, screen }
 import ./scenes/servers { Trouble }

@@ -40,6 +40,10 @@ pub fn texts_in(svg: Str) -> List<Shape> {
   })
 }
 
+pub fn text_in(svg: Str, text: Str) -> Shape {
+  texts_in(svg).first_where(it => it.text == text) else panic("it isn't printed")
+}
+
 pub fn seat_names_in(svg: Str, seats: [Seat]) -> List<Shape> {
   texts_in(svg).filter(it => seats.any(seat => seat.name == it.text))
 }
