@@ -1,4 +1,4 @@
-// Reads back where the words and seats of a floor plan are.
+// Reads back where the words and seats of a floor plan are, and how the seats look.
 import ./brief { Seat }
 
 // The rectangle around some text, or around the mark of the seat with that name, in millimeters.
@@ -22,6 +22,10 @@ fn millimeters(centimeters: Text?) -> Int {
 }
 
 fn content(element: Str) -> Str { (element.cut('>').1 else panic("the tag ends")).cut('<').0 }
+
+fn hover_text(element: Str) -> Str {
+  content(element.cut_text("<title").1 else panic("it has a title"))
+}
 
 // Each character is reckoned as 0.6 of the font size wide, and the font size high.
 pub fn texts_in(svg: Str) -> List<Shape> {
@@ -54,9 +58,24 @@ pub fn seat_marks_in(svg: Str) -> List<Shape> {
     ring = try attribute(it, "stroke-width")
     radius = millimeters(attribute(it, "r")) + millimeters(ring) / 2
     (x, y) = (millimeters(attribute(it, "cx")), millimeters(attribute(it, "cy")))
-    text = content(it.cut_text("<title").1 else panic("a seat has a title")).cut(':').0
+    text = hover_text(it).cut(':').0
     Shape { text, left: x - radius, top: y - radius, right: x + radius, bottom: y + radius }
   })
+}
+
+pub data SeatLook { fill: Text, ring: Text, hover: Text }
+
+// In the order of the brief's seats.
+pub fn seat_looks_in(svg: Str) -> List<SeatLook> {
+  elements(svg, "circle").filter_map(it => {
+    ring = try attribute(it, "stroke")
+    SeatLook { fill: try attribute(it, "fill"), ring, hover: hover_text(it) }
+  })
+}
+
+// Each entry of the legend is a square, followed by its label.
+pub fn legend_color(svg: Str, label: Str) -> Text? {
+  attribute(try elements(svg, "rect").last_where(it => it.contains(">{label}</text>")), "fill")
 }
 
 // The first two different seats whose shapes overlap.

@@ -2,8 +2,12 @@
 import server/scenarios { TestClient, day, wait }
 import ../brief { Brief, Name, Seat, Title }
 import ../samples { example_brief, point, reflector, small_brief, studio_brief }
-import ../shapes { first_overlap, prints, seat_marks_in, seat_names_in }
-import ./clients { concert, diary_of, path_of, plan_of, put_up, rehearse, take_down, trial_of }
+import ../shapes {
+  first_overlap, legend_color, prints, seat_looks_in, seat_marks_in, seat_names_in,
+}
+import ./clients {
+  concert, diary_of, path_of, plan_of, put_up, rehearse, take_down, traced, trial_of,
+}
 import ./games { Game, new_game, rehearsal_game }
 import ./servers { with_server }
 
@@ -44,6 +48,23 @@ test "a rehearsal is drawn like its concert, under its own title" with scenarios
     expect diary_of(mia, hall, "/2/plan.svg?player=ann").contains("shell")
     expect diary_of(bo, hall, "/2/plan.svg?player=ann").status() == 403
     expect diary_of(ann, hall, "/2/plan.svg?seat=nowhere").status() == 404
+  })
+}
+
+test "a seat has its complaints' colors, unless another seat is asked for" with scenarios {
+  with_server(() => {
+    var brief = studio_brief()
+    brief.limits.weak_below_db = 72
+    Game { ann, hall, .. } = new_game(brief)
+    expect rehearse(ann, hall).status() == 201
+    (whole, weak, echo) = (traced(ann, hall, "/1/plan.svg").body, "#2f6fd6", "#d6402f")
+    expect seat_looks_in(whole).map(it => "{it.fill} {it.ring}")
+      == ["{weak} {echo}", "{weak} {weak}"]
+    expect legend_color(whole, "weak sound") == weak and legend_color(whole, "echo") == echo
+
+    just_b1 = diary_of(ann, hall, "/1/plan.svg?seat=B1").body
+    a1 = seat_looks_in(just_b1)[0]
+    expect a1.fill == "#fff" and a1.hover == "A1" and just_b1.count("<polyline") == 1
   })
 }
 
