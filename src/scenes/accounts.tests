@@ -4,9 +4,10 @@ import server/scenarios {
   Reply, TestClient, anonymous, becomes_true, day, move_clock, set_disk_fault, wait,
 }
 import ../main
-import ../samples { studio_brief }
+import ../samples { drape, studio_brief }
 import ./clients {
-  concert, enter, is_refused, leave, log_in, path_of, set_hall, sign_up, standings_of,
+  concert, enter, is_refused, leave, log_in, panels_of, path_of, put_up, ranking, set_hall, shows,
+  sign_up, standings_of,
 }
 import ./games { set_class }
 import ./servers { with_server }
@@ -66,6 +67,14 @@ test "a token lasts for 30 days from its login" with scenarios {
   })
 }
 
+test "logging out ends just that token" with scenarios {
+  with_server(() => {
+    (first, second) = (sign_up("ann"), log_in("ann"))
+    expect second.post("/logout", "").status() == 204 and second.get("/halls").status() == 401
+    expect first.get("/halls").status() == 200
+  })
+}
+
 test "deleting an account needs its password, however recent the login" with scenarios {
   with_server(() => {
     ann = sign_up("ann")
@@ -76,6 +85,25 @@ test "deleting an account needs its password, however recent the login" with sce
     }
 
     expect leave(ann, "ann password").status() == 204 and ann.get("/halls").status() == 401
+  })
+}
+
+test "a player's entry goes with their account, and a new one of that name starts afresh"
+    with scenarios {
+  with_server(() => {
+    (mia, ann, bob) = (sign_up("mia"), sign_up("ann"), sign_up("bob"))
+    hall = set_class(mia, [ann, bob], studio_brief())
+    expect put_up(ann, hall, drape.0, drape.1).status() == 200
+    wait(day + 1m)
+    expect ranking(standings_of(bob, hall)) == ["1 ann 1", "2 bob 0"]
+    expect leave(ann, "ann password").status() == 204
+    expect ranking(standings_of(bob, hall)) == ["1 bob 0"]
+
+    new_ann = sign_up("ann")
+    expect new_ann.get("/halls").int_at("halls.size") == 0 and enter(new_ann, hall).status() == 201
+    standing = panels_of(new_ann, hall)
+    expect shows(standing, []) and standing.int_at("night") == 2
+    expect is_refused(concert(new_ann, hall, 1), 404, "missed")
   })
 }
 

@@ -71,6 +71,14 @@ pub fn standings_of(member: TestClient, hall: Reply) -> Reply {
   member.get("{path_of(hall)}/standings")
 }
 
+// Each player's rank, name and contented seats.
+pub fn ranking(standings: Reply) -> List<Text> {
+  List.filled_by(standings.int_at("players.size"), i => {
+    (rank, name) = (standings.int_at("players.{i}.rank"), standings.text_at("players.{i}.player"))
+    "{rank} {name} {standings.int_at("players.{i}.contented_seats")}"
+  })
+}
+
 pub fn is_final(member: TestClient, hall: Reply) -> Bool {
   standings_of(member, hall).json_at("is_final") == "true"
 }

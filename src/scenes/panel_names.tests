@@ -11,12 +11,15 @@ import ./servers { with_server, with_test_server }
 
 test "a name that's too long for a panel is refused with the limit" with scenarios {
   with_server(() => {
-    Game { ann, hall, .. } = new_game(studio_brief())
+    Game { mia, ann, hall, .. } = new_game(studio_brief())
     (name, panel) = ("x".repeat(41), tiles(1)[0].1)
     for reply in [put_up(ann, hall, name, panel), take_down(ann, hall, name)] {
-      expect reply.status() == 400 and reply.text_at("message").contains("1 to 40")
+      expect reply.status() == 400
+      expect reply.text_at("message")
+        == "name: must be 1 to 40 printable characters that a path can carry"
     }
 
+    expect is_refused(put_up(mia, hall, name, panel), 403, "wrong_role")
     expect put_up(sign_up("cy"), hall, name, panel).status() == 404
     expect put_up(ann, hall, name[..40], panel).status() == 200
   })
@@ -26,7 +29,10 @@ test "a rehearsal refuses a name that no path can reach" with scenarios {
   with_server(() => {
     Game { ann, hall, .. } = new_game(studio_brief())
     for name in [`.\screen`, `left\.`, `a\..\b`, "..;", ".;1", "a;..", "\u{FFFD}"] {
-      expect rehearse(ann, hall, trial_of([(name, screen.1)])).status() == 400
+      reply = rehearse(ann, hall, trial_of([(name, screen.1)]))
+      expect reply.status() == 400
+      expect reply.text_at("message")
+        == `panels: a panel's name can't have a slash, be U+FFFD, or have . or .. alone or set off by \ or ;`
     }
 
     expect diary_of(ann, hall).int_at("rehearsals_left") == 10
@@ -53,7 +59,12 @@ test "an older name that no path can reach is still shown, and a build takes it 
     start([])
     stuck: (Text, Panel) = (`.\screen`, screen.1)
     expect shows(panels_of(ann, hall), [stuck]) and shows(traced(ann, hall, "/1"), [stuck])
-    expect is_refused(build(ann, hall, 1), 409, "bad_name")
+    expect is_refused(
+      build(ann, hall, 1),
+      409,
+      "bad_name",
+      "a panel's name can't be used in a path",
+    )
 
     // Meanwhile she can move other panels, and rehearse the ones that she has.
     expect shows(put_up(ann, hall, sail.0, sail.1), [stuck, sail])

@@ -43,6 +43,18 @@ test "panels that are sent at once can't beat the budget or the moves" with scen
   })
 }
 
+test "a panel is refused for its place, then for its cost, and then for the moves" with scenarios {
+  with_server(() => {
+    Game { ann, hall, .. } = new_game(studio_brief())
+    for (name, panel) in tiles(3) { expect put_up(ann, hall, name, panel).status() == 200 }
+    across = put_up(ann, hall, "long", reflector(0, 500, 3000, 500))
+    expect is_refused(across, 409, "in_the_way", "the panel 'long' touches the wall 'back'")
+    dear = put_up(ann, hall, "long", absorber(0, 1200, 2800, 1200))
+    expect is_refused(dear, 409, "over_budget", "your panels would cost 310")
+    expect is_refused(put_up(ann, hall, "long", absorber(0, 1200, 2700, 1200)), 409, "out_of_moves")
+  })
+}
+
 test "a refusal names the panel and what's in its way, and the log doesn't" with scenarios {
   with_server(() => {
     Game { ann, hall, .. } = new_game(touring_brief())

@@ -1,7 +1,7 @@
 // How a hall's players are ranked.
 import server/scenarios { day, move_clock, wait }
 import ../samples { reflector }
-import ./clients { enter, put_up, put_up_curtain, sign_up, standings_of }
+import ./clients { enter, put_up, put_up_curtain, ranking, sign_up, standings_of }
 import ./games { Game, new_game }
 import ./servers { with_server }
 
@@ -22,13 +22,7 @@ test "the most contented seats over the week win, and a tie is shared" with scen
     wait(1m)
     standings = standings_of(cy, hall)
     expect standings.json_at("is_final") == "true"
-    rows = [0, 1, 2].map(i => {
-      ["rank", "player", "contented_seats"]
-        .map(it => standings.json_at("players.{i}.{it}"))
-        .join(" ")
-    })
-
-    expect rows == [`1 "ann" 7`, `1 "bo" 7`, `3 "cy" 4`]
+    expect ranking(standings) == ["1 ann 7", "1 bo 7", "3 cy 4"]
     expect standings.json_at("players.2.nights.4") == "null"
     expect standings.json_at("players.2.nights.5") == `{"contented_seats":2,"complaints":0}`
   })
