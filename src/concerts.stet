@@ -9,10 +9,10 @@ import server/private_rows { Private }
 import server/saved_state { Tx }
 import server/verbs { Verbs }
 import ./access { Whose }
-import ./audience { Complaint, Heard, Report, Score, SeatReport }
-import ./brief { Brief, Name }
-import ./layout { Layout, Panel }
-import ./remarks
+import ./audience { Report }
+import ./brief { Brief }
+import ./layout { Layout }
+import ./reports { Focus, ReportView }
 import ./state { State, database }
 import ./week { Night }
 
@@ -96,27 +96,6 @@ fn save(edit state: State, edit _tx: Tx, performance: Performance, heard: Report
   state.reports.insert((hall, member, night), Private(member, report))
 }
 
-pub data SeatView { seat: Name, says: Text, complaints: List<Complaint>, heard: List<Heard>? }
-
-// Only a rehearsal has a number.
-pub data ConcertView is Json {
-  number: Int? = none,
-  night: Night,
-  score: Score,
-  panels: Map<Name, Panel>,
-  seats: List<SeatView>,
-}
-
-// ?seat=A1 shows just that seat.
-pub data Focus is http.Query { seat: Text? }
-
-// Returns the seat's position in the brief, which is also its position in a report.
-pub fn Focus.index_in(self, brief: Brief) -> Size? {
-  name = try @seat
-  brief.seats.find_where(it => it.name == name)
-    else fail error.new(404, "the hall has no such seat")
-}
-
 fn show(
   caller: SignedIn<Text>,
   request: Request,
@@ -124,7 +103,7 @@ fn show(
   night: Night,
   whose: Whose,
   focus: Focus,
-) -> ConcertView {
+) -> ReportView {
   claim before access.work(_, member_id, _, _) { member_id == caller.id }
 
   database.read(request, state => view_for(state, caller.id, id, night, whose, focus))
@@ -137,29 +116,7 @@ pub fn view_for(
   night: Night,
   whose: Whose,
   focus: Focus,
-) -> ConcertView {
+) -> ReportView {
   work = access.work(state, member_id, id, whose)
-  view_of(work.report(state, night), work.plan().on(night), night, work.hall.brief, focus)
-}
-
-pub fn view_of(
-  report: Report,
-  layout: Layout,
-  night: Night,
-  brief: Brief,
-  focus: Focus,
-) -> ConcertView {
-  var seats = List.filled_by(report.seats.size, i => {
-    SeatReport { seat, complaints } = report.seats[i]
-    says = remarks.remark(complaints, brief.limits, i + night)
-    SeatView { seat, says, complaints, heard: none }
-  })
-
-  // Every path to every seat would be too much to save, so this seat is traced again.
-  if focus.index_in(brief) is some(i) {
-    seats = [seats.remove(i)]
-    seats[0].heard = audience.heard_at(brief.seats[i], brief, layout, night)
-  }
-
-  ConcertView { night, score: report.score(), panels: layout.panels, seats }
+  reports.view_of(work.report(state, night), work.plan().on(night), night, work.hall.brief, focus)
 }

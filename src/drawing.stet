@@ -91,7 +91,7 @@ pub fn floor_plan(
   spots = seating.arrange(brief.seats, frame.page(), focus)
   for i, seat in brief.seats {
     report = reports.first_where(it => it.seat == seat.name)
-    says = report.map(it => remarks.remark(it.complaints, brief.limits, i + night))
+    says = report.map(it => remarks.remark(it.complaints, brief.limits, i, night))
     marks.push(seat_mark(seat, report, says, spots[i].dot))
   }
 

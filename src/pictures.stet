@@ -4,10 +4,10 @@ import server/verbs { Verbs }
 import ./access { Whose }
 import ./audience { SeatReport }
 import ./brief { Brief, nights_in_week }
-import ./concerts { Focus }
 import ./diary { Rehearsal }
 import ./drawing
 import ./layout { Layout }
+import ./reports { Focus }
 import ./state { State, database }
 import ./week { Night }
 

@@ -4,12 +4,13 @@ import error
 import server/private_rows { Private }
 import ./access { Whose }
 import ./audience { Report }
-import ./concerts { ConcertView, Focus }
+import ./concerts
 import ./diary { Diary }
 import ./panels { PanelsView }
 import ./pictures { Scene }
 import ./plan { Plan }
-import ./rehearsals { DiaryView }
+import ./rehearsals { DiaryView, RehearsalView }
+import ./reports { Focus, ReportView }
 import ./state { ConcertKey, PlayerKey, RehearsalKey, State }
 import ./week { Night }
 
@@ -27,8 +28,9 @@ pub data Get { member_id: Text, hall_id: Text, whose: Whose, page: Page }
 
 type Outcome =
   | panels(PanelsView)
-  | concert(ConcertView)
+  | concert(ReportView)
   | diary(DiaryView)
+  | rehearsal(RehearsalView)
   | picture(Scene)
   | refused(error.Error)
 
@@ -42,7 +44,7 @@ fn reply_to(state: State, get: Get) -> Outcome {
     :past_plan(night) => :picture(pictures.past_scene(state, member_id, hall_id, night, whose))
     :diary(now) => :diary(rehearsals.list_for(state, member_id, hall_id, whose, now))
     :rehearsal(number, focus) =>
-      :concert(rehearsals.view_for(state, member_id, hall_id, number, whose, focus))
+      :rehearsal(rehearsals.view_for(state, member_id, hall_id, number, whose, focus))
     :rehearsal_plan(number) =>
       :picture(pictures.rehearsal_scene(state, member_id, hall_id, number, whose))
   }

@@ -1,6 +1,7 @@
 // Lets a player try panels out before a concert, and serves what the audience said.
 import cores
 import error
+import format { Flat }
 import json { Json }
 import server/http { Request, Response, SignedIn }
 import server/jobs
@@ -11,11 +12,12 @@ import server/verbs { Verbs }
 import ./access { Whose }
 import ./audience { Report, Score }
 import ./brief { Brief, Name }
-import ./concerts { ConcertView, Focus }
+import ./concerts
 import ./diary { Rehearsal }
 import ./layout { Panel, fits_in_a_path, trial_layout }
 import ./plan { Plan }
 import ./refusals
+import ./reports { Focus, ReportView }
 import ./state { State, database }
 import ./week { Night }
 
@@ -143,6 +145,8 @@ pub fn list_for(state: State, member_id: Str, id: Str, whose: Whose, now: Moment
   }
 }
 
+pub data RehearsalView is Json { number: Int, report: Flat<ReportView> }
+
 fn show(
   caller: SignedIn<Text>,
   request: Request,
@@ -150,7 +154,7 @@ fn show(
   number: Int,
   whose: Whose,
   focus: Focus,
-) -> ConcertView {
+) -> RehearsalView {
   claim before access.work(_, member_id, _, _) { member_id == caller.id }
 
   database.read(request, state => view_for(state, caller.id, id, number, whose, focus))
@@ -163,9 +167,9 @@ pub fn view_for(
   number: Int,
   whose: Whose,
   focus: Focus,
-) -> ConcertView {
+) -> RehearsalView {
   work = access.work(state, member_id, id, whose)
   (rehearsal, report) = work.played_rehearsal(state, number)
-  view = concerts.view_of(report, rehearsal.layout, rehearsal.night, work.hall.brief, focus)
-  ConcertView { ..view, number }
+  view = reports.view_of(report, rehearsal.layout, rehearsal.night, work.hall.brief, focus)
+  RehearsalView { number, report: Flat(view) }
 }

@@ -2,6 +2,7 @@
 import ./audience { Complaint }
 import ./brief { Limits }
 import ./sound { Kind, Part }
+import ./week { Night }
 
 const compliments: List<Text> = [
   "I heard every note.",
@@ -11,9 +12,10 @@ const compliments: List<Text> = [
   "Even the quiet parts reached me.",
 ]
 
-// `mood` picks among the compliments, so that a row doesn't speak in chorus.
-pub fn remark(complaints: [Complaint], limits: Limits, mood: Size) -> Text {
-  if complaints.is_empty() { return compliments[mood % compliments.size] }
+// A compliment depends on the seat's position in the brief and on the night, so that a row doesn't
+// speak in chorus, and a seat doesn't say what it said the night before.
+pub fn remark(complaints: [Complaint], limits: Limits, seat_index: Size, night: Night) -> Text {
+  if complaints.is_empty() { return compliments[(seat_index + night) % compliments.size] }
   complaints.map(it => sentence(it, limits)).join(" ")
 }
 

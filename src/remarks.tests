@@ -4,9 +4,9 @@ import ./layout { Panel }
 import ./samples { absorber, layout_of, reflector, small_brief }
 
 fn remarks_on(panels: [(Name, Panel)]) -> List<Text> {
-  brief = small_brief()
-  audience.listen(brief, layout_of(panels), 1).seats
-    .map(it => remark(it.complaints, brief.limits, 0))
+  (brief, night) = (small_brief(), 5)
+  seats = audience.listen(brief, layout_of(panels), night).seats
+  List.filled_by(seats.size, i => remark(seats[i].complaints, brief.limits, i, night))
 }
 
 test "a listener says what was wrong, and what caused it" {
