@@ -1,8 +1,5 @@
 // Plays each night's concert for every player, and serves what the audience said.
-import cores
-import error
 import json { Json }
-import tasks
 import server/http { Request, SignedIn }
 import server/jobs
 import server/private_rows { Private }
@@ -12,6 +9,7 @@ import ./access { Whose }
 import ./audience { Report }
 import ./brief { Brief }
 import ./layout { Layout }
+import ./playing
 import ./reports { Focus, ReportView }
 import ./state { State, database }
 import ./week { Night }
@@ -19,7 +17,7 @@ import ./week { Night }
 pub fn add_routes(edit router: http.Router<Text>) {
   router.read("GET /halls/:id/concerts/:night", show)
   router.background(() => jobs.when_due(database, s => s.halls.times(it => it.next_concert), begin))
-  router.background(() => Performances {}.run(database, :one_peer, perform, save, options))
+  router.background(() => Performances {}.run(database, :one_peer, perform, save, playing.options))
 }
 
 // One night's concert, among one player's panels.
@@ -31,12 +29,6 @@ data Performances {}
 Performances is jobs.Queue {
   name = "performances"
   Value = Performance
-}
-
-pub const options = jobs.Options {
-  give_up: :not_ever,
-  try_timeout: 10m,
-  limits: tasks.Limits { cpu: :total(1m) },
 }
 
 // Tracing is too slow for a change, so this only closes the night and queues the work.
@@ -63,8 +55,7 @@ fn perform(job: jobs.Job<Performance>) -> Report? {
 
   night = job.value.night
   (brief, layout) = try setting_for(database.state(), job.value)
-  report = cores.compute(() => audience.listen(brief, layout, night))
-  report else fail error.new(503, "tracing was canceled")
+  playing.play(brief, layout, night)
 }
 
 // Returns none if the player or the hall has gone.
@@ -81,14 +72,14 @@ fn setting_for(state: State, performance: Performance) -> (Brief, Layout)? {
   (work.hall.brief, work.plan().on(night))
 }
 
-fn save(edit state: State, edit _tx: Tx, performance: Performance, heard: Report?) {
+fn save(edit state: State, edit _tx: Tx, performance: Performance, traced: Report?) {
   spec key = (performance.hall, performance.member, performance.night)
-  claim if heard is some(report) and state.players.has((key.0, key.1)) {
+  claim if traced is some(report) and state.players.has((key.0, key.1)) {
     state.has_report(key, report)
   }
 
   Performance { hall, member, night } = performance
-  report = heard else return
+  report = traced else return
   player = state.players.get((hall, member)) else return
   begun = state.halls.get(hall)?.week.concerts_begun else panic("players go with their hall")
   if not (player.first_night <= night <= begun) { panic("only `begin` queues a performance") }

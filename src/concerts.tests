@@ -6,7 +6,13 @@ pub fn add_troubled_routes(edit router: http.Router<Text>, trouble: Trouble) {
   router.read("GET /halls/:id/concerts/:night", show)
   router.background(() => jobs.when_due(database, s => s.halls.times(it => it.next_concert), begin))
   router.background(() => {
-    Performances {}.run(database, :one_peer, job => perform_with(trouble, job), save, options)
+    Performances {}.run(
+      database,
+      :one_peer,
+      job => perform_with(trouble, job),
+      save,
+      playing.options,
+    )
   })
 }
 

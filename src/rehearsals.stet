@@ -1,5 +1,4 @@
 // Lets a player try panels out before a concert, and serves what the audience said.
-import cores
 import error
 import format { Flat }
 import json { Json }
@@ -12,10 +11,10 @@ import server/verbs { Verbs }
 import ./access { Whose }
 import ./audience { Report, Score }
 import ./brief { Brief, Name }
-import ./concerts
 import ./diary { Rehearsal }
 import ./layout { Panel, fits_in_a_path, trial_layout }
 import ./plan { Plan }
+import ./playing
 import ./refusals
 import ./reports { Focus, ReportView }
 import ./state { State, database }
@@ -25,22 +24,22 @@ pub fn add_routes(edit router: http.Router<Text>) {
   router.write("POST /halls/:id/rehearsals", ask)
   router.read("GET /halls/:id/rehearsals", list)
   router.read("GET /halls/:id/rehearsals/:number", show)
-  router.background(() => Sessions {}.run(database, :one_peer, perform, save, options))
+  router.background(() => WaitingRehearsals {}.run(database, :one_peer, perform, save, options))
 }
 
-// A rehearsal that's waiting to be traced.
-data Session { hall: Text, member: Text, number: Int }
-Session is Json { is_saved = true }
+data WaitingRehearsal { hall: Text, member: Text, number: Int }
+WaitingRehearsal is Json { is_saved = true }
 
-// These have a queue of their own and take one core, so that a concert never waits behind them.
-data Sessions {}
+// Rehearsals have a queue of their own and take one core, so that a concert never waits behind
+// them.
+data WaitingRehearsals {}
 
-Sessions is jobs.Queue {
+WaitingRehearsals is jobs.Queue {
   name = "rehearsals"
-  Value = Session
+  Value = WaitingRehearsal
 }
 
-const options = jobs.Options { ..concerts.options, max_concurrent: 1 }
+const options = jobs.Options { ..playing.options, max_concurrent: 1 }
 
 // A panel is put up by its path, so no other name could be used in a concert.
 type TrialPanels = Map<Name, Panel>
@@ -59,7 +58,12 @@ fn ask(caller: SignedIn<Text>, request: Request, id: Str, trial: http.Later<Tria
     var diary = work.diary(state)
     number = diary.add(rehearsal, brief)
     state.diaries.put(work.key, Private(tx.user_id, diary))
-    Sessions {}.add(edit tx, work.hall.mentor, Session { hall: id, member: tx.user_id, number })
+    WaitingRehearsals {}.add(edit tx, work.hall.mentor, WaitingRehearsal {
+      hall: id,
+      member: tx.user_id,
+      number,
+    })
+
     http.json_of(201, Booking {
       number,
       night: rehearsal.night,
@@ -91,29 +95,28 @@ fn rehearsal_for(trial: Trial, today: Night, plan: Plan, brief: Brief) -> Rehear
   Rehearsal { day: today, night, layout, moves_needed: layout.moves_since(plan.before(today)) }
 }
 
-fn perform(job: jobs.Job<Session>) -> Report? {
+fn perform(job: jobs.Job<WaitingRehearsal>) -> Report? {
   (brief, rehearsal) =
     try store.read_state(database.state(), state => setting_for(state, job.value))
-  report = cores.compute(() => audience.listen(brief, rehearsal.layout, rehearsal.night))
-  report else fail error.new(503, "tracing was canceled")
+  playing.play(brief, rehearsal.layout, rehearsal.night)
 }
 
 // Returns none if the player or the hall has gone.
-fn setting_for(state: State, session: Session) -> (Brief, Rehearsal)? {
-  Session { hall, member, number } = session
+fn setting_for(state: State, waiting: WaitingRehearsal) -> (Brief, Rehearsal)? {
+  WaitingRehearsal { hall, member, number } = waiting
   if not state.players.has((hall, member)) { return none }
   work = access.own_work(state, member, hall)
-  (work.hall.brief, work.diary(state).numbered(number) else panic("only `ask` queues a session"))
+  (work.hall.brief, work.diary(state).numbered(number) else panic("only `ask` queues a rehearsal"))
 }
 
-fn save(edit state: State, edit _tx: Tx, session: Session, heard: Report?) {
-  spec key = (session.hall, session.member, session.number)
-  claim if succeeds and heard is some(report) and state.players.has((key.0, key.1)) {
+fn save(edit state: State, edit _tx: Tx, waiting: WaitingRehearsal, traced: Report?) {
+  spec key = (waiting.hall, waiting.member, waiting.number)
+  claim if succeeds and traced is some(report) and state.players.has((key.0, key.1)) {
     state.has_rehearsal_report(key, report)
   }
 
-  Session { hall, member, number } = session
-  report = heard else return
+  WaitingRehearsal { hall, member, number } = waiting
+  report = traced else return
   if not state.players.has((hall, member)) { return }
   var diary = access.own_work(state, member, hall).diary(state)
   diary.set_score(number, report.score())

@@ -10,11 +10,11 @@ pub fn add_troubled_routes(edit router: http.Router<Text>, trouble: Trouble) {
   router.read("GET /halls/:id/rehearsals", list)
   router.read("GET /halls/:id/rehearsals/:number", show)
   router.background(() => {
-    Sessions {}.run(database, :one_peer, job => perform_with(trouble, job), save, options)
+    WaitingRehearsals {}.run(database, :one_peer, job => perform_with(trouble, job), save, options)
   })
 }
 
-fn perform_with(trouble: Trouble, job: jobs.Job<Session>) -> Report? {
+fn perform_with(trouble: Trouble, job: jobs.Job<WaitingRehearsal>) -> Report? {
   trouble.hinder(job.added_at)
   perform(job)
 }
@@ -25,7 +25,11 @@ pub fn save_older_data(caller: SignedIn<Text>, request: Request, id: Str) -> Res
   database.change(rules.caller(caller), (state, tx) => {
     diary = Diary { rehearsals: [Rehearsal { day: 1, night: 1, layout, moves_needed: 1 }] }
     state.diaries.put((id, tx.user_id), Private(tx.user_id, diary))
-    Sessions {}.add(edit tx, id, Session { hall: id, member: tx.user_id, number: 1 })
+    WaitingRehearsals {}.add(edit tx, id, WaitingRehearsal {
+      hall: id,
+      member: tx.user_id,
+      number: 1,
+    })
   })
 
   database.write(request, caller, (state, tx) => {

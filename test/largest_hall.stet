@@ -50,7 +50,7 @@ fn start_server() -> exec.Child {
   server
 }
 
-data Session is Json { token: Text }
+data Login is Json { token: Text }
 data Hall is Json { id: Text, invitation: Text = "" }
 data Score { contented_seats: Int, complaints: Int }
 data Concert is Json { score: Score, seats: json.RawJson }
@@ -61,7 +61,7 @@ fn sign_up(name: Str) -> web.Client {
   url = settings.url("URL") else panic("URL isn't set")
   client = web.Client { site: web.site(url) }
   login = json.object().put("name", name).put("password", "a long password").finish()
-  token = client.post_json<Session>("/join", login).token
+  token = client.post_json<Login>("/join", login).token
   web.Client { ..client, auth: web.bearer_from_secret(copy token, url) }
 }
 
