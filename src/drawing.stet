@@ -1,11 +1,12 @@
-// Draws a hall as an SVG floor plan. One unit is a centimeter, and y runs down the page.
+// Draws a hall as an SVG floor plan.
 import markup
 import ./audience { Complaint, SeatReport }
 import ./brief { Brief, Performer, Seat }
 import ./geometry { Point, Segment }
 import ./layout { Layout }
 import ./remarks
-import ./seating { Page, Side, Spot, letter_height }
+import ./seating { Side, Spot, letter_height, usual_side }
+import ./sheet { Area, Sheet, sheet_for }
 import ./week { Night }
 
 table Ink   | color: Str | label: Str {
@@ -24,35 +25,9 @@ fn ink_for(complaint: Complaint) -> Ink {
   }
 }
 
-// The part of the floor that's shown, in whole meters. `dot` is the scale of the marks and text.
-data Frame { left: Int, top: Int, right: Int, bottom: Int, dot: Int }
-
-fn frame_around(brief: Brief, layout: Layout) -> Frame {
-  segments = brief.walls.map(it => it.segment()) + layout.panels.map((_, it) => it.segment())
-  people =
-    brief.seats.map(it => it.at) + brief.program.flat_map(it => it.performers.map(one => one.at))
-  points = people + segments.flat_map(it => [it.from, it.to])
-  (left, right) = meters_around(points.map(it => it.x))
-  (top, bottom) = meters_around(points.map(it => it.y))
-  Frame { left, top, right, bottom, dot: max(max(right - left, bottom - top), 8) / 2 }
-}
-
-// The picture has margins, and is wide enough for its legend.
-fn Frame.page_left(self) -> Int { @left * 100 - 10 * @dot }
-fn Frame.page_width(self) -> Int { max((@right - @left) * 100, 145 * @dot) + 20 * @dot }
-
-fn Frame.page(self) -> Page {
-  Page { left: @page_left(), right: @page_left() + @page_width(), dot: @dot }
-}
-
 // A long heading shrinks to fit between the margins, with each letter 0.6 of its height wide.
-fn Frame.heading_size(self, heading: Str) -> Int {
-  min(5 * @dot, (@page_width() - 20 * @dot) * 10 / (6 * heading.char_count()))
-}
-
-fn meters_around(centimeters: [Int]) -> (Int, Int) {
-  (some(low), some(high)) = (centimeters.min(), centimeters.max()) else panic("a hall has seats")
-  (low / 100, high.ceil_div(100))
+fn heading_size(heading: Str, sheet: Sheet) -> Int {
+  min(5 * sheet.dot, sheet.width_between_margins() * 10 / (6 * heading.char_count()))
 }
 
 // `reports` is empty before the concert. Only the paths to the seats in it are drawn. `focus` is
@@ -72,12 +47,11 @@ pub fn floor_plan(
   }
 
   heading = "{brief.title}, {occasion}"
-  frame = frame_around(brief, layout)
-  dot = frame.dot
-  (x, y) = (frame.page_left(), frame.top * 100 - 16 * dot)
-  (width, height) = (frame.page_width(), (frame.bottom - frame.top) * 100 + 30 * dot)
+  sheet = sheet_for(brief, layout)
+  Sheet { floor, edges, dot } = sheet
+  (x, y, width, height) = (edges.left, edges.top, edges.width(), edges.height())
 
-  var marks = grid(frame)
+  var marks = grid(sheet)
   for report in reports { marks.extend(report.complaints.map(it => path(it, dot))) }
   for wall in brief.walls {
     marks.push(bar(wall.segment(), "#3a3632", dot / 2, wall.name))
@@ -88,7 +62,7 @@ pub fn floor_plan(
     marks.push(bar(panel.segment(), ink.color, dot, name))
   }
 
-  spots = seating.arrange(brief.seats, frame.page(), focus)
+  spots = seating.arrange(brief.seats, sheet, focus)
   for i, seat in brief.seats {
     report = reports.first_where(it => it.seat == seat.name)
     says = report.map(it => remarks.remark(it.complaints, brief.limits, i, night))
@@ -102,31 +76,31 @@ pub fn floor_plan(
     if seat_label(seat.name, spots[i]) is some(it) { marks.push(it) }
   }
 
-  marks.extend(layout.panels.map((name, panel) => panel_label(name, panel.segment(), frame)))
+  marks.extend(layout.panels.map((name, panel) => panel_label(name, panel.segment(), sheet)))
   """
     <svg xmlns="http://www.w3.org/2000/svg" viewBox="{x} {y} {width} {height}" font-family="sans-serif" font-size="{3 * dot}" fill="#3a3632">
     <rect x="{x}" y="{y}" width="{width}" height="{height}" fill="#fbf8f1"/>
-    <text x="{frame.left * 100}" y="{y + 7 * dot}" font-size="{frame.heading_size(heading)}">{heading}</text>
-    {marks}{legend(frame)}
+    <text x="{floor.left}" y="{y + 7 * dot}" font-size="{heading_size(heading, sheet)}">{heading}</text>
+    {marks}{legend(sheet)}
     </svg>
     """
 }
 
 // A line every 5 m, with its coordinate, so that a player can read off where a panel should go.
-fn grid(frame: Frame) -> List<Html> {
-  Frame { left, top, right, bottom, dot } = frame
+fn grid(sheet: Sheet) -> List<Html> {
+  (Area { left, top, right, bottom }, dot) = (sheet.floor, sheet.dot)
   var lines = List<Html>()
-  for x in left.round_up(5) * 100..=right * 100 by 500 {
+  for x in left.round_up(500)..=right by 500 {
     lines.push("""
-      <line x1="{x}" y1="{top * 100}" x2="{x}" y2="{bottom * 100}" stroke="#e4ded0" stroke-width="{dot / 4}"/>
-      <text x="{x}" y="{top * 100 - 2 * dot}" text-anchor="middle" fill="#9a937f">{x}</text>
+      <line x1="{x}" y1="{top}" x2="{x}" y2="{bottom}" stroke="#e4ded0" stroke-width="{dot / 4}"/>
+      <text x="{x}" y="{top - 2 * dot}" text-anchor="middle" fill="#9a937f">{x}</text>
       """)
   }
 
-  for y in top.round_up(5) * 100..=bottom * 100 by 500 {
+  for y in top.round_up(500)..=bottom by 500 {
     lines.push("""
-      <line x1="{left * 100}" y1="{y}" x2="{right * 100}" y2="{y}" stroke="#e4ded0" stroke-width="{dot / 4}"/>
-      <text x="{left * 100 - dot}" y="{y + dot}" text-anchor="end" fill="#9a937f">{y}</text>
+      <line x1="{left}" y1="{y}" x2="{right}" y2="{y}" stroke="#e4ded0" stroke-width="{dot / 4}"/>
+      <text x="{left - dot}" y="{y + dot}" text-anchor="end" fill="#9a937f">{y}</text>
       """)
   }
 
@@ -178,10 +152,10 @@ fn seat_label(name: Str, spot: Spot) -> Html? {
   label(name, at.x, at.y + if place.is_raised { -3 * dot } else { dot }, place.side, dot)
 }
 
-fn panel_label(name: Str, panel: Segment, frame: Frame) -> Html {
-  (Segment { from, to }, dot) = (panel, frame.dot)
+fn panel_label(name: Str, panel: Segment, sheet: Sheet) -> Html {
+  (Segment { from, to }, dot) = (panel, sheet.dot)
   (x, y) = ((from.x + to.x) / 2, (from.y + to.y) / 2)
-  side = frame.page().usual_side(x, name.char_count())
+  side = usual_side(x, name.char_count(), sheet)
 
   // It goes above a panel that's level or slopes down on that side, and otherwise below.
   slope = side.sign * (to.x - from.x) * (to.y - from.y)
@@ -196,10 +170,10 @@ fn label(name: Str, x: Int, y: Int, side: Side, dot: Int) -> Html {
     """
 }
 
-fn legend(frame: Frame) -> List<Html> {
-  (dot, y) = (frame.dot, frame.bottom * 100 + 7 * frame.dot)
+fn legend(sheet: Sheet) -> List<Html> {
+  (dot, y) = (sheet.dot, sheet.floor.bottom + 7 * sheet.dot)
   Ink.all.map(ink => {
-    x = frame.left * 100 + Int(ink) * 26 * dot
+    x = sheet.floor.left + Int(ink) * 26 * dot
     entry: Html = """
       <rect x="{x}" y="{y - 2 * dot}" width="{2 * dot}" height="{2 * dot}" fill="{ink.color}"/>
       <text x="{x + 3 * dot}" y="{y}">{ink.label}</text>
