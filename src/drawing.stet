@@ -4,8 +4,9 @@ import ./audience { Complaint, SeatReport }
 import ./brief { Brief, Performer, Seat }
 import ./geometry { Point, Segment }
 import ./layout { Layout }
+import ./lettering { Side, height_to_fit, letter_height, name_gap, name_lift, usual_side }
 import ./remarks
-import ./seating { Side, Spot, letter_height, usual_side }
+import ./seating { DrawnSeat }
 import ./sheet { Area, Sheet, sheet_for }
 import ./week { Night }
 
@@ -23,11 +24,6 @@ fn ink_for(complaint: Complaint) -> Ink {
     :silence(_) | :weak(_) => :weak
     :echo(_) => :echo
   }
-}
-
-// A long heading shrinks to fit between the margins, with each letter 0.6 of its height wide.
-fn heading_size(heading: Str, sheet: Sheet) -> Int {
-  min(5 * sheet.dot, sheet.width_between_margins() * 10 / (6 * heading.char_count()))
 }
 
 // `reports` is empty before the concert. Only the paths to the seats in it are drawn. `focus` is
@@ -50,6 +46,7 @@ pub fn floor_plan(
   sheet = sheet_for(brief, layout)
   Sheet { floor, edges, dot } = sheet
   (x, y, width, height) = (edges.left, edges.top, edges.width(), edges.height())
+  heading_size = min(5 * dot, height_to_fit(heading, sheet.width_between_margins()))
 
   var marks = grid(sheet)
   for report in reports { marks.extend(report.complaints.map(it => path(it, dot))) }
@@ -62,25 +59,25 @@ pub fn floor_plan(
     marks.push(bar(panel.segment(), ink.color, dot, name))
   }
 
-  spots = seating.arrange(brief.seats, sheet, focus)
+  drawn = seating.arrange(brief.seats, sheet, focus)
   for i, seat in brief.seats {
     report = reports.first_where(it => it.seat == seat.name)
     says = report.map(it => remarks.remark(it.complaints, brief.limits, i, night))
-    marks.push(seat_mark(seat, report, says, spots[i].dot))
+    marks.push(seat_mark(seat, report, says, drawn[i].dot))
   }
 
   marks.extend(brief.program[night - 1].performers.map(it => performer_mark(it, dot)))
 
   // The names come last, so that nothing covers them.
   for i, seat in brief.seats {
-    if seat_label(seat.name, spots[i]) is some(it) { marks.push(it) }
+    if seat_name(seat.name, drawn[i]) is some(it) { marks.push(it) }
   }
 
-  marks.extend(layout.panels.map((name, panel) => panel_label(name, panel.segment(), sheet)))
+  marks.extend(layout.panels.map((name, panel) => panel_name(name, panel.segment(), sheet)))
   """
     <svg xmlns="http://www.w3.org/2000/svg" viewBox="{x} {y} {width} {height}" font-family="sans-serif" font-size="{3 * dot}" fill="#3a3632">
     <rect x="{x}" y="{y}" width="{width}" height="{height}" fill="#fbf8f1"/>
-    <text x="{floor.left}" y="{y + 7 * dot}" font-size="{heading_size(heading, sheet)}">{heading}</text>
+    <text x="{floor.left}" y="{y + 7 * dot}" font-size="{heading_size}">{heading}</text>
     {marks}{legend(sheet)}
     </svg>
     """
@@ -122,7 +119,8 @@ fn bar(segment: Segment, color: Str, width: Int, name: Str) -> Html {
     """
 }
 
-// A seat with both kinds of complaint has one color inside and the other around it.
+// A seat with both kinds of complaint has one color inside and the other around it. With
+// its ring, the mark has to stay within `name_gap`.
 fn seat_mark(seat: Seat, report: read SeatReport?, says: Text?, dot: Int) -> Html {
   (fill, ring) = match report {
     some(it) => {
@@ -146,13 +144,14 @@ fn performer_mark(performer: Performer, dot: Int) -> Html {
     """
 }
 
-fn seat_label(name: Str, spot: Spot) -> Html? {
-  Spot { at, dot, .. } = spot
-  place = try spot.place
-  label(name, at.x, at.y + if place.is_raised { -3 * dot } else { dot }, place.side, dot)
+fn seat_name(name: Str, seat: DrawnSeat) -> Html? {
+  DrawnSeat { at, dot, .. } = seat
+  label = try seat.label
+  lift = if label.is_raised { name_lift(dot) } else { 0 }
+  name_beside(name, at.x, at.y + dot - lift, label.side, dot)
 }
 
-fn panel_label(name: Str, panel: Segment, sheet: Sheet) -> Html {
+fn panel_name(name: Str, panel: Segment, sheet: Sheet) -> Html {
   (Segment { from, to }, dot) = (panel, sheet.dot)
   (x, y) = ((from.x + to.x) / 2, (from.y + to.y) / 2)
   side = usual_side(x, name.char_count(), sheet)
@@ -160,13 +159,13 @@ fn panel_label(name: Str, panel: Segment, sheet: Sheet) -> Html {
   // It goes above a panel that's level or slopes down on that side, and otherwise below.
   slope = side.sign * (to.x - from.x) * (to.y - from.y)
   drop = if from.x == to.x { dot } else if slope >= 0 { -3 * dot / 2 } else { 3 * dot }
-  label(name, x, y + drop, side, dot)
+  name_beside(name, x, y + drop, side, dot)
 }
 
 // Prints a name to one side of x, standing on y.
-fn label(name: Str, x: Int, y: Int, side: Side, dot: Int) -> Html {
+fn name_beside(name: Str, x: Int, y: Int, side: Side, dot: Int) -> Html {
   """
-    <text x="{x + side.sign * 2 * dot}" y="{y}" font-size="{letter_height(dot)}" text-anchor="{side.anchor}">{name}</text>
+    <text x="{x + side.sign * name_gap(dot)}" y="{y}" font-size="{letter_height(dot)}" text-anchor="{side.anchor}">{name}</text>
     """
 }
 
