@@ -26,16 +26,24 @@ fn ink_for(complaint: Complaint) -> Ink {
   }
 }
 
-// `reports` is empty before the concert. Only the paths to the seats in it are drawn. `focus` is
-// the position of a seat that has to be named.
-pub fn floor_plan(
+// What a picture shows of a player's work. `reports` has one for each of the brief's seats, or none
+// before the concert, and `rehearsal` is a number.
+//
+// The seat that's asked for stays out of it. privacy.stet proves that a rival gets the same Scene
+// whatever a player does, and with that seat in it, the prover gave up on `panels_are_hidden`. The
+// seat comes from the request and the brief alone, so it has no secret to give away.
+pub data Scene {
   brief: Brief,
   layout: Layout,
   night: Night,
-  reports: [SeatReport],
+  reports: List<SeatReport>,
   rehearsal: Int? = none,
-  focus: Size? = none,
-) -> Html {
+}
+
+// `focus` is the position of a seat that's asked for. It's then always named, and no other seat's
+// report is drawn.
+pub fn floor_plan(scene: Scene, focus: Size? = none) -> Html {
+  Scene { brief, layout, night, reports, rehearsal } = scene
   occasion = if rehearsal is some(number) {
     "rehearsal {number} for night {night}"
   } else {
@@ -49,7 +57,10 @@ pub fn floor_plan(
   heading_size = min(5 * dot, height_to_fit(heading, sheet.width_between_margins()))
 
   var marks = grid(sheet)
-  for report in reports { marks.extend(report.complaints.map(it => path(it, dot))) }
+  for i, report in reports {
+    if is_in_focus(i, focus) { marks.extend(report.complaints.map(it => path(it, dot))) }
+  }
+
   for wall in brief.walls {
     marks.push(bar(wall.segment(), "#3a3632", dot / 2, wall.name))
   }
@@ -61,7 +72,7 @@ pub fn floor_plan(
 
   drawn = seating.arrange(brief.seats, sheet, focus)
   for i, seat in brief.seats {
-    report = reports.first_where(it => it.seat == seat.name)
+    report = if is_in_focus(i, focus) { reports.get(i) } else { none }
     says = report.map(it => remarks.remark(it.complaints, brief.limits, i, night))
     marks.push(seat_mark(seat, report, says, drawn[i].dot))
   }
@@ -82,6 +93,8 @@ pub fn floor_plan(
     </svg>
     """
 }
+
+fn is_in_focus(seat_index: Size, focus: Size?) -> Bool { focus is none or focus == seat_index }
 
 // A line every 5 m, with its coordinate, so that a player can read off where a panel should go.
 fn grid(sheet: Sheet) -> List<Html> {

@@ -3,6 +3,10 @@ import ./brief { Evening, Name, Title }
 import ./samples { absorber, layout_of, point, reflector, small_brief }
 import ./shapes { first_overlap, prints, seat_marks_in, seat_names_in, text_in, texts_in }
 
+fn scene_of(brief: Brief, layout: Layout = Layout {}) -> Scene {
+  Scene { brief, layout, night: 1, reports: [] }
+}
+
 test "each seat's and panel's name is printed beside it" {
   layout = layout_of([
     ("upright", absorber(2000, 200, 2000, 400)),
@@ -11,7 +15,7 @@ test "each seat's and panel's name is printed beside it" {
     ("<b>", reflector(600, 900, 400, 700)),
   ])
 
-  svg = floor_plan(small_brief(), layout, 1, []).xml()
+  svg = floor_plan(scene_of(small_brief(), layout)).xml()
   for (name, left, bottom) in [
     ("near", 12_280, 5_140),
     ("far", 26_280, 5_140),
@@ -27,7 +31,7 @@ test "each seat's and panel's name is printed beside it" {
 
 test "a long name by the right edge is printed to the left" {
   name = Name("w".repeat(40))
-  picture = floor_plan(small_brief(), layout_of([(name, absorber(2990, 400, 2990, 600))]), 1, [])
+  picture = floor_plan(scene_of(small_brief(), layout_of([(name, absorber(2990, 400, 2990, 600))])))
   printed = text_in(picture.xml(), name)
   expect (printed.right, printed.bottom) == (29_620, 5_140)
 }
@@ -55,7 +59,7 @@ test "seats' names are on the page and clear of other seats, and printed if ther
 ) {
   var rng = random.new(seed)
   brief = random_seating(edit rng)
-  svg = floor_plan(brief, Layout {}, 1, []).xml()
+  svg = floor_plan(scene_of(brief)).xml()
   (names, marks) = (seat_names_in(svg, brief.seats), seat_marks_in(svg))
   expect marks.size == brief.seats.size and first_overlap(names, names + marks) is none
   expect names.all(it => it.is_on_page(svg) and it.bottom - it.top >= 50)
@@ -75,7 +79,7 @@ test "the seat that's asked for is always named, clear of other names" (seed: u6
   var rng = random.new(seed)
   brief = random_seating(edit rng)
   focus = rng.below(brief.seats.size)
-  svg = floor_plan(brief, Layout {}, 1, [], focus: focus).xml()
+  svg = floor_plan(scene_of(brief), focus).xml()
   names = seat_names_in(svg, brief.seats)
   expect prints(svg, brief.seats[focus].name) and first_overlap(names, names) is none
   others = names.filter(it => it.text != brief.seats[focus].name)
@@ -89,7 +93,7 @@ test "only seats that are close shrink, and their letters stay at least 10 cm hi
     brief.seats.push(Seat { name: Name("b{i}"), at: point(1800, 800 + 15 * i) })
   }
 
-  names = seat_names_in(floor_plan(brief, Layout {}, 1, []).xml(), brief.seats)
+  names = seat_names_in(floor_plan(scene_of(brief)).xml(), brief.seats)
   expect names.map(it => "{it.text} {it.bottom - it.top}")
     == ["near 350", "far 350", "a0 100", "a1 100", "a2 100"]
 }
@@ -97,7 +101,7 @@ test "only seats that are close shrink, and their letters stay at least 10 cm hi
 test "the title and the night are on the page, above everything else" (seed: u64) {
   var rng = random.new(seed)
   brief = random_seating(edit rng)
-  svg = floor_plan(brief, Layout {}, 7, [], rehearsal: 70).xml()
+  svg = floor_plan(Scene { ..scene_of(brief), night: 7, rehearsal: 70 }).xml()
   expect prints(svg, "{brief.title}, rehearsal 70 for night 7")
   all = texts_in(svg) + seat_marks_in(svg)
   expect all[1..].all(it => all[0].bottom < it.top)

@@ -2,10 +2,9 @@
 import server/http { Request, Response, SignedIn }
 import server/verbs { Verbs }
 import ./access { Whose }
-import ./audience { SeatReport }
-import ./brief { Brief, nights_in_week }
+import ./brief { nights_in_week }
 import ./diary { Rehearsal }
-import ./drawing
+import ./drawing { Scene }
 import ./layout { Layout }
 import ./reports { Focus }
 import ./state { State, database }
@@ -15,15 +14,6 @@ pub fn add_routes(edit router: http.Router<Text>) {
   router.read("GET /halls/:id/plan.svg", coming_concert)
   router.read("GET /halls/:id/concerts/:night/plan.svg", past_concert)
   router.read("GET /halls/:id/rehearsals/:number/plan.svg", past_rehearsal)
-}
-
-// All that goes into a picture. `reports` is empty before the concert, and `rehearsal` is a number.
-pub data Scene {
-  brief: Brief,
-  layout: Layout,
-  night: Night,
-  reports: List<SeatReport>,
-  rehearsal: Int? = none,
 }
 
 fn coming_concert(caller: SignedIn<Text>, request: Request, id: Str, whose: Whose) -> Response {
@@ -94,11 +84,7 @@ pub fn rehearsal_scene(state: State, member_id: Str, id: Str, number: Int, whose
   Scene { brief: work.hall.brief, layout, night, reports: report.seats, rehearsal: number }
 }
 
-// If a seat is asked for, just its paths are drawn, and it's always named.
 fn svg(scene: Scene, focus: Focus = Focus { seat: none }) -> Response {
-  Scene { brief, layout, night, reports, rehearsal } = scene
-  seat = focus.index_in(brief)
-  shown = if seat is some(i) { reports[i..i + 1] } else { reports[..] }
-  picture = drawing.floor_plan(brief, layout, night, shown, rehearsal, seat)
+  picture = drawing.floor_plan(scene, focus.index_in(scene.brief))
   http.bytes(200, "image/svg+xml", picture.xml().into_bytes())
 }

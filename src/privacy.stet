@@ -6,8 +6,9 @@ import ./access { Whose }
 import ./audience { Report }
 import ./concerts
 import ./diary { Diary }
+import ./drawing { Scene }
 import ./panels { PanelsView }
-import ./pictures { Scene }
+import ./pictures
 import ./plan { Plan }
 import ./rehearsals { DiaryView, RehearsalView }
 import ./reports { Focus, ReportView }
