@@ -26,8 +26,8 @@ fn ink_for(complaint: Complaint) -> Ink {
   }
 }
 
-// What a picture shows of a player's work. `reports` has one for each of the brief's seats, or none
-// before the concert, and `rehearsal` is a number.
+// What a picture shows of a player's work. `reports` has one for each of the brief's seats, and is
+// empty before the concert, and `rehearsal` is a number.
 //
 // The seat that's asked for stays out of it. privacy.stet proves that a rival gets the same Scene
 // whatever a player does, and with that seat in it, the prover gave up on `panels_are_hidden`. The
