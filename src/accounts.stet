@@ -4,6 +4,7 @@ import settings
 import server/account
 import server/http { Anyone, NoLimit, Request, Response, SignedIn }
 import server/members
+import server/saved_state { Tx }
 import server/verbs { Verbs }
 import ./access { Door }
 import ./state { database, State }
@@ -18,8 +19,13 @@ pub fn add_routes(edit router: http.Router<Text>) {
     group.write("DELETE /me", leave)
   })
 
-  members.on_removed(edit router, database, State.remove_member)
+  members.on_removed(edit router, database, clear_up)
 }
+
+// The library runs this as a member whose account has gone, and then erases their stored replies.
+// `leave` has already deleted their rows, but an older server left that to this task, and may have
+// stopped before it ran.
+fn clear_up(edit state: State, edit tx: Tx, _member_id: Str) { state.remove_member(edit tx) }
 
 // server/members limits the rate of these two itself.
 fn join(_: Anyone<NoLimit>, request: Request) -> Response {
@@ -48,7 +54,8 @@ fn leave(caller: SignedIn<Text>, request: Request) -> Response {
     else fail error.forbidden("deleting an account needs its password", code: "bad_password")
   members.confirm_password(request, caller, password, database)
 
-  // This is all one change, so that nobody can enter a hall that's about to go.
+  // This is all one change, so that nobody can enter a hall that's about to go. That's why the rows
+  // aren't left to `clear_up`.
   database.write(request, caller, (state, tx) => {
     if state.mentored_by(tx.user_id).any(id => state.has_players(id)) {
       fail error.conflict(
@@ -57,7 +64,7 @@ fn leave(caller: SignedIn<Text>, request: Request) -> Response {
       )
     }
 
-    state.remove_member(edit tx, caller.id)
+    state.remove_member(edit tx)
     members.remove_account(edit tx, caller.id, members.as_self(), database)
     tx.allow_when_full()
     http.empty(204)

@@ -278,6 +278,6 @@ test "a removed mentor's empty halls are deleted, and no others are" {
   state.halls.insert("empty", Hall { ..mias_hall(), invitation: "empty" })
   state.halls.insert("other", Hall { ..mias_hall(), mentor: "max", invitation: "other" })
   add_player(edit state, "other", "mia")
-  state.remove_member(edit tx, "mia")
+  state.remove_member(edit tx)
   expect state.halls.all().keys() == ["h", "other"] and state.players.all().keys() == [("h", "ann")]
 }

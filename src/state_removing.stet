@@ -47,8 +47,9 @@ fn State.remove_player(edit self, edit tx: Tx, key: PlayerKey) {
   erasing.queue(edit tx, key)
 }
 
-// Deletes a member's entries, and their halls that have no players. It's called as that member.
-pub fn State.remove_member(edit self, edit tx: Tx, _member_id: Str) {
+// Deletes the entries of the member whom the change is made for, and their halls that have no
+// players.
+pub fn State.remove_member(edit self, edit tx: Tx) {
   claim no_player_is_edited(old self, self) and scores_go_with_players(old self, self)
   claim if (old self).is_valid() { @is_valid() }
   claim others_keep_their_work(old self, self, (old tx).user_id)

@@ -22,31 +22,11 @@ pub State is saved_state.Stored {
     guard_removals(before, after, edit tx)
     guard_reports(before, after, edit tx)
     guard_rehearsals(before, after, edit tx)
+    guard_plans(before, after, edit tx)
 
-    // A plan starts bare, so it keeps to the budget and the moves unless an edit takes it past
-    // them.
-    reader = private_rows.read_as(tx.user_id)
-    within_budget = all_plan_edits(before, after, reader, (hall, old_plan, plan) => {
-      plan.is_within_budget(hall.brief) or not old_plan.is_within_budget(hall.brief)
-    })
-
-    kept_budget = tx.keeps_rule("a player's panels cost no more than the budget", within_budget)
-    proved require kept_budget
-
-    within_moves = all_plan_edits(before, after, reader, (hall, old_plan, plan) => {
-      plan.is_within_moves(hall.brief) or not old_plan.is_within_moves(hall.brief)
-    })
-
-    kept_moves = tx.keeps_rule("a player makes no more moves in a day than allowed", within_moves)
-    proved require kept_moves
-
-    past_is_fixed = all_plan_edits(before, after, reader, (hall, old_plan, plan) => {
-      plan.agrees_before(old_plan, hall.week.open_night(tx.now))
-    })
-
-    kept_past = tx.keeps_rule("a night's panels are fixed once its concert begins", past_is_fixed)
-    proved require kept_past
-
+    // These two are only proved, and can't be checked as a change runs. A test that saves older
+    // data has to break one, so it calls `skip_proof`, which package.stet forbids in the program.
+    // `keeps_rule` makes the same exception by itself.
     if not tx.skips_proof {
       proved require if before.is_valid() { after.is_valid() }
       proved require names_stay_usable(before, after)
@@ -128,22 +108,6 @@ fn guard_removals(before: State, after: State, edit tx: Tx) {
   proved require kept_out
 }
 
-// Tests the plan of each player who was added or edited, as it was and as it is.
-fn all_plan_edits(
-  before: State,
-  after: State,
-  reader: Reader,
-  rule: fn(Hall, Plan, Plan) -> Bool,
-) -> Bool {
-  after.players.all_changes(before.players, ((hall_id, _), was, now) => {
-    player = now else return true
-    hall = after.halls.get(hall_id) else return false
-    plan = player.plan.read(reader) else return false
-    old_player = was else return rule(hall, Plan {}, plan)
-    old_player.plan.read(reader) is some(old_plan) and rule(hall, old_plan, plan)
-  })
-}
-
 fn guard_reports(before: State, after: State, edit tx: Tx) {
   reports_are_fixed = after.reports.all_changes(before.reports, (key, was, now) => {
     is_fixed_record(after, key, was is not none, now is not none)
@@ -217,5 +181,46 @@ fn all_diary_edits(
     diary = now?.read(reader) else return false
     stored = was else return rule(hall, member, Diary {}, diary)
     stored.read(reader) is some(old_diary) and rule(hall, member, old_diary, diary)
+  })
+}
+
+// A plan starts bare, so it keeps to the budget and the moves unless an edit takes it past them.
+fn guard_plans(before: State, after: State, edit tx: Tx) {
+  reader = private_rows.read_as(tx.user_id)
+  within_budget = all_plan_edits(before, after, reader, (hall, old_plan, plan) => {
+    plan.is_within_budget(hall.brief) or not old_plan.is_within_budget(hall.brief)
+  })
+
+  kept_budget = tx.keeps_rule("a player's panels cost no more than the budget", within_budget)
+  proved require kept_budget
+
+  within_moves = all_plan_edits(before, after, reader, (hall, old_plan, plan) => {
+    plan.is_within_moves(hall.brief) or not old_plan.is_within_moves(hall.brief)
+  })
+
+  kept_moves = tx.keeps_rule("a player makes no more moves in a day than allowed", within_moves)
+  proved require kept_moves
+
+  past_is_fixed = all_plan_edits(before, after, reader, (hall, old_plan, plan) => {
+    plan.agrees_before(old_plan, hall.week.open_night(tx.now))
+  })
+
+  kept_past = tx.keeps_rule("a night's panels are fixed once its concert begins", past_is_fixed)
+  proved require kept_past
+}
+
+// Tests the plan of each player who was added or edited, as it was and as it is.
+fn all_plan_edits(
+  before: State,
+  after: State,
+  reader: Reader,
+  rule: fn(Hall, Plan, Plan) -> Bool,
+) -> Bool {
+  after.players.all_changes(before.players, ((hall_id, _), was, now) => {
+    player = now else return true
+    hall = after.halls.get(hall_id) else return false
+    plan = player.plan.read(reader) else return false
+    old_player = was else return rule(hall, Plan {}, plan)
+    old_player.plan.read(reader) is some(old_plan) and rule(hall, old_plan, plan)
   })
 }

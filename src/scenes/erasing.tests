@@ -56,3 +56,15 @@ test "rehearsals are erased when their player's reports are" with scenarios {
     expect scenarios.count_files_containing("telltale") == 0
   })
 }
+
+test "a leaver's stored replies are erased before they'd expire" with scenarios {
+  with_server(() => {
+    Game { ann, hall, .. } = new_game()
+    repeatable = ann.with_header("idempotency-key", "first panel")
+    expect put_up(repeatable, hall, "telltale", absorber(700, 0, 700, 1000)).status() == 200
+    expect leave(ann, "ann password").status() == 204
+    expect scenarios.count_files_containing("telltale") > 0
+    wait(20h)
+    expect scenarios.count_files_containing("telltale") == 0
+  })
+}
