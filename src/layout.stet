@@ -4,6 +4,7 @@ part layout_meaning
 import json { Json }
 import ./brief { Brief, Name, Percent, Prices }
 import ./geometry { Point, Segment }
+import ./panel_names { PanelName, fits_in_a_path }
 import ./rays { segments_touch }
 
 pub table Material | reflects_percent: Percent {
@@ -27,19 +28,6 @@ pub fn Panel.cost(self, prices: Prices) -> Int {
 }
 
 pub const max_panels = 24
-
-// A panel is moved and taken down by a path that has its name.
-pub type PanelName = Name where fits_in_a_path(it)
-
-// The router refuses a path that another program might read as leading to another folder. It also
-// takes a lone U+FFFD for a name that it couldn't decode.
-pub fn fits_in_a_path(name: Name) -> Bool {
-  claim never panics
-  claim terminates
-
-  parts = ";{name};".replace(`\`, ";")
-  not (name.has('/') or name == "\u{FFFD}" or parts.contains(";.;") or parts.contains(";..;"))
-}
 
 // Its keys aren't PanelNames, because older saved data may have others.
 pub data Layout { panels: Map<Name, Panel> = Map() }

@@ -1,12 +1,12 @@
 // The routes by which a player sees and moves their panels.
-import error
 import json { Json }
 import server/http { Later, Request, Response, SignedIn }
 import server/private_rows { Private }
 import server/verbs { Verbs }
 import ./access { Whose }
 import ./brief { Brief, Name, nights_in_week }
-import ./layout { Panel, PanelName }
+import ./layout { Panel }
+import ./panel_names { PanelName }
 import ./plan { Plan }
 import ./refusals
 import ./state { State, database }
@@ -83,7 +83,7 @@ fn set_panel(
   database.write(request, caller, (state, tx) => {
     work = access.own_work(state, tx.user_id, id)
     night = work.hall.open_night(tx.now)
-    panel_name = read_name(name)
+    panel_name = panel_names.from_path(name)
     var plan = work.plan()
     plan.set_panel(night, panel_name, panel, work.hall.brief) catch refusal {
       fail refusals.error_for(refusal)
@@ -92,14 +92,6 @@ fn set_panel(
     _ = state.players.update(work.key, player => player.plan = Private(tx.user_id, plan))
     http.json_of(200, view_of(plan, night, work.hall.brief))
   })
-}
-
-// Left to itself, the library would answer a bad name in a path with 404.
-fn read_name(name: Later<PanelName>) -> PanelName {
-  name.read() catch error.Error { status: 404, .. } {
-    refusal = error.bad_request("must be 1 to 40 printable characters that a path can carry")
-    fail error.with_field(refusal, "name")
-  }
 }
 
 fn build(caller: SignedIn<Text>, request: Request, id: Str, number: Int) -> Response {

@@ -1,6 +1,7 @@
 // Where one player's panels stand on each night of the week.
 import ./brief { Brief, Name, nights_in_week }
-import ./layout { Layout, Panel, PanelName, Refusal, changed_names, total_price }
+import ./layout { Layout, Panel, Refusal, changed_names, total_price }
+import ./panel_names { PanelName }
 import ./week { Night }
 
 // Panels stay up, so the nights still to come all have the latest layout. A concert that's traced

@@ -4,6 +4,7 @@ import json
 import server/http { Request, Response }
 import ./brief { Name }
 import ./layout { Obstacle, Refusal, max_panels }
+import ./panel_names
 
 pub fn error_for(refusal: Refusal) -> error.Error {
   match refusal {
@@ -14,7 +15,7 @@ pub fn error_for(refusal: Refusal) -> error.Error {
       code: "too_many_panels",
     )
     :over_budget(cost) => error.conflict("your panels would cost {cost}", code: "over_budget")
-    :bad_name => error.conflict("a panel's name can't be used in a path", code: "bad_name")
+    :bad_name => panel_names.refusal_to_build()
     :out_of_moves(moves, limit) => error.conflict(
       "that would make {moves} moves for this concert, and the limit is {limit}",
       code: "out_of_moves",

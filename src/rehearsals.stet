@@ -10,9 +10,10 @@ import server/store
 import server/verbs { Verbs }
 import ./access { Whose }
 import ./audience { Report, Score }
-import ./brief { Brief, Name }
+import ./brief { Brief }
 import ./diary { Rehearsal }
-import ./layout { Panel, fits_in_a_path, trial_layout }
+import ./layout { Panel, trial_layout }
+import ./panel_names { ByPanelName }
 import ./plan { Plan }
 import ./playing
 import ./refusals
@@ -41,12 +42,7 @@ WaitingRehearsals is jobs.Queue {
 
 const options = jobs.Options { ..playing.options, max_concurrent: 1 }
 
-// A panel is put up by its path, so no other name could be used in a concert.
-type TrialPanels = Map<Name, Panel>
-  where it.all((name, _) => fits_in_a_path(name)),
-    "a panel's name can't have a slash, be U+FFFD, or have . or .. alone or set off by \\ or ;"
-
-data Trial is Json { night: Night?, panels: TrialPanels? }
+data Trial is Json { night: Night?, panels: ByPanelName<Panel>? }
 
 data Booking is Json { number: Int, night: Night, moves_needed: Int, rehearsals_left: Int }
 
