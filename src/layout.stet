@@ -125,9 +125,13 @@ pub fn Layout.with_panel(
   next
 }
 
-pub fn Layout.check_budget_and_moves(self, brief: Brief, yesterday: Layout) {
+fn Layout.check_budget(self, brief: Brief) {
   cost = @cost(brief.price_per_meter)
   if cost > brief.budget { fail Refusal.over_budget(cost) }
+}
+
+pub fn Layout.check_budget_and_moves(self, brief: Brief, yesterday: Layout) {
+  @check_budget(brief)
   moves = @moves_since(yesterday)
   if moves > brief.moves_per_day { fail Refusal.out_of_moves(moves, brief.moves_per_day) }
 }
@@ -143,8 +147,7 @@ pub fn trial_layout(panels: Map<Name, Panel>, brief: Brief) -> Layout {
 
   layout = Layout { panels }
   for name, panel in panels { layout.check_room(name, panel.segment(), brief) }
-  cost = layout.cost(brief.price_per_meter)
-  if cost > brief.budget { fail Refusal.over_budget(cost) }
+  layout.check_budget(brief)
   layout
 }
 

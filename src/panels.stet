@@ -1,11 +1,11 @@
-// The routes by which a player sees and moves their panels.
+// The routes by which a player sees their panels, moves one, or builds a rehearsal in their place.
 import json { Json }
 import server/http { Later, Request, Response, SignedIn }
 import server/private_rows { Private }
 import server/verbs { Verbs }
-import ./access { Whose }
+import ./access { Whose, Work }
 import ./brief { Brief, Name, nights_in_week }
-import ./layout { Panel }
+import ./layout { Panel, Refusal }
 import ./panel_names { PanelName }
 import ./plan { Plan }
 import ./refusals
@@ -84,13 +84,11 @@ fn set_panel(
     work = access.own_work(state, tx.user_id, id)
     night = work.hall.open_night(tx.now)
     panel_name = panel_names.from_path(name)
-    var plan = work.plan()
-    plan.set_panel(night, panel_name, panel, work.hall.brief) catch refusal {
-      fail refusals.error_for(refusal)
-    }
+    view = change_plan(edit state, work, night, plan => {
+      plan.set_panel(night, panel_name, panel, work.hall.brief)
+    })
 
-    _ = state.players.update(work.key, player => player.plan = Private(tx.user_id, plan))
-    http.json_of(200, view_of(plan, night, work.hall.brief))
+    http.json_of(200, view)
   })
 }
 
@@ -119,11 +117,20 @@ fn build_for(edit state: State, member_id: Str, id: Str, number: Int, now: Momen
   work = access.own_work(state, member_id, id)
   night = work.hall.open_night(now)
   rehearsal = work.rehearsal(state, number)
-  var plan = work.plan()
-  plan.set_layout(night, rehearsal.layout, work.hall.brief) catch refusal {
-    fail refusals.error_for(refusal)
-  }
+  change_plan(edit state, work, night, plan => {
+    plan.set_layout(night, rehearsal.layout, work.hall.brief)
+  })
+}
 
-  _ = state.players.update(work.key, player => player.plan = Private(member_id, plan))
+// Saves the change unless it's refused, and returns the panels that then stand on that night.
+fn change_plan(
+  edit state: State,
+  work: Work,
+  night: Night,
+  change: fn(edit Plan) fails Refusal,
+) -> PanelsView {
+  var plan = work.plan()
+  change(edit plan) catch refusal { fail refusals.error_for(refusal) }
+  _ = state.players.update(work.key, player => player.plan = Private(work.key.1, plan))
   view_of(plan, night, work.hall.brief)
 }
