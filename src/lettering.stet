@@ -2,19 +2,18 @@
 // prints by them. Each is in centimeters, for a dot of that size.
 import ./sheet { Sheet }
 
-pub fn letter_height(dot: Int) -> Int { 5 * dot / 2 }
+// The size of a name's letters. The server can't measure the reader's font, so it reckons that all
+// text has these proportions.
+const half_dots_high = 5
+const half_dots_wide = 3
 
-// The server can't measure the reader's font, so it reckons a letter this wide for its height.
-const letter_width_percent = 60
+pub fn letter_height(dot: Int) -> Int { half_dots_high * dot / 2 }
 
-// This goes by a letter's height before that's rounded down, so it's never too little.
-pub fn name_width(letters: Int, dot: Int) -> Int {
-  (letters * 5 * dot * letter_width_percent).ceil_div(2 * 100)
-}
+pub fn name_width(letters: Int, dot: Int) -> Int { (half_dots_wide * dot * letters).ceil_div(2) }
 
 // The height of the largest letters in which the text fits that width.
 pub fn height_to_fit(text: Str, width: Int) -> Int {
-  width * 100 / (letter_width_percent * text.char_count())
+  width * half_dots_high / (half_dots_wide * text.char_count())
 }
 
 // From a seat's or a panel's center to the near end of its name.
