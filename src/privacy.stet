@@ -109,7 +109,12 @@ pub fn rehearsals_are_hidden(
   diary: Diary,
   report: Report?,
 ) -> ProofOnly<Bool> fails nothing {
-  claim result
+  // It's proved without these too, but the search then takes minutes.
+  claim result by {
+    cases get.page
+    cases get.whose.player
+    cases report
+  }
 
   if is_entitled(state, get.member_id, (key.0, key.1)) { return proof_only(true) }
   before = outcome_of(state, get)
