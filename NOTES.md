@@ -32,23 +32,17 @@
 
 Sound
 
-- Sound travels at 343 m/s. A performer's `level_db` (90 unless given) is their level at 1 m, and
-  falls by 6 dB each time that the distance doubles.
-- A reflector returns 95% of the energy, an absorber none, and a wall its `reflects_percent` (80
-  unless given). Both faces act alike, and nothing passes through or bends around an edge.
-- Where two walls share an end and continue in exactly one straight line, a ray that strikes the
-  joint is reflected once, by the wall with the higher `reflects_percent`, or by the one listed
-  first if they're equal. The path names that wall, and the other doesn't block that bounce.
-- A free end, a panel's end, a corner and a point that a third wall touches block a ray, and reflect
-  nothing.
+- Sound travels at 343 m/s, and falls by 6 dB each time that the distance doubles.
+- A reflector returns 95% of the energy, and an absorber none. Both faces of a panel or a wall act
+  alike, and nothing passes through or bends around an edge.
 - Seats and performers don't block sound, and a hall's walls needn't enclose it.
 - Delays and levels are rounded to a tenth, and judged as they're shown. A value that equals a limit
   brings no complaint.
 - An echo's strength limit is absolute, in dB at the seat, so more early sound never hides an echo.
 - A delay is measured from the first sound to reach that seat from that performer, which is a
   reflection if the direct path is blocked.
-- Sound is weak if all that arrives within `echo_after_ms` adds up to less than `weak_below_db`.
-  The complaint shows the loudest of those paths, or the blocked straight line if no sound arrives.
+- A complaint of weak sound shows the loudest early path, or the blocked straight line if no sound
+  arrives.
 - Each performer is judged alone. A seat makes at most one complaint of each kind about each, so an
   echo's shows the loudest path and counts them all. Of echoes that are equally loud, it shows the
   earliest, so that the order of the walls can't change its delay (rule 7).
@@ -58,8 +52,8 @@ Sound
   that's judged for weakness, or null if nothing arrives, and every path, earliest first and louder
   first in a tie. A sound is `early` within `echo_after_ms`, `echo` if it's over both echo limits,
   and otherwise `late`.
-- `heard` is traced when it's asked for, and uses no allowance. Saved complaints stay as they are,
-  so those from before joints reflected may differ from it.
+- `heard` is traced when it's asked for, and uses no allowance. So it may differ from complaints
+  that were saved before joints reflected.
 
 Panels
 
@@ -68,12 +62,9 @@ Panels
   that's sent any other name gets 400.
 - Older saved data may have other names. Those panels are still shown, played and paid for, and come
   down when a rehearsal without them is built. That build is held to the day's moves, like any other.
-- A panel costs its kind's price for each started meter.
-- The budget pays for what is standing, so taking a panel down gives its cost back. Every player of
-  a hall has the same budget.
+- Taking a panel down gives its cost back.
 - A move is a named panel that differs from the last concert's. So it can be adjusted or put back
-  all day at no further cost. There are 3 a day unless the mentor says otherwise, and they aren't
-  saved up.
+  all day at no further cost. Moves aren't saved up.
 - A panel can't touch a wall or another panel, or come within 50 cm of a seat or of any of the
   week's performers. To line a wall, stand the panel a centimeter off it.
 - An `in_the_way` refusal names the panel, and the wall, panel, seat or performer in its way.
@@ -85,31 +76,31 @@ Floor plans
 
 - A plan prints each panel's name beside it, and each seat's that has room. Text is reckoned as 0.6
   of its font size wide for each character, and its font size high.
-- No seat's name overlaps another seat's name or mark. But if the seat that `?seat=` asks for has no
-  room, its name is printed a line higher, and may cross other seats' marks.
+- The marks and names of seats that are close shrink until they're clear of each other. The smallest
+  letters are 10 cm high at the hall's scale, or 7 cm on a plan that spans under 16 m, and 5 cm
+  under 12 m. A name that still doesn't fit is left out, and shows on hovering over its seat.
+- No seat's name overlaps another seat's name or mark. But the seat that `?seat=` asks for is always
+  named. If it has no room, its name is printed a line higher, and may cross other seats' marks.
 - The title and the night are on one line above the hall, which shrinks to fit the page.
 
 The week
 
-- The seven concerts are exactly 24 hours apart, whatever local clocks do. The first is within a
-  year. A hall's brief and times can't be edited once it's set.
+- The first concert is within a year, and the rest follow it whatever local clocks do. A hall doesn't
+  expire after its week.
 - Players know where the performers will stand, for the whole week.
 - A concert that the server was down for is played when it's back, with the panels of that night.
   One that fails, as when memory is short, is tried again for as long as it takes.
 - When concerts are waiting to be traced, mentors take turns, however many halls each has.
 - A player may enter until the last concert begins. They start with a bare hall, and score nothing
   for the nights that they missed.
-- A seat is contented if it has no complaint. Players with equal totals share a rank. Everyone in a
-  hall sees its players' names and scores.
-- Halls don't expire. Deleting a hall deletes its players' work.
+- Players with equal totals share a rank.
 
 Rehearsals
 
-- A brief's `rehearsals_per_day` is from 0 to 10. It's 0 if it's left out, and in older halls.
 - A rehearsal uses one of the allowance for the day on which it's asked, whichever night it's for. A
-  refusal uses none. The allowance is renewed as each concert begins, and isn't saved up.
-- Without `night`, it's for the coming concert. Without `panels`, it has the player's panels as they
-  stand when they ask.
+  refusal uses none. The allowance is renewed as each concert begins, and isn't saved up. Halls that
+  were set before there were rehearsals allow none.
+- Without `panels`, a rehearsal has the player's panels as they stand when they ask.
 - A trial layout obeys the rules on placement, on 24 panels and on the budget, but may take any
   number of moves. `moves_needed` counts those from the last concert's panels.
 - A request gets the first of these that applies: 404 for a stranger, 403 `wrong_role` for the
@@ -123,8 +114,6 @@ Rehearsals
 
 Building a rehearsal
 
-- A build replaces all of a player's panels at once, from the coming concert on. They're then
-  ordinary panels.
 - A player may build any of their own rehearsals in that hall, for any night, from any day, traced
   or not, and as often as they like. It uses no rehearsal, and works when there are none left.
 - A build is held to the day's moves, which are counted from the last concert's panels when it's
@@ -136,31 +125,26 @@ Building a rehearsal
 
 Mentors
 
-- Any member may be a mentor, by setting a hall. A mentor can't compete in their own hall.
+- A mentor can't compete in their own hall.
 - A mentor names a player just as the standings spell it, in `?player=` and to remove them.
 - A mentor may remove a player at any time. That player's panels, reports, scores, rehearsals and
   waiting concerts in the hall go, and their place is free. The hall is hidden from them, and its
-  current invitation gets them 403 `removed`. Their account and other halls stay.
+  current invitation gets them 403 `removed`.
 - A hall remembers a removed account by its id alone, until the hall is deleted. A new account can
   still enter, even under the same name, so a mentor should replace the invitation too.
 - After a removal, that player's repeat of any earlier write under its `idempotency-key` gets 409
   `already_done`, and not the first reply.
-- A mentor may replace the invitation at any time. The old one then gets 404, and those who have
-  entered stay.
-- Both of those can draw on the store's small reserve when the server is full.
+- A mentor may replace the invitation at any time, and the old one then gets 404.
+- Removing a player and replacing an invitation can draw on the store's small reserve when the
+  server is full.
 
 Accounts
 
-- If `JOIN_CODE` isn't empty, joining needs exactly that code in the header `join-code`, or it gets
-  403 `wrong_code`. Logging in needs no code. With no `JOIN_CODE`, anyone may join.
-- The code is checked before the name and password, and wrong guesses aren't limited.
 - `DELETE /me` gets 403 `bad_password` without the account's `password`. With it, a member who
   mentors a hall that has any player gets 409 `has_players`, even after its week.
 - An account's entries and empty halls go at the moment that it does, so their invitations get 404.
-- A token lasts for at most 30 days from its login. An account keeps 20 tokens, and a further login
-  ends the one least recently used. A use in the last minute or two before a crash may not count.
 
 Quotas
 
-- A hall has at most 64 walls, 300 seats, 4 performers a night and 50 players. A player has at most
-  24 panels. A member mentors at most 100 halls, and plays in at most 1,000.
+- A hall has at most 50 players, and a player at most 24 panels. A member mentors at most 100 halls,
+  and plays in at most 1,000.

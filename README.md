@@ -1,81 +1,144 @@
 # A Hall for Every Seat
 
-An HTTP service for a weekly design game. A mentor sets a hall's walls, seats, budget and seven
-evenings of performers. Each day, players move a few reflecting or absorbing panels. Each night, the
-service traces the concert through up to two bounces, and every seat that heard weak sound or a late
-echo says so, with the path that caused it. The most contented seats over the week win. If the mentor
-allows it, players can rehearse a layout a few times a day before they build it.
+This is an HTTP service for a weekly game in which acoustics trainees compete to improve the same
+awkward concert hall. A mentor describes the hall. Each day, every player moves a few reflecting or
+absorbing panels in their own copy of it. Each night, the service traces the concert through up to
+two bounces, and every seat that heard weak sound or a late echo complains, and shows the path that
+caused it. A seat with no complaint is contented. The player with the most contented seats over the
+seven nights wins.
 
-## Running it
+## What a mentor puts in a brief
 
-`stet release` builds `out/main`. It listens on `HOST` and `PORT` (127.0.0.1:8080), answers to the
-names in `HOSTS`, and keeps its data in the folder `DATA` (`data`).
+Any member can be a mentor, by sending a `brief` to `POST /halls`. The reply has an invitation to
+pass on to the players. The concerts are 24 hours apart, and begin at `first_concert`, or in 24 hours
+if that's left out. Neither the brief nor the times can be edited afterwards. examples/hall.json is
+a whole example.
 
-**A server that strangers can reach needs a `JOIN_CODE`,** or they can fill it with accounts and
-halls. `POST /join` then needs that code in the header `join-code`. Guesses aren't slowed down, so
-choose a long one, such as `openssl rand -hex 16` prints.
+A position has an `x` and a `y` in whole centimeters, from 0 to 10,000.
 
-Start it without one, and play a night:
+| Field | What it says |
+|-|-|
+| `title` | This is the hall's name. |
+| `walls` | There are up to 64. Each has a `name`, runs `from` one position `to` another, and sends back `reflects_percent` of the sound's energy, or 80% if that's left out. |
+| `seats` | There are 1 to 300. Each has a `name`, and is `at` a position. |
+| `program` | It has seven evenings, with 1 to 4 `performers` each. A performer has a `name`, is `at` a position, and plays at `level_db` from 1 m away, or at 90 dB if that's left out. |
+| `budget` | This whole number is the most that each player's standing panels may cost. |
+| `price_per_meter` | It gives the prices of a `reflector` and an `absorber`, for each started meter. |
+| `moves_per_day` | A player may change this many panels between two concerts, from 1 to 24. It's 3 if it's left out. |
+| `rehearsals_per_day` | A player may try out this many layouts between two concerts, from 0 to 10. It's 0 if it's left out. |
+| `limits` | Sound is weak if all that arrives within `echo_after_ms` of the first sound adds up to less than `weak_below_db`. A reflection is an echo if it's later than that, and stronger than `echo_above_db`. |
+
+A straight wall may be drawn in pieces, as for doors and window bays. Where exactly two walls share
+an end and continue in exactly one straight line, their joint reflects a ray once. It counts as the
+wall with the higher `reflects_percent`, or as the one listed first if they're equal. A free end, a
+panel's end, a corner and a point that a third wall touches all block a ray, and reflect nothing.
+
+## Playing a night
+
+You need `stet`, bash, curl (7.82 or later) and jq, and port 8080 has to be free. Run these commands
+from the top of the project. The first build takes a minute or two, and the rest about 15 seconds.
 
 ```sh
+# Build the server, and start it on an empty folder.
+stet build
+work=$(mktemp -d)
+DATA=$work/data tmp/main > $work/log 2>&1 &
+server=$!
+until curl -fs localhost:8080/healthz > /dev/null; do sleep 1; done
+
+# call TOKEN METHOD PATH [BODY]
 call() { curl -sS -X "$2" "localhost:8080$3" ${1:+-H "authorization: Bearer $1"} ${4:+--json "$4"}; }
 mia=$(call "" POST /join '{"name":"mia","password":"a long password"}' | jq -r .token)
 ann=$(call "" POST /join '{"name":"ann","password":"another password"}' | jq -r .token)
 
-# Mia sets a hall. Without first_concert, it would open in 24 hours.
+# Mia sets a hall whose first concert is in ten seconds, and Ann enters by its invitation.
 hall=$(call $mia POST /halls "$(jq '.first_concert = (now + 10 | todate)' examples/hall.json)")
 at=/halls/$(echo "$hall" | jq -r .id)
+call $ann POST /entries "$(echo "$hall" | jq '{invitation}')" | jq -r '"Ann plays in \(.brief.title)."'
 
-# Ann enters with Mia's invitation, rehearses with a drape, and listens from one seat.
-call $ann POST /entries "$(echo "$hall" | jq '{invitation}')" | jq .concerts
+# She rehearses with a drape, reads the score, and builds that rehearsal for the concert.
 drape='{"kind":"absorber","from":{"x":3000,"y":2350},"to":{"x":3450,"y":1720}}'
-call $ann POST $at/rehearsals "{\"night\":1,\"panels\":{\"drape\":$drape}}"
+call $ann POST $at/rehearsals "{\"panels\":{\"drape\":$drape}}" | jq -c .
 sleep 1
-call $ann GET $at/rehearsals
-call $ann GET "$at/rehearsals/1?seat=D3" | jq -c '.seats[0].heard[].sounds[] | [.kind, .delay_ms, .level_db]'
+call $ann GET $at/rehearsals/1 | jq -c .score
+call $ann POST $at/rehearsals/1/build | jq -c '{cost, budget_left, moves_left}'
 
-# She builds that rehearsal for the concert.
-call $ann POST $at/rehearsals/1/build
-
+# After the concert, she hears from row D, sees the standings and saves the floor plan.
 sleep 12
-call $ann GET $at/concerts/1 | jq -r '.seats[] | "\(.seat): \(.says)"'
-call $ann GET $at/concerts/1/plan.svg > /tmp/night-1.svg
-call $ann GET $at/standings
+call $ann GET $at/concerts/1 | jq -r '.seats[] | select(.seat[:1] == "D") | "\(.seat): \(.says)"'
+call $ann GET $at/standings | jq -c '.players[] | {rank, player, contented_seats}'
+call $ann GET $at/concerts/1/plan.svg > $work/night-1.svg
+kill $server
 ```
+
+They print the lines below. Open `$work/night-1.svg` in a browser to see each complaint's path, and
+hover over a seat to read what it said.
+
+```text
+Ann plays in The Old Corn Exchange.
+{"number":1,"night":1,"moves_needed":1,"rehearsals_left":2}
+{"contented_seats":30,"complaints":14}
+{"cost":80,"budget_left":220,"moves_left":2}
+D1: Even the quiet parts reached me.
+D2: I could barely hear the soprano, with the north pillar in the way.
+D3: I heard the soprano blurred by a slap off the north apse.
+D4: I forgot about the hall and just listened.
+D5: I'll ask for this seat again.
+D6: I could barely hear the soprano, with the south pillar in the way.
+D7: I heard every note.
+{"rank":1,"player":"ann","contented_seats":30}
+```
+
+## The routes
 
 | Route | What it does |
 |-|-|
-| `POST /join`, `/login`, `/logout` | Accounts. Send the token as a bearer |
-| `DELETE /me` | Deletes your account, given its `password`. A mentor first has to delete any hall that has players |
-| `POST /halls`; `DELETE /halls/:id` | A mentor sets a hall, as in examples/hall.json, or deletes it |
-| `POST /entries` | A player enters a hall by its invitation |
-| `POST /halls/:id/invitation` | The mentor replaces the invitation. Those who have entered stay |
-| `DELETE /halls/:id/players/:name` | The mentor removes a player and their work, for good |
-| `GET /halls`, `/halls/:id` | Your halls, and one's brief and concert times |
-| `PUT`, `DELETE /halls/:id/panels/:name` | Puts up, moves or takes down a `reflector` or an `absorber` |
-| `GET /halls/:id/panels`, `/halls/:id/plan.svg` | Your panels for the coming concert, with the budget and moves left, or drawn |
-| `GET /halls/:id/concerts/:night` | What each seat said on night 1 to 7, with levels, delays and paths. `?seat=D3` shows one seat, with every sound that it `heard` |
-| `GET /halls/:id/concerts/:night/plan.svg` | The same, drawn. `?seat=D3` shows one seat's paths |
-| `POST /halls/:id/rehearsals` | Tries a whole layout of `panels` with a `night`'s performers. Left out, those are your own panels and the coming night. The brief's `rehearsals_per_day` says how often |
-| `GET /halls/:id/rehearsals` | Your rehearsals and their scores, and how many are left today |
-| `GET /halls/:id/rehearsals/:number`, and `/plan.svg` under it | A rehearsal, shown or drawn like a concert, also with `?seat=` |
-| `POST /halls/:id/rehearsals/:number/build` | Replaces all your panels with that rehearsal's, for the coming concert, if the day's moves allow it. It takes no body, and answers as `GET /halls/:id/panels` does |
-| `GET /halls/:id/standings` | Every player's scores and rank |
+| `POST /join`, `/login` | They make an account or log in to one, given a `name` and a `password`. Send the reply's token as a bearer with every other request. |
+| `POST /logout` | It ends the token that it's sent with. |
+| `DELETE /me` | It deletes your account, given its `password`. A mentor first has to delete any hall that has players. |
+| `POST /halls`, `DELETE /halls/:id` | A mentor sets a hall, or deletes it along with its players' work. |
+| `POST /entries` | A player enters a hall by its `invitation`. |
+| `POST /halls/:id/invitation` | The mentor replaces the invitation. Those who have entered stay. |
+| `DELETE /halls/:id/players/:name` | The mentor removes a player and their work, for good. |
+| `GET /halls`, `/halls/:id` | They list your halls, and show one's brief and concert times. |
+| `PUT`, `DELETE /halls/:id/panels/:name` | A player puts up, moves or takes down a panel, which is written like the drape above. |
+| `GET /halls/:id/panels`, `/halls/:id/plan.svg` | They show your panels for the coming concert, with the budget and moves left, or draw them. |
+| `GET /halls/:id/concerts/:night` | It shows what each seat said on night 1 to 7, with levels, delays and paths. `?seat=D3` shows one seat, with every sound that it `heard`. |
+| `GET /halls/:id/concerts/:night/plan.svg` | It draws that concert. `?seat=D3` draws just one seat's paths. |
+| `POST /halls/:id/rehearsals` | It tries a whole layout of `panels` with a `night`'s performers. If they're left out, it takes your own panels and the coming night. |
+| `GET /halls/:id/rehearsals` | It lists your rehearsals and their scores, and says how many are left today. |
+| `GET /halls/:id/rehearsals/:number`, and `/plan.svg` under it | They show or draw a rehearsal like a concert, and take `?seat=` too. |
+| `POST /halls/:id/rehearsals/:number/build` | It replaces all your panels with that rehearsal's, from the coming concert on, if the day's moves allow it. It takes no body, and answers as `GET /halls/:id/panels` does. |
+| `GET /halls/:id/standings` | It shows every player's scores and rank to everyone in the hall. |
 
-A token lasts for at most 30 days from its login. An account keeps 20 tokens, and a further login
-ends the one least recently used.
+A mentor adds `?player=ann` to read a player's panels, concerts or rehearsals. NOTES.md has the
+finer rules of the game.
 
-A mentor adds `?player=ann` to read a player's panels, concerts or rehearsals. Positions are whole
-centimeters, from 0 to 10,000. NOTES.md has the finer rules of the game.
+**A password can't be changed,** or reset if it's forgotten. A token lasts for at most 30 days from
+its login. An account keeps 20 tokens, and a further login ends the one least recently used, though
+a use in the last minute or two before a crash may not count.
 
-A straight wall may be drawn in pieces, as for doors and window bays. A joint reflects only where
-exactly two walls share an end and continue in exactly one straight line. A ray that strikes a free
-end, a panel's end, a corner or a point that a third wall touches is blocked, and isn't reflected.
+## Running a server for a class
 
-On a floor plan, the marks and names of seats that are close shrink until they're clear of each
-other. The smallest letters are 10 cm high at the hall's scale, or 7 cm on a plan that spans under
-16 m, and 5 cm under 12 m. A name that still doesn't fit is left out, and shows on hovering over its
-seat. The seat that `?seat=` asks for is always named.
+`stet release` proves and tests the program, and builds it as `out/main`. The server listens on
+`HOST` and `PORT`, which are 127.0.0.1 and 8080 unless you set them. It answers to the names in
+`HOSTS`, and keeps its data in the folder `DATA`, which is `data` unless you set it.
+
+**A server that strangers can reach needs a `JOIN_CODE`,** or they can fill it with accounts and
+halls. If that isn't empty, `POST /join` needs exactly that code in the header `join-code`, and
+otherwise gets 403 `wrong_code` before the name and password are looked at. Guesses aren't slowed
+down, so choose a long code, such as `openssl rand -hex 16` prints.
+
+**You have to back up the data yourself.** The server keeps no other copy, and after a crash it may
+start on a damaged folder without all that it had saved. To make a backup:
+
+1. Stop the server with SIGTERM, and wait for it to exit, so that the files aren't changing.
+2. Copy the whole data folder, as with `tar -czf hall-backup.tgz data`.
+3. Start the server again. It plays any concert that it missed.
+4. Keep the copy on another machine, and keep it private, since it has everyone's account and work.
+
+To restore a backup, stop the server, move the data folder aside, unpack the copy in its place, and
+start the server. Whatever was saved after the backup is lost.
 
 ## What's proved, and what isn't
 
