@@ -10,23 +10,23 @@
 4. Nobody changes more panels between two concerts than the mentor allows.
 5. A concert is played once, in the same hall for everyone, with my panels as they stood when it
    began. Nothing that happens later changes what its audience said.
-6. No rival can see or move my panels, or read my complaints.
+6. No rival can see my panels, my complaints, my rehearsals or what my seats heard.
 7. Cutting a straight wall into pieces that reflect alike changes no delay, level, count or score.
-8. Only a hall's mentor can remove another player or replace its invitation, and doing so changes no
-   remaining player's panels, complaints or scores.
-9. A removed player never gets back in, a replaced invitation admits nobody, and nobody joins
-   without the code when one is set.
+8. Nothing that another member does moves, changes or deletes my work, be it a rehearsal, a build,
+   a removal, a new invitation or deleting their account. The only exception is that my hall's
+   mentor may remove me, or delete the hall.
+9. Only a hall's mentor can replace its invitation, and the old one then admits nobody. A removed
+   player never gets back in, and nobody joins without the code when one is set.
 10. A rehearsal says exactly what that night's concert would say with the same panels, and a seat's
     `heard` agrees with its complaints.
-11. Rehearsing changes nobody's panels, moves, concerts or standings, and no rival can see my
-    rehearsals or what my seats heard.
+11. Rehearsing changes nobody's panels, moves, concerts or standings, and building changes no
+    rehearsal.
 12. Nobody gets more rehearsals between two concerts than the mentor allows.
 13. When I'm told that a rehearsal is built, my panels are exactly that rehearsal's. When I'm
     refused, they're as they were. A crash never leaves a mixture.
-14. Building changes no rehearsal, and nothing of another player's.
-15. Deleting my account needs my password, and never deletes another member's work.
-16. Any panel that I can put up, by any route, I can move and take down by its name.
-17. The numbers in a refusal are true of what I asked for.
+14. Deleting my account needs my password.
+15. Any panel that I can put up, by any route, I can move and take down by its name.
+16. The numbers in a refusal are true of what I asked for.
 
 ## Other rules
 
@@ -61,12 +61,14 @@ Panels
   alone. Cut at each `\` and `;`, it has no part that's `.` or `..`. A rehearsal, `PUT` or `DELETE`
   that's sent any other name gets 400.
 - Older saved data may have other names. Those panels are still shown, played and paid for, and come
-  down when a rehearsal without them is built. That build is held to the day's moves, like any other.
+  down when a rehearsal without them is built. That build is held to the day's moves, like any
+  other.
 - Taking a panel down gives its cost back.
 - A move is a named panel that differs from the last concert's. So it can be adjusted or put back
   all day at no further cost. Moves aren't saved up.
 - A panel can't touch a wall or another panel, or come within 50 cm of a seat or of any of the
   week's performers. To line a wall, stand the panel a centimeter off it.
+- A panel is refused for where it stands before its cost, and for its cost before the moves.
 - An `in_the_way` refusal names the panel, and the wall, panel, seat or performer in its way.
 - `out_of_moves` and `too_many_panels` give the number that the request would make, and the limit.
 - A mentor's seats and performers keep 50 cm from the walls, and performers 50 cm from the seats.
@@ -85,8 +87,8 @@ Floor plans
 
 The week
 
-- The first concert is within a year, and the rest follow it whatever local clocks do. A hall doesn't
-  expire after its week.
+- The first concert is within a year, and the rest follow it whatever local clocks do. A hall
+  doesn't expire after its week.
 - Players know where the performers will stand, for the whole week.
 - A concert that the server was down for is played when it's back, with the panels of that night.
   One that fails, as when memory is short, is tried again for as long as it takes.

@@ -10,9 +10,9 @@ seven nights wins.
 ## What a mentor puts in a brief
 
 Any member can be a mentor, by sending a `brief` to `POST /halls`. The reply has an invitation to
-pass on to the players. The concerts are 24 hours apart, and begin at `first_concert`, or in 24 hours
-if that's left out. Neither the brief nor the times can be edited afterwards. examples/hall.json is
-a whole example.
+pass on to the players. The concerts are 24 hours apart, and begin at `first_concert`, or in 24
+hours if that's left out. Neither the brief nor the times can be edited afterwards.
+examples/hall.json is a whole example.
 
 A position has an `x` and a `y` in whole centimeters, from 0 to 10,000.
 
@@ -140,164 +140,63 @@ start on a damaged folder without all that it had saved. To make a backup:
 To restore a backup, stop the server, move the data folder aside, unpack the copy in its place, and
 start the server. Whatever was saved after the backup is lost.
 
-## What's proved, and what isn't
+## What's proved, and what's only tested
 
-The numbers are those of the rules in NOTES.md. The proofs take the server library's store and
-sign-in on trust, and say nothing of a request that panics. The store also checks the rules in
-`State.rules` at every write. These gaps apply throughout:
+A proof covers every input, and a test covers only those that it tries. The proofs trust the server
+library's store and sign-in, and say nothing of a request that panics. Where a proof below is about
+one function, it's only tested that the routes call it rightly, and save or show its answer.
+Statuses, messages and the order of refusals are only tested too.
 
-- Some proofs are about one function. It's only tested that the route calls that function with the
-  right input, and saves or shows its answer. The statuses, and which refusal comes first, are only
-  tested too.
-- A player is an account. Someone who makes a new one and has the invitation can enter again, with a
-  fresh allowance of rehearsals, even after being removed.
-- Some proofs rely on a job's own check at run time. It panics, and saves nothing, if it's asked to
-  play a concert too early, to play a rehearsal twice, or to erase a player who is still there.
+**Panels.** It's proved that on a server that starts empty, no request or job takes a player over
+the budget or the day's moves, or gives them a panel whose name fails the test for fitting in a
+path. The function that changes a panel is proved to alter just that one, and to accept exactly the
+changes that have room and fit the budget and the moves. The cost, moves or number of panels that a
+refusal carries is proved to be what the request would come to. Measuring the 50 cm that panels
+keep from people, the test on names, the checks on a brief and the amounts shown are only tested.
 
-**1. Budget**
+**Sound.** The tracer is proved to find every real path of up to two bounces, once each, and nothing
+else. Given those paths' delays and levels, a seat is proved to complain of an echo, weak sound or
+silence exactly when the brief's limits say so, and to name the path at fault. The sounds that a
+seat `heard` are proved to agree with its complaints, unless those were saved before joints
+reflected. Working out the delays, levels and coordinates is only tested, against a slow model in
+random halls. So is the rule that cutting a wall into pieces changes nothing. The seats' words, the
+pictures, the scores and the standings are only tested.
 
-- Proved: on a server that starts empty, no route or job leaves any player's panels over the budget
-  on any night, at the price of each started meter. The function that changes a panel accepts a
-  change just when the panel can stand there and it fits the budget and the moves.
-- Only tested: the amounts that a player is shown.
+**Concerts.** It's proved that a concert is traced with its own night's panels and performers, and
+that nothing changes those panels once it has begun, or ever changes a brief or its times. A report
+and its score are proved to stay as they are while their player is in the hall. It's checked on
+every call that no concert is played early. It's only tested that concerts come 24 hours apart, that
+the traced report is the one that's saved, and that each is played through crashes, downtime, a full
+disk and another mentor's backlog.
 
-**2. Reflections**
+**Rehearsals.** It's proved that only a player uses their rehearsals, within the day's allowance,
+and that rehearsing changes no hall, panel or concert. While its player is in the hall, a rehearsal
+is proved to change only by getting its score, and it's checked on every call that this happens
+once. The function that checks a rehearsal's panels is proved to pass exactly those that have room
+and fit the budget. It's only tested that every rehearsal is played, and says what its concert
+would.
 
-- Proved: among the hall's walls and the player's panels, the tracer finds every real path of up to
-  two bounces, each once, and nothing else. It works in exact fractions, which can't overflow.
-- A real path bounces at equal angles off a panel or wall that reflects, and touches nothing else on
-  its way. It may bounce at the joint of two walls in a straight line. That counts once, for the
-  wall with the higher `reflects_percent`, or the first of two that are alike.
-- Only tested: the coordinates that are shown for a bounce, which are rounded.
+**Builds.** The function that builds a rehearsal is proved to give the player exactly its panels,
+from the coming night on, or to refuse and change nothing. It's proved to touch no rehearsal and
+nothing of another player's. It's only tested that built panels have room and number at most 24,
+that no build is wrongly refused, and that one is saved whole or not at all. After no reply, or 500
+`unsure`, read your panels to see whether it was.
 
-**3. Complaints**
+**Privacy.** Apart from the store's own rules, one function opens a player's panels, reports and
+rehearsals, and it's proved to admit only that player and the hall's mentor. The functions behind
+the seven GETs that show them are proved to give anyone else the same answer, whatever that work is.
+It's only tested that no other part of any reply gives a secret away. Concerts' scores aren't
+secret, and how long a reply takes isn't covered.
 
-- Proved: each seat judges each of that night's performers, from one sound for each real path. Given
-  those sounds' delays and levels, it complains of an echo just when one is later and stronger than
-  the limits. The complaint counts those, and names the stops on the loudest one's path, or the
-  earliest one's in a tie. It complains of weak sound just when the early sound is under the limit,
-  with the loudest early path, and of silence just when there's no path. Both name something that
-  blocks the straight line, if anything does.
-- Only tested: working out the delays and levels and adding them up, which is done in floating
-  point. Whole reports are compared with those of a slow model, in random halls. The words, the
-  drawing, the scores and the standings are only tested too.
+**Members.** It's proved that nobody changes another player's entry, which holds their panels,
+except that a hall's mentor may remove a player or the hall, and that a removed account never gets
+back in. It's proved that only the mentor replaces an invitation, and the function that looks one up
+accepts only the current one. Signing up is proved to need the join code that the server was given,
+if any, and deleting an account to need its password. The function that clears up after an account
+is proved to keep other players' entries and halls. Reading the join code from `JOIN_CODE` and its
+header, and refusing to delete a mentor who has players, are only tested. So is erasing a leaver's
+work, though it's checked on every call that they have gone.
 
-**4. Moves**
-
-- Proved: the count of moves is the number of names whose panel differs from the last concert's. On
-  a server that starts empty, no route or job leaves it over the limit on any night. The function
-  that changes a panel alters just that one, from its night on. "Touches a wall or a panel" means
-  just that the two have a point in common.
-- Only tested: measuring the 50 cm around seats and performers, and the checks on a mentor's hall.
-
-**5. Fixed concerts**
-
-- Proved: no route or job changes the panels of a night whose concert has begun, or a hall's brief
-  or times. None changes a report or a score, or removes one while its player is in the hall. A
-  concert is traced with its own night's stored panels and performers, and the same panels are
-  fetched for its picture. A report is saved under its job's player and night, along with its score.
-  No queue is set to give up on a job that keeps failing.
-- Only tested: that the concerts begin 24 hours apart, that the report which is saved is the one
-  that was traced, and that a reply shows it. Generated weeks are played beside a plain model.
-- Only tested: that every concert is played for every player, through crashes, downtime, a full disk
-  and days of failed tries, and that another mentor's backlog doesn't hold it up.
-
-**6. Privacy**
-
-- Proved: apart from the store's rules, one function opens stored panels, reports and rehearsals,
-  and it admits only that player and the hall's mentor. It's used only to move a panel, to ask for or
-  build a rehearsal, to play a concert or a rehearsal, and by the seven GETs that show those. The
-  GETs ask as their signed-in caller.
-- Proved: the function that fetches each of those GETs' contents gives a rival or a stranger the
-  same answer or refusal, whatever a player's panels, reports and rehearsals are. That includes what
-  a seat `heard`.
-- Proved: no route or job changes another player's entry, except to remove it, with its hall or as
-  that hall's mentor.
-- Only tested: that nothing else in any reply gives a secret away, including replies to writes. The
-  same game is played with and without the secret. Everyone in a hall sees its concerts' scores, and
-  how long a reply takes isn't covered.
-
-**7. Walls in pieces**
-
-- Only tested: in over 1,000 random halls, cutting the walls and shuffling the pieces changes no
-  delay, level or count. What's proved of joints is under 2.
-
-**8 and 9. Keeping strangers out**
-
-- Proved: no route or job removes another player from a hall that stays, except as its mentor, and
-  that account is then never added to the hall again. The function that removes a player takes away
-  their entry and scores, and nobody else's. The others' reports stay, as under 5.
-- Proved: no route or job changes a hall's invitation, except as its mentor. The function that finds
-  a hall by an invitation accepts only its current one.
-- Proved: only `POST /join` signs anyone up by password. Given a join code, it does so only after
-  finding exactly that code in a header.
-- Only tested: that a removed player's reports are erased and their waiting concerts dropped, that a
-  new invitation differs from the old, and that the code which is looked for is `JOIN_CODE`, in the
-  header `join-code`.
-
-**10. Rehearsals match concerts, and `heard` matches complaints**
-
-- Proved: the same panels reach the tracer in the same order, however they were put up or sent. A
-  rehearsal's report is saved under its job's player and number, with its score.
-- Proved: the function that makes a rehearsal gives it the night and the panels that were asked for,
-  or else the coming night and its panels. The function that checks a rehearsal's panels passes them
-  just when each could stand beside the others, and they fit the budget.
-- Proved: the function that works out `heard` lists each sound that a seat's complaints are judged
-  from, with the right kind, in order of delay and then loudness. With the same seat, night and
-  panels, there's a complaint of silence, weak sound or an echo just when `heard` shows one, and its
-  level, delay, count and bounces are found there. Complaints that were saved before joints
-  reflected may differ from `heard`.
-- Only tested: that a rehearsal says what its concert would, since it isn't proved to be traced with
-  its stored night and panels. `heard` is also compared with the slow model's, in random halls.
-- Only tested: that every accepted rehearsal is played, through crashes and disk faults, that
-  waiting ones don't hold up a concert, and that they're erased after their player goes.
-
-**11 and 12. Rehearsing is harmless, and rationed**
-
-- Proved: no write that adds or scores a rehearsal changes a hall, anyone's panels, or a concert's
-  report or score. Privacy is under 6.
-- Proved: no route or job adds a rehearsal except as its player, counted against the current day and
-  within that day's allowance. While the player is in the hall, none removes a rehearsal or changes
-  it or its report, except to give it its score. The function that adds one refuses just when the
-  day's allowance is used up.
-- Only tested: the `moves_needed` and `rehearsals_left` that are shown.
-
-**13 and 14. Building a rehearsal**
-
-- Proved: when the function that builds a rehearsal succeeds, the player's stored panels are exactly
-  those of their rehearsal with that number, from the coming night on, and it answers with that
-  night and those panels. When it refuses, it changes nothing. It never changes anything but that
-  player's entry in that hall, so no rehearsal and nothing of another player's.
-- Proved: a build keeps to the budget and the moves, and leaves past nights alone, as every route
-  does. The function that swaps in the new panels refuses them just when they're over the budget or
-  the moves, or one has a name that doesn't fit in a path.
-- Only tested: that built panels keep clear of walls, people and each other, and number at most 24.
-  A build doesn't check that again, and it isn't proved that every rehearsal was checked.
-- Only tested: that no build is wrongly refused, and that one is saved whole or not at all, through
-  crashes and disk faults. After no reply, or 500 `unsure`, read your panels to see whether it was.
-
-**15. Deleting an account**
-
-- Proved: only `DELETE /me` deletes an account, and only after that account's password has been
-  confirmed in the same request.
-- Proved: the function that deletes what a member leaves behind keeps every other player's entry and
-  its hall, so their reports and rehearsals stay too. It and `DELETE /halls/:id` are the only callers
-  of the function that deletes a hall.
-- Only tested: that a mentor who has players is refused, even as one is entering, and that a
-  member's empty halls go with them.
-
-**16. Panels' names**
-
-- Proved: if all of a player's panels have names that pass the test for fitting in a path, no route
-  or job gives them one that doesn't.
-- Only tested: that this test passes just the names that a path really can carry, on over 1,000 odd
-  ones, that a rehearsal refuses the others, and that saved data which has one still opens.
-
-**17. The numbers in a refusal**
-
-- Proved: when the functions that change a panel, check a rehearsal's panels or swap in a build's
-  refuse for the cost, the moves or the number of panels, they give what the request would have come
-  to, and that is over the limit. A refusal for moves gives the brief's own limit.
-- Only tested: the messages that show those numbers, and the numbers in other refusals.
-
-The quotas on halls and players are checked at every write, and aren't proved.
+The quotas on halls and players are checked at every write, and aren't proved. All these rules are
+about accounts, so someone who has the invitation can make a new account and enter again, with a
+fresh allowance of rehearsals, even after being removed.
